@@ -1,0 +1,14 @@
+# Notes
+
+## Open questions about the spec
+- **Is a mirror image a copy?** The spec only merges rotated copies, so a way and its mirror image are both listed when they differ. One-sided tiles may allow just one of them.
+- **When do two sides match?** Only when their lengths are exactly equal, so a length such as √2 has to be rounded the same way everywhere. Treating close lengths as equal would be a guess about the maker's joints, so the report only warns of them.
+- **Which counting equations?** One for each kind of corner: the tiles supply as many as the meeting points use. Stronger tests exist, and would rule out more sets.
+
+## Rules that must always hold
+1. The corners at every listed meeting point total exactly one turn, and the sides that touch have the same length.
+2. Every way for corners to meet is listed, and a rotated copy isn't listed again.
+3. A tile that I marked as one-sided is never flipped.
+4. I'm never told that a set can't cover a floor, that a shape is useless or that a ratio is forced, if some floor would show otherwise.
+5. Every proportion is exact, and each end of a range really solves the equations.
+6. Passing the counting test is never presented as proof that a tiling exists.
