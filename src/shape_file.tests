@@ -1,0 +1,50 @@
+fn mistake_in(text: Str) -> Text {
+  _ = parse(text) catch mistake { return "{mistake.line else 0}: {mistake.message}" }
+  "none"
+}
+
+test "reads shapes, and skips comments and blank lines" {
+  shapes = parse(
+    "\u{feff}# Two shapes\r\nshape خاتم\r\n angles 1/4 0.625 # a point and a notch\n\n"
+      + "\tsides 5 5.0\nrepeat 8\nshape wedge one-sided\nsides 1 1 1.414\nangles 1/8 1/4 1/8"
+  )
+  expect shapes.map(shape => (shape.name, shape.is_one_sided, Int(shape.repeat)))
+    == [("خاتم", false, 8), ("wedge", true, 1)]
+  expect shapes[0].angles == [Fraction.of(1, 4), Fraction.of(5, 8)]
+  expect shapes[0].sides[1] == Length { value: Fraction.of(5), spelling: "5.0" }
+}
+
+test "a mistake in the layout names its line" {
+  square = "shape a\nangles 1/4\nsides 1\nrepeat 4\n"
+  expect mistake_in(square) == "none"
+  expect mistake_in("# nothing") == "0: there are no shapes"
+  expect mistake_in("\nsides 1") == "2: expected `shape NAME` first"
+  expect mistake_in(square + square) == "5: there's already a shape named a"
+  expect mistake_in(square + "sides 2") == "5: a already has its `sides` line"
+  expect mistake_in(square + "one-sided")
+    == "5: expected shape, angles, sides or repeat, not `one-sided`"
+  expect mistake_in("shape a") == "1: a has 0 angles and 0 sides, but each corner needs one of each"
+  expect mistake_in("shape a\nangles 1/4\nsides 1 2")
+    == "1: a has 1 angle and 2 sides, but each corner needs one of each"
+  expect mistake_in("shape a\u{1b}b") == "1: a name can't have control characters"
+}
+
+test "a misspelled one-sided mark is never ignored" {
+  expect mistake_in(each("shape", "shape one-sided", "shape a onesided", "shape one-sided a"))
+    == "1: expected `shape NAME` or `shape NAME one-sided`, with a name of one word"
+}
+
+test "a number out of range is refused" {
+  angle = each("0", "1", "90", "-1/4", "1/0")
+  expect mistake_in("shape a\nangles {angle}").starts_with("2: `{angle}` isn't an angle")
+  length = each("0", "-1", "1,5")
+  expect mistake_in("shape a\nsides {length}").starts_with("2: `{length}` isn't a length")
+  expect mistake_in("shape a\nrepeat {each("", "0", "2 3", "4294967296")}")
+    == "2: repeat takes one whole number, from 1 to 4294967295"
+}
+
+test "the angles have to be a polygon's" {
+  expect mistake_in("shape a\nangles 1/4 1/4\nsides 1 1") == "1: a: a tile needs at least 3 corners"
+  expect mistake_in("shape a\nangles 1/4\nsides 1\nrepeat 5")
+    == "1: a: its angles total 5/4 of a turn, but with that many corners they must total 3/2"
+}
