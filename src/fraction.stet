@@ -69,6 +69,17 @@ pub fn Fraction.mul(self, other: Fraction) -> Fraction {
   Fraction(@numerator.mul(other.numerator), @denominator.mul(other.denominator))
 }
 
+pub fn Fraction.div(self, other: Fraction) -> Fraction {
+  require other.numerator.sign() > 0
+
+  Fraction(@numerator.mul(other.denominator), @denominator.mul(other.numerator))
+}
+
+// Returns the nearest float to a fraction from 0 to 1.
+pub fn Fraction.to_float(self) -> F64 {
+  @numerator.divide_to_float(@denominator) else panic("the fraction is at most 1")
+}
+
 pub Fraction is Shown {
   fn text(self) -> Text {
     if @denominator.to_int() == 1 { "{@numerator}" } else { "{@numerator}/{@denominator}" }

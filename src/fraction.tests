@@ -20,6 +20,7 @@ test "arithmetic agrees with cross-multiplying" (a: i16, b: Denominator, c: i16,
   y = Fraction.of(c, d)
   expect x.add(y) == Fraction.of(a * d + c * b, b * d)
   expect x.mul(y) == Fraction.of(Int(a) * c, b * d)
+  if c > 0 { expect x.div(y) == Fraction.of(a * d, b * c) }
   expect x.is_below(y) == (a * d < c * b)
   expect (x == y) == (a * d == c * b)
 }

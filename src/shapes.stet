@@ -1,5 +1,6 @@
 // The shapes that a maker has cut, and what makes a list of angles and sides a real tile.
 import ./fraction { Fraction }
+import ./outline
 
 // The inside angle of a corner, in turns. Above 1/2 it's a notch, as between a star's points.
 pub type Angle = Fraction where it.numerator.sign() > 0 and it.is_below(Fraction.of(1))
@@ -17,7 +18,11 @@ pub data Shape {
   repeat: u32 = 1,
 } where angles.size == sides.size, angles.size > 0, repeat > 0
 
-pub type Flaw = too_few_corners | wrong_angle_total(total: Fraction, expected: Fraction)
+pub type Flaw =
+  | too_few_corners
+  | wrong_angle_total(total: Fraction, expected: Fraction)
+  | not_closed
+  | crosses_itself
 
 // Returns the reason why no tile has this outline, if there's one.
 pub fn Shape.flaw(self) -> Flaw? {
@@ -29,6 +34,8 @@ pub fn Shape.flaw(self) -> Flaw? {
   total = listed.mul(Fraction.of(@repeat))
   expected = Fraction.of(corner_count - 2, 2)
   if total != expected { return :wrong_angle_total(total, expected) }
+  if not outline.closes(self) { return :not_closed }
+  if outline.crosses_itself(self) { return :crosses_itself }
 
   none
 }
@@ -39,6 +46,8 @@ pub Flaw is Shown {
       :too_few_corners => "a tile needs at least 3 corners"
       :wrong_angle_total(total, expected) =>
         "its angles total {total} of a turn, but with that many corners they must total {expected}"
+      :not_closed => "its outline doesn't close. Each side goes after the corner that it leaves"
+      :crosses_itself => "its outline crosses itself"
     }
   }
 }

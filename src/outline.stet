@@ -1,0 +1,84 @@
+// Draws a shape's outline to catch mistyped sides. Lengths are measured or rounded, so this is the
+// one module that works with floats.
+import math { tau }
+import ./fraction { Fraction }
+import ./shapes { Shape }
+
+// How far off a measured length may be.
+pub const tolerance_percent = 1
+
+// A point, or the step from one point to another. Lengths are in parts of the listed sides' total.
+data Point { x: F64, y: F64 }
+
+const origin = Point { x: 0.0, y: 0.0 }
+
+fn Point.plus(self, step: Point) -> Point { Point { x: @x + step.x, y: @y + step.y } }
+
+fn Point.scaled(self, factor: F64) -> Point { Point { x: @x * factor, y: @y * factor } }
+
+fn Point.length(self) -> F64 { (@x * @x + @y * @y).sqrt() }
+
+fn Point.turned(self, turns: F64) -> Point {
+  (sine, cosine) = ((turns * tau).sin(), (turns * tau).cos())
+  Point { x: @x * cosine - @y * sine, y: @x * sine + @y * cosine }
+}
+
+data Segment { from: Point, to: Point }
+
+// Returns 1 or -1 for the side of the line that the point is on, or 0 if it's too close to tell.
+fn Segment.side_of(self, point: Point) -> Int {
+  area = (@to.x - @from.x) * (point.y - @from.y) - (@to.y - @from.y) * (point.x - @from.x)
+  if area > 1e-9 { 1 } else if area < -1e-9 { -1 } else { 0 }
+}
+
+fn Segment.straddles(self, other: Segment) -> Bool { other.side_of(@from) * other.side_of(@to) < 0 }
+
+// Returns a step for each listed side.
+fn steps(shape: Shape) -> List<Point> {
+  var total = Fraction.of(0)
+  for side in shape.sides { total = total.add(side.value) }
+
+  var found = List<Point>(), heading = 0.0
+  for i, side in shape.sides {
+    heading += 0.5 - shape.angles[i].to_float()
+    found.push(Point { x: side.value.div(total).to_float(), y: 0.0 }.turned(heading))
+  }
+
+  found
+}
+
+// Returns the step from the outline's start to its end. One that repeats always closes, since its
+// angles make exactly one turn.
+fn gap(shape: Shape) -> Point {
+  var end = origin
+  if shape.repeat == 1 {
+    for step in steps(shape) { end = end.plus(step) }
+  }
+
+  end
+}
+
+// These two take a shape whose angles have the right total.
+pub fn closes(shape: Shape) -> Bool { gap(shape).length() * 100.0 <= F64(tolerance_percent) }
+
+pub fn crosses_itself(shape: Shape) -> Bool {
+  has_notch = shape.angles.any(angle => Fraction.of(1, 2).is_below(angle))
+  if not has_notch { return false }
+
+  // Share any small gap among the sides, so that the last doesn't overshoot across the first.
+  error = gap(shape)
+  closed = steps(shape).map(step => step.plus(error.scaled(-step.length())))
+
+  // By symmetry, if any two sides cross, then one of the first repetition's does.
+  var first = List<Segment>(), at = origin
+  for repetition in 0..shape.repeat {
+    for step in closed {
+      side = Segment { from: at, to: at.plus(step.turned(F64(repetition) / F64(shape.repeat))) }
+      if first.any(other => side.straddles(other) and other.straddles(side)) { return true }
+      if repetition == 0 { first.push(side) }
+      at = side.to
+    }
+  }
+
+  false
+}
