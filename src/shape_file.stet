@@ -5,6 +5,10 @@ import ./shapes { Angle, Length, Shape }
 // What's wrong with a file. `line` is none if it's about the file as a whole.
 pub data Mistake { line: Int?, message: Text }
 
+pub fn Mistake.located_in(self, file: Str) -> Text {
+  if @line is some(number) { "{file}:{number}: {@message}" } else { "{file}: {@message}" }
+}
+
 // A line that has words in it, apart from its comment.
 data Line { number: Int, keyword: Text, values: List<Text> }
 

@@ -1,0 +1,50 @@
+// Words the parts of the report.
+import unicode
+import ./catalog { Catalog }
+import ./fraction { Fraction }
+import ./names
+import ./outline
+
+fn indented_table(rows: [List<Text>]) -> Text {
+  unicode.format_table(rows, []).lines().map(line => "  {line}\n").join("")
+}
+
+pub fn corners(catalog: Catalog) -> Text {
+  var rows: List<List<Text>> = [["kind", "turn", "sides", "corners"]]
+  for index, kind in catalog.kinds {
+    sides = [kind.wedge.start, kind.wedge.end].map(length => names.of_length(catalog, length))
+    members = kind.corners.map(corner => names.of_corner(catalog, corner))
+    rows.push([
+      names.of_kind(index),
+      "{kind.wedge.angle}",
+      "{sides[0]}, {sides[1]}",
+      members.join(" "),
+    ])
+  }
+
+  var text = "CORNERS\n" + indented_table(rows)
+  if catalog.faces.any(face => face.is_flipped) {
+    text.add("  A corner that ends in {names.flipped_mark} is on a flipped tile.\n")
+  }
+
+  text
+}
+
+// Warns of two lengths that may be measurements of the same one, since keeping them apart can rule
+// out a floor that would work.
+pub fn close_lengths(catalog: Catalog) -> Text {
+  var lengths = catalog.shapes.flat_map(shape => shape.sides.map(side => side.value))
+  lengths.sort_with((a, b) => a.is_below(b))
+  lengths.dedup()
+
+  spread = Fraction.of(100 + outline.tolerance_percent, 100 - outline.tolerance_percent)
+  var text = ""
+  for i in 1..lengths.size {
+    if lengths[i].is_below(lengths[i - 1].mul(spread)) {
+      pair = "{names.of_length(catalog, lengths[i - 1])} and {names.of_length(catalog, lengths[i])}"
+      text.add("  Warning: sides {pair} don't match. If they should, write them alike.\n")
+    }
+  }
+
+  text
+}
