@@ -1,0 +1,130 @@
+// Why the search misses no ring.
+part of rings
+
+spec fn is_wanted(pieces: [Piece], turn: Int, first: Int, ring: [Size]) -> Bool {
+  is_meeting(pieces, turn, ring) and sorts_first(ring) and ring[0] == first
+}
+
+spec fn is_consistent(pieces: [Piece], turn: Int, first: Int, partial: Partial) -> Bool {
+  is_chain(pieces, partial.ring)
+    and partial.ring[0] == first
+    and partial.gap.angle == turn - total_angle(pieces, partial.ring)
+    and partial.gap.side == pieces[partial.ring[partial.ring.size - 1]].end
+}
+
+spec fn leads_to(partials: [Partial], ring: [Size]) -> Bool {
+  any partial in partials { partial.ring.is_prefix_of(ring) }
+}
+
+spec fn has_gap(gaps: Set<Gap>, angle: Int, side: Int) -> Bool {
+  0 <= angle < 1 << 62
+    and Int.min_value() <= side <= Int.max_value()
+    and gaps.has(Gap { angle, side })
+}
+
+// The set has each gap that one of the pieces in `from..to` would narrow to `gap`.
+spec fn has_wider_gaps(
+  pieces: [Piece],
+  turn: Int,
+  from: Int,
+  to: Int,
+  gaps: Set<Gap>,
+  gap: Gap,
+) -> Bool {
+  every index in 0..pieces.size {
+    if from <= index < to
+        and pieces[index].end == gap.side
+        and gap.angle + pieces[index].angle <= turn {
+      has_gap(gaps, gap.angle + pieces[index].angle, pieces[index].start)
+    }
+  }
+}
+
+spec fn has_all_gaps(
+  pieces: [Piece],
+  turn: Int,
+  first: Int,
+  gaps: Set<Gap>,
+  last_side: Int,
+) -> Bool {
+  has_gap(gaps, 0, last_side)
+    and every gap in gaps { has_wider_gaps(pieces, turn, first, pieces.size, gaps, gap) }
+}
+
+proof fn total_splits(pieces: [Piece], ring: [Size], at: Int) {
+  require 0 <= at < ring.size, 0 <= ring[at] < pieces.size
+  claim total_angle(pieces, ring)
+    == total_angle(pieces, ring[..at]) + total_angle(pieces, ring[at..])
+  claim total_angle(pieces, ring[at..])
+    == pieces[ring[at]].angle + total_angle(pieces, ring[at + 1..])
+}
+
+proof fn first_piece_fits(pieces: [Piece], turn: Int, first: Int) {
+  require 0 <= first < pieces.size
+  claim every ring: List<Size> {
+    if is_wanted(pieces, turn, first, ring) { pieces[first].angle <= turn }
+  } by {
+    total_splits(pieces, ring, 0)
+  }
+}
+
+proof fn starts_with_least(ring: [Size], at: Int) {
+  require sorts_first(ring), 0 <= at < ring.size
+  claim ring[0] <= ring[at]
+
+  prove ring <= rotated(ring, at)
+  prove rotated(ring, at)[0] == ring[at]
+}
+
+proof fn rest_is_fillable(
+  pieces: [Piece],
+  turn: Int,
+  first: Int,
+  gaps: Set<Gap>,
+  ring: [Size],
+  at: Int,
+) {
+  require is_wanted(pieces, turn, first, ring), 1 <= at <= ring.size
+  require has_all_gaps(pieces, turn, first, gaps, pieces[first].start)
+  decreases ring.size - at
+  claim has_gap(gaps, total_angle(pieces, ring[at..]), pieces[ring[at - 1]].end)
+
+  if at < ring.size {
+    rest_is_fillable(pieces, turn, first, gaps, ring, at + 1)
+    total_splits(pieces, ring, at)
+    starts_with_least(ring, at)
+    gap = Gap { angle: total_angle(pieces, ring[at + 1..]), side: pieces[ring[at]].end }
+    prove has_wider_gaps(pieces, turn, first, pieces.size, gaps, gap)
+  }
+}
+
+proof fn next_piece_fits(
+  pieces: [Piece],
+  turn: Int,
+  first: Int,
+  gaps: Set<Gap>,
+  partial: Partial,
+  ring: [Size],
+) {
+  require is_wanted(pieces, turn, first, ring), is_consistent(pieces, turn, first, partial)
+  require has_all_gaps(pieces, turn, first, gaps, pieces[first].start)
+  require partial.ring.is_prefix_of(ring), ring != partial.ring
+  claim partial.ring.size < ring.size and first <= ring[partial.ring.size] < pieces.size
+  claim partial.gap.after(pieces[ring[partial.ring.size]]) is some(gap) and gaps.has(gap)
+  claim (partial.ring + [ring[partial.ring.size]]).is_prefix_of(ring)
+
+  at = partial.ring.size
+  prove ring[..at] == partial.ring
+  total_splits(pieces, ring, at)
+  starts_with_least(ring, at)
+  rest_is_fillable(pieces, turn, first, gaps, ring, at + 1)
+}
+
+// Replacing the last partial ring with longer ones loses only what it alone led to.
+proof fn still_leads_to(partials: [Partial], longer: [Partial], ring: [Size]) {
+  require partials.size > 0
+  claim if leads_to(longer, ring) { leads_to(partials[..partials.size - 1] + longer, ring) }
+  claim if leads_to(partials, ring) and not partials[partials.size - 1].ring.is_prefix_of(ring) {
+    leads_to(partials[..partials.size - 1] + longer, ring)
+  }
+}

@@ -1,0 +1,197 @@
+// Finds every way to put pieces around a point. A ring is a list of indexes of pieces, clockwise.
+part proofs/rings
+
+// An angle in whole units. Two of them add up without overflow.
+pub type Units = Int where 0 <= it < 1 << 62
+
+// A wedge in whole numbers. `start` and `end` are equal where the lengths are.
+pub data Piece { angle: Units, start: Int, end: Int } where angle > 0
+
+pub spec fn total_angle(pieces: [Piece], ring: [Size]) -> Int {
+  claim result >= 0
+
+  ring.sum(index => if pieces.get(index) is some(piece) { piece.angle } else { 0 })
+}
+
+// Each piece starts at a side as long as the one that the piece before it ends at.
+pub spec fn is_chain(pieces: [Piece], ring: [Size]) -> Bool {
+  ring.size > 0
+    and every i in 0..ring.size { 0 <= ring[i] < pieces.size }
+    and every i in 1..ring.size { pieces[ring[i - 1]].end == pieces[ring[i]].start }
+}
+
+pub spec fn is_meeting(pieces: [Piece], turn: Int, ring: [Size]) -> Bool {
+  is_chain(pieces, ring)
+    and pieces[ring[ring.size - 1]].end == pieces[ring[0]].start
+    and total_angle(pieces, ring) == turn
+}
+
+pub spec fn rotated(ring: [Size], shift: Int) -> [Size] {
+  if 0 <= shift <= ring.size { ring[shift..] + ring[..shift] } else { ring }
+}
+
+// Of a ring's rotations, the one that sorts first stands for them all.
+pub spec fn sorts_first(ring: [Size]) -> Bool {
+  every shift in 0..ring.size { ring <= rotated(ring, shift) }
+}
+
+pub fn find(pieces: [Piece], turn: Units) -> Set<List<Size>> {
+  claim every ring in result { is_meeting(pieces, turn, ring) and sorts_first(ring) }
+  claim every ring: List<Size> {
+    if is_meeting(pieces, turn, ring) and sorts_first(ring) { result.has(ring) }
+  }
+
+  var found = Set<List<Size>>()
+  for first in 0..pieces.size {
+    invariant every ring in found { is_meeting(pieces, turn, ring) and sorts_first(ring) }
+    invariant every ring: List<Size> {
+      if is_meeting(pieces, turn, ring) and sorts_first(ring) and ring[0] < first {
+        found.has(ring)
+      }
+    }
+
+    found.add_all(find_from(pieces, turn, first))
+  }
+
+  found
+}
+
+// What's left to fill: an angle, and the side that the next piece has to start at.
+data Gap { angle: Units, side: Int }
+
+data Partial { ring: List<Size>, gap: Gap }
+
+// Finds the rings that start with `first`. A ring that sorts first has no lower index than that.
+fn find_from(pieces: [Piece], turn: Units, first: Size) -> Set<List<Size>> {
+  require first < pieces.size
+  claim every ring in result { is_wanted(pieces, turn, first, ring) }
+  claim every ring: List<Size> {
+    if is_wanted(pieces, turn, first, ring) { result.has(ring) }
+  }
+
+  var found = Set<List<Size>>()
+  proof first_piece_fits(pieces, turn, first)
+  if pieces[first].angle > turn { return found }
+
+  closed = Gap { angle: 0, side: pieces[first].start }
+  fillable = fillable_gaps(pieces, turn, first, closed)
+  opening = Gap { angle: turn - pieces[first].angle, side: pieces[first].end }
+  var pending: List<Partial> = [Partial { ring: [first], gap: opening }]
+  prove every ring: List<Size> {
+    if is_wanted(pieces, turn, first, ring) { pending[0].ring.is_prefix_of(ring) }
+  }
+
+  while not pending.is_empty() {
+    invariant every partial in pending { is_consistent(pieces, turn, first, partial) }
+    invariant every ring in found { is_wanted(pieces, turn, first, ring) }
+    invariant every ring: List<Size> {
+      if is_wanted(pieces, turn, first, ring) { found.has(ring) or leads_to(pending, ring) }
+    }
+
+    spec before = pending
+    partial = pending.remove(pending.size - 1)
+    if partial.gap == closed and is_first_rotation(partial.ring) { found.add(partial.ring) }
+    longer = extensions(pieces, turn, first, fillable, partial)
+    pending.extend(longer)
+    prove every ring: List<Size> {
+      if is_wanted(pieces, turn, first, ring) { found.has(ring) or leads_to(pending, ring) }
+    } by {
+      still_leads_to(before, longer, ring)
+    }
+  }
+
+  found
+}
+
+// Returns each way to lay one more piece and leave a gap that can be filled, last piece first.
+fn extensions(
+  pieces: [Piece],
+  turn: Units,
+  first: Size,
+  fillable: Set<Gap>,
+  partial: Partial,
+) -> List<Partial> {
+  proved require first < pieces.size and is_consistent(pieces, turn, first, partial)
+  proved require has_all_gaps(pieces, turn, first, fillable, pieces[first].start)
+  claim every longer in result { is_consistent(pieces, turn, first, longer) }
+  claim every ring: List<Size> {
+    if is_wanted(pieces, turn, first, ring)
+        and partial.ring.is_prefix_of(ring)
+        and ring != partial.ring {
+      leads_to(result, ring)
+    }
+  } by {
+    next_piece_fits(pieces, turn, first, fillable, partial, ring)
+  }
+
+  var found = List<Partial>()
+  for index in reverse first..pieces.size {
+    invariant every longer in found { is_consistent(pieces, turn, first, longer) }
+    invariant every tried in index..pieces.size {
+      if partial.gap.after(pieces[tried]) is some(gap) and fillable.has(gap) {
+        any longer in found { longer.ring == partial.ring + [tried] }
+      }
+    }
+
+    if partial.gap.after(pieces[index]) is some(gap) and fillable.has(gap) {
+      found.push(Partial { ring: partial.ring + [index], gap })
+    }
+  }
+
+  found
+}
+
+// Returns the gap that's left once the piece is laid, or none if it doesn't fit.
+fn Gap.after(self, piece: Piece) -> Gap? {
+  if piece.start != @side or piece.angle > @angle { return none }
+  Gap { angle: @angle - piece.angle, side: piece.end }
+}
+
+// Returns the gaps that some pieces can close, by working backward. Without this, a search among
+// thin pieces could spend years in dead ends.
+fn fillable_gaps(pieces: [Piece], turn: Units, first: Size, closed: Gap) -> Set<Gap> {
+  require closed.angle == 0
+  claim has_all_gaps(pieces, turn, first, result, closed.side)
+
+  var fillable = Set.of([closed]), gaps: List<Gap> = [closed], done = 0
+  while done < gaps.size {
+    invariant 0 <= done <= gaps.size and fillable.has(closed)
+    invariant every gap in fillable { gaps.has(gap) }
+    invariant every i in 0..done {
+      has_wider_gaps(pieces, turn, first, pieces.size, fillable, gaps[i])
+    }
+
+    gap = gaps[done]
+    for index in first..pieces.size {
+      invariant 0 <= done < gaps.size and gaps[done] == gap and fillable.has(closed)
+      invariant every known in fillable { gaps.has(known) }
+      invariant every i in 0..done {
+        has_wider_gaps(pieces, turn, first, pieces.size, fillable, gaps[i])
+      }
+
+      invariant has_wider_gaps(pieces, turn, first, index, fillable, gap)
+
+      piece = pieces[index]
+      if piece.end != gap.side or gap.angle + piece.angle > turn { continue }
+      wider = Gap { angle: gap.angle + piece.angle, side: piece.start }
+      if not fillable.has(wider) {
+        fillable.add(wider)
+        gaps.push(wider)
+      }
+    }
+
+    done += 1
+  }
+
+  fillable
+}
+
+fn is_first_rotation(ring: [Size]) -> Bool {
+  claim result == sorts_first(ring)
+
+  for shift in 1..ring.size {
+    if ring[shift..] + ring[..shift] < ring { return false }
+  }
+
+  true
+}

@@ -1,0 +1,41 @@
+fn piece(angle: Units, start: Int = 0, end: Int = 0) -> Piece { Piece { angle, start, end } }
+
+test "a rotation is listed once, and a mirror image separately" {
+  expect find([piece(3), piece(4), piece(5)], 12).keys()
+    == [[0, 0, 0, 0], [0, 1, 2], [0, 2, 1], [1, 1, 1]]
+}
+
+test "the last side has to match the first" {
+  expect find([piece(1, 0, 1), piece(1, 1, 0)], 3).is_empty()
+  expect find([piece(1, 0, 1), piece(1, 1, 0)], 4).keys() == [[0, 1, 0, 1]]
+}
+
+test "thin pieces that never close don't slow the search" {
+  expect find([piece(7), piece(14), piece(21)], 360).is_empty()
+}
+
+// Tries every sequence, and keeps the least rotation of each one that closes.
+fn by_brute_force(pieces: [Piece], turn: Int, ring: [Size], edit found: Set<List<Size>>) {
+  total = ring.sum(index => Int(pieces[index].angle))
+  if total < turn {
+    for index in 0..pieces.size { by_brute_force(pieces, turn, ring + [index], edit found) }
+  }
+
+  if total != turn { return }
+  for i, index in ring {
+    if pieces[index].end != pieces[ring[(i + 1) % ring.size]].start { return }
+  }
+
+  rotations = List.filled_by(ring.size, shift => ring[shift..] + ring[..shift])
+  found.add(rotations.sorted()[0])
+}
+
+type Small = Int where 1 <= it <= 6
+type FewPieces = List<(Small, Bool, Bool)> where it.size <= 5
+
+test "agrees with trying every sequence" (drawn: FewPieces, turn: Small) {
+  pieces = drawn.map(((angle, a, b)) => piece(angle, if a { 1 } else { 0 }, if b { 1 } else { 0 }))
+  var expected = Set<List<Size>>()
+  by_brute_force(pieces, turn, [], edit expected)
+  expect find(pieces, turn) == expected
+}
