@@ -31,11 +31,35 @@ pub spec fn rotated(ring: [Size], shift: Int) -> [Size] {
 }
 
 // Of a ring's rotations, the one that sorts first stands for them all.
-pub spec fn sorts_first(ring: [Size]) -> Bool {
+spec fn sorts_first(ring: [Size]) -> Bool {
   every shift in 0..ring.size { ring <= rotated(ring, shift) }
 }
 
 pub fn find(pieces: [Piece], turn: Units) -> Set<List<Size>> {
+  claim every ring in result { is_meeting(pieces, turn, ring) }
+
+  // Every meeting is listed, starting from one of its pieces.
+  claim every ring: List<Size> {
+    if is_meeting(pieces, turn, ring) {
+      any shift in 0..ring.size { result.has(rotated(ring, shift)) }
+    }
+  } by {
+    some_rotation_is_listed(pieces, turn, result, ring)
+  }
+
+  // No rotated copy is listed beside it.
+  claim every ring in result {
+    every shift in 0..ring.size {
+      if result.has(rotated(ring, shift)) { rotated(ring, shift) == ring }
+    }
+  } by {
+    one_rotation_sorts_first(ring)
+  }
+
+  find_first_rotations(pieces, turn)
+}
+
+fn find_first_rotations(pieces: [Piece], turn: Units) -> Set<List<Size>> {
   claim every ring in result { is_meeting(pieces, turn, ring) and sorts_first(ring) }
   claim every ring: List<Size> {
     if is_meeting(pieces, turn, ring) and sorts_first(ring) { result.has(ring) }

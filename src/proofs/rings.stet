@@ -128,3 +128,65 @@ proof fn still_leads_to(partials: [Partial], longer: [Partial], ring: [Size]) {
     leads_to(partials[..partials.size - 1] + longer, ring)
   }
 }
+
+proof fn rotations_add(ring: [Size], a: Int, b: Int) {
+  require 0 <= a < ring.size, 0 <= b < ring.size
+  claim rotated(rotated(ring, a), b)
+    == rotated(ring, if a + b < ring.size { a + b } else { a + b - ring.size })
+}
+
+proof fn one_rotation_sorts_first(ring: [Size]) {
+  require sorts_first(ring)
+  claim every shift in 0..ring.size {
+    if sorts_first(rotated(ring, shift)) { rotated(ring, shift) == ring }
+  } by {
+    if shift > 0 {
+      rotations_add(ring, shift, ring.size - shift)
+      prove rotated(ring, shift) <= rotated(rotated(ring, shift), ring.size - shift)
+      prove rotated(ring, shift) <= ring and ring <= rotated(ring, shift)
+    }
+  }
+}
+
+// Of the shifts below `count`, the one whose rotation sorts first.
+spec fn best_shift(ring: [Size], count: Int) -> Int {
+  decreases count
+  claim 0 <= result < max(count, 1)
+  claim every shift in 0..count { rotated(ring, result) <= rotated(ring, shift) }
+
+  if count <= 1 { return 0 }
+  earlier = best_shift(ring, count - 1)
+  if rotated(ring, earlier) <= rotated(ring, count - 1) { earlier } else { count - 1 }
+}
+
+proof fn rotation_still_meets(pieces: [Piece], turn: Int, ring: [Size], shift: Int) {
+  require is_meeting(pieces, turn, ring), 0 <= shift < ring.size
+  claim is_meeting(pieces, turn, rotated(ring, shift))
+
+  total_splits(pieces, ring, shift)
+}
+
+proof fn some_rotation_is_listed(
+  pieces: [Piece],
+  turn: Int,
+  listed: Set<List<Size>>,
+  ring: List<Size>,
+) {
+  require is_meeting(pieces, turn, ring), ring.size <= 1 << 48
+  require every other: List<Size> {
+    if is_meeting(pieces, turn, other) and sorts_first(other) { listed.has(other) }
+  }
+
+  claim any shift in 0..ring.size { listed.has(rotated(ring, shift)) }
+
+  best = best_shift(ring, ring.size)
+  rotation_still_meets(pieces, turn, ring, best)
+  prove every shift in 0..ring.size {
+    rotated(ring, best) <= rotated(rotated(ring, best), shift)
+  } by {
+    rotations_add(ring, best, shift)
+  }
+
+  prove sorts_first(rotated(ring, best))
+  prove listed.has(rotated(ring, best))
+}
