@@ -214,8 +214,10 @@ fn is_first_rotation(ring: [Size]) -> Bool {
   claim result == sorts_first(ring)
 
   for shift in 1..ring.size {
-    if ring[shift..] + ring[..shift] < ring { return false }
+    if rotate(ring, shift) < ring { return false }
   }
 
   true
 }
+
+pub fn rotate(ring: [Size], shift: Size) -> List<Size> { ring[shift..] + ring[..shift] }

@@ -16,3 +16,26 @@ pub const cross = "shape cross\nangles 1/4 3/8 3/4 3/8\nsides 1 1 1 1\nrepeat 4\
 pub fn half_triangle(mark: Str) -> Text {
   "shape half {mark}\nangles 1/4 1/6 1/12\nsides 1 2 1.732\n"
 }
+
+// Shapes with every sort of symmetry, for generated sets.
+pub table Sample | angles: Str               | sides: Str        | repeat: Int {
+  triangle       | "1/6"                     | "1"               | 3
+  square         | "1/4 1/4"                 | "1 1"             | 2
+  hexagon        | "1/3"                     | "1"               | 6
+  octagon        | "3/8"                     | "1"               | 8
+  brick          | "1/4 1/4"                 | "1 2"             | 2
+  diamond        | "1/6 1/3"                 | "1 1"             | 2
+  slant          | "1/6 1/3"                 | "1 2"             | 2
+  other_slant    | "1/6 1/3"                 | "2 1"             | 2
+  trapezoid      | "1/6 1/3 1/3 1/6"         | "1 1 1 2"         | 1
+  kite           | "1/4 1/6 1/4 1/3"         | "1.732 1.732 1 1" | 1
+  house          | "1/4 1/4 5/12 1/6 5/12"   | "1 1 1 1 1"       | 1
+  boot           | "1/4 1/4 1/3 1/6"         | "1.732 1 2 2"     | 1
+  elbow          | "1/4 1/4 3/4 1/4 1/4 1/4" | "1 1 1 1 2 2"     | 1
+  eight_star     | "1/4 5/8"                 | "1 1"             | 8
+}
+
+pub fn Sample.described(self, name: Str, is_one_sided: Bool) -> Text {
+  mark = if is_one_sided { "one-sided" } else { "" }
+  "shape {name} {mark}\nangles {@angles}\nsides {@sides}\nrepeat {@repeat}\n"
+}
