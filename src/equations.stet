@@ -1,0 +1,94 @@
+// The counting equations, and checks that settle whether an answer to them is right.
+//
+// Take one repeat of a floor, and count its tiles of each face and its meeting points of each sort.
+// Every corner is at exactly one meeting point. So for each kind of corner, the tiles supply just
+// as many as the meeting points use.
+import big { Integer }
+
+part proofs/equations
+
+// There's a column for each unknown count. It has the number of corners of each kind that one such
+// tile supplies, or minus the number that one such meeting point uses.
+pub data Equations { kind_count: Size, columns: List<List<Int>> }
+  where every column in columns { column.size == kind_count }
+
+pub spec fn dot(weights: [Int], values: [Integer]) -> Int {
+  range_list(0, weights.size).sum(i => weights[i] * value_at(values, i))
+}
+
+pub spec fn value_at(values: [Integer], i: Int) -> Int {
+  if 0 <= i < values.size { values[i].value() } else { 0 }
+}
+
+pub spec fn Equations.balance(self, counts: [Integer]) -> Bool {
+  counts.size == @columns.size
+    and every count in counts { count.value() >= 0 }
+    and every kind in 0..@kind_count { dot(@columns.map(column => column[kind]), counts) == 0 }
+}
+
+// A fraction that needn't be in its lowest terms.
+pub data Quotient { numerator: Integer, denominator: Integer }
+
+// Compares the share `part / whole` of some counts with a quotient. The sign is the answer.
+pub spec fn excess(part: [Int], whole: [Int], counts: [Integer], share: Quotient) -> Int {
+  share.denominator.value() * dot(part, counts) - share.numerator.value() * dot(whole, counts)
+}
+
+pub fn weighted_sum(weights: [Int], values: [Integer]) -> Integer {
+  require weights.size == values.size
+  claim result.value() == dot(weights, values)
+
+  var total = Integer.from_int(0)
+  for i, weight in weights {
+    invariant total.value() == range_list(0, i).sum(j => weights[j] * value_at(values, j))
+
+    if weight != 0 and not values[i].is_zero() { total = total.add(values[i].mul_int(weight)) }
+  }
+
+  total
+}
+
+pub fn Equations.are_solved_by(self, counts: [Integer]) -> Bool {
+  claim result == @balance(counts)
+
+  zero = Integer.from_int(0)
+  if counts.size != @columns.size or counts.any(count => count.compare(zero) < 0) { return false }
+  for kind in 0..@kind_count {
+    if not weighted_sum(@columns.map(column => column[kind]), counts).is_zero() { return false }
+  }
+
+  true
+}
+
+// Give each kind of corner some points. Where the corners balance, the columns' points total zero.
+// So if each column has at least as many points as it adds to the excess, no solution has an
+// excess.
+pub fn Equations.are_capped_by(
+  self,
+  points: [Integer],
+  part: [Int],
+  whole: [Int],
+  share: Quotient,
+) -> Bool {
+  require points.size == @kind_count, part.size == @columns.size, whole.size == @columns.size
+  claim if result {
+    every counts: List<Integer> {
+      if @balance(counts) { excess(part, whole, counts, share) <= 0 }
+    }
+  } by {
+    prove every counts: List<Integer> {
+      if @balance(counts) { excess(part, whole, counts, share) <= 0 }
+    } by {
+      points_cap_the_share(self, points, part, whole, share, counts)
+    }
+  }
+
+  for j, column in @columns {
+    invariant every i in 0..j { gain(part, whole, share, i) <= dot(@columns[i], points) }
+
+    added = share.denominator.mul_int(part[j]).sub(share.numerator.mul_int(whole[j]))
+    if added.compare(weighted_sum(column, points)) > 0 { return false }
+  }
+
+  true
+}
