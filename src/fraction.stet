@@ -60,6 +60,10 @@ pub fn Fraction.is_below(self, other: Fraction) -> Bool {
   @numerator.mul(other.denominator).compare(other.numerator.mul(@denominator)) < 0
 }
 
+pub fn Fraction.neg(self) -> Fraction {
+  Fraction { numerator: @numerator.neg(), denominator: @denominator }
+}
+
 pub fn Fraction.add(self, other: Fraction) -> Fraction {
   numerator = @numerator.mul(other.denominator).add(other.numerator.mul(@denominator))
   Fraction(numerator, @denominator.mul(other.denominator))

@@ -1,0 +1,140 @@
+// Finds the least and the greatest share that some unknowns can have, and checks each answer.
+import big { Integer }
+import ./equations { Equations, Quotient, dot, excess, weighted_sum }
+import ./fraction { Fraction, divide_exactly, gcd }
+import ./simplex { Simplex }
+
+// `whole` is 1 for each unknown that the shares are of, such as the tiles, and 0 for the rest.
+pub type Shares {
+  pub readonly equations: Equations,
+  pub readonly whole: List<Int>,
+  simplex: Simplex,
+}
+  claim @whole.size == @equations.columns.size
+
+// Either some solution has some of `whole`, or these points for each kind of corner show that none
+// has.
+pub type Outcome = solvable(Shares) | unsolvable(List<Integer>)
+
+pub spec fn has_none(equations: Equations, whole: [Int]) -> Bool {
+  every counts: List<Integer> {
+    if equations.balance(counts) { dot(whole, counts) <= 0 }
+  }
+}
+
+pub fn of(equations: Equations, whole: [Int]) -> Outcome {
+  require whole.size == equations.columns.size
+  claim if result is :unsolvable(_) { has_none(equations, whole) }
+  claim if result is :solvable(shares) { shares.equations == equations and shares.whole == whole }
+
+  var simplex = Simplex(equations, whole)
+  proposal = simplex.maximize(whole)
+  if weighted_sum(whole, proposal.counts).sign() > 0 {
+    return :solvable(Shares { equations, whole, simplex })
+  }
+
+  points = lowest_terms(proposal.points)
+  nothing = Quotient { numerator: Integer.from_int(0), denominator: Integer.from_int(1) }
+  if not equations.are_capped_by(points, whole, whole, nothing) {
+    panic("the solver's points hold")
+  }
+
+  :unsolvable(points)
+}
+
+// Divides the numbers by all that they have in common.
+pub fn lowest_terms(numbers: [Integer]) -> List<Integer> {
+  var common = Integer.from_int(0)
+  for number in numbers { common = gcd(common, number) }
+  if common.is_zero() { numbers } else { numbers.map(number => divide_exactly(number, common)) }
+}
+
+// One end of a range, with counts that reach it.
+pub data Extreme { share: Fraction, counts: List<Integer> }
+
+// Positive if `part` has more than that share of `whole` in these counts, and negative if less.
+pub spec fn above(part: [Int], whole: [Int], counts: [Integer], share: Fraction) -> Int {
+  share.denominator.value() * dot(part, counts) - share.numerator.value() * dot(whole, counts)
+}
+
+pub spec fn is_reached(equations: Equations, part: [Int], whole: [Int], extreme: Extreme) -> Bool {
+  equations.balance(extreme.counts)
+    and dot(whole, extreme.counts) > 0
+    and above(part, whole, extreme.counts, extreme.share) == 0
+}
+
+pub data Range { low: Fraction, high: Fraction }
+
+// No solution gives `part` a share outside the range.
+pub spec fn Range.bounds(self, equations: Equations, part: [Int], whole: [Int]) -> Bool {
+  every counts: List<Integer> {
+    if equations.balance(counts) {
+      above(part, whole, counts, @low) >= 0 and above(part, whole, counts, @high) <= 0
+    }
+  }
+}
+
+pub data Extremes { least: Extreme, greatest: Extreme }
+
+pub fn Extremes.range(self) -> Range { Range { low: @least.share, high: @greatest.share } }
+
+// `part` is 1 for some of the unknowns in `whole`, and 0 for the rest.
+pub fn Shares.extremes(edit self, part: [Int]) -> Extremes {
+  require part.size == @whole.size
+  claim @equations == old @equations and @whole == old @whole
+  claim result.range().bounds(@equations, part, @whole)
+  claim is_reached(@equations, part, @whole, result.least)
+  claim is_reached(@equations, part, @whole, result.greatest)
+
+  // The least goes first, since it's usually zero, as it is in the last answer.
+  negated = part.map(weight => -weight)
+  least = @maximize(negated)
+  greatest = @maximize(part)
+  prove every counts: List<Integer> { dot(negated, counts) == -dot(part, counts) } by {
+    negation_negates(part, negated, counts)
+  }
+
+  Extremes { least: Extreme { share: least.share.neg(), counts: least.counts }, greatest }
+}
+
+fn Shares.maximize(edit self, part: [Int]) -> Extreme {
+  require part.size == @whole.size
+  claim @equations == old @equations and @whole == old @whole
+  claim is_reached(@equations, part, @whole, result)
+  claim every counts: List<Integer> {
+    if @equations.balance(counts) { above(part, @whole, counts, result.share) <= 0 }
+  }
+
+  proposal = @simplex.maximize(part)
+  if not @equations.are_solved_by(proposal.counts) { panic("the solver's counts balance") }
+  best = Quotient {
+    numerator: weighted_sum(part, proposal.counts),
+    denominator: weighted_sum(@whole, proposal.counts),
+  }
+
+  if not @equations.are_capped_by(proposal.points, part, @whole, best) {
+    panic("the solver's points hold")
+  }
+
+  share = Fraction(best.numerator, best.denominator)
+  prove every counts: List<Integer> {
+    if excess(part, @whole, counts, best) <= 0 { above(part, @whole, counts, share) <= 0 }
+  } by {
+    reducing_keeps_the_cap(best, share, dot(part, counts), dot(@whole, counts))
+  }
+
+  Extreme { share, counts: proposal.counts }
+}
+
+proof fn negation_negates(part: [Int], negated: [Int], counts: [Integer]) {
+  require negated.size == part.size, every i in 0..part.size { negated[i] == -part[i] }
+  claim dot(negated, counts) == -dot(part, counts)
+}
+
+proof fn reducing_keeps_the_cap(cap: Quotient, reduced: Fraction, part: Int, whole: Int) {
+  require cap.denominator.value() > 0
+  require reduced.numerator.value() * cap.denominator.value()
+    == cap.numerator.value() * reduced.denominator.value()
+  require cap.denominator.value() * part <= cap.numerator.value() * whole
+  claim reduced.denominator.value() * part <= reduced.numerator.value() * whole
+}

@@ -1,0 +1,44 @@
+fn range_text(equations: Equations, part: [Int], whole: [Int]) -> Text {
+  match take of(equations, whole) {
+    :unsolvable(points) => "unsolvable {points}"
+    :solvable(found) => {
+      var shares = found
+      range = shares.extremes(part).range()
+      "{range.low} to {range.high}"
+    }
+  }
+}
+
+test "a square and an octagon" {
+  // The last two columns are the meeting points 4.8.8 and 4.4.4.4.
+  equations = Equations { kind_count: 2, columns: [[4, 0], [0, 8], [-1, -2], [-4, 0]] }
+  expect range_text(equations, [1, 0, 0, 0], [1, 1, 0, 0]) == "1/2 to 1"
+  expect range_text(equations, [0, 0, 0, 1], [0, 0, 1, 1]) == "0 to 1"
+}
+
+test "a tile whose corners can't be used in equal numbers" {
+  equations = Equations { kind_count: 2, columns: [[1, 1], [-1, -2]] }
+  expect range_text(equations, [1, 0], [1, 0]) == "unsolvable [2, -1]"
+}
+
+test "an equation that follows from the others does no harm" {
+  equations = Equations { kind_count: 3, columns: [[1, 1, 0], [0, 0, 3], [-1, -1, -1]] }
+  expect range_text(equations, [1, 0, 0], [1, 1, 0]) == "3/4 to 3/4"
+}
+
+type Count = Int where 0 <= it <= 3
+type Columns = List<[Count; 4]> where it.size <= 8
+
+// Each answer is checked as it's given, so this passes unless the solver is wrong or never ends.
+test "the solver's answers pass their checks" (tiles: Columns, meetings: Columns) {
+  columns = tiles.map(tile => tile.map(count => Int(count)))
+    + meetings.map(meeting => meeting.map(count => -count))
+  whole = List.filled_by(columns.size, j => if j < tiles.size { 1 } else { 0 })
+  :solvable(found) = of(Equations { kind_count: 4, columns }, whole) else return
+  var shares = found
+  for tile in 0..tiles.size {
+    range =
+      shares.extremes(List.filled_by(columns.size, j => if j == tile { 1 } else { 0 })).range()
+    expect not range.high.is_below(range.low) and not Fraction.of(1).is_below(range.high)
+  }
+}

@@ -1,0 +1,166 @@
+// The simplex method, in whole numbers. It only proposes answers, and src/shares.stet checks them.
+//
+// It solves the counting equations, with one more that says `whole` totals 1.
+import big { Integer }
+import ./equations { Equations }
+import ./fraction { divide_exactly }
+
+// A column's number in one row, if that isn't zero.
+data Entry { row: Size, value: Int }
+
+pub type Simplex {
+  columns: List<List<Entry>>,
+  // The column that each row is solved for. A row with none has a slack variable instead.
+  basis: List<Size?>,
+  // The inverse of the basis, times `scale`. That's the size of its determinant, so all is whole.
+  inverse: List<List<Integer>>,
+  scale: Integer,
+}
+
+// The best counts that were found, and points for each kind of corner to show that none are better.
+pub data Proposal { counts: List<Integer>, points: List<Integer> }
+
+pub fn Simplex.new(equations: Equations, whole: [Int]) -> Simplex {
+  row_count = equations.kind_count + 1
+  var simplex = Simplex {
+    columns: List.filled_by(whole.size, j => entries(equations.columns[j] + [whole[j]])),
+    basis: List.filled(row_count, none),
+    inverse: List.filled_by(row_count, i => {
+      List.filled_by(row_count, k => Integer.from_int(if i == k { 1 } else { 0 }))
+    }),
+    scale: Integer.from_int(1),
+  }
+
+  // The counting equations have no slack, so solve each for any column. One that has none follows
+  // from the others, and never takes part in a pivot.
+  for row in 0..equations.kind_count {
+    found =
+      simplex.columns.find_where(column => not product(simplex.inverse[row], column).is_zero())
+    if found is some(column) { simplex.pivot(row, column, simplex.in_basis(column)) }
+  }
+
+  simplex
+}
+
+fn entries(column: [Int]) -> List<Entry> {
+  List
+    .filled_by(column.size, row => Entry { row, value: column[row] })
+    .filter(entry => entry.value != 0)
+}
+
+fn product(row: [Integer], column: [Entry]) -> Integer {
+  var total = Integer.from_int(0)
+  for entry in column { total = total.add(row[entry.row].mul_int(entry.value)) }
+  total
+}
+
+// Maximizes the total of `part`, starting from the last answer. The first call has to pass `whole`,
+// which takes up the last row's slack if any solution can. Otherwise its counts are all zero.
+pub fn Simplex.maximize(edit self, part: [Int]) -> Proposal {
+  last_row = @basis.size - 1
+  start = List.filled_by(@basis.size, row => @basic_column(row))
+  loop {
+    prices = @prices(part)
+    if @most_profitable(part, prices) is some(column) {
+      direction = @in_basis(column)
+      @pivot(@first_to_run_out(direction, start), column, direction)
+      continue
+    }
+
+    var counts = List.filled(@columns.size, Integer.from_int(0))
+    for row, basic in @basis {
+      if basic is some(column) { counts[column] = @inverse[row][last_row] }
+    }
+
+    return Proposal { counts, points: copy prices[..last_row] }
+  }
+}
+
+fn Simplex.basic_column(self, row: Size) -> List<Entry> {
+  if @basis[row] is some(column) { @columns[column] } else { [Entry { row, value: 1 }] }
+}
+
+// Returns a column as a mix of the basis's columns.
+fn Simplex.in_basis(self, column: Size) -> List<Integer> {
+  @inverse.map(row => product(row, @columns[column]))
+}
+
+// Returns the price of each row at which the basis's columns break even.
+fn Simplex.prices(self, part: [Int]) -> List<Integer> {
+  var prices = List.filled(@basis.size, Integer.from_int(0))
+  for row, basic in @basis {
+    if basic is some(column) and part[column] != 0 {
+      for k, value in @inverse[row] { prices[k] = prices[k].add(value.mul_int(part[column])) }
+    }
+  }
+
+  prices
+}
+
+fn Simplex.most_profitable(self, part: [Int], prices: [Integer]) -> Size? {
+  var best: Size? = none, best_profit = Integer.from_int(0)
+  for j, column in @columns {
+    profit = @scale.mul_int(part[j]).sub(product(prices, column))
+    if profit.compare(best_profit) > 0 {
+      best = j
+      best_profit = profit
+    }
+  }
+
+  best
+}
+
+// Returns the row whose count first falls to zero in this direction. Nearly all counts are zero
+// already, so ties are the rule. They're broken as if a vanishing amount of each column in `start`
+// had been added, which keeps the method from cycling.
+fn Simplex.first_to_run_out(self, direction: [Integer], start: [List<Entry>]) -> Size {
+  var rows: List<Size> = List.filled_by(@basis.size, row => row)
+  rows.retain(row => direction[row].sign() > 0)
+  rows = @least_ratios(rows, direction, [Entry { row: @basis.size - 1, value: 1 }])
+  for column in start {
+    if rows.size > 1 { rows = @least_ratios(rows, direction, column) }
+  }
+
+  rows.first() else panic("a share has a limit")
+}
+
+// Returns the rows where the column is least in proportion to the direction.
+fn Simplex.least_ratios(self, rows: [Size], direction: [Integer], column: [Entry]) -> List<Size> {
+  var tied = List<Size>(), least = Integer.from_int(0)
+  for row in rows {
+    value = product(@inverse[row], column)
+    order = if tied.first() is some(best) {
+      value.mul(direction[best]).compare(least.mul(direction[row]))
+    } else {
+      -1
+    }
+
+    if order < 0 {
+      tied.clear()
+      least = value
+    }
+
+    if order <= 0 { tied.push(row) }
+  }
+
+  tied
+}
+
+// Solves a row for a new column, by Bareiss's method, whose divisions are exact.
+fn Simplex.pivot(edit self, row: Size, column: Size, direction: [Integer]) {
+  if direction[row].sign() < 0 {
+    for edit value in @inverse[row] { value = value.neg() }
+  }
+
+  scale = direction[row].abs()
+  pivot_row = copy @inverse[row]
+  for i in 0..@inverse.size {
+    if i == row { continue }
+    for k, edit value in @inverse[i] {
+      value = divide_exactly(value.mul(scale).sub(pivot_row[k].mul(direction[i])), @scale)
+    }
+  }
+
+  @basis[row] = column
+  @scale = scale
+}
