@@ -5,6 +5,7 @@ import cli
 import io
 import system
 import ./catalog { Catalog }
+import ./meetings { AnglesTooFine, Scale }
 import ./report
 import ./shape_file { Mistake }
 
@@ -25,7 +26,12 @@ fn read_catalog(file: cli.FileOrDash) -> Catalog {
 
 fn run(options: Options) -> u8 {
   catalog = read_catalog(options.file)
-  io.with_stdout(add => add(report.corners(catalog) + report.close_lengths(catalog)))
+  found = meetings.find(Scale(catalog.kinds))
+  io.with_stdout(add => {
+    add(report.corners(catalog) + report.close_lengths(catalog))
+    report.meeting_points(catalog, found, add)
+  })
+
   0
 }
 
@@ -35,6 +41,7 @@ fn main() -> u8 {
     message = match e {
       io.Error(error) => error.unquoted()
       Mistake(mistake) => mistake.located_in(options.file.text())
+      AnglesTooFine(_) => "the angles' common denominator has to be below 2^62"
     }
 
     io.report(exit_trouble, "tiles: {system.unquoted_line(message)}")

@@ -20,6 +20,24 @@ test "lists the kinds of corner" with scenarios {
   })
 }
 
+test "lists the meeting points" with scenarios {
+  with_tool(() => {
+    expect run_command("-", input: regular([3, 6])).stdout.contains("""
+      MEETING POINTS, each listed clockwise
+        3B (3 x 1/3)
+          p6.1 p6.1 p6.1
+        2A + 2B (2 x 1/6 + 2 x 1/3)
+          p3.1 p3.1 p6.1 p6.1
+          p3.1 p6.1 p3.1 p6.1
+        4A + B (4 x 1/6 + 1/3)
+          p3.1 p3.1 p3.1 p3.1 p6.1
+        6A (6 x 1/6)
+          p3.1 p3.1 p3.1 p3.1 p3.1 p3.1
+        Corners can meet in 5 ways.
+      """)
+  })
+}
+
 fn squares_of(side: Str) -> Text { regular([4]) + "shape b\nangles 1/4\nsides {side}\nrepeat 4" }
 
 test "warns of lengths that nearly match" with scenarios {
@@ -41,6 +59,8 @@ test "a file that can't be used gives 2, and no report" with scenarios {
     expect run_command("set") == trouble("set:2: expected `shape NAME` first")
     write_file("set", [0xff])
     expect run_command("set") == trouble("set: it isn't UTF-8 text")
+    expect run_command("-", input: regular([4294967291, 4294967279]))
+      == trouble("the angles' common denominator has to be below 2^62")
     expect run_command("").exit_code == 2
   })
 }

@@ -1,6 +1,7 @@
 // How the report spells kinds, corners and lengths.
 import ./catalog { Catalog, Corner }
 import ./fraction { Fraction }
+import ./meetings { Meeting }
 
 // Kinds are lettered as a spreadsheet's columns are: A to Z, and then AA.
 pub fn of_kind(index: Int) -> Text {
@@ -9,6 +10,17 @@ pub fn of_kind(index: Int) -> Text {
 }
 
 expect [0, 25, 26, 27, 702].map(of_kind) == ["A", "Z", "AA", "AB", "AAA"]
+
+// Writes a sorted list as a sum, such as "A + 2B". `times` goes between a count and its term.
+pub fn of_sum(kinds: [Size], times: Str, term: fn(Size) -> Text) -> Text {
+  terms = kinds.chunks_by(kind => kind).map(run => {
+    if run.size == 1 { term(run[0]) } else { "{run.size}{times}{term(run[0])}" }
+  })
+
+  terms.join(" + ")
+}
+
+pub fn of_meeting(meeting: Meeting) -> Text { of_sum(meeting.kinds, "", kind => of_kind(kind)) }
 
 pub const flipped_mark = "'"
 

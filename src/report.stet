@@ -2,6 +2,7 @@
 import unicode
 import ./catalog { Catalog }
 import ./fraction { Fraction }
+import ./meetings { Meeting }
 import ./names
 import ./outline
 
@@ -47,4 +48,22 @@ pub fn close_lengths(catalog: Catalog) -> Text {
   }
 
   text
+}
+
+// Passes on a line at a time, since a few shapes can meet in millions of ways.
+pub fn meeting_points<E>(catalog: Catalog, found: [Meeting], add: fn([u8]) fails E) {
+  add("\nMEETING POINTS, each listed clockwise\n")
+  var way_count = 0
+  for meeting in found {
+    angles = names.of_sum(meeting.kinds, " x ", kind => "{catalog.kinds[kind].wedge.angle}")
+    add("  {names.of_meeting(meeting)} ({angles})\n")
+    for ring in meeting.orders {
+      meetings.each_way(catalog.kinds, ring, way => {
+        add("    {way.map(corner => names.of_corner(catalog, corner)).join(" ")}\n")
+        way_count += 1
+      })
+    }
+  }
+
+  add("  Corners can meet in {way_count.with_noun("way", "ways")}.\n")
 }
