@@ -74,6 +74,17 @@ pub spec fn Range.bounds(self, equations: Equations, part: [Int], whole: [Int]) 
   }
 }
 
+// Both ends are reached, too.
+pub spec fn Range.is_exact(self, equations: Equations, part: [Int], whole: [Int]) -> Bool {
+  @bounds(equations, part, whole)
+    and any end: Extreme {
+      end.share == @low and is_reached(equations, part, whole, end)
+    }
+    and any end: Extreme {
+      end.share == @high and is_reached(equations, part, whole, end)
+    }
+}
+
 pub data Extremes { least: Extreme, greatest: Extreme }
 
 pub fn Extremes.range(self) -> Range { Range { low: @least.share, high: @greatest.share } }
@@ -82,7 +93,7 @@ pub fn Extremes.range(self) -> Range { Range { low: @least.share, high: @greates
 pub fn Shares.extremes(edit self, part: [Int]) -> Extremes {
   require part.size == @whole.size
   claim @equations == old @equations and @whole == old @whole
-  claim result.range().bounds(@equations, part, @whole)
+  claim result.range().is_exact(@equations, part, @whole)
   claim is_reached(@equations, part, @whole, result.least)
   claim is_reached(@equations, part, @whole, result.greatest)
 

@@ -1,0 +1,88 @@
+// Sets up the counting equations for a catalog, and draws conclusions from them.
+import big { Integer }
+import ./catalog { Catalog, Face, Kind }
+import ./equations { Equations }
+import ./meetings { Meeting }
+import ./shares { Range }
+
+// The unknowns are the number of tiles of each face, and then the number of each meeting point.
+pub type Counting {
+  pub readonly catalog: Catalog,
+  pub readonly meetings: List<Meeting>,
+  pub readonly equations: Equations,
+}
+  claim @equations.columns.size == @catalog.faces.size + @meetings.size
+
+pub fn Counting.new(take catalog: Catalog, take meetings: List<Meeting>) -> Counting {
+  kinds = catalog.kinds
+  supplied = catalog.faces.map(face => kinds.map(kind => corners_on(face, kind)))
+  used = meetings.map(
+    meeting => List.filled_by(kinds.size, kind => -meeting.kinds.count(each => each == kind))
+  )
+  equations = Equations { kind_count: kinds.size, columns: supplied + used }
+  Counting { catalog, meetings, equations }
+}
+
+fn corners_on(face: Face, kind: Kind) -> Int {
+  face.symmetry * kind.corners.count(corner => corner.face == face)
+}
+
+// Returns 1 for each unknown that counts a chosen face, and 0 for the rest.
+fn Counting.faces_where(self, is_chosen: fn(Face) -> Bool) -> List<Int> {
+  @catalog.faces.map(face => if is_chosen(face) { 1 } else { 0 }) + List.filled(@meetings.size, 0)
+}
+
+pub fn Counting.all_tiles(self) -> List<Int> { @faces_where(_ => true) }
+
+pub fn Counting.tiles_of(self, shape: Int) -> List<Int> {
+  @faces_where(face => face.shape == shape)
+}
+
+// There's no case for "can cover a floor", since counting can't show that.
+pub type Verdict =
+  | ruled_out(points: List<Integer>)  // for each kind of corner, to show why
+  | not_ruled_out(Proportions)
+
+pub data Proportions {
+  shapes: List<Range>,  // each shape's share of the tiles
+}
+
+pub fn Counting.verdict(self) -> Verdict {
+  claim if result is :ruled_out(_) { shares.has_none(@equations, @all_tiles()) }
+  claim if result is :not_ruled_out(proportions) {
+    proportions.shapes.size == @catalog.shapes.size and every shape, range in proportions.shapes {
+      range.is_exact(@equations, @tiles_of(shape), @all_tiles())
+    }
+  }
+
+  var of_tiles = match take shares.of(@equations, @all_tiles()) {
+    :unsolvable(points) => return :ruled_out(points)
+    :solvable(solver) => solver
+  }
+
+  var shapes = List<Range>()
+  for shape in 0..@catalog.shapes.size {
+    invariant of_tiles.equations == @equations and of_tiles.whole == @all_tiles()
+    invariant shapes.size == shape
+      and every done, range in shapes { range.is_exact(@equations, @tiles_of(done), @all_tiles()) }
+
+    shapes.push(of_tiles.extremes(@tiles_of(shape)).range())
+  }
+
+  :not_ruled_out(Proportions { shapes })
+}
+
+// Returns the positions of a shape's corners that are at no meeting point, whichever way up it
+// lies.
+pub fn Counting.stranded_corners(self, shape: Int) -> List<Size> {
+  var stranded = Set<Size>(), placed = Set<Size>()
+  for index, kind in @catalog.kinds {
+    is_placed = @meetings.any(meeting => meeting.kinds.has(index))
+    for corner in kind.corners {
+      if corner.face.shape != shape { continue }
+      if is_placed { placed.add(corner.position) } else { stranded.add(corner.position) }
+    }
+  }
+
+  stranded.difference(placed).keys().sorted()
+}

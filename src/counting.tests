@@ -1,0 +1,48 @@
+import ./meetings { Scale }
+import ./samples { catalog_of, cross, half_triangle, regular, star }
+
+fn counting_of(text: Str) -> Counting {
+  catalog = catalog_of(text)
+  Counting(catalog, meetings.find(Scale(catalog.kinds)))
+}
+
+fn proportions_of(text: Str) -> Proportions {
+  :not_ruled_out(proportions) = counting_of(text).verdict() else panic("it was ruled out")
+  proportions
+}
+
+fn shape_shares(text: Str) -> List<Text> {
+  proportions_of(text).shapes.map(range => "{range.low} to {range.high}")
+}
+
+test "known floors have their known proportions" {
+  expect shape_shares(regular([4, 8])) == ["1/2 to 1", "0 to 1/2"]
+  expect shape_shares(regular([3, 12])) == ["2/3 to 1", "0 to 1/3"]
+
+  // A star's notches take the shoulders of one cross, and its points can serve those of two more.
+  expect shape_shares(star + cross)[0] == "1/4 to 1/2"
+}
+
+test "a shape that no solution uses has a share of zero" {
+  expect shape_shares(regular([4, 5])) == ["1 to 1", "0 to 0"]
+}
+
+test "only the triangle, the square and the hexagon pass alone" {
+  n = each(3..=20)
+  expect (counting_of(regular([n])).verdict() is :not_ruled_out(_)) == [3, 4, 6].has(n)
+}
+
+test "pentagons and decagons pass, though they cover no floor" {
+  expect shape_shares(regular([5, 10])) == ["4/5 to 4/5", "1/5 to 1/5"]
+}
+
+test "any triangle or quadrilateral covers a floor without a flip" {
+  expect shape_shares(half_triangle("one-sided")) == ["1 to 1"]
+  expect shape_shares("shape dart one-sided\nangles 1/10 3/5 1/10 1/5\nsides 1 1 1.618 1.618")
+    == ["1 to 1"]
+}
+
+test "names the corners that fit nowhere" {
+  counting = counting_of(regular([4]) + star)
+  expect counting.stranded_corners(0) == [] and counting.stranded_corners(1) == [1]
+}
