@@ -5,6 +5,8 @@ import cli
 import io
 import system
 import ./catalog { Catalog }
+import ./counting { Counting }
+import ./findings
 import ./meetings { AnglesTooFine, Scale }
 import ./report
 import ./shape_file { Mistake }
@@ -16,6 +18,7 @@ data Options {
 
 Options is cli.Cli { file as "FILE" }
 
+const exit_ruled_out: u8 = 1
 const exit_trouble: u8 = 2
 
 fn read_catalog(file: cli.FileOrDash) -> Catalog {
@@ -26,13 +29,15 @@ fn read_catalog(file: cli.FileOrDash) -> Catalog {
 
 fn run(options: Options) -> u8 {
   catalog = read_catalog(options.file)
-  found = meetings.find(Scale(catalog.kinds))
+  counting = Counting(catalog, meetings.find(Scale(catalog.kinds)))
+  verdict = counting.verdict()
   io.with_stdout(add => {
     add(report.corners(catalog) + report.close_lengths(catalog))
-    report.meeting_points(catalog, found, add)
+    report.meeting_points(catalog, counting.meetings, add)
+    add(findings.text(counting, verdict))
   })
 
-  0
+  if verdict is :ruled_out(_) { exit_ruled_out } else { 0 }
 }
 
 fn main() -> u8 {

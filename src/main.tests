@@ -1,6 +1,6 @@
 // These tests run the real main on a simulated machine.
 import server/scenarios { CommandResult, run_command, write_file }
-import ./samples { half_triangle, regular }
+import ./samples { Sample, cross, half_triangle, regular, star }
 
 fn with_tool(scene: fn()) { scenarios.run(main, autostart: false, scene) }
 
@@ -35,6 +35,65 @@ test "lists the meeting points" with scenarios {
           p3.1 p3.1 p3.1 p3.1 p3.1 p3.1
         Corners can meet in 5 ways.
       """)
+  })
+}
+
+// Returns the exit code, and the report from the counting test on.
+fn findings_for(input: Str) -> (Int, Text) {
+  run = run_command("-", input: input)
+  (run.exit_code, run.stdout.cut_text("COUNTING TEST\n").1 else panic("there's no counting test"))
+}
+
+test "reports each shape's share, and a useless shape" with scenarios {
+  with_tool(() => {
+    (code, text) = findings_for(regular([4, 8, 5]))
+    expect code == 0
+    expect text.starts_with("""
+        shape  share of the tiles
+        p4     1/2 to 1            50.0% to 100.0%
+        p8     0 to 1/2            0.0% to 50.0%
+        p5     0                   0.0%
+        Useless: no repeating floor can use p5. No meeting point has p5.1.
+      """)
+    expect findings_for(regular([3]) + cross).1.contains(
+      "Useless: no repeating floor can use cross. The meeting points can't use up all its corners."
+    )
+  })
+}
+
+test "says why a set is ruled out" with scenarios {
+  with_tool(() => {
+    expect findings_for(regular([5]) + star)
+      == (
+        1,
+        """
+            No meeting point has p5.1.
+            No meeting point has star.2.
+
+          RULED OUT: these shapes can't cover a floor edge to edge.
+
+          """,
+      )
+    expect findings_for(cross)
+      == (
+        1,
+        """
+            Give each kind of corner a score: A = -2, B = 1, C = 2.
+            Every tile then totals more than 0, but no meeting point does.
+            So the meeting points can never use up the tiles' corners.
+
+          RULED OUT: these shapes can't cover a floor edge to edge.
+
+          """,
+      )
+  })
+}
+
+test "a pass is never presented as proof" (a: Sample, b: Sample) with scenarios {
+  with_tool(() => {
+    (code, text) = findings_for(a.described("a", true) + b.described("b", false))
+    expect (code == 0) == text.ends_with("That isn't proof that a tiling exists.\n")
+    expect (code == 1) == text.ends_with("can't cover a floor edge to edge.\n")
   })
 }
 

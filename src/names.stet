@@ -1,7 +1,8 @@
-// How the report spells kinds, corners and lengths.
+// How the report spells kinds, meeting points, corners, lengths and ranges.
 import ./catalog { Catalog, Corner }
 import ./fraction { Fraction }
 import ./meetings { Meeting }
+import ./shares { Range }
 
 // Kinds are lettered as a spreadsheet's columns are: A to Z, and then AA.
 pub fn of_kind(index: Int) -> Text {
@@ -36,4 +37,8 @@ pub fn of_length(catalog: Catalog, length: Fraction) -> Text {
   }
 
   panic("the length is a side's")
+}
+
+pub fn of_range(range: Range) -> Text {
+  if range.low == range.high { "{range.low}" } else { "{range.low} to {range.high}" }
 }

@@ -1,4 +1,4 @@
-// Words the parts of the report.
+// Words the report's lists of corners and meeting points.
 import unicode
 import ./catalog { Catalog }
 import ./fraction { Fraction }
@@ -6,7 +6,7 @@ import ./meetings { Meeting }
 import ./names
 import ./outline
 
-fn indented_table(rows: [List<Text>]) -> Text {
+pub fn indented_table(rows: [List<Text>]) -> Text {
   unicode.format_table(rows, []).lines().map(line => "  {line}\n").join("")
 }
 

@@ -1,0 +1,70 @@
+// Words what the counting test found.
+import big { Integer }
+import ./counting { Counting, Proportions, Verdict }
+import ./fraction { Fraction }
+import ./names
+import ./report { indented_table }
+import ./shares { Range }
+
+pub fn text(counting: Counting, verdict: Verdict) -> Text {
+  // Whatever else is said, the last word is one of these two.
+  claim result.ends_with(if verdict is :ruled_out(_) { ruled_out } else { not_ruled_out })
+
+  match verdict {
+    :ruled_out(points) => why_ruled_out(counting, points) + ruled_out
+    :not_ruled_out(proportions) => what_is_needed(counting, proportions) + not_ruled_out
+  }
+}
+
+const ruled_out = "\nRULED OUT: these shapes can't cover a floor edge to edge.\n"
+
+const not_ruled_out =
+  "\nNOT RULED OUT: the corners can balance. That isn't proof that a tiling exists.\n"
+
+const heading = "\nCOUNTING TEST\n"
+
+fn why_ruled_out(counting: Counting, points: [Integer]) -> Text {
+  reasons = List
+    .filled_by(counting.catalog.shapes.size, shape => stranded(counting, shape))
+    .filter_map(reason => reason)
+  if reasons.size == counting.catalog.shapes.size {
+    return heading + reasons.map(reason => "  {reason}.\n").join("")
+  }
+
+  scores = List.filled_by(points.size, kind => "{names.of_kind(kind)} = {points[kind]}")
+  heading
+    + "  Give each kind of corner a score: {scores.join(", ")}.\n"
+    + "  Every tile then totals more than 0, but no meeting point does.\n"
+    + "  So the meeting points can never use up the tiles' corners.\n"
+}
+
+// Says which of a shape's corners fit nowhere, if any.
+fn stranded(counting: Counting, shape: Int) -> Text? {
+  name = counting.catalog.shapes[shape].name
+  corners = counting.stranded_corners(shape).map(position => "{name}.{position + 1}")
+  if corners.is_empty() { none } else { "No meeting point has {corners.join(" or ")}" }
+}
+
+fn what_is_needed(counting: Counting, proportions: Proportions) -> Text {
+  var rows: List<List<Text>> = [["shape", "share of the tiles"]], useless = ""
+  for shape, range in proportions.shapes {
+    name = counting.catalog.shapes[shape].name
+    rows.push([name, names.of_range(range), percentages(range)])
+    if range.high.is_zero() {
+      reason = stranded(counting, shape) else "The meeting points can't use up all its corners"
+      useless.add("  Useless: no repeating floor can use {name}. {reason}.\n")
+    }
+  }
+
+  heading + indented_table(rows) + useless
+}
+
+fn percentages(range: Range) -> Text {
+  if range.low == range.high {
+    percentage(range.low)
+  } else {
+    "{percentage(range.low)} to {percentage(range.high)}"
+  }
+}
+
+fn percentage(share: Fraction) -> Text { "{(share.to_float() * 100.0).to_fixed(1)}%" }
