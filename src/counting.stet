@@ -3,6 +3,7 @@ import big { Integer }
 import ./catalog { Catalog, Face, Kind }
 import ./equations { Equations }
 import ./meetings { Meeting }
+import ./ratios { ForcedRatio }
 import ./shares { Range }
 
 // The unknowns are the number of tiles of each face, and then the number of each meeting point.
@@ -38,6 +39,10 @@ pub fn Counting.tiles_of(self, shape: Int) -> List<Int> {
   @faces_where(face => face.shape == shape)
 }
 
+pub fn Counting.tiles_of_either(self, first: Int, second: Int) -> List<Int> {
+  @faces_where(face => face.shape == first or face.shape == second)
+}
+
 // There's no case for "can cover a floor", since counting can't show that.
 pub type Verdict =
   | ruled_out(points: List<Integer>)  // for each kind of corner, to show why
@@ -45,6 +50,7 @@ pub type Verdict =
 
 pub data Proportions {
   shapes: List<Range>,  // each shape's share of the tiles
+  ratios: List<ForcedRatio>,
 }
 
 pub fn Counting.verdict(self) -> Verdict {
@@ -60,16 +66,18 @@ pub fn Counting.verdict(self) -> Verdict {
     :solvable(solver) => solver
   }
 
-  var shapes = List<Range>()
+  var shapes = List<Range>(), solutions = List<List<Integer>>()
   for shape in 0..@catalog.shapes.size {
     invariant of_tiles.equations == @equations and of_tiles.whole == @all_tiles()
     invariant shapes.size == shape
       and every done, range in shapes { range.is_exact(@equations, @tiles_of(done), @all_tiles()) }
 
-    shapes.push(of_tiles.extremes(@tiles_of(shape)).range())
+    extremes = of_tiles.extremes(@tiles_of(shape))
+    shapes.push(extremes.range())
+    solutions.push(extremes.greatest.counts)
   }
 
-  :not_ruled_out(Proportions { shapes })
+  :not_ruled_out(Proportions { shapes, ratios: ratios.find(self, solutions) })
 }
 
 // Returns the positions of a shape's corners that are at no meeting point, whichever way up it

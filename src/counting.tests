@@ -1,15 +1,4 @@
-import ./meetings { Scale }
-import ./samples { catalog_of, cross, half_triangle, regular, star }
-
-fn counting_of(text: Str) -> Counting {
-  catalog = catalog_of(text)
-  Counting(catalog, meetings.find(Scale(catalog.kinds)))
-}
-
-fn proportions_of(text: Str) -> Proportions {
-  :not_ruled_out(proportions) = counting_of(text).verdict() else panic("it was ruled out")
-  proportions
-}
+import ./samples { counting_of, cross, half_triangle, proportions_of, regular, star }
 
 fn shape_shares(text: Str) -> List<Text> {
   proportions_of(text).shapes.map(range => "{range.low} to {range.high}")

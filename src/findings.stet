@@ -3,6 +3,7 @@ import big { Integer }
 import ./counting { Counting, Proportions, Verdict }
 import ./fraction { Fraction }
 import ./names
+import ./ratios { ForcedRatio }
 import ./report { indented_table }
 import ./shares { Range }
 
@@ -56,7 +57,21 @@ fn what_is_needed(counting: Counting, proportions: Proportions) -> Text {
     }
   }
 
-  heading + indented_table(rows) + useless
+  heading + indented_table(rows) + useless + forced_ratios(counting, proportions.ratios)
+}
+
+fn forced_ratios(counting: Counting, found: [ForcedRatio]) -> Text {
+  if found.is_empty() and counting.catalog.shapes.size > 1 {
+    return "  No two shapes have a forced ratio.\n"
+  }
+
+  var lines = ""
+  for ratio in found {
+    shapes = ratio.shapes.map(shape => counting.catalog.shapes[shape].name).join(" : ")
+    lines.add("  Forced ratio: {shapes} = {ratio.counts.map(count => "{count}").join(" : ")}\n")
+  }
+
+  lines
 }
 
 fn percentages(range: Range) -> Text {

@@ -61,6 +61,13 @@ test "reports each shape's share, and a useless shape" with scenarios {
   })
 }
 
+test "reports forced ratios" with scenarios {
+  with_tool(() => {
+    expect findings_for(regular([5, 10])).1.contains("\n  Forced ratio: p5 : p10 = 4 : 1\n")
+    expect findings_for(regular([4, 8])).1.contains("\n  No two shapes have a forced ratio.\n")
+  })
+}
+
 test "says why a set is ruled out" with scenarios {
   with_tool(() => {
     expect findings_for(regular([5]) + star)

@@ -1,8 +1,20 @@
 // Shapes that several modules' tests share.
 import ./catalog { Catalog }
+import ./counting { Counting, Proportions }
+import ./meetings { Scale }
 import ./shape_file
 
 pub fn catalog_of(text: Str) -> Catalog { Catalog(shape_file.parse(text)) }
+
+pub fn counting_of(text: Str) -> Counting {
+  catalog = catalog_of(text)
+  Counting(catalog, meetings.find(Scale(catalog.kinds)))
+}
+
+pub fn proportions_of(text: Str) -> Proportions {
+  :not_ruled_out(proportions) = counting_of(text).verdict() else panic("it was ruled out")
+  proportions
+}
 
 // Returns regular polygons with sides of 1, each named for its number of corners.
 pub fn regular(corner_counts: [Int]) -> Text {
