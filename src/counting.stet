@@ -1,10 +1,10 @@
 // Sets up the counting equations for a catalog, and draws conclusions from them.
 import big { Integer }
 import ./catalog { Catalog, Face, Kind }
-import ./equations { Equations }
+import ./equations { Equations, weighted_sum }
 import ./meetings { Meeting }
 import ./ratios { ForcedRatio }
-import ./shares { Range }
+import ./shares { Range, lowest_terms }
 
 // The unknowns are the number of tiles of each face, and then the number of each meeting point.
 pub type Counting {
@@ -51,6 +51,7 @@ pub type Verdict =
 pub data Proportions {
   shapes: List<Range>,  // each shape's share of the tiles
   ratios: List<ForcedRatio>,
+  example: List<Integer>,  // one solution, which has every shape that isn't useless
 }
 
 pub fn Counting.verdict(self) -> Verdict {
@@ -60,6 +61,8 @@ pub fn Counting.verdict(self) -> Verdict {
       range.is_exact(@equations, @tiles_of(shape), @all_tiles())
     }
   }
+
+  claim if result is :not_ruled_out(proportions) { @equations.balance(proportions.example) }
 
   var of_tiles = match take shares.of(@equations, @all_tiles()) {
     :unsolvable(points) => return :ruled_out(points)
@@ -77,7 +80,28 @@ pub fn Counting.verdict(self) -> Verdict {
     solutions.push(extremes.greatest.counts)
   }
 
-  :not_ruled_out(Proportions { shapes, ratios: ratios.find(self, solutions) })
+  :not_ruled_out(Proportions {
+    shapes,
+    ratios: ratios.find(self, solutions),
+    example: @example(solutions),
+  })
+}
+
+// Adds up a solution for each shape that's still missing, which keeps the numbers small.
+fn Counting.example(self, solutions: [List<Integer>]) -> List<Integer> {
+  claim @equations.balance(result)
+
+  var total = List.filled(@equations.columns.size, Integer.from_int(0))
+  for shape, solution in solutions {
+    tiles = @tiles_of(shape)
+    if weighted_sum(tiles, total).is_zero() and not weighted_sum(tiles, solution).is_zero() {
+      for j, count in lowest_terms(solution) { total[j] = total[j].add(count) }
+    }
+  }
+
+  example = lowest_terms(total)
+  if not @equations.are_solved_by(example) { panic("solutions add up to a solution") }
+  example
 }
 
 // Returns the positions of a shape's corners that are at no meeting point, whichever way up it

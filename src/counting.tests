@@ -1,4 +1,4 @@
-import ./samples { counting_of, cross, half_triangle, proportions_of, regular, star }
+import ./samples { Sample, counting_of, cross, half_triangle, proportions_of, regular, star }
 
 fn shape_shares(text: Str) -> List<Text> {
   proportions_of(text).shapes.map(range => "{range.low} to {range.high}")
@@ -34,4 +34,36 @@ test "any triangle or quadrilateral covers a floor without a flip" {
 test "names the corners that fit nowhere" {
   counting = counting_of(regular([4]) + star)
   expect counting.stranded_corners(0) == [] and counting.stranded_corners(1) == [1]
+}
+
+// This recounts from the shapes as they were written, without the equations.
+test "the example has as many of each angle on tiles as at meeting points" (
+  a: Sample,
+  b: Sample,
+  c: Sample,
+) {
+  counting = counting_of(a.described("a", true) + b.described("b", false) + c.described("c", true))
+  :not_ruled_out(proportions) = counting.verdict() else return
+  counts = proportions.example.map(count => count.to_int() else panic("it's small"))
+  catalog = counting.catalog
+
+  var surplus = Map<Text, Int>(), is_used = List.filled(3, false)
+  for j, face in catalog.faces {
+    shape = catalog.shapes[face.shape]
+    for angle in shape.angles {
+      surplus.get_or_insert("{angle}", 0) += counts[j] * shape.repeat
+    }
+
+    if counts[j] > 0 { is_used[face.shape] = true }
+  }
+
+  for j, meeting in counting.meetings {
+    for kind in meeting.kinds {
+      surplus.get_or_insert("{catalog.kinds[kind].wedge.angle}", 0) -= counts[catalog.faces.size
+        + j]
+    }
+  }
+
+  expect surplus.all((_, count) => count == 0)
+  expect is_used == proportions.shapes.map(range => not range.high.is_zero())
 }

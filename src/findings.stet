@@ -57,7 +57,11 @@ fn what_is_needed(counting: Counting, proportions: Proportions) -> Text {
     }
   }
 
-  heading + indented_table(rows) + useless + forced_ratios(counting, proportions.ratios)
+  heading
+    + indented_table(rows)
+    + useless
+    + forced_ratios(counting, proportions.ratios)
+    + example(counting, proportions.example)
 }
 
 fn forced_ratios(counting: Counting, found: [ForcedRatio]) -> Text {
@@ -72,6 +76,24 @@ fn forced_ratios(counting: Counting, found: [ForcedRatio]) -> Text {
   }
 
   lines
+}
+
+fn example(counting: Counting, counts: [Integer]) -> Text {
+  faces = counting.catalog.faces
+  var rows = List<List<Text>>()
+  for j, count in counts {
+    if count.is_zero() { continue }
+    what = if faces.get(j) is some(face) {
+      name = counting.catalog.shapes[face.shape].name
+      if face.is_flipped { "{name}, flipped" } else { name }
+    } else {
+      "meeting point {names.of_meeting(counting.meetings[j - faces.size])}"
+    }
+
+    rows.push(["", "{count}", what])
+  }
+
+  "  For example, these counts balance:\n" + indented_table(rows)
 }
 
 fn percentages(range: Range) -> Text {

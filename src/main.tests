@@ -68,6 +68,18 @@ test "reports forced ratios" with scenarios {
   })
 }
 
+test "gives counts that balance" with scenarios {
+  with_tool(() => {
+    expect findings_for(regular([5, 10, 7])).1.contains("""
+        For example, these counts balance:
+          4   p5
+          1   p10
+          10  meeting point 2A + B
+
+      """)
+  })
+}
+
 test "says why a set is ruled out" with scenarios {
   with_tool(() => {
     expect findings_for(regular([5]) + star)
