@@ -43,6 +43,15 @@ pub fn Counting.tiles_of_either(self, first: Int, second: Int) -> List<Int> {
   @faces_where(face => face.shape == first or face.shape == second)
 }
 
+pub fn Counting.all_meetings(self) -> List<Int> {
+  List.filled(@catalog.faces.size, 0) + List.filled(@meetings.size, 1)
+}
+
+// Returns 1 for one unknown, and 0 for the rest.
+pub fn Counting.only(self, unknown: Int) -> List<Int> {
+  List.filled_by(@equations.columns.size, j => if j == unknown { 1 } else { 0 })
+}
+
 // There's no case for "can cover a floor", since counting can't show that.
 pub type Verdict =
   | ruled_out(points: List<Integer>)  // for each kind of corner, to show why
@@ -50,6 +59,7 @@ pub type Verdict =
 
 pub data Proportions {
   shapes: List<Range>,  // each shape's share of the tiles
+  useless_faces: List<Face>,
   ratios: List<ForcedRatio>,
   example: List<Integer>,  // one solution, which has every shape that isn't useless
 }
@@ -80,11 +90,44 @@ pub fn Counting.verdict(self) -> Verdict {
     solutions.push(extremes.greatest.counts)
   }
 
+  var useless_faces = List<Face>()
+  for j, face in @catalog.faces {
+    if of_tiles.extremes(@only(j)).greatest.share.is_zero() { useless_faces.push(face) }
+  }
+
   :not_ruled_out(Proportions {
+    useless_faces,
     shapes,
     ratios: ratios.find(self, solutions),
     example: @example(solutions),
   })
+}
+
+// Returns each meeting point's share of them all, or none if no solution has any.
+pub fn Counting.meeting_shares(self) -> List<Range>? {
+  claim if result is none { shares.has_none(@equations, @all_meetings()) }
+  claim if result is some(ranges) {
+    ranges.size == @meetings.size and every index, range in ranges {
+      range.is_exact(@equations, @only(@catalog.faces.size + index), @all_meetings())
+    }
+  }
+
+  var of_meetings = match take shares.of(@equations, @all_meetings()) {
+    :unsolvable(_) => return none
+    :solvable(solver) => solver
+  }
+
+  var ranges = List<Range>()
+  for index in 0..@meetings.size {
+    invariant of_meetings.equations == @equations and of_meetings.whole == @all_meetings()
+    invariant ranges.size == index and every done, range in ranges {
+      range.is_exact(@equations, @only(@catalog.faces.size + done), @all_meetings())
+    }
+
+    ranges.push(of_meetings.extremes(@only(@catalog.faces.size + index)).range())
+  }
+
+  ranges
 }
 
 // Adds up a solution for each shape that's still missing, which keeps the numbers small.

@@ -67,3 +67,11 @@ test "the example has as many of each angle on tiles as at meeting points" (
   expect surplus.all((_, count) => count == 0)
   expect is_used == proportions.shapes.map(range => not range.high.is_zero())
 }
+
+// With one cross for each star, the points number 4, 8, 0 and 2. With three, it's 12, 8, 8 and 0.
+test "meeting points have their shares" {
+  ranges = counting_of(star + cross).meeting_shares() else panic("stars and crosses cover a floor")
+  expect ranges.map(range => "{range.low} to {range.high}")
+    == ["2/7 to 3/7", "2/7 to 4/7", "0 to 2/7", "0 to 1/7"]
+  expect counting_of(cross).meeting_shares() is none
+}

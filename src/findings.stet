@@ -54,6 +54,10 @@ fn what_is_needed(counting: Counting, proportions: Proportions) -> Text {
     if range.high.is_zero() {
       reason = stranded(counting, shape) else "The meeting points can't use up all its corners"
       useless.add("  Useless: no repeating floor can use {name}. {reason}.\n")
+    } else if proportions.useless_faces.first_where(face => face.shape == shape) is some(face) {
+      useless.add(
+        "  A repeating floor can only use {name} {if face.is_flipped { "unflipped" } else { "flipped" }}.\n"
+      )
     }
   }
 

@@ -1,4 +1,4 @@
-// tiles FILE
+// tiles [--brief] FILE
 //
 // Reads a set of shapes, and prints the report on it.
 import cli
@@ -14,9 +14,10 @@ import ./shape_file { Mistake }
 // Finds which tile corners can meet in a full turn, and the proportions that a floor would need.
 data Options {
   file: cli.FileOrDash,  // the shapes, or - for standard input
+  brief: Bool,           // leave out the list of meeting points
 }
 
-Options is cli.Cli { file as "FILE" }
+Options is cli.Cli { file as "FILE", brief as "-b --brief" }
 
 const exit_ruled_out: u8 = 1
 const exit_trouble: u8 = 2
@@ -33,7 +34,7 @@ fn run(options: Options) -> u8 {
   verdict = counting.verdict()
   io.with_stdout(add => {
     add(report.corners(catalog) + report.close_lengths(catalog))
-    report.meeting_points(catalog, counting.meetings, add)
+    if not options.brief { report.meeting_points(counting, verdict, add) }
     add(findings.text(counting, verdict))
   })
 

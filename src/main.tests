@@ -24,17 +24,54 @@ test "lists the meeting points" with scenarios {
   with_tool(() => {
     expect run_command("-", input: regular([3, 6])).stdout.contains("""
       MEETING POINTS, each listed clockwise
-        3B (3 x 1/3)
+        3B (3 x 1/3): 0 to 1 of all meeting points
           p6.1 p6.1 p6.1
-        2A + 2B (2 x 1/6 + 2 x 1/3)
+        2A + 2B (2 x 1/6 + 2 x 1/3): 0 to 1 of all meeting points
           p3.1 p3.1 p6.1 p6.1
           p3.1 p6.1 p3.1 p6.1
-        4A + B (4 x 1/6 + 1/3)
+        4A + B (4 x 1/6 + 1/3): 0 to 1 of all meeting points
           p3.1 p3.1 p3.1 p3.1 p6.1
-        6A (6 x 1/6)
+        6A (6 x 1/6): 0 to 1 of all meeting points
           p3.1 p3.1 p3.1 p3.1 p3.1 p3.1
         Corners can meet in 5 ways.
       """)
+  })
+}
+
+test "marks the ways that no repeating floor has" with scenarios {
+  with_tool(() => {
+    report = run_command("-", input: regular([4]) + star).stdout
+    expect report.contains("""
+          p4.1 p4.1 p4.1 p4.1
+          p4.1 p4.1 p4.1 star.1 (in no repeating floor)
+
+      """)
+    expect run_command("-", input: cross).stdout
+      .contains("A + C (1/4 + 3/4): in no repeating floor\n")
+  })
+}
+
+// A tile with a lopsided notch, and a triangle that fills the notch if one of them is flipped.
+fn socket_and_plug(socket_mark: Str) -> Text {
+  "shape socket {socket_mark}\nangles 1/4 7/18 7/9 1/3 1/4 1/4 1/4\nsides 1 0.879 0.653 1 5 3 5\n"
+    + "shape plug one-sided\nangles 1/9 2/9 1/6\nsides 0.879 0.653 1\n"
+}
+
+test "a shape that only fits flipped is useless if it's one-sided" with scenarios {
+  with_tool(() => {
+    expect findings_for(socket_and_plug("")).1.contains("can only use socket flipped.")
+    expect findings_for(socket_and_plug("one-sided")).1.contains(
+      "Useless: no repeating floor can use socket. No meeting point has socket.2 or socket.3 or socket.4."
+    )
+  })
+}
+
+test "--brief leaves out only the meeting points" with scenarios {
+  with_tool(() => {
+    full = run_command("-", input: star + cross).stdout
+    before = full.cut_text("\nMEETING POINTS").0
+    after = full.cut_text(" ways.\n").1 else panic("there's no count of ways")
+    expect run_command("--brief -", input: star + cross) == CommandResult { stdout: before + after }
   })
 }
 

@@ -1,8 +1,9 @@
 // Words the report's lists of corners and meeting points.
 import unicode
 import ./catalog { Catalog }
+import ./counting { Counting, Verdict }
 import ./fraction { Fraction }
-import ./meetings { Meeting }
+import ./meetings
 import ./names
 import ./outline
 
@@ -51,15 +52,32 @@ pub fn close_lengths(catalog: Catalog) -> Text {
 }
 
 // Passes on a line at a time, since a few shapes can meet in millions of ways.
-pub fn meeting_points<E>(catalog: Catalog, found: [Meeting], add: fn([u8]) fails E) {
+pub fn meeting_points<E>(counting: Counting, verdict: Verdict, add: fn([u8]) fails E) {
+  catalog = counting.catalog
+  ranges = counting.meeting_shares()
+  useless_faces = if verdict is :not_ruled_out(proportions) {
+    proportions.useless_faces
+  } else {
+    catalog.faces
+  }
+
   add("\nMEETING POINTS, each listed clockwise\n")
   var way_count = 0
-  for meeting in found {
+  for index, meeting in counting.meetings {
     angles = names.of_sum(meeting.kinds, " x ", kind => "{catalog.kinds[kind].wedge.angle}")
-    add("  {names.of_meeting(meeting)} ({angles})\n")
+    share: Text? = if ranges is some(all) and not all[index].high.is_zero() {
+      names.of_range(all[index])
+    } else {
+      none
+    }
+
+    outlook = if share is some(range) { "{range} of all meeting points" } else { never_repeats }
+    add("  {names.of_meeting(meeting)} ({angles}): {outlook}\n")
     for ring in meeting.orders {
       meetings.each_way(catalog.kinds, ring, way => {
-        add("    {way.map(corner => names.of_corner(catalog, corner)).join(" ")}\n")
+        add("    {way.map(corner => names.of_corner(catalog, corner)).join(" ")}")
+        is_exception = share is not none and way.any(corner => useless_faces.has(corner.face))
+        add(if is_exception { " ({never_repeats})\n" } else { "\n" })
         way_count += 1
       })
     }
@@ -67,3 +85,5 @@ pub fn meeting_points<E>(catalog: Catalog, found: [Meeting], add: fn([u8]) fails
 
   add("  Corners can meet in {way_count.with_noun("way", "ways")}.\n")
 }
+
+const never_repeats = "in no repeating floor"
