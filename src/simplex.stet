@@ -61,7 +61,7 @@ pub fn Simplex.maximize(edit self, part: [Int]) -> Proposal {
   start = List.filled_by(@basis.size, row => @basic_column(row))
   loop {
     prices = @prices(part)
-    if @most_profitable(part, prices) is some(column) {
+    if @profitable(part, prices) is some(column) {
       direction = @in_basis(column)
       @pivot(@first_to_run_out(direction, start), column, direction)
       continue
@@ -97,11 +97,33 @@ fn Simplex.prices(self, part: [Int]) -> List<Integer> {
   prices
 }
 
-fn Simplex.most_profitable(self, part: [Int], prices: [Integer]) -> Size? {
-  var best: Size? = none, best_profit = Integer.from_int(0)
+// Returns a column that would raise the total. Floats find one far sooner than big numbers do, but
+// only exact arithmetic can say that it would, or that none would.
+fn Simplex.profitable(self, part: [Int], prices: [Integer]) -> Size? {
+  if @best_by_floats(part, prices) is some(guess) and @is_profitable(guess, part, prices) {
+    return guess
+  }
+
+  for column in 0..@columns.size {
+    if @is_profitable(column, part, prices) { return column }
+  }
+
+  none
+}
+
+fn Simplex.is_profitable(self, column: Size, part: [Int], prices: [Integer]) -> Bool {
+  @scale.mul_int(part[column]).compare(product(prices, @columns[column])) > 0
+}
+
+fn Simplex.best_by_floats(self, part: [Int], prices: [Integer]) -> Size? {
+  var estimates = List<F64>()
+  for price in prices { estimates.push(try price.divide_to_float(@scale)) }
+
+  var best: Size? = none, best_profit = 0.0
   for j, column in @columns {
-    profit = @scale.mul_int(part[j]).sub(product(prices, column))
-    if profit.compare(best_profit) > 0 {
+    var profit = F64(part[j])
+    for entry in column { profit -= estimates[entry.row] * F64(entry.value) }
+    if profit > best_profit {
       best = j
       best_profit = profit
     }
