@@ -1,4 +1,7 @@
-import ./samples { Sample, counting_of, cross, half_triangle, proportions_of, regular, star }
+import ./fraction { Fraction }
+import ./samples {
+  Sample, catalog_of, counting_of, cross, half_triangle, proportions_of, regular, star,
+}
 
 fn shape_shares(text: Str) -> List<Text> {
   proportions_of(text).shapes.map(range => "{range.low} to {range.high}")
@@ -74,4 +77,56 @@ test "meeting points have their shares" {
   expect ranges.map(range => "{range.low} to {range.high}")
     == ["2/7 to 3/7", "2/7 to 4/7", "0 to 2/7", "0 to 1/7"]
   expect counting_of(cross).meeting_shares() is none
+}
+
+// At a vertex of a uniform floor, each n-gon stands for 1/n of a tile.
+test "no Archimedean floor is denied, whatever other shape is on offer" {
+  floors: List<List<Int>> = [
+    [3, 3, 3, 3, 3, 3],
+    [4, 4, 4, 4],
+    [6, 6, 6],
+    [3, 3, 3, 3, 6],
+    [3, 3, 3, 4, 4],
+    [3, 4, 6, 4],
+    [3, 6, 3, 6],
+    [3, 12, 12],
+    [4, 6, 12],
+    [4, 8, 8],
+  ]
+  vertex = floors[each(0..10)]
+  polygons = Set.of(vertex).keys()
+  proportions = proportions_of(regular(polygons) + each(Sample.all).described("other", true))
+
+  tiles = polygons.map(n => vertex.count(other => other == n) * 24 / n)
+  for shape, count in tiles {
+    share = Fraction.of(count, tiles.sum())
+    range = proportions.shapes[shape]
+    expect not share.is_below(range.low) and not range.high.is_below(share)
+  }
+
+  for ratio in proportions.ratios {
+    expect lowest_terms(ratio.shapes.map(shape => Integer.from_int(tiles[shape]))) == ratio.counts
+  }
+}
+
+// Describes the mirror image of each shape, starting from another corner.
+fn mirrored(catalog: Catalog) -> Text {
+  var text = ""
+  for shape in catalog.shapes {
+    angles = (shape.angles[1..] + shape.angles[..1]).reversed().map(angle => "{angle}").join(" ")
+    sides = shape.sides.reversed().map(side => side.spelling).join(" ")
+    mark = if shape.is_one_sided { "one-sided" } else { "" }
+    text.add("shape {shape.name} {mark}\nangles {angles}\nsides {sides}\nrepeat {shape.repeat}\n")
+  }
+
+  text
+}
+
+fn outcome(text: Str) -> List<Range>? {
+  if counting_of(text).verdict() is :not_ruled_out(proportions) { proportions.shapes } else { none }
+}
+
+test "a whole set's mirror image has the same shares" (a: Sample, b: Sample, is_one_sided: Bool) {
+  text = a.described("a", true) + b.described("b", is_one_sided)
+  expect outcome(mirrored(catalog_of(text))) == outcome(text)
 }

@@ -22,6 +22,9 @@ Options is cli.Cli { file as "FILE", brief as "-b --brief" }
 const exit_ruled_out: u8 = 1
 const exit_trouble: u8 = 2
 
+// Each sort of meeting point is solved for in turn, which takes minutes once there are thousands.
+const slow_meeting_count = 1000
+
 fn read_catalog(file: cli.FileOrDash) -> Catalog {
   bytes = io.reader_or_stdin(file.path()).read_all()
   text = bytes.utf8() else fail Mistake { line: none, message: "it isn't UTF-8 text" }
@@ -31,6 +34,13 @@ fn read_catalog(file: cli.FileOrDash) -> Catalog {
 fn run(options: Options) -> u8 {
   catalog = read_catalog(options.file)
   counting = Counting(catalog, meetings.find(Scale(catalog.kinds)))
+  if not options.brief and counting.meetings.size > slow_meeting_count {
+    count = counting.meetings.size
+    Log.line(
+      "tiles: {count} sorts of meeting point may take long to list. --brief leaves them out."
+    )
+  }
+
   verdict = counting.verdict()
   io.with_stdout(add => {
     add(report.corners(catalog) + report.close_lengths(catalog))

@@ -48,3 +48,9 @@ test "the angles have to be a polygon's" {
   expect mistake_in("shape a\nangles 1/4\nsides 1\nrepeat 5")
     == "1: a: its angles total 5/4 of a turn, but with that many corners they must total 3/2"
 }
+
+test "a damaged file is read or refused, and never panics" (position: u16, inserted: Str, cut: u8) {
+  text = "shape a one-sided # note\nangles 1/4 0.625\nsides 1 1.5\nrepeat 8\n"
+  at = Int(position) % text.size
+  _ = mistake_in(text[..at] + inserted + text[min(at + Int(cut) % 4, text.size)..])
+}
