@@ -103,10 +103,6 @@ test "no Archimedean floor is denied, whatever other shape is on offer" {
     range = proportions.shapes[shape]
     expect not share.is_below(range.low) and not range.high.is_below(share)
   }
-
-  for ratio in proportions.ratios {
-    expect lowest_terms(ratio.shapes.map(shape => Integer.from_int(tiles[shape]))) == ratio.counts
-  }
 }
 
 // Describes the mirror image of each shape, starting from another corner.

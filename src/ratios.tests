@@ -21,3 +21,12 @@ test "a pair that only agrees in the solutions at hand isn't called forced" {
   one_of_each = [1, 1, 4, 0].map(count => Integer.from_int(count)).list()
   expect find(counting_of(regular([4, 8])), [one_of_each, one_of_each]).is_empty()
 }
+
+// In a grid of squares, each `bumps` has a `notches` on all four sides, and plain ones fill the
+// rest.
+test "a forced ratio is the one that a real floor has" {
+  bumps = "shape bumps\nangles 1/4 5/8 1/4 5/8\nsides 1 0.707 0.707 1\nrepeat 4\n"
+  notches = "shape notches\nangles 1/4 3/8 3/4 3/8 1/4\nsides 1 0.707 0.707 1 3\nrepeat 2\n"
+  plain = "shape plain\nangles 1/4\nsides 3\nrepeat 4\n"
+  expect ratios_of(bumps + notches + plain) == ["[0, 1] = [1, 2]"]
+}
