@@ -23,15 +23,15 @@ test "lists the kinds of corner" with scenarios {
 test "lists the meeting points" with scenarios {
   with_tool(() => {
     expect run_command("-", input: regular([3, 6])).stdout.contains("""
-      MEETING POINTS, each listed clockwise
-        3B (3 x 1/3): 0 to 1 of all meeting points
+      MEETING POINTS (each sort's share of them all, and then its ways, clockwise)
+        3B (3 x 1/3): share 0 to 1
           p6.1 p6.1 p6.1
-        2A + 2B (2 x 1/6 + 2 x 1/3): 0 to 1 of all meeting points
+        2A + 2B (2 x 1/6 + 2 x 1/3): share 0 to 1
           p3.1 p3.1 p6.1 p6.1
           p3.1 p6.1 p3.1 p6.1
-        4A + B (4 x 1/6 + 1/3): 0 to 1 of all meeting points
+        4A + B (4 x 1/6 + 1/3): share 0 to 1
           p3.1 p3.1 p3.1 p3.1 p6.1
-        6A (6 x 1/6): 0 to 1 of all meeting points
+        6A (6 x 1/6): share 0 to 1
           p3.1 p3.1 p3.1 p3.1 p3.1 p3.1
         Corners can meet in 5 ways.
       """)

@@ -61,7 +61,7 @@ pub fn meeting_points<E>(counting: Counting, verdict: Verdict, add: fn([u8]) fai
     catalog.faces
   }
 
-  add("\nMEETING POINTS, each listed clockwise\n")
+  add("\nMEETING POINTS (each sort's share of them all, and then its ways, clockwise)\n")
   var way_count = 0
   for index, meeting in counting.meetings {
     angles = names.of_sum(meeting.kinds, " x ", kind => "{catalog.kinds[kind].wedge.angle}")
@@ -71,7 +71,7 @@ pub fn meeting_points<E>(counting: Counting, verdict: Verdict, add: fn([u8]) fai
       none
     }
 
-    outlook = if share is some(range) { "{range} of all meeting points" } else { never_repeats }
+    outlook = if share is some(range) { "share {range}" } else { never_repeats }
     add("  {names.of_meeting(meeting)} ({angles}): {outlook}\n")
     for ring in meeting.orders {
       meetings.each_way(catalog.kinds, ring, way => {
