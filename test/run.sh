@@ -1,0 +1,42 @@
+#!/bin/sh
+# Runs the built program, $PROGRAM, on the examples and on a large set.
+set -eu
+examples=$(dirname "$0")/../examples
+
+# Runs the program, saves what it prints in the files out and err, and checks its exit code.
+expect_exit() {
+  expected=$1
+  shift
+  code=0
+  "$PROGRAM" "$@" > out 2> err || code=$?
+  [ "$code" = "$expected" ] || { echo "$*: exited with $code, not $expected: $(cat err)"; exit 1; }
+}
+
+expect_text() {
+  grep -qF -- "$2" "$1" || { echo "expected '$2' in $1, but it ends: $(tail "$1")"; exit 1; }
+}
+
+expect_exit 0 "$examples/courtyard.tiles"
+expect_text out 'Corners can meet in 18 ways.'
+expect_text out 'no repeating floor can use pentagon'
+
+expect_exit 0 --brief - < "$examples/false-hope.tiles"
+expect_text out 'Forced ratio: pentagon : decagon = 4 : 1'
+expect_text out "That isn't proof that a tiling exists."
+
+printf 'shape octagon\nangles 3/8\nsides 1\nrepeat 8\n' > octagon
+expect_exit 1 octagon
+expect_text out "can't cover a floor edge to edge"
+
+expect_exit 2 missing
+expect_text err 'no such file or folder'
+
+# The six rhombuses of a 24-fold pattern have an angle for each multiple of 1/24 below 1/2. So their
+# ways are the necklaces of numbers from 1 to 11 that total 24, of which there are 695,155.
+for k in 1 2 3 4 5 6; do
+  printf 'shape r%d\nangles %d/24 %d/24\nsides 1 1\nrepeat 2\n' "$k" "$k" $((12 - k))
+done > rhombuses
+expect_exit 0 rhombuses
+expect_text out 'Corners can meet in 695,155 ways.'
+expect_text err '--brief leaves them out'
+[ "$(grep '^    r' out | sort -u | wc -l)" = 695155 ]
