@@ -12,3 +12,13 @@
 4. I'm never told that a set can't cover a floor, that a shape is useless or that a ratio is forced, if some floor would show otherwise.
 5. Every proportion is exact, and each end of a range really solves the equations.
 6. Passing the counting test is never presented as proof that a tiling exists.
+
+## Other rules
+- A shape is refused if it has fewer than 3 corners, if its angles don't total a polygon's, if its outline crosses itself, or if it misses closing by more than 1% of its perimeter.
+- Two different lengths within about 2% of each other get a warning.
+- Two shapes with the same outline and different names stay apart, as two colors would.
+- A shape that's its own mirror image is never shown flipped, since that changes nothing.
+- A shape's share counts its flipped and unflipped tiles together. The report says if only one of those can be used.
+- A useless shape is in no forced ratio.
+- The angles' common denominator has to be below 2^62, and `repeat` below 2^32.
+- With over 1,000 sorts of meeting point, a line on standard error suggests `--brief`.
