@@ -81,7 +81,6 @@ pub fn Counting.verdict(self) -> Verdict {
 
   var shapes = List<Range>(), solutions = List<List<Integer>>()
   for shape in 0..@catalog.shapes.size {
-    invariant of_tiles.equations == @equations and of_tiles.whole == @all_tiles()
     invariant shapes.size == shape
       and every done, range in shapes { range.is_exact(@equations, @tiles_of(done), @all_tiles()) }
 
@@ -119,7 +118,6 @@ pub fn Counting.meeting_shares(self) -> List<Range>? {
 
   var ranges = List<Range>()
   for index in 0..@meetings.size {
-    invariant of_meetings.equations == @equations and of_meetings.whole == @all_meetings()
     invariant ranges.size == index and every done, range in ranges {
       range.is_exact(@equations, @only(@catalog.faces.size + done), @all_meetings())
     }

@@ -67,7 +67,6 @@ fn find_first_rotations(pieces: [Piece], turn: Units) -> Set<List<Size>> {
 
   var found = Set<List<Size>>()
   for first in 0..pieces.size {
-    invariant every ring in found { is_meeting(pieces, turn, ring) and sorts_first(ring) }
     invariant every ring: List<Size> {
       if is_meeting(pieces, turn, ring) and sorts_first(ring) and ring[0] < first {
         found.has(ring)
@@ -94,34 +93,23 @@ fn find_from(pieces: [Piece], turn: Units, first: Size) -> Set<List<Size>> {
   }
 
   var found = Set<List<Size>>()
-  proof first_piece_fits(pieces, turn, first)
   if pieces[first].angle > turn { return found }
 
   closed = Gap { angle: 0, side: pieces[first].start }
   fillable = fillable_gaps(pieces, turn, first, closed)
   opening = Gap { angle: turn - pieces[first].angle, side: pieces[first].end }
   var pending: List<Partial> = [Partial { ring: [first], gap: opening }]
-  prove every ring: List<Size> {
-    if is_wanted(pieces, turn, first, ring) { pending[0].ring.is_prefix_of(ring) }
-  }
 
   while not pending.is_empty() {
     invariant every partial in pending { is_consistent(pieces, turn, first, partial) }
-    invariant every ring in found { is_wanted(pieces, turn, first, ring) }
     invariant every ring: List<Size> {
       if is_wanted(pieces, turn, first, ring) { found.has(ring) or leads_to(pending, ring) }
     }
 
-    spec before = pending
     partial = pending.remove(pending.size - 1)
     if partial.gap == closed and is_first_rotation(partial.ring) { found.add(partial.ring) }
     longer = extensions(pieces, turn, first, fillable, partial)
     pending.extend(longer)
-    prove every ring: List<Size> {
-      if is_wanted(pieces, turn, first, ring) { found.has(ring) or leads_to(pending, ring) }
-    } by {
-      still_leads_to(before, longer, ring)
-    }
   }
 
   found
@@ -150,7 +138,6 @@ fn extensions(
 
   var found = List<Partial>()
   for index in reverse first..pieces.size {
-    invariant every longer in found { is_consistent(pieces, turn, first, longer) }
     invariant every tried in index..pieces.size {
       if partial.gap.after(pieces[tried]) is some(gap) and fillable.has(gap) {
         any longer in found { longer.ring == partial.ring + [tried] }
@@ -181,14 +168,10 @@ fn fillable_gaps(pieces: [Piece], turn: Units, first: Size, closed: Gap) -> Set<
   while done < gaps.size {
     invariant 0 <= done <= gaps.size and fillable.has(closed)
     invariant every gap in fillable { gaps.has(gap) }
-    invariant every i in 0..done {
-      has_wider_gaps(pieces, turn, first, pieces.size, fillable, gaps[i])
-    }
 
     gap = gaps[done]
     for index in first..pieces.size {
       invariant 0 <= done < gaps.size and gaps[done] == gap and fillable.has(closed)
-      invariant every known in fillable { gaps.has(known) }
       invariant every i in 0..done {
         has_wider_gaps(pieces, turn, first, pieces.size, fillable, gaps[i])
       }

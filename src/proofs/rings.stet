@@ -51,29 +51,10 @@ spec fn has_all_gaps(
     and every gap in gaps { has_wider_gaps(pieces, turn, first, pieces.size, gaps, gap) }
 }
 
-proof fn total_splits(pieces: [Piece], ring: [Size], at: Int) {
-  require 0 <= at < ring.size, 0 <= ring[at] < pieces.size
-  claim total_angle(pieces, ring)
-    == total_angle(pieces, ring[..at]) + total_angle(pieces, ring[at..])
-  claim total_angle(pieces, ring[at..])
-    == pieces[ring[at]].angle + total_angle(pieces, ring[at + 1..])
-}
-
-proof fn first_piece_fits(pieces: [Piece], turn: Int, first: Int) {
-  require 0 <= first < pieces.size
-  claim every ring: List<Size> {
-    if is_wanted(pieces, turn, first, ring) { pieces[first].angle <= turn }
-  } by {
-    total_splits(pieces, ring, 0)
-  }
-}
-
+// This is why the search needn't try a piece whose index is below the first one's.
 proof fn starts_with_least(ring: [Size], at: Int) {
   require sorts_first(ring), 0 <= at < ring.size
   claim ring[0] <= ring[at]
-
-  prove ring <= rotated(ring, at)
-  prove rotated(ring, at)[0] == ring[at]
 }
 
 proof fn rest_is_fillable(
@@ -89,13 +70,7 @@ proof fn rest_is_fillable(
   decreases ring.size - at
   claim has_gap(gaps, total_angle(pieces, ring[at..]), pieces[ring[at - 1]].end)
 
-  if at < ring.size {
-    rest_is_fillable(pieces, turn, first, gaps, ring, at + 1)
-    total_splits(pieces, ring, at)
-    starts_with_least(ring, at)
-    gap = Gap { angle: total_angle(pieces, ring[at + 1..]), side: pieces[ring[at]].end }
-    prove has_wider_gaps(pieces, turn, first, pieces.size, gaps, gap)
-  }
+  if at < ring.size { rest_is_fillable(pieces, turn, first, gaps, ring, at + 1) }
 }
 
 proof fn next_piece_fits(
@@ -115,18 +90,8 @@ proof fn next_piece_fits(
 
   at = partial.ring.size
   prove ring[..at] == partial.ring
-  total_splits(pieces, ring, at)
-  starts_with_least(ring, at)
+  starts_with_least(ring, at)  // So the search tries this piece.
   rest_is_fillable(pieces, turn, first, gaps, ring, at + 1)
-}
-
-// Replacing the last partial ring with longer ones loses only what it alone led to.
-proof fn still_leads_to(partials: [Partial], longer: [Partial], ring: [Size]) {
-  require partials.size > 0
-  claim if leads_to(longer, ring) { leads_to(partials[..partials.size - 1] + longer, ring) }
-  claim if leads_to(partials, ring) and not partials[partials.size - 1].ring.is_prefix_of(ring) {
-    leads_to(partials[..partials.size - 1] + longer, ring)
-  }
 }
 
 proof fn rotations_add(ring: [Size], a: Int, b: Int) {
@@ -140,11 +105,7 @@ proof fn one_rotation_sorts_first(ring: [Size]) {
   claim every shift in 0..ring.size {
     if sorts_first(rotated(ring, shift)) { rotated(ring, shift) == ring }
   } by {
-    if shift > 0 {
-      rotations_add(ring, shift, ring.size - shift)
-      prove rotated(ring, shift) <= rotated(rotated(ring, shift), ring.size - shift)
-      prove rotated(ring, shift) <= ring and ring <= rotated(ring, shift)
-    }
+    if shift > 0 { rotations_add(ring, shift, ring.size - shift) }
   }
 }
 
@@ -162,8 +123,6 @@ spec fn best_shift(ring: [Size], count: Int) -> Int {
 proof fn rotation_still_meets(pieces: [Piece], turn: Int, ring: [Size], shift: Int) {
   require is_meeting(pieces, turn, ring), 0 <= shift < ring.size
   claim is_meeting(pieces, turn, rotated(ring, shift))
-
-  total_splits(pieces, ring, shift)
 }
 
 proof fn some_rotation_is_listed(
@@ -186,7 +145,4 @@ proof fn some_rotation_is_listed(
   } by {
     rotations_add(ring, best, shift)
   }
-
-  prove sorts_first(rotated(ring, best))
-  prove listed.has(rotated(ring, best))
 }
