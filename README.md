@@ -53,18 +53,18 @@ All of this is about a floor that could go on without end. A "useless" shape may
 **Proved**
 - The search finds just the rings of corner kinds whose angles total exactly one turn and whose touching sides match. It misses none, and gives each in one rotation only.
 - No corner of a flipped one-sided tile is ever on offer, and each corner that is has its tile's own angle and sides.
-- The report's last section always ends with one of two fixed verdicts, and the one for a pass says that it isn't proof.
+- The report's last section always ends with the fixed sentence for its verdict. That the one for a pass says it isn't proof is tested.
 
 **Checked on every run, by checks that are proved.** The solver isn't proved, and the program panics sooner than print an answer that fails these.
 - A set is ruled out only if the equations have no solution with any tiles.
 - No solution lies outside a shape's or a meeting point's range, and a solution reaches each end.
-- Two shapes are put in a forced ratio only if it's the same in every solution.
+- The ratio of a pair of shapes is confirmed as forced only if it's the same in every solution.
 - The example counts solve the equations.
 
 **Only tested**
 - Reading the file, checking outlines, and finding each tile's symmetries and all of its corners.
 - Filling each ring with named corners, once for each way. That's compared with laying every tile in every position.
-- Setting up the equations, finding all the forced ratios and their numbers, marking what no repeating floor has, and the wording. Known floors, such as the Archimedean ones, have to be allowed.
+- Setting up the equations, choosing the pairs to confirm, gathering them into the printed ratios, marking what no repeating floor has, and the wording. Known floors, such as the Archimedean ones, have to be allowed.
 
 ## Speed
 A set of 13 zellige shapes that meet in 180,000 ways takes under a second. Thin corners and shared side lengths make the work grow exponentially, and there's no limit on it. The six rhombuses of a 24-fold pattern (695,155 ways) take 5 s and 270 MB, and those of a 32-fold one would need some 50 GB, even with `--brief`. Fifteen scalene triangles with shared lengths took 10 s with `--brief`, and their full report was stopped after 200 s.
