@@ -10,7 +10,7 @@ pub fn Mistake.located_in(self, file: Str) -> Text {
 }
 
 // A line that has words in it, apart from its comment.
-data Line { number: Int, keyword: Text, values: List<Text> }
+data Line { number: Int, content: Text, keyword: Text, values: List<Text> }
 
 fn Line.mistake(self, take message: Text) -> Mistake { Mistake { line: @number, message } }
 
@@ -36,7 +36,7 @@ fn blocks(text: Str) -> List<List<Line>> {
   for index, content in text.trim_prefix("\u{feff}").lines() {
     words: List<Text> = content.cut('#').0.words().map(word => Text(word))
     keyword = words.first() else continue
-    line = Line { number: index + 1, keyword, values: copy words[1..] }
+    line = Line { number: index + 1, content, keyword, values: copy words[1..] }
     if keyword == "shape" { found.push([]) }
     edit block = found.last() else fail line.mistake("expected `shape NAME` first")
     block.push(line)
@@ -82,7 +82,21 @@ fn parse_heading(line: Line) -> (Text, Bool) {
     fail line.mistake("a name can't have control characters")
   }
 
+  if not is_one_sided and mentions_mark(line.content) {
+    fail line.mistake("`one-sided` needs a plain space before it, and a name can't have a #")
+  }
+
   (name, is_one_sided)
+}
+
+// Also finds a mark that's stuck to the name, or that a # in the name has made part of a comment.
+fn mentions_mark(content: Str) -> Bool {
+  for word in content.words() {
+    if word.starts_with("#") { break }
+    if word.contains("one-sided") { return true }
+  }
+
+  false
 }
 
 fn parse_angle(line: Line, word: Str) -> Angle {

@@ -34,6 +34,17 @@ test "a misspelled one-sided mark is never ignored" {
     == "1: expected `shape NAME` or `shape NAME one-sided`, with a name of one word"
 }
 
+test "a one-sided mark isn't lost in the name, or behind a # in the name" {
+  expect mistake_in("shape {each("a#2 one-sided", "a\u{a0}one-sided", "a,one-sided")}")
+    == "1: `one-sided` needs a plain space before it, and a name can't have a #"
+}
+
+test "a comment on a shape's line doesn't change its mark" {
+  square = "\nangles 1/4\nsides 1\nrepeat 4"
+  expect not parse("shape a{each("#note", " # not one-sided")}{square}")[0].is_one_sided
+  expect parse("shape a one-sided{each("#note", " # glazed")}{square}")[0].is_one_sided
+}
+
 test "a number out of range is refused" {
   angle = each("0", "1", "90", "-1/4", "1/0")
   expect mistake_in("shape a\nangles {angle}").starts_with("2: `{angle}` isn't an angle")
