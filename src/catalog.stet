@@ -1,12 +1,8 @@
 // Lists the different corners that a set of shapes offers, and sorts them into kinds.
-import ./fraction { Fraction }
-import ./shapes { Angle, Shape }
+import ./shapes { Shape }
+import ./tiles { Laid, Wedge, further, is_on_offer, look_alike, view, wedge_of }
 
-// All that decides where a corner fits. Going clockwise around the meeting point, the corner starts
-// at a side of one length and ends at a side of another.
-pub data Wedge { angle: Angle, start: Fraction, end: Fraction }
-
-pub fn Wedge.mirrored(self) -> Wedge { Wedge { angle: @angle, start: @end, end: @start } }
+part proofs/catalog
 
 // A shape lying one way up. The tile looks the same after `period` corners, and has `symmetry` such
 // stretches, so only its first `period` corners are told apart.
@@ -14,6 +10,10 @@ pub data Face { shape: Size, is_flipped: Bool, period: Size, symmetry: Int }
 
 // `position` is an index into the shape's angles.
 pub data Corner { face: Face, position: Size }
+
+pub spec fn Corner.laid(self) -> Laid {
+  Laid { shape: @face.shape, is_flipped: @face.is_flipped, position: @position }
+}
 
 // The corners that have the same wedge, and so can stand in for each other at a meeting point.
 pub data Kind { wedge: Wedge, corners: List<Corner> }
@@ -31,44 +31,121 @@ pub type Catalog {
     }
   }
 
+  claim has_every_corner(@shapes, @kinds)
+  claim has_no_copies(@shapes, @kinds)
+  claim are_distinct(@kinds)
+
+// However a tile may be laid, some corner in the catalog looks just like it.
+pub spec fn has_every_corner(shapes: [Shape], kinds: [Kind]) -> Bool {
+  opaque
+  every laid: Laid {
+    if is_on_offer(shapes, laid) {
+      any kind in kinds {
+        any corner in kind.corners { look_alike(shapes, corner.laid(), laid) }
+      }
+    }
+  }
+}
+
+// No two corners in the catalog look alike.
+pub spec fn has_no_copies(shapes: [Shape], kinds: [Kind]) -> Bool {
+  opaque
+  every i, kind in kinds {
+    every j, other_kind in kinds {
+      every a, corner in kind.corners {
+        every b, other in other_kind.corners {
+          if look_alike(shapes, corner.laid(), other.laid()) { i == j and a == b }
+        }
+      }
+    }
+  }
+}
+
+// Each kind has a wedge of its own, and at least one corner.
+pub spec fn are_distinct(kinds: [Kind]) -> Bool {
+  kinds.all_distinct(kind => kind.wedge) and every kind in kinds { kind.corners.size > 0 }
+}
+
 pub spec fn is_allowed(shapes: [Shape], face: Face) -> Bool {
   face.shape < shapes.size
     and face.period <= shapes[face.shape].angles.size
     and not (face.is_flipped and shapes[face.shape].is_one_sided)
 }
 
-// The wedge has the corner's own angle and sides, which only swap places if the tile is flipped.
 pub spec fn has_wedge(shapes: [Shape], corner: Corner, wedge: Wedge) -> Bool {
-  shape = shapes.get(corner.face.shape) else return false
-  if corner.position >= shape.sides.size { return false }
-
-  leaving = shape.sides[corner.position].value
-  arriving =
-    shape.sides[if corner.position == 0 { shape.sides.size - 1 } else { corner.position - 1 }].value
-  wedge.angle == shape.angles[corner.position]
-    and (wedge.start, wedge.end)
-      == if corner.face.is_flipped { (arriving, leaving) } else { (leaving, arriving) }
+  is_on_offer(shapes, corner.laid())
+    and wedge == wedge_of(shapes[corner.face.shape], corner.face.is_flipped, corner.position)
 }
 
 pub fn Catalog.new(take shapes: List<Shape>) -> Catalog {
   claim result.shapes == old shapes
 
+  faces = all_faces(shapes)
+  kinds = kinds_of(shapes, faces)
+  proof every_corner_is_listed(shapes, faces, kinds)
+  proof no_corner_is_copied(shapes, faces, kinds)
+  Catalog { shapes, faces, kinds }
+}
+
+fn all_faces(shapes: [Shape]) -> List<Face> {
+  claim are_faces(shapes, shapes.size, result)
+
   var faces = List<Face>()
-  for index in 0..shapes.size { faces.append(faces_of(shapes, index)) }
+  for index in 0..shapes.size {
+    invariant are_faces(shapes, index, faces)
+
+    faces.append(faces_of(shapes, index))
+  }
+
+  faces
+}
+
+fn kinds_of(shapes: [Shape], faces: [Face]) -> List<Kind> {
+  proved require faces.all_distinct(face => face), every face in faces { is_allowed(shapes, face) }
+  claim are_sorted(shapes, result)
+  claim every corner: Corner {
+    is_listed(result, corner) == (faces.has(corner.face) and corner.position < corner.face.period)
+  }
 
   var kinds = List<Kind>()
-  for face in faces {
+  for done, face in faces {
+    invariant are_sorted(shapes, kinds)
+    invariant every corner: Corner {
+      is_listed(kinds, corner)
+        == (faces[..done].has(corner.face) and corner.position < corner.face.period)
+    }
+
     for position in 0..face.period {
+      invariant are_sorted(shapes, kinds)
+      invariant every corner: Corner {
+        is_listed(kinds, corner)
+          == ((faces[..done].has(corner.face) and corner.position < corner.face.period)
+            or (corner.face == face and corner.position < position))
+      }
+
       upright = wedge_at(shapes[face.shape], position)
       wedge = if face.is_flipped { upright.mirrored() } else { upright }
       add_corner(edit kinds, wedge, Corner { face, position })
     }
   }
 
-  Catalog { shapes, faces, kinds }
+  kinds
 }
 
 fn add_corner(edit kinds: List<Kind>, wedge: Wedge, corner: Corner) {
+  proved require has_no_repeats(kinds), not is_listed(kinds, corner)
+  claim has_no_repeats(kinds)
+  claim every kind in kinds {
+    every other in kind.corners {
+      (other == corner and kind.wedge == wedge)
+        or any earlier in old kinds { earlier.wedge == kind.wedge and earlier.corners.has(other) }
+    }
+  }
+
+  claim every other: Corner {
+    is_listed(kinds, other) == (is_listed(old kinds, other) or other == corner)
+  }
+
   if edit kinds.first_where(kind => kind.wedge == wedge) is some(kind) {
     kind.corners.push(corner)
   } else {
@@ -77,6 +154,8 @@ fn add_corner(edit kinds: List<Kind>, wedge: Wedge, corner: Corner) {
 }
 
 fn wedge_at(shape: Shape, position: Size) -> Wedge {
+  claim result == wedge_of(shape, false, position)
+
   previous = if position == 0 { shape.sides.size - 1 } else { position - 1 }
   Wedge {
     angle: shape.angles[position],
@@ -87,11 +166,19 @@ fn wedge_at(shape: Shape, position: Size) -> Wedge {
 
 // A shape has a second face if it may be flipped, and flipping changes its outline.
 fn faces_of(shapes: [Shape], index: Size) -> List<Face> {
-  claim every face in result { is_allowed(shapes, face) }
+  claim index < shapes.size
+  claim every face in result { face.shape == index and is_face(shapes, face) }
+  claim result.map(face => face.is_flipped)
+    == if has_two_faces(shapes[index]) { [false, true] } else { [false] }
 
   shape = shapes[index]
   count = shape.angles.size
   wedges = List.filled_by(count, position => wedge_at(shape, position))
+  prove every shift in 1..=count {
+    shifted(wedges, shift) == view(shape, false, further(shape, false, 0, shift))
+  }
+
+  prove wedges == view(shape, false, 0)
   period = shift_between(wedges, wedges) else panic("a full shift changes nothing")
   upright = Face {
     shape: index,
@@ -101,15 +188,23 @@ fn faces_of(shapes: [Shape], index: Size) -> List<Face> {
   }
 
   mirror_image = wedges.reversed().map(wedge => wedge.mirrored())
+  prove mirror_image == view(shape, true, count - 1)
   if shape.is_one_sided or shift_between(wedges, mirror_image) is not none { return [upright] }
   [upright, Face { ..upright, is_flipped: true }]
 }
 
 // Returns the smallest positive shift that turns one outline into the other.
 fn shift_between(outline: [Wedge], other: [Wedge]) -> Size? {
-  claim if result is some(shift) { 1 <= shift <= outline.size }
+  require other.size == outline.size
+  claim if result is some(shift) {
+    1 <= shift <= outline.size and shifted(outline, shift) == other
+  }
 
-  for shift in 1..=outline.size {
+  claim every shift in 1..(result else outline.size + 1) { shifted(outline, shift) != other }
+
+  for shift in 1..outline.size + 1 {
+    invariant every tried in 1..shift { shifted(outline, tried) != other }
+
     if other.starts_with(outline[shift..]) and other.ends_with(outline[..shift]) { return shift }
   }
 

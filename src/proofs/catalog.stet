@@ -1,0 +1,240 @@
+// Why the catalog has each corner exactly once, though it only lists one period of each face.
+part of catalog
+
+spec fn shifted(outline: [Wedge], shift: Int) -> [Wedge] {
+  if 0 <= shift <= outline.size { outline[shift..] + outline[..shift] } else { outline }
+}
+
+// The shape looks the same after this many corners, and after no fewer.
+spec fn is_period(shape: Shape, period: Int) -> Bool {
+  1 <= period <= shape.angles.size
+    and view(shape, false, further(shape, false, 0, period)) == view(shape, false, 0)
+    and every shift in 1..period { view(shape, false, shift) != view(shape, false, 0) }
+}
+
+spec fn has_two_faces(shape: Shape) -> Bool {
+  not shape.is_one_sided and every at in 0..shape.angles.size {
+    view(shape, false, at) != view(shape, true, shape.angles.size - 1)
+  }
+}
+
+spec fn is_face(shapes: [Shape], face: Face) -> Bool {
+  shape = shapes.get(face.shape) else return false
+  is_period(shape, face.period)
+    and face.symmetry == shape.angles.size / face.period * shape.repeat
+    and (not face.is_flipped or has_two_faces(shape))
+}
+
+// These are the faces of the first `count` shapes, each once.
+spec fn are_faces(shapes: [Shape], count: Int, faces: [Face]) -> Bool {
+  count <= shapes.size
+    and faces.all_distinct(face => (face.shape, face.is_flipped))
+    and every face in faces { face.shape < count and is_face(shapes, face) }
+    and every index in 0..count {
+      faces.any(face => face.shape == index and not face.is_flipped)
+        and (not has_two_faces(shapes[index])
+          or faces.any(face => face.shape == index and face.is_flipped))
+    }
+}
+
+spec fn is_listed(kinds: [Kind], corner: Corner) -> Bool {
+  any kind in kinds { kind.corners.has(corner) }
+}
+
+spec fn has_no_repeats(kinds: [Kind]) -> Bool {
+  are_distinct(kinds) and every kind in kinds { kind.corners.all_distinct(corner => corner) }
+}
+
+spec fn are_sorted(shapes: [Shape], kinds: [Kind]) -> Bool {
+  has_no_repeats(kinds) and every kind in kinds {
+    every corner in kind.corners { has_wedge(shapes, corner, kind.wedge) }
+  }
+}
+
+spec fn lists_periods(faces: [Face], kinds: [Kind]) -> Bool {
+  every corner: Corner {
+    is_listed(kinds, corner) == (faces.has(corner.face) and corner.position < corner.face.period)
+  }
+}
+
+// Two tiles that look alike still do after both are turned by the same number of corners.
+proof fn alike_further_on(shape: Shape, flip_a: Bool, a: Int, flip_b: Bool, b: Int, steps: Int) {
+  require 0 <= a < shape.angles.size, 0 <= b < shape.angles.size, 0 <= steps < shape.angles.size
+  require view(shape, flip_a, a) == view(shape, flip_b, b)
+  claim view(shape, flip_a, further(shape, flip_a, a, steps))
+    == view(shape, flip_b, further(shape, flip_b, b, steps))
+
+  turning_shifts(shape, flip_a, a, steps)
+  turning_shifts(shape, flip_b, b, steps)
+}
+
+proof fn turning_shifts(shape: Shape, is_flipped: Bool, at: Int, steps: Int) {
+  require 0 <= at < shape.angles.size, 0 <= steps <= shape.angles.size
+  claim view(shape, is_flipped, further(shape, is_flipped, at, steps))
+    == shifted(view(shape, is_flipped, at), steps)
+}
+
+// And after both are flipped.
+proof fn alike_when_flipped(shape: Shape, is_flipped: Bool, a: Int, b: Int) {
+  require 0 <= a < shape.angles.size, 0 <= b < shape.angles.size
+  require view(shape, is_flipped, a) == view(shape, is_flipped, b)
+  claim view(shape, not is_flipped, a) == view(shape, not is_flipped, b)
+
+  prove every step in 0..shape.angles.size {
+    view(shape, not is_flipped, a)[step] == view(shape, not is_flipped, b)[step]
+  } by {
+    back = if step == 0 { 0 } else { shape.angles.size - step }
+    prove view(shape, is_flipped, a)[back] == view(shape, is_flipped, b)[back]
+  }
+}
+
+proof fn repeats_each_period(shape: Shape, is_flipped: Bool, period: Int, at: Int) {
+  require is_period(shape, period), period <= at < shape.angles.size
+  claim view(shape, is_flipped, at) == view(shape, is_flipped, at - period)
+
+  alike_further_on(shape, false, period, false, 0, at - period)
+  alike_when_flipped(shape, false, at, at - period)
+}
+
+// The position in the first period that looks like this one.
+spec fn in_first_period(period: Int, at: Int) -> Int {
+  decreases at
+  claim if period > 0 and at >= 0 { 0 <= result < period }
+
+  if period <= 0 or at < period { at } else { in_first_period(period, at - period) }
+}
+
+proof fn first_period_suffices(shape: Shape, is_flipped: Bool, period: Int, at: Int) {
+  require is_period(shape, period), 0 <= at < shape.angles.size
+  decreases at
+  claim view(shape, is_flipped, in_first_period(period, at)) == view(shape, is_flipped, at)
+
+  if at >= period {
+    repeats_each_period(shape, is_flipped, period, at)
+    first_period_suffices(shape, is_flipped, period, at - period)
+  }
+}
+
+proof fn face_has_corner(shapes: [Shape], faces: [Face], kinds: [Kind], laid: Laid) {
+  require are_faces(shapes, shapes.size, faces),
+    lists_periods(faces, kinds),
+    is_on_offer(shapes, laid)
+  require not laid.is_flipped or has_two_faces(shapes[laid.shape])
+  claim any kind in kinds {
+    any corner in kind.corners { look_alike(shapes, corner.laid(), laid) }
+  }
+
+  if faces.first_where(face => face.shape == laid.shape and face.is_flipped == laid.is_flipped)
+      is some(face) {
+    first_period_suffices(shapes[laid.shape], laid.is_flipped, face.period, laid.position)
+    corner = Corner { face, position: in_first_period(face.period, laid.position) }
+    prove is_listed(kinds, corner)
+    prove look_alike(shapes, corner.laid(), laid)
+  }
+}
+
+// On a shape that's its own mirror image, the unflipped corner that looks like a flipped one.
+spec fn unflipped(shape: Shape, at: Int) -> Int {
+  last = shape.angles.size - 1
+  mirror = range_list(0, last + 1).find_where(i => view(shape, false, i) == view(shape, true, last))
+  further(shape, false, mirror else 0, last - at)
+}
+
+proof fn flipping_changes_nothing(shape: Shape, at: Int) {
+  require not shape.is_one_sided, not has_two_faces(shape), 0 <= at < shape.angles.size
+  claim 0 <= unflipped(shape, at) < shape.angles.size
+  claim view(shape, false, unflipped(shape, at)) == view(shape, true, at)
+
+  last = shape.angles.size - 1
+  mirror = range_list(0, last + 1).find_where(i => view(shape, false, i) == view(shape, true, last))
+  prove mirror is not none
+  alike_further_on(shape, false, mirror else 0, true, last, last - at)
+}
+
+proof fn every_corner_is_listed(shapes: [Shape], faces: [Face], kinds: [Kind]) {
+  require are_faces(shapes, shapes.size, faces), lists_periods(faces, kinds)
+  claim has_every_corner(shapes, kinds)
+
+  prove every laid: Laid {
+    if is_on_offer(shapes, laid) {
+      any kind in kinds {
+        any corner in kind.corners { look_alike(shapes, corner.laid(), laid) }
+      }
+    }
+  } by {
+    shape = shapes[laid.shape]
+    if not laid.is_flipped or has_two_faces(shape) {
+      face_has_corner(shapes, faces, kinds, laid)
+    } else {
+      flipping_changes_nothing(shape, laid.position)
+      face_has_corner(shapes, faces, kinds, Laid {
+        shape: laid.shape,
+        is_flipped: false,
+        position: unflipped(shape, laid.position),
+      })
+    }
+  }
+}
+
+proof fn differ_within_period(shape: Shape, is_flipped: Bool, period: Int, a: Int, b: Int) {
+  require is_period(shape, period), 0 <= a < b < period
+  claim view(shape, is_flipped, a) != view(shape, is_flipped, b)
+
+  if view(shape, is_flipped, a) == view(shape, is_flipped, b) {
+    alike_when_flipped(shape, is_flipped, a, b)
+    if a > 0 {
+      alike_further_on(shape, false, a, false, b, shape.angles.size - a)
+    }
+
+    prove view(shape, false, b - a) == view(shape, false, 0)
+  }
+}
+
+proof fn faces_differ(shape: Shape, upright: Int, flipped: Int) {
+  require has_two_faces(shape), 0 <= upright < shape.angles.size, 0 <= flipped < shape.angles.size
+  claim view(shape, false, upright) != view(shape, true, flipped)
+
+  if view(shape, false, upright) == view(shape, true, flipped) and flipped + 1 < shape.angles.size {
+    alike_further_on(shape, false, upright, true, flipped, flipped + 1)
+  }
+}
+
+proof fn alike_corners_are_equal(shapes: [Shape], faces: [Face], a: Corner, b: Corner) {
+  require are_faces(shapes, shapes.size, faces), faces.has(a.face), faces.has(b.face)
+  require a.position < a.face.period,
+    b.position < b.face.period,
+    look_alike(shapes, a.laid(), b.laid())
+  claim a == b
+
+  shape = shapes[a.face.shape]
+  prove is_face(shapes, a.face) and is_face(shapes, b.face)
+  if a.face.is_flipped and not b.face.is_flipped { faces_differ(shape, b.position, a.position) }
+  if b.face.is_flipped and not a.face.is_flipped { faces_differ(shape, a.position, b.position) }
+  prove a.face == b.face
+  if a.position != b.position {
+    differ_within_period(
+      shape,
+      a.face.is_flipped,
+      a.face.period,
+      min(a.position, b.position),
+      max(a.position, b.position),
+    )
+  }
+}
+
+proof fn no_corner_is_copied(shapes: [Shape], faces: [Face], kinds: [Kind]) {
+  require are_faces(shapes, shapes.size, faces),
+    lists_periods(faces, kinds),
+    are_sorted(shapes, kinds)
+  claim has_no_copies(shapes, kinds)
+
+  prove every a: Corner {
+    every b: Corner {
+      if is_listed(kinds, a) and is_listed(kinds, b) and look_alike(shapes, a.laid(), b.laid()) {
+        a == b
+      }
+    }
+  } by {
+    alike_corners_are_equal(shapes, faces, a, b)
+  }
+}

@@ -1,0 +1,66 @@
+// What a tile looks like from each of its corners, straight from the shape as it was written. The
+// claims judge the catalog by these terms, which know nothing of kinds or symmetry.
+import ./fraction { Fraction }
+import ./shapes { Angle, Shape }
+
+// All that decides where a corner fits. Going clockwise around the meeting point, the corner starts
+// at a side of one length and ends at a side of another.
+pub data Wedge { angle: Angle, start: Fraction, end: Fraction }
+
+pub fn Wedge.mirrored(self) -> Wedge { Wedge { angle: @angle, start: @end, end: @start } }
+
+// A tile that lies one way up, with one of its corners at a point.
+pub spec data Laid { shape: Int, is_flipped: Bool, position: Int }
+
+// It's a corner of one of the shapes, and it isn't on a one-sided tile that's been flipped.
+pub spec fn is_on_offer(shapes: [Shape], laid: Laid) -> Bool {
+  0 <= laid.shape < shapes.size
+    and 0 <= laid.position < shapes[laid.shape].angles.size
+    and not (laid.is_flipped and shapes[laid.shape].is_one_sided)
+}
+
+// The wedge has the corner's own angle and sides, which only swap places if the tile is flipped.
+pub spec fn wedge_of(shape: Shape, is_flipped: Bool, position: Int) -> Wedge {
+  at = if 0 <= position < shape.sides.size { position } else { 0 }
+  leaving = shape.sides[at].value
+  arriving = shape.sides[if at == 0 { shape.sides.size - 1 } else { at - 1 }].value
+  if is_flipped {
+    Wedge { angle: shape.angles[at], start: arriving, end: leaving }
+  } else {
+    Wedge { angle: shape.angles[at], start: leaving, end: arriving }
+  }
+}
+
+// The position that's `steps` further clockwise, for less than one lap.
+pub spec fn further(shape: Shape, is_flipped: Bool, position: Int, steps: Int) -> Int {
+  count = shape.angles.size
+  at = if is_flipped { position - steps } else { position + steps }
+  if at < 0 { at + count } else if at >= count { at - count } else { at }
+}
+
+// The tile's wedges, clockwise from one corner.
+pub spec fn view(shape: Shape, is_flipped: Bool, position: Int) -> [Wedge] {
+  opaque
+
+  claim result.size == shape.angles.size
+  claim every step in 0..result.size {
+    result[step] == wedge_of(shape, is_flipped, further(shape, is_flipped, position, step))
+  }
+
+  range_list(0, shape.angles.size)
+    .map(step => wedge_of(shape, is_flipped, further(shape, is_flipped, position, step)))
+}
+
+// Nobody could tell the two apart on a floor.
+pub spec fn look_alike(shapes: [Shape], a: Laid, b: Laid) -> Bool {
+  a.shape == b.shape
+    and 0 <= a.shape < shapes.size
+    and view(shapes[a.shape], a.is_flipped, a.position)
+      == view(shapes[a.shape], b.is_flipped, b.position)
+}
+
+// How many of a whole tile's corners have this wedge.
+pub spec fn corners_with(shape: Shape, is_flipped: Bool, wedge: Wedge) -> Int {
+  shape.repeat
+    * range_list(0, shape.angles.size).count(at => wedge_of(shape, is_flipped, at) == wedge)
+}
