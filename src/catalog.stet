@@ -1,6 +1,8 @@
 // Lists the different corners that a set of shapes offers, and sorts them into kinds.
 import ./shapes { Shape }
-import ./tiles { Laid, Wedge, further, is_on_offer, look_alike, view, wedge_of }
+import ./tiles {
+  Laid, Wedge, corners_with, further, is_on_offer, is_own_mirror_image, look_alike, view, wedge_of,
+}
 
 part proofs/catalog
 
@@ -34,6 +36,8 @@ pub type Catalog {
   claim has_every_corner(@shapes, @kinds)
   claim has_no_copies(@shapes, @kinds)
   claim are_distinct(@kinds)
+  claim has_every_face(@shapes, @faces)
+  claim has_true_symmetries(@shapes, @faces, @kinds)
 
 // However a tile may be laid, some corner in the catalog looks just like it.
 pub spec fn has_every_corner(shapes: [Shape], kinds: [Kind]) -> Bool {
@@ -66,6 +70,32 @@ pub spec fn are_distinct(kinds: [Kind]) -> Bool {
   kinds.all_distinct(kind => kind.wedge) and every kind in kinds { kind.corners.size > 0 }
 }
 
+// Each shape has one unflipped face. It has one flipped face too, unless it's one-sided or flipping
+// changes nothing.
+pub spec fn has_every_face(shapes: [Shape], faces: [Face]) -> Bool {
+  opaque
+  faces.all_distinct(face => (face.shape, face.is_flipped)) and every index, shape in shapes {
+    faces.any(face => face.shape == index and not face.is_flipped)
+      and faces.any(face => face.shape == index and face.is_flipped) == has_two_faces(shape)
+  }
+}
+
+pub spec fn has_two_faces(shape: Shape) -> Bool {
+  not shape.is_one_sided and not is_own_mirror_image(shape)
+}
+
+// A face's corners of each kind, taken `symmetry` times, are all that the whole tile has.
+pub spec fn has_true_symmetries(shapes: [Shape], faces: [Face], kinds: [Kind]) -> Bool {
+  opaque
+  every face in faces {
+    every kind in kinds {
+      face.shape < shapes.size
+        and face.symmetry * kind.corners.count(corner => corner.face == face)
+          == corners_with(shapes[face.shape], face.is_flipped, kind.wedge)
+    }
+  }
+}
+
 pub spec fn is_allowed(shapes: [Shape], face: Face) -> Bool {
   face.shape < shapes.size
     and face.period <= shapes[face.shape].angles.size
@@ -84,6 +114,7 @@ pub fn Catalog.new(take shapes: List<Shape>) -> Catalog {
   kinds = kinds_of(shapes, faces)
   proof every_corner_is_listed(shapes, faces, kinds)
   proof no_corner_is_copied(shapes, faces, kinds)
+  proof symmetries_are_true(shapes, faces, kinds)
   Catalog { shapes, faces, kinds }
 }
 
@@ -102,21 +133,16 @@ fn all_faces(shapes: [Shape]) -> List<Face> {
 
 fn kinds_of(shapes: [Shape], faces: [Face]) -> List<Kind> {
   proved require faces.all_distinct(face => face), every face in faces { is_allowed(shapes, face) }
-  claim are_sorted(shapes, result)
-  claim every corner: Corner {
-    is_listed(result, corner) == (faces.has(corner.face) and corner.position < corner.face.period)
-  }
+  claim are_well_filed(shapes, result)
+  claim lists_periods(faces, result)
 
   var kinds = List<Kind>()
   for done, face in faces {
-    invariant are_sorted(shapes, kinds)
-    invariant every corner: Corner {
-      is_listed(kinds, corner)
-        == (faces[..done].has(corner.face) and corner.position < corner.face.period)
-    }
+    invariant are_well_filed(shapes, kinds)
+    invariant lists_periods(faces[..done], kinds)
 
     for position in 0..face.period {
-      invariant are_sorted(shapes, kinds)
+      invariant are_well_filed(shapes, kinds)
       invariant every corner: Corner {
         is_listed(kinds, corner)
           == ((faces[..done].has(corner.face) and corner.position < corner.face.period)

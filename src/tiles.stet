@@ -59,6 +59,13 @@ pub spec fn look_alike(shapes: [Shape], a: Laid, b: Laid) -> Bool {
       == view(shapes[a.shape], b.is_flipped, b.position)
 }
 
+// Flipping the tile changes nothing.
+pub spec fn is_own_mirror_image(shape: Shape) -> Bool {
+  any at in 0..shape.angles.size {
+    view(shape, false, at) == view(shape, true, shape.angles.size - 1)
+  }
+}
+
 // How many of a whole tile's corners have this wedge.
 pub spec fn corners_with(shape: Shape, is_flipped: Bool, wedge: Wedge) -> Int {
   shape.repeat

@@ -12,12 +12,6 @@ spec fn is_period(shape: Shape, period: Int) -> Bool {
     and every shift in 1..period { view(shape, false, shift) != view(shape, false, 0) }
 }
 
-spec fn has_two_faces(shape: Shape) -> Bool {
-  not shape.is_one_sided and every at in 0..shape.angles.size {
-    view(shape, false, at) != view(shape, true, shape.angles.size - 1)
-  }
-}
-
 spec fn is_face(shapes: [Shape], face: Face) -> Bool {
   shape = shapes.get(face.shape) else return false
   is_period(shape, face.period)
@@ -45,7 +39,7 @@ spec fn has_no_repeats(kinds: [Kind]) -> Bool {
   are_distinct(kinds) and every kind in kinds { kind.corners.all_distinct(corner => corner) }
 }
 
-spec fn are_sorted(shapes: [Shape], kinds: [Kind]) -> Bool {
+spec fn are_well_filed(shapes: [Shape], kinds: [Kind]) -> Bool {
   has_no_repeats(kinds) and every kind in kinds {
     every corner in kind.corners { has_wedge(shapes, corner, kind.wedge) }
   }
@@ -225,7 +219,7 @@ proof fn alike_corners_are_equal(shapes: [Shape], faces: [Face], a: Corner, b: C
 proof fn no_corner_is_copied(shapes: [Shape], faces: [Face], kinds: [Kind]) {
   require are_faces(shapes, shapes.size, faces),
     lists_periods(faces, kinds),
-    are_sorted(shapes, kinds)
+    are_well_filed(shapes, kinds)
   claim has_no_copies(shapes, kinds)
 
   prove every a: Corner {
@@ -236,5 +230,127 @@ proof fn no_corner_is_copied(shapes: [Shape], faces: [Face], kinds: [Kind]) {
     }
   } by {
     alike_corners_are_equal(shapes, faces, a, b)
+  }
+}
+
+// How many of the first `count` corners have this wedge.
+spec fn tally(shape: Shape, is_flipped: Bool, wedge: Wedge, count: Int) -> Int {
+  range_list(0, count).count(at => wedge_of(shape, is_flipped, at) == wedge)
+}
+
+proof fn tally_grows_each_period(
+  shape: Shape,
+  is_flipped: Bool,
+  wedge: Wedge,
+  period: Int,
+  count: Int,
+) {
+  require is_period(shape, period), period <= count <= shape.angles.size
+  decreases count
+  claim tally(shape, is_flipped, wedge, count)
+    == tally(shape, is_flipped, wedge, count - period) + tally(shape, is_flipped, wedge, period)
+
+  if count > period {
+    tally_grows_each_period(shape, is_flipped, wedge, period, count - 1)
+    repeats_each_period(shape, is_flipped, period, count - 1)
+    prove view(shape, is_flipped, count - 1)[0] == view(shape, is_flipped, count - 1 - period)[0]
+  }
+}
+
+proof fn tally_of_whole_periods(
+  shape: Shape,
+  is_flipped: Bool,
+  wedge: Wedge,
+  period: Int,
+  count: Int,
+) {
+  require is_period(shape, period),
+    0 <= count <= shape.angles.size,
+    in_first_period(period, count) == 0
+  decreases count
+  claim tally(shape, is_flipped, wedge, count)
+    == count / period * tally(shape, is_flipped, wedge, period)
+
+  if count >= period {
+    tally_of_whole_periods(shape, is_flipped, wedge, period, count - period)
+    tally_grows_each_period(shape, is_flipped, wedge, period, count)
+    prove count / period == (count - period) / period + 1
+  }
+}
+
+// Otherwise the corners that are left over would make a shorter period.
+proof fn period_divides_outline(shape: Shape, period: Int) {
+  require is_period(shape, period)
+  claim in_first_period(period, shape.angles.size) == 0
+
+  rest = shape.angles.size - period
+  if rest > 0 { alike_further_on(shape, false, period, false, 0, rest) }
+  first_period_suffices(shape, false, period, rest)
+}
+
+proof fn kind_has_tally(
+  shapes: [Shape],
+  faces: [Face],
+  kinds: [Kind],
+  face: Face,
+  kind: Kind,
+  count: Int,
+) {
+  require lists_periods(faces, kinds),
+    are_well_filed(shapes, kinds),
+    faces.has(face),
+    kinds.has(kind)
+  require face.shape < shapes.size, 0 <= count <= face.period
+  decreases count
+  claim kind.corners.count(corner => corner.face == face and corner.position < count)
+    == tally(shapes[face.shape], face.is_flipped, kind.wedge, count)
+
+  if count > 0 {
+    kind_has_tally(shapes, faces, kinds, face, kind, count - 1)
+    last = Corner { face, position: count - 1 }
+    prove is_listed(kinds, last)
+    prove kind.corners.has(last)
+      == (wedge_of(shapes[face.shape], face.is_flipped, count - 1) == kind.wedge)
+    prove kind.corners.count(corner => corner == last) == Int(kind.corners.has(last))
+    prove kind.corners.count(corner => corner.face == face and corner.position < count)
+      == kind.corners.count(corner => corner.face == face and corner.position < count - 1)
+        + kind.corners.count(corner => corner == last)
+  }
+}
+
+proof fn symmetry_is_true(shapes: [Shape], faces: [Face], kinds: [Kind], face: Face, kind: Kind) {
+  require lists_periods(faces, kinds),
+    are_well_filed(shapes, kinds),
+    faces.has(face),
+    kinds.has(kind),
+    is_face(shapes, face)
+  claim face.symmetry * kind.corners.count(corner => corner.face == face)
+    == corners_with(shapes[face.shape], face.is_flipped, kind.wedge)
+
+  shape = shapes[face.shape]
+  kind_has_tally(shapes, faces, kinds, face, kind, face.period)
+  prove every corner in kind.corners { corner.position < corner.face.period } by {
+    prove is_listed(kinds, corner)
+  }
+
+  prove kind.corners.count(corner => corner.face == face)
+    == tally(shape, face.is_flipped, kind.wedge, face.period)
+  period_divides_outline(shape, face.period)
+  tally_of_whole_periods(shape, face.is_flipped, kind.wedge, face.period, shape.angles.size)
+}
+
+proof fn symmetries_are_true(shapes: [Shape], faces: [Face], kinds: [Kind]) {
+  require are_faces(shapes, shapes.size, faces),
+    lists_periods(faces, kinds),
+    are_well_filed(shapes, kinds)
+  claim has_true_symmetries(shapes, faces, kinds)
+
+  prove every face in faces {
+    every kind in kinds {
+      face.symmetry * kind.corners.count(corner => corner.face == face)
+        == corners_with(shapes[face.shape], face.is_flipped, kind.wedge)
+    }
+  } by {
+    symmetry_is_true(shapes, faces, kinds, face, kind)
   }
 }
