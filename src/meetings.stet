@@ -1,17 +1,20 @@
 // Finds the meeting points that a catalog's corners can make.
 import ./catalog { Corner, Kind }
 import ./fraction
-import ./rings { Piece, Units }
+import ./rings { Piece, Units, is_meeting, rotated, total_angle }
 import ./shapes { Angle }
+import ./tiles { fit_around, total_turns }
+
+part proofs/meetings
 
 // The angles' common denominator is 2^62 or more.
 pub type AnglesTooFine {}
 
 // The kinds of corner in whole numbers, with a piece for each.
-pub data Scale { turn: Units, pieces: List<Piece> }
+data Scale { turn: Units, pieces: List<Piece> }
 
 // Each angle is exactly the same part of a turn as before, and the same sides match.
-pub spec fn is_faithful(scale: Scale, kinds: [Kind]) -> Bool {
+spec fn is_faithful(scale: Scale, kinds: [Kind]) -> Bool {
   scale.turn > 0
     and scale.pieces.size == kinds.size
     and every i, kind in kinds {
@@ -26,7 +29,7 @@ pub spec fn is_faithful(scale: Scale, kinds: [Kind]) -> Bool {
     }
 }
 
-pub fn Scale.new(kinds: [Kind]) -> Scale {
+fn Scale.new(kinds: [Kind]) -> Scale {
   claim if succeeds { is_faithful(result, kinds) }
 
   turn = common_denominator(kinds)
@@ -64,11 +67,77 @@ fn in_units(angle: Angle, turn: Units) -> Units {
 // sorted, and each ring is an order that they can go in.
 pub data Meeting { kinds: List<Size>, orders: List<List<Size>> }
 
+// Corners of these kinds fit around a point, in this order.
+pub spec fn is_ring(kinds: [Kind], ring: [Size]) -> Bool {
+  opaque
+  every kind in ring { 0 <= kind < kinds.size } and fit_around(ring.map(kind => kinds[kind].wedge))
+}
+
+// Each order fits around a point, and has just the kinds of its meeting.
+pub spec fn are_real(kinds: [Kind], meetings: [Meeting]) -> Bool {
+  every meeting in meetings {
+    meeting.orders.size > 0 and every ring in meeting.orders {
+      is_ring(kinds, ring) and is_permutation(ring, meeting.kinds)
+    }
+  }
+}
+
+// Every ring is an order of some meeting, starting from one of its corners.
+pub spec fn are_complete(kinds: [Kind], meetings: [Meeting]) -> Bool {
+  opaque
+  every ring: List<Size> {
+    if is_ring(kinds, ring) {
+      any meeting in meetings {
+        any shift in 0..ring.size { meeting.orders.has(rotated(ring, shift)) }
+      }
+    }
+  }
+}
+
+// No order is there twice, even rotated or under another meeting.
+pub spec fn have_no_copies(meetings: [Meeting]) -> Bool {
+  opaque
+  every i, meeting in meetings {
+    every j, other_meeting in meetings {
+      every a, ring in meeting.orders {
+        every b, other in other_meeting.orders {
+          every shift in 0..ring.size {
+            if rotated(ring, shift) == other { i == j and a == b }
+          }
+        }
+      }
+    }
+  }
+}
+
 // Those with the fewest corners come first.
-pub fn find(scale: Scale) -> List<Meeting> { group(rings.find(scale.pieces, scale.turn).keys()) }
+pub fn find(kinds: [Kind]) -> List<Meeting> {
+  claim if succeeds {
+    are_real(kinds, result) and are_complete(kinds, result) and have_no_copies(result)
+  }
+
+  claim if succeeds { are_different_sorts(result) }
+
+  scale = Scale(kinds)
+  found = rings.find(scale.pieces, scale.turn).keys()
+  prove every ring: List<Size> {
+    is_ring(kinds, ring) == is_meeting(scale.pieces, scale.turn, ring)
+  } by {
+    scale_keeps_rings(scale, kinds, ring)
+  }
+
+  group(found)
+}
+
+pub spec fn are_different_sorts(meetings: [Meeting]) -> Bool {
+  meetings.all_distinct(meeting => meeting.kinds)
+    and every meeting in meetings { meeting.kinds.is_sorted() }
+}
 
 fn group(found: [List<Size>]) -> List<Meeting> {
-  // No ring is added or lost.
+  proved require found.all_distinct(ring => ring)
+
+  // No ring is added, lost or repeated.
   claim every meeting in result {
     every ring in meeting.orders { found.has(ring) and is_permutation(ring, meeting.kinds) }
   }
@@ -76,6 +145,16 @@ fn group(found: [List<Size>]) -> List<Meeting> {
   claim every ring in found {
     any meeting in result { meeting.orders.has(ring) }
   }
+
+  claim every meeting in result {
+    meeting.orders.size > 0 and meeting.orders.all_distinct(ring => ring)
+  }
+
+  claim every meeting in result {
+    every ring in meeting.orders { meeting.kinds == ring.sorted() }
+  }
+
+  claim are_different_sorts(result)
 
   groups = found.group_by(ring => ring.sorted())
   unsorted = groups.entry_list().map(entry => Meeting { kinds: entry.key, orders: entry.value })

@@ -6,7 +6,7 @@ import ./shapes { Shape }
 
 fn all_ways(catalog: Catalog) -> List<List<Corner>> {
   var ways = List<List<Corner>>()
-  for meeting in find(Scale(catalog.kinds)) {
+  for meeting in find(catalog.kinds) {
     for ring in meeting.orders { each_way(catalog.kinds, ring, way => ways.push(copy way)) }
   }
 
@@ -20,7 +20,7 @@ fn named_ways(text: Str) -> List<Text> {
 
 test "regular polygons meet in the 17 known combinations" {
   catalog = catalog_of(regular([3, 4, 5, 6, 7, 8, 9, 10, 11, 12, 15, 18, 20, 24, 42]))
-  expect find(Scale(catalog.kinds)).size == 17
+  expect find(catalog.kinds).size == 17
 
   // The 21 known orders, and the mirror images of the 8 that differ from theirs.
   expect all_ways(catalog).size == 29
@@ -44,7 +44,7 @@ test "a one-sided tile loses the meeting points that need a flip" {
 
 test "angles with no common unit in range are refused" {
   catalog = catalog_of(regular([4294967291, 4294967279]))
-  expect Scale(catalog.kinds) fails AnglesTooFine {}
+  expect find(catalog.kinds) fails AnglesTooFine {}
 }
 
 // The model knows nothing of kinds or symmetry. It describes a laid tile by its shape and the

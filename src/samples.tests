@@ -1,14 +1,14 @@
 // Shapes that several modules' tests share.
 import ./catalog { Catalog }
 import ./counting { Counting, Proportions }
-import ./meetings { Scale }
+import ./meetings
 import ./shape_file
 
 pub fn catalog_of(text: Str) -> Catalog { Catalog(shape_file.parse(text)) }
 
 pub fn counting_of(text: Str) -> Counting {
   catalog = catalog_of(text)
-  Counting(catalog, meetings.find(Scale(catalog.kinds)))
+  Counting(catalog, meetings.find(catalog.kinds))
 }
 
 pub fn proportions_of(text: Str) -> Proportions {

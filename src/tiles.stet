@@ -71,3 +71,26 @@ pub spec fn corners_with(shape: Shape, is_flipped: Bool, wedge: Wedge) -> Int {
   shape.repeat
     * range_list(0, shape.angles.size).count(at => wedge_of(shape, is_flipped, at) == wedge)
 }
+
+// A sum of angles, in turns. It isn't reduced, so it's exact without any common unit.
+pub spec data Turns { numerator: Int, denominator: Int }
+
+pub spec fn total_turns(wedges: [Wedge]) -> Turns {
+  claim result.denominator > 0
+
+  last = wedges.last() else return Turns { numerator: 0, denominator: 1 }
+  rest = total_turns(wedges[..wedges.size - 1])
+  (above, below) = (last.angle.numerator.value(), last.angle.denominator.value())
+  Turns {
+    numerator: rest.numerator * below + above * rest.denominator,
+    denominator: rest.denominator * below,
+  }
+}
+
+// The angles total exactly one turn, and the sides that touch have the same length.
+pub spec fn fit_around(wedges: [Wedge]) -> Bool {
+  wedges.size > 0
+    and total_turns(wedges).numerator == total_turns(wedges).denominator
+    and wedges[wedges.size - 1].end == wedges[0].start
+    and every i in 1..wedges.size { wedges[i - 1].end == wedges[i].start }
+}

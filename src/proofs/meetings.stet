@@ -1,0 +1,26 @@
+// Why working in whole units finds the same rings as working in fractions would.
+part of meetings
+
+proof fn scale_keeps_totals(scale: Scale, kinds: [Kind], ring: [Size]) {
+  require is_faithful(scale, kinds), every kind in ring { 0 <= kind < kinds.size }
+  decreases ring.size
+  claim total_angle(scale.pieces, ring)
+      * total_turns(ring.map(kind => kinds[kind].wedge)).denominator
+    == scale.turn * total_turns(ring.map(kind => kinds[kind].wedge)).numerator
+
+  if ring.last() is some(last) {
+    rest = ring[..ring.size - 1]
+    scale_keeps_totals(scale, kinds, rest)
+    prove ring.map(kind => kinds[kind].wedge)[..ring.size - 1]
+      == rest.map(kind => kinds[kind].wedge)
+    prove total_angle(scale.pieces, ring)
+      == total_angle(scale.pieces, rest) + scale.pieces[last].angle
+  }
+}
+
+proof fn scale_keeps_rings(scale: Scale, kinds: [Kind], ring: [Size]) {
+  require is_faithful(scale, kinds)
+  claim is_ring(kinds, ring) == is_meeting(scale.pieces, scale.turn, ring)
+
+  if every kind in ring { 0 <= kind < kinds.size } { scale_keeps_totals(scale, kinds, ring) }
+}
