@@ -1,4 +1,5 @@
 // Lists the different corners that a set of shapes offers, and sorts them into kinds.
+import ./rotations { rotated }
 import ./shapes { Shape }
 import ./tiles {
   Laid, Wedge, corners_with, further, is_on_offer, is_own_mirror_image, look_alike, view, wedge_of,
@@ -201,7 +202,7 @@ fn faces_of(shapes: [Shape], index: Size) -> List<Face> {
   count = shape.angles.size
   wedges = List.filled_by(count, position => wedge_at(shape, position))
   prove every shift in 1..=count {
-    shifted(wedges, shift) == view(shape, false, further(shape, false, 0, shift))
+    rotated(wedges, shift) == view(shape, false, further(shape, false, 0, shift))
   }
 
   prove wedges == view(shape, false, 0)
@@ -223,13 +224,13 @@ fn faces_of(shapes: [Shape], index: Size) -> List<Face> {
 fn shift_between(outline: [Wedge], other: [Wedge]) -> Size? {
   require other.size == outline.size
   claim if result is some(shift) {
-    1 <= shift <= outline.size and shifted(outline, shift) == other
+    1 <= shift <= outline.size and rotated(outline, shift) == other
   }
 
-  claim every shift in 1..(result else outline.size + 1) { shifted(outline, shift) != other }
+  claim every shift in 1..(result else outline.size + 1) { rotated(outline, shift) != other }
 
   for shift in 1..outline.size + 1 {
-    invariant every tried in 1..shift { shifted(outline, tried) != other }
+    invariant every tried in 1..shift { rotated(outline, tried) != other }
 
     if other.starts_with(outline[shift..]) and other.ends_with(outline[..shift]) { return shift }
   }

@@ -1,7 +1,8 @@
 // Finds the meeting points that a catalog's corners can make.
 import ./catalog { Corner, Kind }
 import ./fraction
-import ./rings { Piece, Units, is_meeting, rotated, total_angle }
+import ./rings { Piece, Units, is_meeting, total_angle }
+import ./rotations { rotate, rotated }
 import ./shapes { Angle }
 import ./tiles { fit_around, total_turns }
 
@@ -167,10 +168,10 @@ pub fn each_way<E>(kinds: [Kind], ring: [Size], visit: fn([Corner]) fails E) {
   // Only a shift that leaves the kinds in place can turn one of this ring's ways into another.
   symmetries = List
     .filled_by(ring.size, shift => shift)
-    .filter(shift => shift > 0 and rings.rotate(ring, shift) == ring)
+    .filter(shift => shift > 0 and rotate(ring, shift) == ring)
   var picks = List<Size>.filled(ring.size, 0)
   loop {
-    if symmetries.all(shift => picks <= rings.rotate(picks, shift)) {
+    if symmetries.all(shift => picks <= rotate(picks, shift)) {
       visit(List.filled_by(ring.size, place => kinds[ring[place]].corners[picks[place]]))
     }
 

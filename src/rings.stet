@@ -1,4 +1,6 @@
 // Finds every way to put pieces around a point. A ring is a list of indexes of pieces, clockwise.
+import ./rotations { rotate, rotated, rotations_add }
+
 part proofs/rings
 
 // An angle in whole units. Two of them add up without overflow.
@@ -24,10 +26,6 @@ pub spec fn is_meeting(pieces: [Piece], turn: Int, ring: [Size]) -> Bool {
   is_chain(pieces, ring)
     and pieces[ring[ring.size - 1]].end == pieces[ring[0]].start
     and total_angle(pieces, ring) == turn
-}
-
-pub spec fn rotated(ring: [Size], shift: Int) -> [Size] {
-  if 0 <= shift <= ring.size { ring[shift..] + ring[..shift] } else { ring }
 }
 
 // Of a ring's rotations, the one that sorts first stands for them all.
@@ -202,5 +200,3 @@ fn is_first_rotation(ring: [Size]) -> Bool {
 
   true
 }
-
-pub fn rotate(ring: [Size], shift: Size) -> List<Size> { ring[shift..] + ring[..shift] }

@@ -1,10 +1,6 @@
 // Why the catalog has each corner exactly once, though it only lists one period of each face.
 part of catalog
 
-spec fn shifted(outline: [Wedge], shift: Int) -> [Wedge] {
-  if 0 <= shift <= outline.size { outline[shift..] + outline[..shift] } else { outline }
-}
-
 // The shape looks the same after this many corners, and after no fewer.
 spec fn is_period(shape: Shape, period: Int) -> Bool {
   1 <= period <= shape.angles.size
@@ -65,7 +61,7 @@ proof fn alike_further_on(shape: Shape, flip_a: Bool, a: Int, flip_b: Bool, b: I
 proof fn turning_shifts(shape: Shape, is_flipped: Bool, at: Int, steps: Int) {
   require 0 <= at < shape.angles.size, 0 <= steps <= shape.angles.size
   claim view(shape, is_flipped, further(shape, is_flipped, at, steps))
-    == shifted(view(shape, is_flipped, at), steps)
+    == rotated(view(shape, is_flipped, at), steps)
 }
 
 // And after both are flipped.

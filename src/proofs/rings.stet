@@ -94,12 +94,6 @@ proof fn next_piece_fits(
   rest_is_fillable(pieces, turn, first, gaps, ring, at + 1)
 }
 
-proof fn rotations_add(ring: [Size], a: Int, b: Int) {
-  require 0 <= a < ring.size, 0 <= b < ring.size
-  claim rotated(rotated(ring, a), b)
-    == rotated(ring, if a + b < ring.size { a + b } else { a + b - ring.size })
-}
-
 proof fn one_rotation_sorts_first(ring: [Size]) {
   require sorts_first(ring)
   claim every shift in 0..ring.size {
