@@ -2,7 +2,7 @@
 import big { Integer }
 import ./catalog { Catalog, Face, Kind }
 import ./equations { Equations, weighted_sum }
-import ./meetings { Meeting }
+import ./meetings { Meeting, are_complete, are_real, find, have_no_copies }
 import ./ratios { ForcedRatio }
 import ./shares { Range, lowest_terms }
 
@@ -13,9 +13,15 @@ pub type Counting {
   pub readonly equations: Equations,
 }
   claim @equations.columns.size == @catalog.faces.size + @meetings.size
+  claim are_real(@catalog.kinds, @meetings)
+    and are_complete(@catalog.kinds, @meetings)
+    and have_no_copies(@meetings)
 
-pub fn Counting.new(take catalog: Catalog, take meetings: List<Meeting>) -> Counting {
+pub fn Counting.new(take catalog: Catalog) -> Counting {
+  claim if succeeds { result.catalog == catalog }
+
   kinds = catalog.kinds
+  meetings = find(kinds)
   supplied = catalog.faces.map(face => kinds.map(kind => corners_on(face, kind)))
   used = meetings.map(
     meeting => List.filled_by(kinds.size, kind => -meeting.kinds.count(each => each == kind))

@@ -33,7 +33,7 @@ fn read_catalog(file: cli.FileOrDash) -> Catalog {
 
 fn run(options: Options) -> u8 {
   catalog = read_catalog(options.file)
-  counting = Counting(catalog, meetings.find(catalog.kinds))
+  counting = Counting(catalog)
   if not options.brief and counting.meetings.size > slow_meeting_count {
     count = counting.meetings.size
     Log.line(

@@ -1,8 +1,8 @@
 // Finds the meeting points that a catalog's corners can make.
-import ./catalog { Corner, Kind }
+import ./catalog { Kind }
 import ./fraction
 import ./rings { Piece, Units, is_meeting, total_angle }
-import ./rotations { rotate, rotated }
+import ./rotations { rotated }
 import ./shapes { Angle }
 import ./tiles { fit_around, total_turns }
 
@@ -160,29 +160,4 @@ fn group(found: [List<Size>]) -> List<Meeting> {
   groups = found.group_by(ring => ring.sorted())
   unsorted = groups.entry_list().map(entry => Meeting { kinds: entry.key, orders: entry.value })
   unsorted.sorted_by(meeting => (meeting.kinds.size, meeting.kinds[..]))
-}
-
-// Visits each way to give every place in a ring a corner of its kind. There can be too many to
-// keep.
-pub fn each_way<E>(kinds: [Kind], ring: [Size], visit: fn([Corner]) fails E) {
-  // Only a shift that leaves the kinds in place can turn one of this ring's ways into another.
-  symmetries = List
-    .filled_by(ring.size, shift => shift)
-    .filter(shift => shift > 0 and rotate(ring, shift) == ring)
-  var picks = List<Size>.filled(ring.size, 0)
-  loop {
-    if symmetries.all(shift => picks <= rotate(picks, shift)) {
-      visit(List.filled_by(ring.size, place => kinds[ring[place]].corners[picks[place]]))
-    }
-
-    // Count up as an odometer does.
-    var place = ring.size
-    while place > 0 and picks[place - 1] + 1 == kinds[ring[place - 1]].corners.size {
-      place -= 1
-      picks[place] = 0
-    }
-
-    if place == 0 { return }
-    picks[place - 1] += 1
-  }
 }

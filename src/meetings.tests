@@ -1,13 +1,14 @@
-import ./catalog { Catalog }
+import ./catalog { Catalog, Corner }
 import ./fraction { Fraction }
 import ./names
 import ./samples { Sample, catalog_of, half_triangle, regular }
 import ./shapes { Shape }
+import ./ways { each_way }
 
 fn all_ways(catalog: Catalog) -> List<List<Corner>> {
   var ways = List<List<Corner>>()
   for meeting in find(catalog.kinds) {
-    for ring in meeting.orders { each_way(catalog.kinds, ring, way => ways.push(copy way)) }
+    for ring in meeting.orders { ways.append(each_way(catalog, ring).list()) }
   }
 
   ways

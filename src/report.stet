@@ -3,9 +3,9 @@ import unicode
 import ./catalog { Catalog }
 import ./counting { Counting, Verdict }
 import ./fraction { Fraction }
-import ./meetings
 import ./names
 import ./outline
+import ./ways { each_way }
 
 pub fn indented_table(rows: [List<Text>]) -> Text {
   unicode.format_table(rows, []).lines().map(line => "  {line}\n").join("")
@@ -74,12 +74,12 @@ pub fn meeting_points<E>(counting: Counting, verdict: Verdict, add: fn([u8]) fai
     outlook = if share is some(range) { "share {range}" } else { never_repeats }
     add("  {names.of_meeting(meeting)} ({angles}): {outlook}\n")
     for ring in meeting.orders {
-      meetings.each_way(catalog.kinds, ring, way => {
+      for way in each_way(catalog, ring) {
         add("    {way.map(corner => names.of_corner(catalog, corner)).join(" ")}")
         is_exception = share is not none and way.any(corner => useless_faces.has(corner.face))
         add(if is_exception { " ({never_repeats})\n" } else { "\n" })
         way_count += 1
-      })
+      }
     }
   }
 

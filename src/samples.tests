@@ -1,15 +1,11 @@
 // Shapes that several modules' tests share.
 import ./catalog { Catalog }
 import ./counting { Counting, Proportions }
-import ./meetings
 import ./shape_file
 
 pub fn catalog_of(text: Str) -> Catalog { Catalog(shape_file.parse(text)) }
 
-pub fn counting_of(text: Str) -> Counting {
-  catalog = catalog_of(text)
-  Counting(catalog, meetings.find(catalog.kinds))
-}
+pub fn counting_of(text: Str) -> Counting { Counting(catalog_of(text)) }
 
 pub fn proportions_of(text: Str) -> Proportions {
   :not_ruled_out(proportions) = counting_of(text).verdict() else panic("it was ruled out")
