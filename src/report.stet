@@ -1,11 +1,14 @@
 // Words the report's lists of corners and meeting points.
 import unicode
-import ./catalog { Catalog }
+import ./catalog { Catalog, Corner }
 import ./counting { Counting, Verdict }
 import ./fraction { Fraction }
 import ./names
 import ./outline
-import ./ways { each_way }
+import ./tiles { Laid, are_copies, is_way }
+import ./ways { each_way, is_listed_at, is_way_of, laid }
+
+part proofs/report
 
 pub fn indented_table(rows: [List<Text>]) -> Text {
   unicode.format_table(rows, []).lines().map(line => "  {line}\n").join("")
@@ -53,6 +56,25 @@ pub fn close_lengths(catalog: Catalog) -> Text {
 
 // Passes on a line at a time, since a few shapes can meet in millions of ways.
 pub fn meeting_points<E>(counting: Counting, verdict: Verdict, add: fn([u8]) fails E) {
+  spec shapes = counting.catalog.shapes
+
+  // Each way totals one turn, with matching sides, and never has a one-sided tile flipped.
+  claim before add_way(way: way) { is_way(shapes, laid(way)) }
+
+  // No way is a rotated copy of an earlier one.
+  claim before add_way(way: way) {
+    every add_way(way: earlier) returned _ { not are_copies(shapes, laid(earlier), laid(way)) }
+  }
+
+  // Every way for the tiles to meet is there.
+  claim if succeeds {
+    every way: List<Laid> {
+      if is_way(shapes, way) {
+        any add_way(way: printed) returned _ { are_copies(shapes, way, laid(printed)) }
+      }
+    }
+  }
+
   catalog = counting.catalog
   ranges = counting.meeting_shares()
   useless_faces = if verdict is :not_ruled_out(proportions) {
@@ -64,6 +86,8 @@ pub fn meeting_points<E>(counting: Counting, verdict: Verdict, add: fn([u8]) fai
   add("\nMEETING POINTS (each sort's share of them all, and then its ways, clockwise)\n")
   var way_count = 0
   for index, meeting in counting.meetings {
+    invariant has_printed_up_to(counting, index, 0)
+
     angles = names.of_sum(meeting.kinds, " x ", kind => "{catalog.kinds[kind].wedge.angle}")
     share: Text? = if ranges is some(all) and not all[index].high.is_zero() {
       names.of_range(all[index])
@@ -73,17 +97,33 @@ pub fn meeting_points<E>(counting: Counting, verdict: Verdict, add: fn([u8]) fai
 
     outlook = if share is some(range) { "share {range}" } else { never_repeats }
     add("  {names.of_meeting(meeting)} ({angles}): {outlook}\n")
-    for ring in meeting.orders {
+    for order, ring in meeting.orders {
+      invariant has_printed_up_to(counting, index, order)
+
       for way in each_way(catalog, ring) {
-        add("    {way.map(corner => names.of_corner(catalog, corner)).join(" ")}")
+        invariant _rest.kinds == catalog.kinds and _rest.ring == ring
+        invariant every other: List<Corner> {
+          is_printed(other)
+            == (comes_before(counting, index, order, other)
+              or (is_way_of(catalog.kinds, ring, other) and not _rest.has_left(other)))
+        }
+
+        proof ways.way_is_real(catalog, ring, way)
+        proof way_is_new(counting, index, order, way)
         is_exception = share is not none and way.any(corner => useless_faces.has(corner.face))
-        add(if is_exception { " ({never_repeats})\n" } else { "\n" })
+        add_way(catalog, way, is_exception, add)
         way_count += 1
       }
     }
   }
 
+  proof list_is_complete(counting)
   add("  Corners can meet in {way_count.with_noun("way", "ways")}.\n")
+}
+
+fn add_way<E>(catalog: Catalog, way: [Corner], is_exception: Bool, add: fn([u8]) fails E) {
+  add("    {way.map(corner => names.of_corner(catalog, corner)).join(" ")}")
+  add(if is_exception { " ({never_repeats})\n" } else { "\n" })
 }
 
 const never_repeats = "in no repeating floor"

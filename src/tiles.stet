@@ -1,6 +1,7 @@
 // What a tile looks like from each of its corners, straight from the shape as it was written. The
 // claims judge the catalog by these terms, which know nothing of kinds or symmetry.
 import ./fraction { Fraction }
+import ./rotations { rotated }
 import ./shapes { Angle, Shape }
 
 // All that decides where a corner fits. Going clockwise around the meeting point, the corner starts
@@ -93,4 +94,27 @@ pub spec fn fit_around(wedges: [Wedge]) -> Bool {
     and total_turns(wedges).numerator == total_turns(wedges).denominator
     and wedges[wedges.size - 1].end == wedges[0].start
     and every i in 1..wedges.size { wedges[i - 1].end == wedges[i].start }
+}
+
+pub spec fn wedges_of(shapes: [Shape], way: [Laid]) -> [Wedge] {
+  require every laid in way { is_on_offer(shapes, laid) }
+
+  way.map(laid => wedge_of(shapes[laid.shape], laid.is_flipped, laid.position))
+}
+
+// These tiles fit clockwise around a point, and none of them is a flipped one-sided tile.
+pub spec fn is_way(shapes: [Shape], way: [Laid]) -> Bool {
+  opaque
+  every laid in way { is_on_offer(shapes, laid) } and fit_around(wedges_of(shapes, way))
+}
+
+pub spec fn all_look_alike(shapes: [Shape], way: [Laid], other: [Laid]) -> Bool {
+  way.size == other.size
+    and every place in 0..way.size { look_alike(shapes, way[place], other[place]) }
+}
+
+// Turning the first way makes it look just like the other.
+pub spec fn are_copies(shapes: [Shape], way: [Laid], other: [Laid]) -> Bool {
+  opaque
+  any shift in 0..way.size { all_look_alike(shapes, rotated(way, shift), other) }
 }

@@ -1,6 +1,10 @@
 // Fills a ring of kinds with named corners, once for each way.
-import ./catalog { Catalog, Corner, Kind }
-import ./rotations { rotate, rotated }
+import ./catalog { Catalog, Corner, Kind, has_wedge }
+import ./meetings { Meeting, are_complete, are_real, have_no_copies, is_ring }
+import ./rotations { combined, rotate, rotated, rotations_add }
+import ./tiles {
+  Laid, all_look_alike, are_copies, is_on_offer, is_way, look_alike, view, wedges_of,
+}
 
 part proofs/ways
 
@@ -39,6 +43,8 @@ spec fn picks_of(kinds: [Kind], ring: [Size], way: [Corner]) -> [Size] {
 pub spec fn is_way_of(kinds: [Kind], ring: [Size], way: [Corner]) -> Bool {
   fills(kinds, ring, way) and sorts_first(ring, picks_of(kinds, ring, way))
 }
+
+pub spec fn laid(way: [Corner]) -> [Laid] { way.map(corner => corner.laid()) }
 
 // Gives one way at a time, since there can be too many to keep.
 pub type Ways {

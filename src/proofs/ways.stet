@@ -12,3 +12,251 @@ proof fn picks_are_found_again(kinds: [Kind], ring: [Size], picks: [Size], way: 
     every kind in kinds { kind.corners.all_distinct(corner => corner) }
   claim fills(kinds, ring, way) and picks_of(kinds, ring, way) == picks
 }
+
+pub proof fn way_is_real(catalog: Catalog, ring: [Size], way: [Corner]) {
+  require is_ring(catalog.kinds, ring), is_way_of(catalog.kinds, ring, way)
+  claim is_way(catalog.shapes, laid(way))
+
+  prove every place in 0..way.size {
+    has_wedge(catalog.shapes, way[place], catalog.kinds[ring[place]].wedge)
+  }
+
+  prove wedges_of(catalog.shapes, laid(way)) == ring.map(kind => catalog.kinds[kind].wedge)
+}
+
+// The picked corners look like these tiles.
+spec fn picks_show(catalog: Catalog, ring: [Size], picks: [Size], way: [Laid]) -> Bool {
+  are_picks(catalog.kinds, ring, picks) and way.size == ring.size and every place in 0..ring.size {
+    look_alike(catalog.shapes, catalog.kinds[ring[place]].corners[picks[place]].laid(), way[place])
+  }
+}
+
+proof fn rotation_still_shows(
+  catalog: Catalog,
+  ring: [Size],
+  picks: [Size],
+  way: [Laid],
+  shift: Int,
+) {
+  require picks_show(catalog, ring, picks, way), 0 <= shift < ring.size
+  claim picks_show(catalog, rotated(ring, shift), rotated(picks, shift), rotated(way, shift))
+
+  prove every place in 0..ring.size {
+    from = combined(ring.size, shift, place)
+    rotated(ring, shift)[place] == ring[from]
+      and rotated(picks, shift)[place] == picks[from]
+      and rotated(way, shift)[place] == way[from]
+  }
+}
+
+proof fn own_picks_show(catalog: Catalog, ring: [Size], way: [Corner]) {
+  require fills(catalog.kinds, ring, way)
+  claim picks_show(catalog, ring, picks_of(catalog.kinds, ring, way), laid(way))
+}
+
+proof fn alike_tiles_have_same_picks(
+  catalog: Catalog,
+  ring: [Size],
+  picks: [Size],
+  way: [Laid],
+  other_ring: [Size],
+  other_picks: [Size],
+  other: [Laid],
+) {
+  require picks_show(catalog, ring, picks, way),
+    picks_show(catalog, other_ring, other_picks, other),
+    all_look_alike(catalog.shapes, way, other)
+  claim ring == other_ring and picks == other_picks
+
+  prove every place in 0..ring.size {
+    ring[place] == other_ring[place] and picks[place] == other_picks[place]
+  } by {
+    prove look_alike(
+      catalog.shapes,
+      catalog.kinds[ring[place]].corners[picks[place]].laid(),
+      catalog.kinds[other_ring[place]].corners[other_picks[place]].laid(),
+    )
+  }
+}
+
+proof fn one_copy_sorts_first(ring: [Size], picks: [Size], shift: Int) {
+  require picks.size == ring.size, 0 <= shift < ring.size, rotated(ring, shift) == ring
+  require sorts_first(ring, picks), sorts_first(ring, rotated(picks, shift))
+  claim rotated(picks, shift) == picks
+
+  if shift > 0 {
+    rotations_add(ring, shift, ring.size - shift)
+    rotations_add(picks, shift, ring.size - shift)
+  }
+}
+
+// The way is listed for this order of this meeting.
+pub spec fn is_listed_at(
+  kinds: [Kind],
+  meetings: [Meeting],
+  index: Int,
+  order: Int,
+  way: [Corner],
+) -> Bool {
+  0 <= index < meetings.size
+    and 0 <= order < meetings[index].orders.size
+    and is_way_of(kinds, meetings[index].orders[order], way)
+}
+
+pub proof fn copies_are_the_same_entry(
+  catalog: Catalog,
+  meetings: [Meeting],
+  i: Int,
+  a: Int,
+  way: [Corner],
+  j: Int,
+  b: Int,
+  other: [Corner],
+) {
+  require have_no_copies(meetings), are_copies(catalog.shapes, laid(way), laid(other))
+  require is_listed_at(catalog.kinds, meetings, i, a, way),
+    is_listed_at(catalog.kinds, meetings, j, b, other)
+  claim i == j and a == b and way == other
+
+  (ring, other_ring) = (meetings[i].orders[a], meetings[j].orders[b])
+  picks = picks_of(catalog.kinds, ring, way)
+  other_picks = picks_of(catalog.kinds, other_ring, other)
+  own_picks_show(catalog, ring, way)
+  own_picks_show(catalog, other_ring, other)
+  prove every shift in 0..way.size {
+    if all_look_alike(catalog.shapes, rotated(laid(way), shift), laid(other)) {
+      i == j and a == b and picks == other_picks
+    }
+  } by {
+    rotation_still_shows(catalog, ring, picks, laid(way), shift)
+    alike_tiles_have_same_picks(
+      catalog,
+      rotated(ring, shift),
+      rotated(picks, shift),
+      rotated(laid(way), shift),
+      other_ring,
+      other_picks,
+      laid(other),
+    )
+    prove i == j and a == b
+    one_copy_sorts_first(ring, picks, shift)
+  }
+}
+
+// Where the catalog has the corner that looks like this one: its kind, and its index there.
+spec fn filed_under(catalog: Catalog, tile: Laid) -> (Size, Size) {
+  opaque
+
+  claim if is_on_offer(catalog.shapes, tile) {
+    0 <= result.0 < catalog.kinds.size
+      and 0 <= result.1 < catalog.kinds[result.0].corners.size
+      and look_alike(catalog.shapes, catalog.kinds[result.0].corners[result.1].laid(), tile)
+  }
+
+  index = catalog.kinds.find_where(
+    kind => kind.corners.any(corner => look_alike(catalog.shapes, corner.laid(), tile))
+  ) else return (0, 0)
+  (
+    index,
+    catalog.kinds[index].corners.find_where(
+      corner => look_alike(catalog.shapes, corner.laid(), tile)
+    ) else 0,
+  )
+}
+
+// The kinds of a way's corners.
+pub spec fn ring_of(catalog: Catalog, way: [Laid]) -> [Size] {
+  way.map(tile => filed_under(catalog, tile).0)
+}
+
+pub proof fn way_has_ring(catalog: Catalog, way: [Laid]) {
+  require is_way(catalog.shapes, way)
+  claim is_ring(catalog.kinds, ring_of(catalog, way))
+  claim wedges_of(catalog.shapes, way)
+    == ring_of(catalog, way).map(kind => catalog.kinds[kind].wedge)
+
+  prove every place in 0..way.size {
+    wedges_of(catalog.shapes, way)[place] == catalog.kinds[filed_under(catalog, way[place]).0].wedge
+  } by {
+    tile = way[place]
+    (kind, pick) = filed_under(catalog, tile)
+    corner = catalog.kinds[kind].corners[pick]
+    prove has_wedge(catalog.shapes, corner, catalog.kinds[kind].wedge)
+    prove view(catalog.shapes[tile.shape], tile.is_flipped, tile.position)[0]
+      == view(catalog.shapes[tile.shape], corner.face.is_flipped, corner.position)[0]
+  }
+}
+
+// Of the shifts below `count` that leave the ring in place, the one whose picks sort first.
+spec fn best_shift(ring: [Size], picks: [Size], count: Int) -> Int {
+  decreases count
+  claim 0 <= result < max(count, 1) and rotated(ring, result) == ring
+  claim every shift in 0..count {
+    if rotated(ring, shift) == ring { rotated(picks, result) <= rotated(picks, shift) }
+  }
+
+  if count <= 1 { return 0 }
+  earlier = best_shift(ring, picks, count - 1)
+  is_better =
+    rotated(ring, count - 1) == ring and rotated(picks, count - 1) < rotated(picks, earlier)
+  if is_better { count - 1 } else { earlier }
+}
+
+proof fn best_shift_sorts_first(ring: [Size], picks: [Size]) {
+  require picks.size == ring.size
+  claim sorts_first(ring, rotated(picks, best_shift(ring, picks, ring.size)))
+
+  best = best_shift(ring, picks, ring.size)
+  prove every shift in 1..ring.size {
+    if rotated(ring, shift) == ring { rotated(picks, best) <= rotated(rotated(picks, best), shift) }
+  } by {
+    rotations_add(ring, best, shift)
+    rotations_add(picks, best, shift)
+  }
+}
+
+proof fn ring_has_copy(catalog: Catalog, ring: [Size], picks: [Size], way: [Laid], shift: Int) {
+  require picks_show(catalog, ring, picks, rotated(way, shift)), 0 <= shift < way.size <= 1 << 48
+  claim any listed: List<Corner> {
+    is_way_of(catalog.kinds, ring, listed) and are_copies(catalog.shapes, way, laid(listed))
+  }
+
+  best = best_shift(ring, picks, ring.size)
+  best_shift_sorts_first(ring, picks)
+  rotation_still_shows(catalog, ring, picks, rotated(way, shift), best)
+  rotations_add(way, shift, best)
+  first = rotated(picks, best)
+  listed = range_list(0, ring.size).map(place => catalog.kinds[ring[place]].corners[first[place]])
+  picks_are_found_again(catalog.kinds, ring, first, listed)
+  prove all_look_alike(catalog.shapes, rotated(way, combined(way.size, shift, best)), laid(listed))
+  prove is_way_of(catalog.kinds, ring, listed) and are_copies(catalog.shapes, way, laid(listed))
+}
+
+pub proof fn way_is_listed(catalog: Catalog, meetings: [Meeting], way: [Laid]) {
+  require are_complete(catalog.kinds, meetings), is_way(catalog.shapes, way), way.size <= 1 << 48
+  claim any meeting in meetings {
+    any ring in meeting.orders {
+      any listed: List<Corner> {
+        is_way_of(catalog.kinds, ring, listed) and are_copies(catalog.shapes, way, laid(listed))
+      }
+    }
+  }
+
+  way_has_ring(catalog, way)
+  ring = ring_of(catalog, way)
+  picks = way.map(tile => filed_under(catalog, tile).1)
+  prove picks_show(catalog, ring, picks, way)
+  prove any meeting in meetings {
+    any shift in 0..ring.size { meeting.orders.has(rotated(ring, shift)) }
+  }
+
+  prove every shift in 0..ring.size {
+    any listed: List<Corner> {
+      is_way_of(catalog.kinds, rotated(ring, shift), listed)
+        and are_copies(catalog.shapes, way, laid(listed))
+    }
+  } by {
+    rotation_still_shows(catalog, ring, picks, way, shift)
+    ring_has_copy(catalog, rotated(ring, shift), rotated(picks, shift), way, shift)
+  }
+}
