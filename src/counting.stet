@@ -2,9 +2,10 @@
 import big { Integer }
 import ./catalog { Catalog, Face, Kind }
 import ./equations { Equations, weighted_sum }
-import ./meetings { Meeting, are_complete, are_real, find, have_no_copies }
+import ./meetings { Meeting, are_complete, are_different_sorts, are_real, find, have_no_copies }
 import ./ratios { ForcedRatio }
 import ./shares { Range, lowest_terms }
+import ./tiles { corners_with }
 
 // The unknowns are the number of tiles of each face, and then the number of each meeting point.
 pub type Counting {
@@ -16,6 +17,29 @@ pub type Counting {
   claim are_real(@catalog.kinds, @meetings)
     and are_complete(@catalog.kinds, @meetings)
     and have_no_copies(@meetings)
+  claim are_different_sorts(@meetings)
+  claim are_counting_equations(@catalog, @meetings, @equations)
+
+// A tile supplies each of its corners, counted around the whole shape as it was written. A meeting
+// point uses up each of its own.
+pub spec fn are_counting_equations(
+  catalog: Catalog,
+  meetings: [Meeting],
+  equations: Equations,
+) -> Bool {
+  opaque
+  equations.kind_count == catalog.kinds.size
+    and equations.columns.size == catalog.faces.size + meetings.size
+    and every k, kind in catalog.kinds {
+      every j, face in catalog.faces {
+        equations.columns[j][k]
+          == corners_with(catalog.shapes[face.shape], face.is_flipped, kind.wedge)
+      }
+        and every j, meeting in meetings {
+          equations.columns[catalog.faces.size + j][k] == -meeting.kinds.count(each => each == k)
+        }
+    }
+}
 
 pub fn Counting.new(take catalog: Catalog) -> Counting {
   claim if succeeds { result.catalog == catalog }
@@ -39,9 +63,15 @@ fn Counting.faces_where(self, is_chosen: fn(Face) -> Bool) -> List<Int> {
   @catalog.faces.map(face => if is_chosen(face) { 1 } else { 0 }) + List.filled(@meetings.size, 0)
 }
 
-pub fn Counting.all_tiles(self) -> List<Int> { @faces_where(_ => true) }
+pub fn Counting.all_tiles(self) -> List<Int> {
+  claim result == @tile_weights()
+
+  @faces_where(_ => true)
+}
 
 pub fn Counting.tiles_of(self, shape: Int) -> List<Int> {
+  claim result == @shape_weights(shape)
+
   @faces_where(face => face.shape == shape)
 }
 
@@ -50,12 +80,34 @@ pub fn Counting.tiles_of_either(self, first: Int, second: Int) -> List<Int> {
 }
 
 pub fn Counting.all_meetings(self) -> List<Int> {
+  claim result == @meeting_weights()
+
   List.filled(@catalog.faces.size, 0) + List.filled(@meetings.size, 1)
 }
 
 // Returns 1 for one unknown, and 0 for the rest.
 pub fn Counting.only(self, unknown: Int) -> List<Int> {
+  claim result == @unit_weights(unknown)
+
   List.filled_by(@equations.columns.size, j => if j == unknown { 1 } else { 0 })
+}
+
+// The claims have weights of their own, so that a slip in those above can't change what they say.
+pub spec fn Counting.tile_weights(self) -> [Int] {
+  range_list(0, @equations.columns.size).map(j => Int(j < @catalog.faces.size))
+}
+
+pub spec fn Counting.shape_weights(self, shape: Int) -> [Int] {
+  range_list(0, @equations.columns.size)
+    .map(j => Int(@catalog.faces.get(j) is some(face) and face.shape == shape))
+}
+
+pub spec fn Counting.meeting_weights(self) -> [Int] {
+  range_list(0, @equations.columns.size).map(j => Int(j >= @catalog.faces.size))
+}
+
+pub spec fn Counting.unit_weights(self, unknown: Int) -> [Int] {
+  range_list(0, @equations.columns.size).map(j => Int(j == unknown))
 }
 
 // There's no case for "can cover a floor", since counting can't show that.
@@ -71,10 +123,10 @@ pub data Proportions {
 }
 
 pub fn Counting.verdict(self) -> Verdict {
-  claim if result is :ruled_out(_) { shares.has_none(@equations, @all_tiles()) }
+  claim if result is :ruled_out(_) { shares.has_none(@equations, @tile_weights()) }
   claim if result is :not_ruled_out(proportions) {
     proportions.shapes.size == @catalog.shapes.size and every shape, range in proportions.shapes {
-      range.is_exact(@equations, @tiles_of(shape), @all_tiles())
+      range.is_exact(@equations, @shape_weights(shape), @tile_weights())
     }
   }
 
@@ -87,8 +139,9 @@ pub fn Counting.verdict(self) -> Verdict {
 
   var shapes = List<Range>(), solutions = List<List<Integer>>()
   for shape in 0..@catalog.shapes.size {
-    invariant shapes.size == shape
-      and every done, range in shapes { range.is_exact(@equations, @tiles_of(done), @all_tiles()) }
+    invariant shapes.size == shape and every done, range in shapes {
+      range.is_exact(@equations, @shape_weights(done), @tile_weights())
+    }
 
     extremes = of_tiles.extremes(@tiles_of(shape))
     shapes.push(extremes.range())
@@ -110,10 +163,10 @@ pub fn Counting.verdict(self) -> Verdict {
 
 // Returns each meeting point's share of them all, or none if no solution has any.
 pub fn Counting.meeting_shares(self) -> List<Range>? {
-  claim if result is none { shares.has_none(@equations, @all_meetings()) }
+  claim if result is none { shares.has_none(@equations, @meeting_weights()) }
   claim if result is some(ranges) {
     ranges.size == @meetings.size and every index, range in ranges {
-      range.is_exact(@equations, @only(@catalog.faces.size + index), @all_meetings())
+      range.is_exact(@equations, @unit_weights(@catalog.faces.size + index), @meeting_weights())
     }
   }
 
@@ -125,7 +178,7 @@ pub fn Counting.meeting_shares(self) -> List<Range>? {
   var ranges = List<Range>()
   for index in 0..@meetings.size {
     invariant ranges.size == index and every done, range in ranges {
-      range.is_exact(@equations, @only(@catalog.faces.size + done), @all_meetings())
+      range.is_exact(@equations, @unit_weights(@catalog.faces.size + done), @meeting_weights())
     }
 
     ranges.push(of_meetings.extremes(@only(@catalog.faces.size + index)).range())
