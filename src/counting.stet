@@ -1,11 +1,18 @@
 // Sets up the counting equations for a catalog, and draws conclusions from them.
 import big { Integer }
-import ./catalog { Catalog, Face, Kind }
-import ./equations { Equations, weighted_sum }
+import ./catalog { Catalog, Face, Kind, has_two_faces, mirror_image_has_same_corners }
+import ./equations { Equations, dot, weighted_sum }
+import ./floors { Floor, Tile }
 import ./meetings { Meeting, are_complete, are_different_sorts, are_real, find, have_no_copies }
 import ./ratios { ForcedRatio }
+import ./rotations { rotated }
+import ./shapes { Shape }
 import ./shares { Range, lowest_terms }
-import ./tiles { corners_with }
+import ./sums { sum_by_classes }
+import ./tiles { Laid, corners_with, is_own_mirror_image, is_way }
+import ./ways
+
+part proofs/counting
 
 // The unknowns are the number of tiles of each face, and then the number of each meeting point.
 pub type Counting {
@@ -108,6 +115,17 @@ pub spec fn Counting.meeting_weights(self) -> [Int] {
 
 pub spec fn Counting.unit_weights(self, unknown: Int) -> [Int] {
   range_list(0, @equations.columns.size).map(j => Int(j == unknown))
+}
+
+// A flipped tile shows its unflipped face if flipping changes nothing.
+pub spec fn shows_face(shapes: [Shape], tile: Tile, face: Face) -> Bool {
+  shape = shapes.get(tile.shape) else return false
+  face.shape == tile.shape and face.is_flipped == (tile.is_flipped and has_two_faces(shape))
+}
+
+// The point has just this meeting's kinds of corner.
+pub spec fn is_of_sort(catalog: Catalog, point: [Laid], meeting: Meeting) -> Bool {
+  is_permutation(ways.ring_of(catalog, point), meeting.kinds)
 }
 
 // There's no case for "can cover a floor", since counting can't show that.

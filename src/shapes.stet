@@ -3,7 +3,7 @@ import ./fraction { Fraction }
 import ./outline
 
 // The inside angle of a corner, in turns. Above 1/2 it's a notch, as between a star's points.
-pub type Angle = Fraction where it.numerator.sign() > 0 and it.is_below(Fraction.of(1))
+pub type Angle = Fraction where it.numerator.sign() > 0 and it.numerator.compare(it.denominator) < 0
 
 // A side's length, with the maker's spelling of it for the report.
 pub data Length { value: Fraction, spelling: Text } where not value.is_zero()

@@ -350,3 +350,30 @@ proof fn symmetries_are_true(shapes: [Shape], faces: [Face], kinds: [Kind]) {
     symmetry_is_true(shapes, faces, kinds, face, kind)
   }
 }
+
+proof fn view_has_tally(shape: Shape, is_flipped: Bool, at: Int, wedge: Wedge) {
+  require 0 <= at < shape.angles.size
+  claim view(shape, is_flipped, at).count(each => each == wedge)
+    == tally(shape, is_flipped, wedge, shape.angles.size)
+
+  count = shape.angles.size
+  wedges = range_list(0, count).map(position => wedge_of(shape, is_flipped, position))
+  prove wedges.count(each => each == wedge) == tally(shape, is_flipped, wedge, count)
+  prove view(shape, is_flipped, at)
+    == if is_flipped { rotated(wedges, at + 1).reversed() } else { rotated(wedges, at) }
+  prove is_permutation(view(shape, is_flipped, at), wedges)
+}
+
+// So a flipped tile of such a shape can be counted as an unflipped one.
+pub proof fn mirror_image_has_same_corners(shape: Shape, wedge: Wedge) {
+  require is_own_mirror_image(shape)
+  claim corners_with(shape, true, wedge) == corners_with(shape, false, wedge)
+
+  view_has_tally(shape, true, shape.angles.size - 1, wedge)
+  prove every at in 0..shape.angles.size {
+    view(shape, false, at).count(each => each == wedge)
+      == tally(shape, false, wedge, shape.angles.size)
+  } by {
+    view_has_tally(shape, false, at, wedge)
+  }
+}

@@ -1,0 +1,202 @@
+// Why every floor solves the counting equations, so that what holds for solutions holds for floors.
+part of counting
+
+// The unknown that counts this tile.
+spec fn Counting.face_for(self, tile: Tile) -> Int {
+  opaque
+
+  claim if tile.is_allowed(@catalog.shapes) {
+    0 <= result < @catalog.faces.size and every j, face in @catalog.faces {
+      (j == result) == shows_face(@catalog.shapes, tile, face)
+    }
+  }
+
+  @catalog.faces.find_where(face => shows_face(@catalog.shapes, tile, face)) else 0
+}
+
+spec fn Counting.meeting_for(self, point: [Laid]) -> Int {
+  @meetings.find_where(meeting => is_of_sort(@catalog, point, meeting)) else 0
+}
+
+proof fn point_has_one_meeting(counting: Counting, point: [Laid]) {
+  require is_way(counting.catalog.shapes, point), point.size <= 1 << 48
+  claim 0 <= counting.meeting_for(point) < counting.meetings.size
+  claim every j, meeting in counting.meetings {
+    (j == counting.meeting_for(point)) == is_of_sort(counting.catalog, point, meeting)
+  }
+
+  ways.way_has_ring(counting.catalog, point)
+  ring = ways.ring_of(counting.catalog, point)
+  prove any meeting in counting.meetings {
+    any shift in 0..ring.size { meeting.orders.has(rotated(ring, shift)) }
+  }
+
+  prove every shift in 0..ring.size { is_permutation(ring, rotated(ring, shift)) }
+  prove any meeting in counting.meetings { is_permutation(ring, meeting.kinds) }
+  found = counting.meetings[counting.meeting_for(point)]
+  prove every meeting in counting.meetings {
+    if is_permutation(ring, meeting.kinds) { meeting.kinds == found.kinds }
+  } by {
+    prove is_permutation(meeting.kinds, found.kinds)
+    permutation_sorted(meeting.kinds, found.kinds, (a, b) => a < b)
+  }
+}
+
+// The unknown that counts each of a floor's tiles, and then each of its points.
+spec fn Counting.unknowns(self, floor: Floor) -> [Int] {
+  floor.tiles.map(tile => @face_for(tile))
+    + floor.points.map(point => @catalog.faces.size + @meeting_for(point))
+}
+
+spec fn as_integer(number: Int) -> Integer {
+  opaque
+
+  claim if 0 <= number <= 1 << 48 { result.value() == number }
+
+  limbs: List<u64> = if 0 < number <= 1 << 48 { [u64(number)] } else { [] }
+  Integer { negative: false, magnitude: big.Nat { limbs } }
+}
+
+spec fn Counting.counts_in(self, floor: Floor) -> [Integer] {
+  opaque
+
+  claim result.size == @equations.columns.size
+  claim if floor.is_made_of(@catalog.shapes) {
+    every j in 0..result.size {
+      result[j].value() == @unknowns(floor).count(each => each == j)
+    }
+  }
+
+  range_list(0, @equations.columns.size)
+    .map(j => as_integer(@unknowns(floor).count(each => each == j)))
+}
+
+spec fn weight_at(weights: [Int], j: Int) -> Int { weights.get(j) else 0 }
+
+proof fn points_have_meetings(counting: Counting, floor: Floor) {
+  require floor.is_made_of(counting.catalog.shapes)
+  claim every point in floor.points {
+    0 <= counting.meeting_for(point) < counting.meetings.size
+      and every j, meeting in counting.meetings {
+        (j == counting.meeting_for(point)) == is_of_sort(counting.catalog, point, meeting)
+      }
+  } by {
+    point_has_one_meeting(counting, point)
+  }
+}
+
+proof fn weigh_one_by_one(counting: Counting, floor: Floor, weights: [Int]) {
+  require floor.is_made_of(counting.catalog.shapes), weights.size == counting.equations.columns.size
+  claim dot(weights, counting.counts_in(floor))
+    == floor.tiles.sum(tile => weight_at(weights, counting.face_for(tile))) + floor.points.sum(
+      point => weight_at(weights, counting.catalog.faces.size + counting.meeting_for(point))
+    )
+
+  points_have_meetings(counting, floor)
+  unknowns = counting.unknowns(floor)
+  sum_by_classes(unknowns, weights)
+  prove dot(weights, counting.counts_in(floor))
+    == range_list(0, weights.size).sum(j => unknowns.count(each => each == j) * weights[j])
+  prove unknowns.sum(j => weights[j]) == unknowns.sum(j => weight_at(weights, j))
+  sum_join(
+    floor.tiles.map(tile => counting.face_for(tile)),
+    floor.points.map(point => counting.catalog.faces.size + counting.meeting_for(point)),
+    j => weight_at(weights, j),
+  )
+}
+
+proof fn tile_supplies_its_column(counting: Counting, tile: Tile, k: Int) {
+  require tile.is_allowed(counting.catalog.shapes), 0 <= k < counting.catalog.kinds.size
+  claim counting.equations.columns[counting.face_for(tile)][k]
+    == tile.supplies(counting.catalog.shapes, counting.catalog.kinds[k].wedge)
+
+  shape = counting.catalog.shapes[tile.shape]
+  prove shows_face(counting.catalog.shapes, tile, counting.catalog.faces[counting.face_for(tile)])
+  if is_own_mirror_image(shape) {
+    mirror_image_has_same_corners(shape, counting.catalog.kinds[k].wedge)
+  }
+}
+
+proof fn point_uses_its_column(counting: Counting, point: [Laid], k: Int) {
+  require is_way(counting.catalog.shapes, point),
+    point.size <= 1 << 48,
+    0 <= k < counting.catalog.kinds.size
+  claim counting.equations.columns.get(counting.catalog.faces.size + counting.meeting_for(point))
+      is some(column)
+    and column[k] == -floors.uses(counting.catalog.shapes, point, counting.catalog.kinds[k].wedge)
+
+  point_has_one_meeting(counting, point)
+  ways.way_has_ring(counting.catalog, point)
+  kinds = counting.catalog.kinds
+  ring = ways.ring_of(counting.catalog, point)
+  meeting = counting.meetings[counting.meeting_for(point)]
+  prove is_permutation(ring, meeting.kinds)
+  prove meeting.kinds.count(each => each == k) == ring.count(each => each == k)
+  prove every kind in ring {
+    0 <= kind < kinds.size and (kinds[kind].wedge == kinds[k].wedge) == (kind == k)
+  }
+
+  prove ring.map(kind => kinds[kind].wedge).count(each => each == kinds[k].wedge)
+    == ring.count(each => each == k)
+}
+
+proof fn floor_balances_kind(counting: Counting, floor: Floor, k: Int) {
+  require floor.is_made_of(counting.catalog.shapes), 0 <= k < counting.equations.kind_count
+  claim dot(counting.equations.columns.map(column => column[k]), counting.counts_in(floor)) == 0
+
+  shapes = counting.catalog.shapes
+  wedge = counting.catalog.kinds[k].wedge
+  row = counting.equations.columns.map(column => column[k])
+  weigh_one_by_one(counting, floor, row)
+  prove every tile in floor.tiles {
+    weight_at(row, counting.face_for(tile)) == tile.supplies(shapes, wedge)
+  } by {
+    tile_supplies_its_column(counting, tile, k)
+  }
+
+  prove every point in floor.points {
+    weight_at(row, counting.catalog.faces.size + counting.meeting_for(point))
+      == -floors.uses(shapes, point, wedge)
+  } by {
+    point_uses_its_column(counting, point, k)
+  }
+
+  prove floor.tiles.sum(tile => tile.supplies(shapes, wedge))
+    == floor.points.sum(point => floors.uses(shapes, point, wedge))
+}
+
+pub proof fn floor_is_a_solution(counting: Counting, floor: Floor) {
+  require floor.is_made_of(counting.catalog.shapes)
+  claim counting.equations.balance(counting.counts_in(floor))
+  claim dot(counting.tile_weights(), counting.counts_in(floor)) == floor.tiles.size
+
+  prove every k in 0..counting.equations.kind_count {
+    dot(counting.equations.columns.map(column => column[k]), counting.counts_in(floor)) == 0
+  } by {
+    floor_balances_kind(counting, floor, k)
+  }
+
+  points_have_meetings(counting, floor)
+  weigh_one_by_one(counting, floor, counting.tile_weights())
+  sum_bounds(floor.tiles, tile => weight_at(counting.tile_weights(), counting.face_for(tile)), 1, 1)
+  sum_bounds(
+    floor.points,
+    point => weight_at(
+      counting.tile_weights(),
+      counting.catalog.faces.size + counting.meeting_for(point),
+    ),
+    0,
+    0,
+  )
+}
+
+pub proof fn solution_counts_shape(counting: Counting, floor: Floor, shape: Int) {
+  require floor.is_made_of(counting.catalog.shapes)
+  claim dot(counting.shape_weights(shape), counting.counts_in(floor)) == floor.count(shape)
+
+  points_have_meetings(counting, floor)
+  weigh_one_by_one(counting, floor, counting.shape_weights(shape))
+  prove every tile in floor.tiles {
+    weight_at(counting.shape_weights(shape), counting.face_for(tile)) == Int(tile.shape == shape)
+  }
+}
