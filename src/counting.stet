@@ -1,18 +1,19 @@
 // Sets up the counting equations for a catalog, and draws conclusions from them.
 import big { Integer }
 import ./catalog { Catalog, Face, Kind, has_two_faces, mirror_image_has_same_corners }
-import ./equations { Equations, dot, weighted_sum }
-import ./floors { Floor, Tile }
+import ./equations { Equations, dot, value_at, weighted_sum }
+import ./floors { Floor, Tile, cover_no_floor }
 import ./meetings { Meeting, are_complete, are_different_sorts, are_real, find, have_no_copies }
 import ./ratios { ForcedRatio }
 import ./rotations { rotated }
+import ./sentences { score, scores_rule_out }
 import ./shapes { Shape }
 import ./shares { Range, lowest_terms }
 import ./sums { sum_by_classes }
-import ./tiles { Laid, corners_with, is_own_mirror_image, is_way }
+import ./tiles { Laid, corners_with, is_on_offer, is_own_mirror_image, is_way }
 import ./ways
 
-part proofs/counting
+part proofs/counting, proofs/verdict
 
 // The unknowns are the number of tiles of each face, and then the number of each meeting point.
 pub type Counting {
@@ -140,7 +141,16 @@ pub data Proportions {
   example: List<Integer>,  // one solution, which has every shape that isn't useless
 }
 
+// All that the report relies on, said of floors and not of the equations.
+pub spec fn Verdict.is_true_of(self, catalog: Catalog) -> Bool {
+  match self {
+    :ruled_out(points) => cover_no_floor(catalog.shapes) and scores_rule_out(catalog, points)
+    :not_ruled_out(_) => true
+  }
+}
+
 pub fn Counting.verdict(self) -> Verdict {
+  claim result.is_true_of(@catalog)
   claim if result is :ruled_out(_) { shares.has_none(@equations, @tile_weights()) }
   claim if result is :not_ruled_out(proportions) {
     proportions.shapes.size == @catalog.shapes.size and every shape, range in proportions.shapes {
@@ -151,7 +161,11 @@ pub fn Counting.verdict(self) -> Verdict {
   claim if result is :not_ruled_out(proportions) { @equations.balance(proportions.example) }
 
   var of_tiles = match take shares.of(@equations, @all_tiles()) {
-    :unsolvable(points) => return :ruled_out(points)
+    :unsolvable(points) => {
+      proof no_solution_no_floor(self)
+      proof points_are_scores(self, points)
+      return :ruled_out(points)
+    }
     :solvable(solver) => solver
   }
 

@@ -34,6 +34,12 @@ pub spec fn excess(part: [Int], whole: [Int], counts: [Integer], share: Quotient
   share.denominator.value() * dot(part, counts) - share.numerator.value() * dot(whole, counts)
 }
 
+// What one more of an unknown adds to the excess.
+pub spec fn gain(part: [Int], whole: [Int], share: Quotient, j: Int) -> Int {
+  if j < 0 or j >= part.size or j >= whole.size { return 0 }
+  share.denominator.value() * part[j] - share.numerator.value() * whole[j]
+}
+
 pub fn weighted_sum(weights: [Int], values: [Integer]) -> Integer {
   require weights.size == values.size
   claim result.value() == dot(weights, values)
@@ -71,6 +77,7 @@ pub fn Equations.are_capped_by(
   share: Quotient,
 ) -> Bool {
   require points.size == @kind_count, part.size == @columns.size, whole.size == @columns.size
+  claim result == every j, column in @columns { gain(part, whole, share, j) <= dot(column, points) }
   claim if result {
     every counts: List<Integer> {
       if @balance(counts) { excess(part, whole, counts, share) <= 0 }

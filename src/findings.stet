@@ -1,13 +1,17 @@
 // Words what the counting test found.
 import big { Integer }
 import ./counting { Counting, Proportions, Verdict }
+import ./floors { cover_no_floor }
 import ./fraction { Fraction }
 import ./names
 import ./ratios { ForcedRatio }
 import ./report { indented_table }
+import ./sentences { scores_rule_out }
 import ./shares { Range }
 
 pub fn text(counting: Counting, verdict: Verdict) -> Text {
+  proved require verdict.is_true_of(counting.catalog)
+
   // Whatever else is said, the last word is one of these two.
   claim result.ends_with(if verdict is :ruled_out(_) { ruled_out } else { not_ruled_out })
 
@@ -25,6 +29,8 @@ const not_ruled_out =
 const heading = "\nCOUNTING TEST\n"
 
 fn why_ruled_out(counting: Counting, points: [Integer]) -> Text {
+  proved require cover_no_floor(counting.catalog.shapes), scores_rule_out(counting.catalog, points)
+
   reasons = List
     .filled_by(counting.catalog.shapes.size, shape => stranded(counting, shape))
     .filter_map(reason => reason)

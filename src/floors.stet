@@ -13,6 +13,13 @@ pub spec fn Tile.is_allowed(self, shapes: [Shape]) -> Bool {
   is_on_offer(shapes, Laid { shape: @shape, is_flipped: @is_flipped, position: 0 })
 }
 
+// The corners that the shape lists. The whole tile has them `repeat` times over.
+pub spec fn Tile.corners(self, shapes: [Shape]) -> [Laid] {
+  shape = shapes.get(@shape) else return []
+  range_list(0, shape.angles.size)
+    .map(position => Laid { shape: @shape, is_flipped: @is_flipped, position })
+}
+
 pub spec fn Tile.supplies(self, shapes: [Shape], wedge: Wedge) -> Int {
   if shapes.get(@shape) is some(shape) { corners_with(shape, @is_flipped, wedge) } else { 0 }
 }

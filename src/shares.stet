@@ -25,6 +25,11 @@ pub spec fn has_none(equations: Equations, whole: [Int]) -> Bool {
 pub fn of(equations: Equations, whole: [Int]) -> Outcome {
   require whole.size == equations.columns.size
   claim if result is :unsolvable(_) { has_none(equations, whole) }
+  claim if result is :unsolvable(points) {
+    points.size == equations.kind_count
+      and every j, column in equations.columns { whole[j] <= dot(column, points) }
+  }
+
   claim if result is :solvable(shares) { shares.equations == equations and shares.whole == whole }
 
   var simplex = Simplex(equations, whole)

@@ -126,12 +126,21 @@ proof fn point_uses_its_column(counting: Counting, point: [Laid], k: Int) {
     and column[k] == -floors.uses(counting.catalog.shapes, point, counting.catalog.kinds[k].wedge)
 
   point_has_one_meeting(counting, point)
-  ways.way_has_ring(counting.catalog, point)
-  kinds = counting.catalog.kinds
+  kind_counts_wedges(counting.catalog, point, k)
   ring = ways.ring_of(counting.catalog, point)
   meeting = counting.meetings[counting.meeting_for(point)]
   prove is_permutation(ring, meeting.kinds)
   prove meeting.kinds.count(each => each == k) == ring.count(each => each == k)
+}
+
+proof fn kind_counts_wedges(catalog: Catalog, corners: [Laid], k: Int) {
+  require every laid in corners { is_on_offer(catalog.shapes, laid) }, 0 <= k < catalog.kinds.size
+  claim ways.ring_of(catalog, corners).count(each => each == k)
+    == floors.uses(catalog.shapes, corners, catalog.kinds[k].wedge)
+
+  ways.kinds_have_same_wedges(catalog, corners)
+  kinds = catalog.kinds
+  ring = ways.ring_of(catalog, corners)
   prove every kind in ring {
     0 <= kind < kinds.size and (kinds[kind].wedge == kinds[k].wedge) == (kind == k)
   }

@@ -1,12 +1,6 @@
 // Why points on the corners cap a share in every solution. This is weak duality.
 part of equations
 
-// What one more of an unknown adds to the excess.
-spec fn gain(part: [Int], whole: [Int], share: Quotient, j: Int) -> Int {
-  if j < 0 or j >= part.size or j >= whole.size { return 0 }
-  share.denominator.value() * part[j] - share.numerator.value() * whole[j]
-}
-
 spec fn entry(equations: Equations, j: Int, kind: Int) -> Int {
   if 0 <= j < equations.columns.size and 0 <= kind < equations.kind_count {
     equations.columns[j][kind]

@@ -172,6 +172,13 @@ pub spec fn ring_of(catalog: Catalog, way: [Laid]) -> [Size] {
 pub proof fn way_has_ring(catalog: Catalog, way: [Laid]) {
   require is_way(catalog.shapes, way)
   claim is_ring(catalog.kinds, ring_of(catalog, way))
+
+  kinds_have_same_wedges(catalog, way)
+}
+
+pub proof fn kinds_have_same_wedges(catalog: Catalog, way: [Laid]) {
+  require every tile in way { is_on_offer(catalog.shapes, tile) }
+  claim every kind in ring_of(catalog, way) { 0 <= kind < catalog.kinds.size }
   claim wedges_of(catalog.shapes, way)
     == ring_of(catalog, way).map(kind => catalog.kinds[kind].wedge)
 
