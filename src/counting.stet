@@ -1,14 +1,16 @@
 // Sets up the counting equations for a catalog, and draws conclusions from them.
 import big { Integer }
-import ./catalog { Catalog, Face, Kind, has_two_faces, mirror_image_has_same_corners }
+import ./catalog { Catalog, Face, Kind, mirror_image_has_same_corners }
 import ./equations { Equations, dot, value_at, weighted_sum }
 import ./floors { Floor, Tile, cover_no_floor }
 import ./meetings { Meeting, are_complete, are_different_sorts, are_real, find, have_no_copies }
 import ./ratios { ForcedRatio }
 import ./rotations { rotated }
-import ./sentences { score, scores_rule_out }
-import ./shapes { Shape }
-import ./shares { Range, lowest_terms }
+import ./sentences {
+  bounds_points, bounds_tiles, is_never_met, is_never_shown, is_of_sort, score, scores_rule_out,
+  shows_face,
+}
+import ./shares { Extremes, Range, Shares, lowest_terms }
 import ./sums { sum_by_classes }
 import ./tiles { Laid, corners_with, is_on_offer, is_own_mirror_image, is_way }
 import ./ways
@@ -118,17 +120,6 @@ pub spec fn Counting.unit_weights(self, unknown: Int) -> [Int] {
   range_list(0, @equations.columns.size).map(j => Int(j == unknown))
 }
 
-// A flipped tile shows its unflipped face if flipping changes nothing.
-pub spec fn shows_face(shapes: [Shape], tile: Tile, face: Face) -> Bool {
-  shape = shapes.get(tile.shape) else return false
-  face.shape == tile.shape and face.is_flipped == (tile.is_flipped and has_two_faces(shape))
-}
-
-// The point has just this meeting's kinds of corner.
-pub spec fn is_of_sort(catalog: Catalog, point: [Laid], meeting: Meeting) -> Bool {
-  is_permutation(ways.ring_of(catalog, point), meeting.kinds)
-}
-
 // There's no case for "can cover a floor", since counting can't show that.
 pub type Verdict =
   | ruled_out(points: List<Integer>)  // for each kind of corner, to show why
@@ -145,8 +136,14 @@ pub data Proportions {
 pub spec fn Verdict.is_true_of(self, catalog: Catalog) -> Bool {
   match self {
     :ruled_out(points) => cover_no_floor(catalog.shapes) and scores_rule_out(catalog, points)
-    :not_ruled_out(_) => true
+    :not_ruled_out(proportions) => proportions.are_true_of(catalog)
   }
+}
+
+pub spec fn Proportions.are_true_of(self, catalog: Catalog) -> Bool {
+  @shapes.size == catalog.shapes.size
+    and every shape, range in @shapes { bounds_tiles(catalog.shapes, shape, range) }
+    and every face in @useless_faces { is_never_shown(catalog.shapes, face) }
 }
 
 pub fn Counting.verdict(self) -> Verdict {
@@ -159,6 +156,13 @@ pub fn Counting.verdict(self) -> Verdict {
   }
 
   claim if result is :not_ruled_out(proportions) { @equations.balance(proportions.example) }
+
+  // Every face that no solution has is named, and no other.
+  claim if result is :not_ruled_out(proportions) {
+    every j, face in @catalog.faces {
+      proportions.useless_faces.has(face) == shares.has_none(@equations, @unit_weights(j))
+    }
+  }
 
   var of_tiles = match take shares.of(@equations, @all_tiles()) {
     :unsolvable(points) => {
@@ -180,17 +184,45 @@ pub fn Counting.verdict(self) -> Verdict {
     solutions.push(extremes.greatest.counts)
   }
 
-  var useless_faces = List<Face>()
-  for j, face in @catalog.faces {
-    if of_tiles.extremes(@only(j)).greatest.share.is_zero() { useless_faces.push(face) }
+  prove every shape, range in shapes { bounds_tiles(@catalog.shapes, shape, range) } by {
+    range_bounds_tiles(self, shape, range)
   }
 
   :not_ruled_out(Proportions {
-    useless_faces,
+    useless_faces: @useless_faces(edit of_tiles),
     shapes,
     ratios: ratios.find(self, solutions),
     example: @example(solutions),
   })
+}
+
+fn Counting.useless_faces(self, edit of_tiles: Shares) -> List<Face> {
+  proved require of_tiles.equations == @equations and of_tiles.whole == @tile_weights()
+  claim every face in result { is_never_shown(@catalog.shapes, face) }
+  claim every j, face in @catalog.faces {
+    result.has(face) == shares.has_none(@equations, @unit_weights(j))
+  }
+
+  var useless = List<Face>()
+  for j, face in @catalog.faces {
+    invariant of_tiles.equations == @equations and of_tiles.whole == @tile_weights()
+    invariant every found in useless { is_never_shown(@catalog.shapes, found) }
+    invariant every i, other in @catalog.faces {
+      useless.has(other) == (i < j and shares.has_none(@equations, @unit_weights(i)))
+    }
+
+    extremes = of_tiles.extremes(@only(j))
+    prove extremes.greatest.share.is_zero() == shares.has_none(@equations, @unit_weights(j)) by {
+      zero_share_is_none(self, j, extremes)
+    }
+
+    if extremes.greatest.share.is_zero() {
+      proof no_solution_no_face(self, j)
+      useless.push(face)
+    }
+  }
+
+  useless
 }
 
 // Returns each meeting point's share of them all, or none if no solution has any.
@@ -202,8 +234,21 @@ pub fn Counting.meeting_shares(self) -> List<Range>? {
     }
   }
 
+  claim if result is none {
+    every meeting in @meetings { is_never_met(@catalog, meeting) }
+  }
+
+  claim if result is some(ranges) {
+    every index, meeting in @meetings {
+      index < ranges.size and bounds_points(@catalog, meeting, ranges[index])
+    }
+  }
+
   var of_meetings = match take shares.of(@equations, @all_meetings()) {
-    :unsolvable(_) => return none
+    :unsolvable(_) => {
+      proof no_solution_no_points(self)
+      return none
+    }
     :solvable(solver) => solver
   }
 
@@ -214,6 +259,10 @@ pub fn Counting.meeting_shares(self) -> List<Range>? {
     }
 
     ranges.push(of_meetings.extremes(@only(@catalog.faces.size + index)).range())
+  }
+
+  prove every index, range in ranges { bounds_points(@catalog, @meetings[index], range) } by {
+    range_bounds_points(self, index, range)
   }
 
   ranges

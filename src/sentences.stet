@@ -1,10 +1,13 @@
 // What the report's sentences mean, in terms of tiles and floors. Each function that words one of
 // them has a `proved require` that it's true.
 import big { Integer }
-import ./catalog { Catalog }
+import ./catalog { Catalog, Face, has_two_faces }
 import ./equations { value_at }
-import ./floors { Tile }
-import ./tiles { Laid, is_way }
+import ./floors { Floor, Tile, is_share_within }
+import ./meetings { Meeting }
+import ./shapes { Shape }
+import ./shares { Range }
+import ./tiles { Laid, are_copies, is_way }
 import ./ways
 
 // Each corner scores the points of its kind.
@@ -24,4 +27,83 @@ pub spec fn scores_rule_out(catalog: Catalog, points: [Integer]) -> Bool {
     and every point: List<Laid> {
       if is_way(catalog.shapes, point) { score(catalog, points, point) <= 0 }
     }
+}
+
+// A flipped tile shows its unflipped face if flipping changes nothing.
+pub spec fn shows_face(shapes: [Shape], tile: Tile, face: Face) -> Bool {
+  shape = shapes.get(tile.shape) else return false
+  face.shape == tile.shape and face.is_flipped == (tile.is_flipped and has_two_faces(shape))
+}
+
+// The point has just this meeting's kinds of corner.
+pub spec fn is_of_sort(catalog: Catalog, point: [Laid], meeting: Meeting) -> Bool {
+  is_permutation(ways.ring_of(catalog, point), meeting.kinds)
+}
+
+// A shape's "share of the tiles".
+pub spec fn bounds_tiles(shapes: [Shape], shape: Int, range: Range) -> Bool {
+  opaque
+  every floor: Floor {
+    if floor.is_made_of(shapes) {
+      is_share_within(floor.count(shape), floor.tiles.size, range.low, range.high)
+    }
+  }
+}
+
+// "Useless: no repeating floor can use" the shape.
+pub spec fn is_useless(shapes: [Shape], shape: Int) -> Bool {
+  every floor: Floor {
+    if floor.is_made_of(shapes) { floor.count(shape) == 0 }
+  }
+}
+
+pub spec fn is_never_shown(shapes: [Shape], face: Face) -> Bool {
+  opaque
+  every floor: Floor {
+    if floor.is_made_of(shapes) {
+      every tile in floor.tiles { not shows_face(shapes, tile, face) }
+    }
+  }
+}
+
+// "A repeating floor can only use" the shape flipped, or only unflipped.
+pub spec fn lies_one_way_up(shapes: [Shape], shape: Int, is_flipped: Bool) -> Bool {
+  every floor: Floor {
+    if floor.is_made_of(shapes) {
+      every tile in floor.tiles {
+        if tile.shape == shape { tile.is_flipped == is_flipped }
+      }
+    }
+  }
+}
+
+// A meeting point's "share".
+pub spec fn bounds_points(catalog: Catalog, meeting: Meeting, range: Range) -> Bool {
+  opaque
+  every floor: Floor {
+    if floor.is_made_of(catalog.shapes) {
+      count = floor.points.count(point => is_of_sort(catalog, point, meeting))
+      is_share_within(count, floor.points.size, range.low, range.high)
+    }
+  }
+}
+
+// A sort of meeting point is "in no repeating floor".
+pub spec fn is_never_met(catalog: Catalog, meeting: Meeting) -> Bool {
+  opaque
+  every floor: Floor {
+    if floor.is_made_of(catalog.shapes) {
+      every point in floor.points { not is_of_sort(catalog, point, meeting) }
+    }
+  }
+}
+
+// One way is "in no repeating floor".
+pub spec fn is_never_laid(shapes: [Shape], way: [Laid]) -> Bool {
+  opaque
+  every floor: Floor {
+    if floor.is_made_of(shapes) {
+      every point in floor.points { not are_copies(shapes, point, way) }
+    }
+  }
 }

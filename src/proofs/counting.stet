@@ -209,3 +209,56 @@ pub proof fn solution_counts_shape(counting: Counting, floor: Floor, shape: Int)
     weight_at(counting.shape_weights(shape), counting.face_for(tile)) == Int(tile.shape == shape)
   }
 }
+
+proof fn solution_counts_face(counting: Counting, floor: Floor, j: Int) {
+  require floor.is_made_of(counting.catalog.shapes), 0 <= j < counting.catalog.faces.size
+  claim dot(counting.unit_weights(j), counting.counts_in(floor)) == floor.tiles.count(
+    tile => shows_face(counting.catalog.shapes, tile, counting.catalog.faces[j])
+  )
+
+  weights = counting.unit_weights(j)
+  points_have_meetings(counting, floor)
+  weigh_one_by_one(counting, floor, weights)
+  prove every tile in floor.tiles {
+    weight_at(weights, counting.face_for(tile))
+      == Int(shows_face(counting.catalog.shapes, tile, counting.catalog.faces[j]))
+  }
+
+  sum_bounds(
+    floor.points,
+    point => weight_at(weights, counting.catalog.faces.size + counting.meeting_for(point)),
+    0,
+    0,
+  )
+}
+
+proof fn solution_counts_points(counting: Counting, floor: Floor) {
+  require floor.is_made_of(counting.catalog.shapes)
+  claim dot(counting.meeting_weights(), counting.counts_in(floor)) == floor.points.size
+
+  weights = counting.meeting_weights()
+  points_have_meetings(counting, floor)
+  weigh_one_by_one(counting, floor, weights)
+  sum_bounds(floor.tiles, tile => weight_at(weights, counting.face_for(tile)), 0, 0)
+  sum_bounds(
+    floor.points,
+    point => weight_at(weights, counting.catalog.faces.size + counting.meeting_for(point)),
+    1,
+    1,
+  )
+}
+
+proof fn solution_counts_meeting(counting: Counting, floor: Floor, index: Int) {
+  require floor.is_made_of(counting.catalog.shapes), 0 <= index < counting.meetings.size
+  claim dot(counting.unit_weights(counting.catalog.faces.size + index), counting.counts_in(floor))
+    == floor.points.count(point => is_of_sort(counting.catalog, point, counting.meetings[index]))
+
+  weights = counting.unit_weights(counting.catalog.faces.size + index)
+  points_have_meetings(counting, floor)
+  weigh_one_by_one(counting, floor, weights)
+  sum_bounds(floor.tiles, tile => weight_at(weights, counting.face_for(tile)), 0, 0)
+  prove every point in floor.points {
+    weight_at(weights, counting.catalog.faces.size + counting.meeting_for(point))
+      == Int(is_of_sort(counting.catalog, point, counting.meetings[index]))
+  }
+}

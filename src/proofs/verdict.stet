@@ -96,3 +96,86 @@ proof fn points_are_scores(counting: Counting, points: [Integer]) {
     column_scores_point(counting, points, point)
   }
 }
+
+proof fn range_bounds_tiles(counting: Counting, shape: Int, range: Range) {
+  require range.bounds(counting.equations, counting.shape_weights(shape), counting.tile_weights())
+  claim bounds_tiles(counting.catalog.shapes, shape, range)
+
+  prove every floor: Floor {
+    if floor.is_made_of(counting.catalog.shapes) {
+      floors.is_share_within(floor.count(shape), floor.tiles.size, range.low, range.high)
+    }
+  } by {
+    floor_is_a_solution(counting, floor)
+    solution_counts_shape(counting, floor, shape)
+  }
+}
+
+proof fn zero_share_is_none(counting: Counting, j: Int, extremes: Extremes) {
+  require shares.Range { low: extremes.least.share, high: extremes.greatest.share }.bounds(
+    counting.equations,
+    counting.unit_weights(j),
+    counting.tile_weights(),
+  )
+  require shares.is_reached(
+    counting.equations,
+    counting.unit_weights(j),
+    counting.tile_weights(),
+    extremes.greatest,
+  )
+  claim (extremes.greatest.share.numerator.value() == 0)
+    == shares.has_none(counting.equations, counting.unit_weights(j))
+
+  prove dot(counting.unit_weights(j), extremes.greatest.counts) >= 0
+}
+
+proof fn no_solution_no_face(counting: Counting, j: Int) {
+  require 0 <= j < counting.catalog.faces.size,
+    shares.has_none(counting.equations, counting.unit_weights(j))
+  claim is_never_shown(counting.catalog.shapes, counting.catalog.faces[j])
+
+  shapes = counting.catalog.shapes
+  prove every floor: Floor {
+    if floor.is_made_of(shapes) {
+      every tile in floor.tiles { not shows_face(shapes, tile, counting.catalog.faces[j]) }
+    }
+  } by {
+    floor_is_a_solution(counting, floor)
+    solution_counts_face(counting, floor, j)
+    prove floor.tiles.count(tile => shows_face(shapes, tile, counting.catalog.faces[j])) == 0
+  }
+}
+
+proof fn no_solution_no_points(counting: Counting) {
+  require shares.has_none(counting.equations, counting.meeting_weights())
+  claim every meeting in counting.meetings { is_never_met(counting.catalog, meeting) }
+
+  prove every floor: Floor {
+    if floor.is_made_of(counting.catalog.shapes) { floor.points.is_empty() }
+  } by {
+    floor_is_a_solution(counting, floor)
+    solution_counts_points(counting, floor)
+  }
+}
+
+proof fn range_bounds_points(counting: Counting, index: Int, range: Range) {
+  require 0 <= index < counting.meetings.size
+  require range.bounds(
+    counting.equations,
+    counting.unit_weights(counting.catalog.faces.size + index),
+    counting.meeting_weights(),
+  )
+  claim bounds_points(counting.catalog, counting.meetings[index], range)
+
+  prove every floor: Floor {
+    if floor.is_made_of(counting.catalog.shapes) {
+      count =
+        floor.points.count(point => is_of_sort(counting.catalog, point, counting.meetings[index]))
+      floors.is_share_within(count, floor.points.size, range.low, range.high)
+    }
+  } by {
+    floor_is_a_solution(counting, floor)
+    solution_counts_points(counting, floor)
+    solution_counts_meeting(counting, floor, index)
+  }
+}
