@@ -143,7 +143,9 @@ pub spec fn Verdict.is_true_of(self, catalog: Catalog) -> Bool {
 pub spec fn Proportions.are_true_of(self, catalog: Catalog) -> Bool {
   @shapes.size == catalog.shapes.size
     and every shape, range in @shapes { bounds_tiles(catalog.shapes, shape, range) }
-    and every face in @useless_faces { is_never_shown(catalog.shapes, face) }
+    and every face in @useless_faces {
+      catalog.faces.has(face) and is_never_shown(catalog.shapes, face)
+    }
 }
 
 pub fn Counting.verdict(self) -> Verdict {
@@ -198,7 +200,10 @@ pub fn Counting.verdict(self) -> Verdict {
 
 fn Counting.useless_faces(self, edit of_tiles: Shares) -> List<Face> {
   proved require of_tiles.equations == @equations and of_tiles.whole == @tile_weights()
-  claim every face in result { is_never_shown(@catalog.shapes, face) }
+  claim every face in result {
+    @catalog.faces.has(face) and is_never_shown(@catalog.shapes, face)
+  }
+
   claim every j, face in @catalog.faces {
     result.has(face) == shares.has_none(@equations, @unit_weights(j))
   }
@@ -206,7 +211,10 @@ fn Counting.useless_faces(self, edit of_tiles: Shares) -> List<Face> {
   var useless = List<Face>()
   for j, face in @catalog.faces {
     invariant of_tiles.equations == @equations and of_tiles.whole == @tile_weights()
-    invariant every found in useless { is_never_shown(@catalog.shapes, found) }
+    invariant every found in useless {
+      @catalog.faces.has(found) and is_never_shown(@catalog.shapes, found)
+    }
+
     invariant every i, other in @catalog.faces {
       useless.has(other) == (i < j and shares.has_none(@equations, @unit_weights(i)))
     }
@@ -288,14 +296,37 @@ fn Counting.example(self, solutions: [List<Integer>]) -> List<Integer> {
 // Returns the positions of a shape's corners that are at no meeting point, whichever way up it
 // lies.
 pub fn Counting.stranded_corners(self, shape: Int) -> List<Size> {
+  claim every position in result { not @has_placed(shape, position, @catalog.kinds.size) }
+
   var stranded = Set<Size>(), placed = Set<Size>()
   for index, kind in @catalog.kinds {
+    invariant every position: Size {
+      if @has_placed(shape, position, index) { placed.has(position) }
+    }
+
     is_placed = @meetings.any(meeting => meeting.kinds.has(index))
-    for corner in kind.corners {
+    for done, corner in kind.corners {
+      invariant every position: Size {
+        if @has_placed(shape, position, index) { placed.has(position) }
+      }
+
+      invariant every other in kind.corners[..done] {
+        if is_placed and other.face.shape == shape { placed.has(other.position) }
+      }
+
       if corner.face.shape != shape { continue }
       if is_placed { placed.add(corner.position) } else { stranded.add(corner.position) }
     }
   }
 
   stranded.difference(placed).keys().sorted()
+}
+
+// Some meeting point has this corner, as one of the first `kind_count` kinds.
+pub spec fn Counting.has_placed(self, shape: Int, position: Int, kind_count: Int) -> Bool {
+  any index, kind in @catalog.kinds {
+    index < kind_count
+      and @meetings.any(meeting => meeting.kinds.has(index))
+      and kind.corners.any(corner => corner.face.shape == shape and corner.position == position)
+  }
 }

@@ -1,12 +1,13 @@
 // Words what the counting test found.
 import big { Integer }
+import ./catalog { Catalog }
 import ./counting { Counting, Proportions, Verdict }
 import ./floors { cover_no_floor }
 import ./fraction { Fraction }
 import ./names
 import ./ratios { ForcedRatio }
 import ./report { indented_table }
-import ./sentences { scores_rule_out }
+import ./sentences { bounds_tiles, is_useless, lies_one_way_up, scores_rule_out }
 import ./shares { Range }
 
 pub fn text(counting: Counting, verdict: Verdict) -> Text {
@@ -53,17 +54,16 @@ fn stranded(counting: Counting, shape: Int) -> Text? {
 }
 
 fn what_is_needed(counting: Counting, proportions: Proportions) -> Text {
+  proved require proportions.are_true_of(counting.catalog)
+
   var rows: List<List<Text>> = [["shape", "share of the tiles"]], useless = ""
   for shape, range in proportions.shapes {
-    name = counting.catalog.shapes[shape].name
-    rows.push([name, names.of_range(range), percentages(range)])
+    rows.push(share_row(counting.catalog, shape, range))
     if range.high.is_zero() {
-      reason = stranded(counting, shape) else "The meeting points can't use up all its corners"
-      useless.add("  Useless: no repeating floor can use {name}. {reason}.\n")
+      useless.add(useless_shape(counting, shape))
     } else if proportions.useless_faces.first_where(face => face.shape == shape) is some(face) {
-      useless.add(
-        "  A repeating floor can only use {name} {if face.is_flipped { "unflipped" } else { "flipped" }}.\n"
-      )
+      proof sentences.other_face_is_left(counting.catalog, face)
+      useless.add(one_way_up(counting.catalog, shape, is_flipped: not face.is_flipped))
     }
   }
 
@@ -72,6 +72,26 @@ fn what_is_needed(counting: Counting, proportions: Proportions) -> Text {
     + useless
     + forced_ratios(counting, proportions.ratios)
     + example(counting, proportions.example)
+}
+
+fn share_row(catalog: Catalog, shape: Size, range: Range) -> List<Text> {
+  proved require bounds_tiles(catalog.shapes, shape, range)
+
+  [catalog.shapes[shape].name, names.of_range(range), percentages(range)]
+}
+
+fn useless_shape(counting: Counting, shape: Size) -> Text {
+  proved require is_useless(counting.catalog.shapes, shape)
+
+  reason = stranded(counting, shape) else "The meeting points can't use up all its corners"
+  "  Useless: no repeating floor can use {counting.catalog.shapes[shape].name}. {reason}.\n"
+}
+
+fn one_way_up(catalog: Catalog, shape: Size, is_flipped: Bool) -> Text {
+  proved require lies_one_way_up(catalog.shapes, shape, is_flipped)
+
+  way_up = if is_flipped { "flipped" } else { "unflipped" }
+  "  A repeating floor can only use {catalog.shapes[shape].name} {way_up}.\n"
 }
 
 fn forced_ratios(counting: Counting, found: [ForcedRatio]) -> Text {

@@ -3,8 +3,11 @@ import unicode
 import ./catalog { Catalog, Corner }
 import ./counting { Counting, Verdict }
 import ./fraction { Fraction }
+import ./meetings { Meeting }
 import ./names
 import ./outline
+import ./sentences { bounds_points, is_never_laid, is_never_met }
+import ./shares { Range }
 import ./tiles { Laid, are_copies, is_way }
 import ./ways { each_way, is_listed_at, is_way_of, laid }
 
@@ -57,6 +60,7 @@ pub fn close_lengths(catalog: Catalog) -> Text {
 // Passes on a line at a time, since a few shapes can meet in millions of ways.
 pub fn meeting_points<E>(counting: Counting, verdict: Verdict, add: fn([u8]) fails E) {
   spec shapes = counting.catalog.shapes
+  proved require verdict.is_true_of(counting.catalog)
 
   // Each way totals one turn, with matching sides, and never has a one-sided tile flipped.
   claim before add_way(way: way) { is_way(shapes, laid(way)) }
@@ -83,20 +87,20 @@ pub fn meeting_points<E>(counting: Counting, verdict: Verdict, add: fn([u8]) fai
     catalog.faces
   }
 
+  prove every face in useless_faces { sentences.is_never_shown(catalog.shapes, face) }
+
   add("\nMEETING POINTS (each sort's share of them all, and then its ways, clockwise)\n")
   var way_count = 0
   for index, meeting in counting.meetings {
     invariant has_printed_up_to(counting, index, 0)
 
-    angles = names.of_sum(meeting.kinds, " x ", kind => "{catalog.kinds[kind].wedge.angle}")
-    share: Text? = if ranges is some(all) and not all[index].high.is_zero() {
-      names.of_range(all[index])
+    share: Range? = if ranges is some(all) and not all[index].high.is_zero() {
+      all[index]
     } else {
       none
     }
 
-    outlook = if share is some(range) { "share {range}" } else { never_repeats }
-    add("  {names.of_meeting(meeting)} ({angles}): {outlook}\n")
+    add(heading(catalog, meeting, share))
     for order, ring in meeting.orders {
       invariant has_printed_up_to(counting, index, order)
 
@@ -111,6 +115,10 @@ pub fn meeting_points<E>(counting: Counting, verdict: Verdict, add: fn([u8]) fai
         proof ways.way_is_real(catalog, ring, way)
         proof way_is_new(counting, index, order, way)
         is_exception = share is not none and way.any(corner => useless_faces.has(corner.face))
+        proof if is_exception {
+          sentences.way_needs_its_faces(catalog, useless_faces, ring, way)
+        }
+
         add_way(catalog, way, is_exception, add)
         way_count += 1
       }
@@ -121,7 +129,21 @@ pub fn meeting_points<E>(counting: Counting, verdict: Verdict, add: fn([u8]) fai
   add("  Corners can meet in {way_count.with_noun("way", "ways")}.\n")
 }
 
+fn heading(catalog: Catalog, meeting: Meeting, share: Range?) -> Text {
+  proved require if share is some(range) {
+    bounds_points(catalog, meeting, range)
+  } else {
+    is_never_met(catalog, meeting)
+  }
+
+  angles = names.of_sum(meeting.kinds, " x ", kind => "{catalog.kinds[kind].wedge.angle}")
+  outlook = if share is some(range) { "share {names.of_range(range)}" } else { never_repeats }
+  "  {names.of_meeting(meeting)} ({angles}): {outlook}\n"
+}
+
 fn add_way<E>(catalog: Catalog, way: [Corner], is_exception: Bool, add: fn([u8]) fails E) {
+  proved require not is_exception or is_never_laid(catalog.shapes, laid(way))
+
   add("    {way.map(corner => names.of_corner(catalog, corner)).join(" ")}")
   add(if is_exception { " ({never_repeats})\n" } else { "\n" })
 }

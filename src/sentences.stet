@@ -1,14 +1,17 @@
 // What the report's sentences mean, in terms of tiles and floors. Each function that words one of
 // them has a `proved require` that it's true.
 import big { Integer }
-import ./catalog { Catalog, Face, has_two_faces }
+import ./catalog { Catalog, Corner, Face, faces_differ, has_two_faces }
 import ./equations { value_at }
 import ./floors { Floor, Tile, is_share_within }
 import ./meetings { Meeting }
+import ./rotations { combined, rotated }
 import ./shapes { Shape }
 import ./shares { Range }
-import ./tiles { Laid, are_copies, is_way }
-import ./ways
+import ./tiles { Laid, all_look_alike, are_copies, is_on_offer, is_way, look_alike }
+import ./ways { is_way_of, laid }
+
+part proofs/sentences
 
 // Each corner scores the points of its kind.
 pub spec fn score(catalog: Catalog, points: [Integer], corners: [Laid]) -> Int {

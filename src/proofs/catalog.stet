@@ -180,7 +180,7 @@ proof fn differ_within_period(shape: Shape, is_flipped: Bool, period: Int, a: In
   }
 }
 
-proof fn faces_differ(shape: Shape, upright: Int, flipped: Int) {
+pub proof fn faces_differ(shape: Shape, upright: Int, flipped: Int) {
   require has_two_faces(shape), 0 <= upright < shape.angles.size, 0 <= flipped < shape.angles.size
   claim view(shape, false, upright) != view(shape, true, flipped)
 
