@@ -7,8 +7,8 @@ import ./meetings { Meeting, are_complete, are_different_sorts, are_real, find, 
 import ./ratios { ForcedRatio }
 import ./rotations { rotated }
 import ./sentences {
-  bounds_points, bounds_tiles, is_never_met, is_never_shown, is_of_sort, score, scores_rule_out,
-  shows_face,
+  bounds_points, bounds_tiles, is_forced_ratio, is_never_met, is_never_shown, is_of_sort, score,
+  scores_rule_out, shows_face,
 }
 import ./shares { Extremes, Range, Shares, lowest_terms }
 import ./sums { sum_by_classes }
@@ -86,6 +86,13 @@ pub fn Counting.tiles_of(self, shape: Int) -> List<Int> {
 }
 
 pub fn Counting.tiles_of_either(self, first: Int, second: Int) -> List<Int> {
+  claim result.size == @equations.columns.size
+  claim if first != second {
+    every j in 0..result.size {
+      result[j] == @shape_weights(first)[j] + @shape_weights(second)[j]
+    }
+  }
+
   @faces_where(face => face.shape == first or face.shape == second)
 }
 
@@ -132,24 +139,28 @@ pub data Proportions {
   example: List<Integer>,  // one solution, which has every shape that isn't useless
 }
 
-// All that the report relies on, said of floors and not of the equations.
-pub spec fn Verdict.is_true_of(self, catalog: Catalog) -> Bool {
+// All that the report's sentences rely on.
+pub spec fn Verdict.is_true_of(self, counting: Counting) -> Bool {
   match self {
-    :ruled_out(points) => cover_no_floor(catalog.shapes) and scores_rule_out(catalog, points)
-    :not_ruled_out(proportions) => proportions.are_true_of(catalog)
+    :ruled_out(points) =>
+      cover_no_floor(counting.catalog.shapes) and scores_rule_out(counting.catalog, points)
+    :not_ruled_out(proportions) => proportions.are_true_of(counting)
   }
 }
 
-pub spec fn Proportions.are_true_of(self, catalog: Catalog) -> Bool {
+pub spec fn Proportions.are_true_of(self, counting: Counting) -> Bool {
+  catalog = counting.catalog
   @shapes.size == catalog.shapes.size
     and every shape, range in @shapes { bounds_tiles(catalog.shapes, shape, range) }
     and every face in @useless_faces {
       catalog.faces.has(face) and is_never_shown(catalog.shapes, face)
     }
+    and every ratio in @ratios { is_forced_ratio(catalog.shapes, ratio.shapes, ratio.counts) }
+    and ratios.are_all(counting, @ratios)
 }
 
 pub fn Counting.verdict(self) -> Verdict {
-  claim result.is_true_of(@catalog)
+  claim result.is_true_of(self)
   claim if result is :ruled_out(_) { shares.has_none(@equations, @tile_weights()) }
   claim if result is :not_ruled_out(proportions) {
     proportions.shapes.size == @catalog.shapes.size and every shape, range in proportions.shapes {
@@ -181,7 +192,11 @@ pub fn Counting.verdict(self) -> Verdict {
       range.is_exact(@equations, @shape_weights(done), @tile_weights())
     }
 
+    invariant solutions.size == shape
+      and every done, solution in solutions { ratios.is_solution_for(self, done, solution) }
+
     extremes = of_tiles.extremes(@tiles_of(shape))
+    proof ratios.greatest_uses_shape(self, shape, extremes)
     shapes.push(extremes.range())
     solutions.push(extremes.greatest.counts)
   }

@@ -7,11 +7,11 @@ import ./fraction { Fraction }
 import ./names
 import ./ratios { ForcedRatio }
 import ./report { indented_table }
-import ./sentences { bounds_tiles, is_useless, lies_one_way_up, scores_rule_out }
+import ./sentences { bounds_tiles, is_forced_ratio, is_useless, lies_one_way_up, scores_rule_out }
 import ./shares { Range }
 
 pub fn text(counting: Counting, verdict: Verdict) -> Text {
-  proved require verdict.is_true_of(counting.catalog)
+  proved require verdict.is_true_of(counting)
 
   // Whatever else is said, the last word is one of these two.
   claim result.ends_with(if verdict is :ruled_out(_) { ruled_out } else { not_ruled_out })
@@ -54,7 +54,7 @@ fn stranded(counting: Counting, shape: Int) -> Text? {
 }
 
 fn what_is_needed(counting: Counting, proportions: Proportions) -> Text {
-  proved require proportions.are_true_of(counting.catalog)
+  proved require proportions.are_true_of(counting)
 
   var rows: List<List<Text>> = [["shape", "share of the tiles"]], useless = ""
   for shape, range in proportions.shapes {
@@ -95,6 +95,11 @@ fn one_way_up(catalog: Catalog, shape: Size, is_flipped: Bool) -> Text {
 }
 
 fn forced_ratios(counting: Counting, found: [ForcedRatio]) -> Text {
+  proved require ratios.are_all(counting, found)
+  proved require every ratio in found {
+    is_forced_ratio(counting.catalog.shapes, ratio.shapes, ratio.counts)
+  }
+
   if found.is_empty() and counting.catalog.shapes.size > 1 {
     return "  No two shapes have a forced ratio.\n"
   }

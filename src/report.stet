@@ -60,7 +60,7 @@ pub fn close_lengths(catalog: Catalog) -> Text {
 // Passes on a line at a time, since a few shapes can meet in millions of ways.
 pub fn meeting_points<E>(counting: Counting, verdict: Verdict, add: fn([u8]) fails E) {
   spec shapes = counting.catalog.shapes
-  proved require verdict.is_true_of(counting.catalog)
+  proved require verdict.is_true_of(counting)
 
   // Each way totals one turn, with matching sides, and never has a one-sided tile flipped.
   claim before add_way(way: way) { is_way(shapes, laid(way)) }

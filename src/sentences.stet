@@ -80,6 +80,22 @@ pub spec fn lies_one_way_up(shapes: [Shape], shape: Int, is_flipped: Bool) -> Bo
   }
 }
 
+// "Forced ratio": on every floor, these shapes' tiles are in the ratio of `counts`.
+pub spec fn is_forced_ratio(shapes: [Shape], group: [Size], counts: [Integer]) -> Bool {
+  opaque
+  group.size >= 2
+    and counts.size == group.size
+    and group.all_distinct(shape => shape)
+    and every count in counts { count.value() > 0 }
+    and every floor: Floor {
+      if floor.is_made_of(shapes) {
+        every i, shape in group {
+          floor.count(group[0]) * counts[i].value() == floor.count(shape) * counts[0].value()
+        }
+      }
+    }
+}
+
 // A meeting point's "share".
 pub spec fn bounds_points(catalog: Catalog, meeting: Meeting, range: Range) -> Bool {
   opaque

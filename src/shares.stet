@@ -49,9 +49,16 @@ pub fn of(equations: Equations, whole: [Int]) -> Outcome {
 
 // Divides the numbers by all that they have in common.
 pub fn lowest_terms(numbers: [Integer]) -> List<Integer> {
+  claim result.size == numbers.size
+  claim any factor: Integer {
+    factor.value() > 0
+      and every i, number in numbers { number.value() == result[i].value() * factor.value() }
+  }
+
   var common = Integer.from_int(0)
   for number in numbers { common = gcd(common, number) }
-  if common.is_zero() { numbers } else { numbers.map(number => divide_exactly(number, common)) }
+  factor = if common.is_zero() { Integer.from_int(1) } else { common }
+  numbers.map(number => divide_exactly(number, factor))
 }
 
 // One end of a range, with counts that reach it.

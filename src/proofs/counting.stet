@@ -57,7 +57,7 @@ spec fn as_integer(number: Int) -> Integer {
   Integer { negative: false, magnitude: big.Nat { limbs } }
 }
 
-spec fn Counting.counts_in(self, floor: Floor) -> [Integer] {
+pub spec fn Counting.counts_in(self, floor: Floor) -> [Integer] {
   opaque
 
   claim result.size == @equations.columns.size
