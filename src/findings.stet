@@ -15,6 +15,7 @@ pub fn text(counting: Counting, verdict: Verdict) -> Text {
 
   // Whatever else is said, the last word is one of these two.
   claim result.ends_with(if verdict is :ruled_out(_) { ruled_out } else { not_ruled_out })
+  claim verdict is :ruled_out(_) or result.ends_with("That isn't proof that a tiling exists.\n")
 
   match verdict {
     :ruled_out(points) => why_ruled_out(counting, points) + ruled_out

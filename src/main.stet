@@ -7,9 +7,11 @@ import system
 import ./catalog { Catalog }
 import ./counting { Counting }
 import ./findings
+import ./floors { cover_no_floor }
 import ./meetings { AnglesTooFine }
 import ./report
 import ./shape_file { Mistake }
+import ./shapes { Shape }
 
 // Finds which tile corners can meet in a full turn, and the proportions that a floor would need.
 data Options {
@@ -31,7 +33,22 @@ fn read_catalog(file: cli.FileOrDash) -> Catalog {
   Catalog(shape_file.parse(text))
 }
 
+spec fn were_read(shapes: [Shape]) -> Bool {
+  any shape_file.parse(_) returned parsed { parsed == shapes }
+}
+
 fn run(options: Options) -> u8 {
+  // The report is about the shapes that were read, and only --brief leaves out their ways.
+  claim before findings.text(counting, _) { were_read(counting.catalog.shapes) }
+  claim before report.meeting_points(counting, _, _) { were_read(counting.catalog.shapes) }
+  claim if succeeds {
+    findings.text called and (options.brief or report.meeting_points called)
+  }
+
+  claim if succeeds and result == 1 {
+    any shape_file.parse(_) returned shapes { cover_no_floor(shapes) }
+  }
+
   catalog = read_catalog(options.file)
   counting = Counting(catalog)
   if not options.brief and counting.meetings.size > slow_meeting_count {

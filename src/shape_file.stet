@@ -46,6 +46,8 @@ fn blocks(text: Str) -> List<List<Line>> {
 }
 
 fn parse_shape(heading: Line, details: [Line]) -> Shape {
+  claim if succeeds { result.is_one_sided == heading.values.has("one-sided") }
+
   (name, is_one_sided) = parse_heading(heading)
   var angles = List<Angle>(), sides = List<Length>(), repeat: u32 = 1
   for index, line in details {
