@@ -1,8 +1,7 @@
 import ./catalog { Catalog, Corner }
-import ./fraction { Fraction }
+import ./model { every_tile, every_way, lay, least_rotation }
 import ./names
 import ./samples { Sample, catalog_of, half_triangle, regular }
-import ./shapes { Shape }
 import ./ways { each_way }
 
 fn all_ways(catalog: Catalog) -> List<List<Corner>> {
@@ -48,42 +47,14 @@ test "angles with no common unit in range are refused" {
   expect find(catalog.kinds) fails AnglesTooFine {}
 }
 
-// The model knows nothing of kinds or symmetry. It describes a laid tile by its shape and the
-// angles and sides that follow clockwise from the point, so two that look alike are equal.
-data Laid { shape: Int, angles: List<Fraction>, sides: List<Fraction> }
-
-fn lay(shapes: [Shape], index: Int, position: Int, is_flipped: Bool) -> Laid {
-  shape = shapes[index]
-  count = shape.angles.size
-  angles: List<Fraction> = List.filled_by(count, i => {
-    Fraction.of(0)
-      .add(shape.angles[(if is_flipped { position - i } else { position + i }).floor_mod(count)])
-  })
-
-  sides = List.filled_by(count, i => {
-    shape.sides[(if is_flipped { position - i - 1 } else { position + i }).floor_mod(count)].value
-  })
-
-  Laid { shape: index, angles, sides }
+fn thin_rhombus(denominator: i128) -> Text {
+  "shape a\nangles 1/{denominator} {denominator / 2 - 1}/{denominator}\nsides 1 1\nrepeat 2"
 }
 
-fn least_rotation(way: [Int]) -> List<Int> {
-  List.filled_by(way.size, shift => way[shift..] + way[..shift]).sorted()[0]
-}
-
-fn try_every_tile(tiles: [Laid], way: [Int], filled: Fraction, edit found: Set<List<Int>>) {
-  exposed = way.last().map(last => tiles[last].sides[tiles[last].sides.size - 1])
-  if filled == Fraction.of(1) and exposed == tiles[way[0]].sides[0] {
-    found.add(least_rotation(way))
-  }
-
-  if not filled.is_below(Fraction.of(1)) { return }
-
-  for index, tile in tiles {
-    if way.is_empty() or exposed == tile.sides[0] {
-      try_every_tile(tiles, way + [index], filled.add(tile.angles[0]), edit found)
-    }
-  }
+test "a common unit is refused from 2^62 on, and not before" {
+  too_fine = each(i128(1) << 62, i128(1) << 64)
+  expect Scale(catalog_of(thin_rhombus(too_fine)).kinds) fails AnglesTooFine {}
+  expect Scale(catalog_of(thin_rhombus((1 << 62) - 2)).kinds).turn == (1 << 62) - 2
 }
 
 test "agrees with laying every tile in every position" (
@@ -92,22 +63,11 @@ test "agrees with laying every tile in every position" (
   one_sided: (Bool, Bool),
 ) {
   catalog = catalog_of(a.described("a", one_sided.0) + b.described("b", one_sided.1))
-  var tiles = List<Laid>()
-  for index, shape in catalog.shapes {
-    for position in 0..shape.angles.size {
-      tiles.push_unique(lay(catalog.shapes, index, position, false))
-      if not shape.is_one_sided {
-        tiles.push_unique(lay(catalog.shapes, index, position, true))
-      }
-    }
-  }
-
-  var expected = Set<List<Int>>()
-  try_every_tile(tiles, [], Fraction.of(0), edit expected)
+  tiles = every_tile(catalog.shapes)
   listed = all_ways(catalog).map(way => least_rotation(way.map(corner => {
     tile = lay(catalog.shapes, corner.face.shape, corner.position, corner.face.is_flipped)
     tiles.find(tile) else panic("a one-sided tile was flipped")
   })))
 
-  expect listed.sorted() == expected.keys().sorted()
+  expect listed.sorted() == every_way(tiles)
 }

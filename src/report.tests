@@ -1,0 +1,56 @@
+// The claims stop at the values that are worded, so these tests read the printed text back.
+import ./model { every_tile, every_way, lay, least_rotation }
+import ./samples { Sample, catalog_of, counting_of }
+import ./shapes { Shape }
+
+// Reads a name such as b.2' as the tile that it stands for.
+fn named_tile(shapes: [Shape], name: Str) -> model.Laid {
+  (shape_name, some(number)) = name.trim_suffix("'").cut_last('.') else panic("there's no dot")
+  shape = shapes.find_where(each => each.name == shape_name) else panic("there's no such shape")
+  position = number.to_int() else panic("there's no number")
+  lay(shapes, shape, position - 1, name.ends_with("'"))
+}
+
+fn printed_list(counting: Counting) -> Text {
+  var text = ""
+  meeting_points(counting, counting.verdict(), bytes => text.add(bytes.utf8_lossy()))
+  text
+}
+
+test "the printed ways are those of laying every tile in every position" (
+  a: Sample,
+  b: Sample,
+  one_sided: (Bool, Bool),
+) {
+  counting = counting_of(a.described("a", one_sided.0) + b.described("b", one_sided.1))
+  shapes = counting.catalog.shapes
+  tiles = every_tile(shapes)
+  text = printed_list(counting)
+  printed = text.lines().filter(line => line.starts_with("    ")).map(line => {
+    least_rotation(line.cut('(').0.words().map(name => {
+      tiles.find(named_tile(shapes, name)) else panic("a one-sided tile was flipped")
+    }))
+  })
+
+  expect printed.sorted() == every_way(tiles)
+  expect text.contains("Corners can meet in {printed.size.with_commas()} way")
+}
+
+test "each printed corner has the angle and sides on its row" (a: Sample, b: Sample) {
+  catalog = catalog_of(a.described("a", true) + b.described("b", false))
+  var seen = List<model.Laid>()
+  for row in corners(catalog).lines()[2..] {
+    if row.contains("flipped") { continue }
+    words = row.words().list()
+    for name in words[4..] {
+      tile = named_tile(catalog.shapes, name)
+      expect Fraction.parse(words[1]) == tile.angles[0]
+      expect Fraction.parse(words[2].trim_suffix(",")) == tile.sides[0]
+      expect Fraction.parse(words[3]) == tile.sides.last()
+      seen.push(tile)
+    }
+  }
+
+  tiles = every_tile(catalog.shapes)
+  expect seen.size == tiles.size and tiles.all(tile => seen.has(tile))
+}
