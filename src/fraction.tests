@@ -24,3 +24,15 @@ test "arithmetic agrees with cross-multiplying" (a: i16, b: Denominator, c: i16,
   expect x.is_below(y) == (a * d < c * b)
   expect (x == y) == (a * d == c * b)
 }
+
+// The proofs take two lengths to match only if they're `==`, and that rests on gcd, which isn't
+// proved.
+test "equal values are equal, however large their common factor" (
+  a: u64,
+  b: u64,
+  factors: [u64; 3],
+) {
+  (above, below) = (big.Nat.from_u64(a).to_integer(), big.Nat.from_u64(b).to_integer().add_int(1))
+  factor = big.Nat.from_limbs(factors).to_integer().add_int(1)
+  expect Fraction(above.mul(factor), below.mul(factor)) == Fraction(above, below)
+}

@@ -66,6 +66,20 @@ test "a shape that only fits flipped is useless if it's one-sided" with scenario
   })
 }
 
+test "says which way up a shape has to lie, and counts it that way up" with scenarios {
+  with_tool(() => {
+    flipped = findings_for(socket_and_plug("")).1
+    expect flipped.contains("  socket, flipped\n") and not flipped.contains("  socket\n")
+
+    // This plug is the other's mirror image.
+    other_plug = socket_and_plug("")
+      .replace("1/9 2/9 1/6\nsides 0.879 0.653 1", "1/9 1/6 2/9\nsides 1 0.653 0.879")
+    unflipped = findings_for(other_plug).1
+    expect unflipped.contains("can only use socket unflipped.")
+    expect unflipped.contains("  socket\n") and not unflipped.contains("socket, flipped")
+  })
+}
+
 test "--brief leaves out only the meeting points" with scenarios {
   with_tool(() => {
     full = run_command("-", input: star + cross).stdout
@@ -102,6 +116,18 @@ test "reports forced ratios" with scenarios {
   with_tool(() => {
     expect findings_for(regular([5, 10])).1.contains("\n  Forced ratio: p5 : p10 = 4 : 1\n")
     expect findings_for(regular([4, 8])).1.contains("\n  No two shapes have a forced ratio.\n")
+  })
+}
+
+// A hub has two small bumps and two large ones. A cap has one small notch, and a frame four large.
+test "reports a ratio of three shapes, in its smallest numbers" with scenarios {
+  hub = "shape hub\nangles 1/4 5/8 1/4 5/8 1/4 5/8 1/4 5/8\n"
+    + "sides 1 0.707 0.707 1 2 1.414 1.414 2\nrepeat 2\n"
+  cap = "shape cap\nangles 1/4 3/8 3/4 3/8 1/4 1/4 1/4\nsides 1 0.707 0.707 1 2 3 2\n"
+  frame = "shape frame\nangles 1/4 3/8 3/4 3/8\nsides 2 1.414 1.414 2\nrepeat 4\n"
+  with_tool(() => {
+    expect findings_for(hub + cap + frame).1
+      .contains("\n  Forced ratio: hub : cap : frame = 2 : 4 : 1\n")
   })
 }
 

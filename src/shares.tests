@@ -42,3 +42,11 @@ test "the solver's answers pass their checks" (tiles: Columns, meetings: Columns
     expect not range.high.is_below(range.low) and not Fraction.of(1).is_below(range.high)
   }
 }
+
+test "a difference that's too small for floats is still found" {
+  // The two meeting points use nearly the same mix of the two tiles' corners.
+  large = 1 << 60
+  uses: List<List<Int>> = [[-large, -large], [-large, -large - 1]]
+  equations = Equations { kind_count: 2, columns: [[1, 0], [0, 1]] + each(uses, uses.reversed()) }
+  expect range_text(equations, [1, 0, 0, 0], [1, 1, 0, 0]) == "{large}/{2 * large + 1} to 1/2"
+}
