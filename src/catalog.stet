@@ -123,11 +123,7 @@ fn all_faces(shapes: [Shape]) -> List<Face> {
   claim are_faces(shapes, shapes.size, result)
 
   var faces = List<Face>()
-  for index in 0..shapes.size {
-    invariant are_faces(shapes, index, faces)
-
-    faces.append(faces_of(shapes, index))
-  }
+  for index in 0..shapes.size { faces.append(faces_of(shapes, index)) }
 
   faces
 }
@@ -139,9 +135,6 @@ fn kinds_of(shapes: [Shape], faces: [Face]) -> List<Kind> {
 
   var kinds = List<Kind>()
   for done, face in faces {
-    invariant are_well_filed(shapes, kinds)
-    invariant lists_periods(faces[..done], kinds)
-
     for position in 0..face.period {
       invariant are_well_filed(shapes, kinds)
       invariant every corner: Corner {
@@ -229,9 +222,7 @@ fn shift_between(outline: [Wedge], other: [Wedge]) -> Size? {
 
   claim every shift in 1..(result else outline.size + 1) { rotated(outline, shift) != other }
 
-  for shift in 1..outline.size + 1 {
-    invariant every tried in 1..shift { rotated(outline, tried) != other }
-
+  for shift in 1..=outline.size {
     if other.starts_with(outline[shift..]) and other.ends_with(outline[..shift]) { return shift }
   }
 

@@ -315,10 +315,6 @@ pub fn Counting.stranded_corners(self, shape: Int) -> List<Size> {
 
   var stranded = Set<Size>(), placed = Set<Size>()
   for index, kind in @catalog.kinds {
-    invariant every position: Size {
-      if @has_placed(shape, position, index) { placed.has(position) }
-    }
-
     is_placed = @meetings.any(meeting => meeting.kinds.has(index))
     for done, corner in kind.corners {
       invariant every position: Size {

@@ -73,13 +73,9 @@ pub proof fn squares_cover_a_floor(square: Shape) {
   corner = Laid { shape: 0, is_flipped: false, position: 0 }
   point = [corner, corner, corner, corner]
   wedge = tiles.wedge_of(square, false, 0)
-  prove wedges_of([square], point) == [wedge, wedge, wedge, wedge]
   prove tiles.total_turns([wedge, wedge, wedge, wedge])
-      == tiles.Turns { numerator: 256, denominator: 256 } by {
-    unfold tiles.total_turns([wedge, wedge, wedge, wedge]) 5
-  }
+    == tiles.Turns { numerator: 256, denominator: 256 }
 
-  prove is_way([square], point)
   prove Floor { tiles: [Tile { shape: 0, is_flipped: false }], points: [point] }.is_made_of([
     square,
   ])

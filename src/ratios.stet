@@ -73,10 +73,6 @@ pub fn find(counting: Counting, solutions: [List<Integer>]) -> List<ForcedRatio>
 
   var found = List<ForcedRatio>()
   for done, group in groups {
-    invariant every ratio in found {
-      is_forced_ratio(counting.catalog.shapes, ratio.shapes, ratio.counts)
-    }
-
     invariant every earlier in groups[..done] {
       earlier.size <= 1 or any ratio in found { ratio.shapes == earlier }
     }
@@ -106,8 +102,6 @@ fn tied_groups(counting: Counting, tallies: [List<Integer>]) -> List<List<Size>>
 
   var groups = List<List<Size>>()
   for shape in 0..tallies.size {
-    invariant are_groups(counting, groups, shape)
-
     is_useless = tallies[shape][shape].is_zero()
     if is_useless { continue }
 

@@ -164,7 +164,6 @@ fn fillable_gaps(pieces: [Piece], turn: Units, first: Size, closed: Gap) -> Set<
 
   var fillable = Set.of([closed]), gaps: List<Gap> = [closed], done = 0
   while done < gaps.size {
-    invariant 0 <= done <= gaps.size and fillable.has(closed)
     invariant every gap in fillable { gaps.has(gap) }
 
     gap = gaps[done]

@@ -11,9 +11,6 @@ pub proof fn sum_by_classes(classes: [Int], worths: [Int]) {
   if classes.last() is some(last) {
     rest = classes[..classes.size - 1]
     sum_by_classes(rest, worths)
-    prove every class in 0..worths.size {
-      classes.count(each => each == class) == rest.count(each => each == class) + Int(class == last)
-    }
 
     sum_differs_at(
       range_list(0, worths.size),

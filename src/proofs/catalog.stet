@@ -55,7 +55,7 @@ proof fn alike_further_on(shape: Shape, flip_a: Bool, a: Int, flip_b: Bool, b: I
     == view(shape, flip_b, further(shape, flip_b, b, steps))
 
   turning_shifts(shape, flip_a, a, steps)
-  turning_shifts(shape, flip_b, b, steps)
+  turning_shifts(shape, flip_b, b, steps)  // Both views are rotated by the same amount.
 }
 
 proof fn turning_shifts(shape: Shape, is_flipped: Bool, at: Int, steps: Int) {
@@ -119,7 +119,6 @@ proof fn face_has_corner(shapes: [Shape], faces: [Face], kinds: [Kind], laid: La
     first_period_suffices(shapes[laid.shape], laid.is_flipped, face.period, laid.position)
     corner = Corner { face, position: in_first_period(face.period, laid.position) }
     prove is_listed(kinds, corner)
-    prove look_alike(shapes, corner.laid(), laid)
   }
 }
 
@@ -176,6 +175,7 @@ proof fn differ_within_period(shape: Shape, is_flipped: Bool, period: Int, a: In
       alike_further_on(shape, false, a, false, b, shape.angles.size - a)
     }
 
+    // That would be a shorter period.
     prove view(shape, false, b - a) == view(shape, false, 0)
   }
 }
@@ -197,10 +197,8 @@ proof fn alike_corners_are_equal(shapes: [Shape], faces: [Face], a: Corner, b: C
   claim a == b
 
   shape = shapes[a.face.shape]
-  prove is_face(shapes, a.face) and is_face(shapes, b.face)
   if a.face.is_flipped and not b.face.is_flipped { faces_differ(shape, b.position, a.position) }
   if b.face.is_flipped and not a.face.is_flipped { faces_differ(shape, a.position, b.position) }
-  prove a.face == b.face
   if a.position != b.position {
     differ_within_period(
       shape,
@@ -270,7 +268,6 @@ proof fn tally_of_whole_periods(
   if count >= period {
     tally_of_whole_periods(shape, is_flipped, wedge, period, count - period)
     tally_grows_each_period(shape, is_flipped, wedge, period, count)
-    prove count / period == (count - period) / period + 1
   }
 }
 
@@ -325,12 +322,8 @@ proof fn symmetry_is_true(shapes: [Shape], faces: [Face], kinds: [Kind], face: F
 
   shape = shapes[face.shape]
   kind_has_tally(shapes, faces, kinds, face, kind, face.period)
-  prove every corner in kind.corners { corner.position < corner.face.period } by {
-    prove is_listed(kinds, corner)
-  }
+  prove every corner in kind.corners { corner.position < corner.face.period }
 
-  prove kind.corners.count(corner => corner.face == face)
-    == tally(shape, face.is_flipped, kind.wedge, face.period)
   period_divides_outline(shape, face.period)
   tally_of_whole_periods(shape, face.is_flipped, kind.wedge, face.period, shape.angles.size)
 }
@@ -358,7 +351,6 @@ proof fn view_has_tally(shape: Shape, is_flipped: Bool, at: Int, wedge: Wedge) {
 
   count = shape.angles.size
   wedges = range_list(0, count).map(position => wedge_of(shape, is_flipped, position))
-  prove wedges.count(each => each == wedge) == tally(shape, is_flipped, wedge, count)
   prove view(shape, is_flipped, at)
     == if is_flipped { rotated(wedges, at + 1).reversed() } else { rotated(wedges, at) }
   prove is_permutation(view(shape, is_flipped, at), wedges)
@@ -373,7 +365,5 @@ pub proof fn mirror_image_has_same_corners(shape: Shape, wedge: Wedge) {
   prove every at in 0..shape.angles.size {
     view(shape, false, at).count(each => each == wedge)
       == tally(shape, false, wedge, shape.angles.size)
-  } by {
-    view_has_tally(shape, false, at, wedge)
   }
 }

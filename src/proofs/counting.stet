@@ -31,8 +31,6 @@ proof fn point_has_one_meeting(counting: Counting, point: [Laid]) {
     any shift in 0..ring.size { meeting.orders.has(rotated(ring, shift)) }
   }
 
-  prove every shift in 0..ring.size { is_permutation(ring, rotated(ring, shift)) }
-  prove any meeting in counting.meetings { is_permutation(ring, meeting.kinds) }
   found = counting.meetings[counting.meeting_for(point)]
   prove every meeting in counting.meetings {
     if is_permutation(ring, meeting.kinds) { meeting.kinds == found.kinds }
@@ -98,11 +96,6 @@ proof fn weigh_one_by_one(counting: Counting, floor: Floor, weights: [Int]) {
   prove dot(weights, counting.counts_in(floor))
     == range_list(0, weights.size).sum(j => unknowns.count(each => each == j) * weights[j])
   prove unknowns.sum(j => weights[j]) == unknowns.sum(j => weight_at(weights, j))
-  sum_join(
-    floor.tiles.map(tile => counting.face_for(tile)),
-    floor.points.map(point => counting.catalog.faces.size + counting.meeting_for(point)),
-    j => weight_at(weights, j),
-  )
 }
 
 proof fn tile_supplies_its_column(counting: Counting, tile: Tile, k: Int) {
@@ -111,7 +104,6 @@ proof fn tile_supplies_its_column(counting: Counting, tile: Tile, k: Int) {
     == tile.supplies(counting.catalog.shapes, counting.catalog.kinds[k].wedge)
 
   shape = counting.catalog.shapes[tile.shape]
-  prove shows_face(counting.catalog.shapes, tile, counting.catalog.faces[counting.face_for(tile)])
   if is_own_mirror_image(shape) {
     mirror_image_has_same_corners(shape, counting.catalog.kinds[k].wedge)
   }
@@ -130,7 +122,6 @@ proof fn point_uses_its_column(counting: Counting, point: [Laid], k: Int) {
   ring = ways.ring_of(counting.catalog, point)
   meeting = counting.meetings[counting.meeting_for(point)]
   prove is_permutation(ring, meeting.kinds)
-  prove meeting.kinds.count(each => each == k) == ring.count(each => each == k)
 }
 
 proof fn kind_counts_wedges(catalog: Catalog, corners: [Laid], k: Int) {
@@ -139,14 +130,6 @@ proof fn kind_counts_wedges(catalog: Catalog, corners: [Laid], k: Int) {
     == floors.uses(catalog.shapes, corners, catalog.kinds[k].wedge)
 
   ways.kinds_have_same_wedges(catalog, corners)
-  kinds = catalog.kinds
-  ring = ways.ring_of(catalog, corners)
-  prove every kind in ring {
-    0 <= kind < kinds.size and (kinds[kind].wedge == kinds[k].wedge) == (kind == k)
-  }
-
-  prove ring.map(kind => kinds[kind].wedge).count(each => each == kinds[k].wedge)
-    == ring.count(each => each == k)
 }
 
 proof fn floor_balances_kind(counting: Counting, floor: Floor, k: Int) {
@@ -185,7 +168,6 @@ pub proof fn floor_is_a_solution(counting: Counting, floor: Floor) {
     floor_balances_kind(counting, floor, k)
   }
 
-  points_have_meetings(counting, floor)
   weigh_one_by_one(counting, floor, counting.tile_weights())
   sum_bounds(floor.tiles, tile => weight_at(counting.tile_weights(), counting.face_for(tile)), 1, 1)
   sum_bounds(
@@ -203,7 +185,6 @@ pub proof fn solution_counts_shape(counting: Counting, floor: Floor, shape: Int)
   require floor.is_made_of(counting.catalog.shapes)
   claim dot(counting.shape_weights(shape), counting.counts_in(floor)) == floor.count(shape)
 
-  points_have_meetings(counting, floor)
   weigh_one_by_one(counting, floor, counting.shape_weights(shape))
   prove every tile in floor.tiles {
     weight_at(counting.shape_weights(shape), counting.face_for(tile)) == Int(tile.shape == shape)
@@ -217,7 +198,6 @@ proof fn solution_counts_face(counting: Counting, floor: Floor, j: Int) {
   )
 
   weights = counting.unit_weights(j)
-  points_have_meetings(counting, floor)
   weigh_one_by_one(counting, floor, weights)
   prove every tile in floor.tiles {
     weight_at(weights, counting.face_for(tile))
@@ -240,12 +220,6 @@ proof fn solution_counts_points(counting: Counting, floor: Floor) {
   points_have_meetings(counting, floor)
   weigh_one_by_one(counting, floor, weights)
   sum_bounds(floor.tiles, tile => weight_at(weights, counting.face_for(tile)), 0, 0)
-  sum_bounds(
-    floor.points,
-    point => weight_at(weights, counting.catalog.faces.size + counting.meeting_for(point)),
-    1,
-    1,
-  )
 }
 
 proof fn solution_counts_meeting(counting: Counting, floor: Floor, index: Int) {

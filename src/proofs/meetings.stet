@@ -11,10 +11,6 @@ proof fn scale_keeps_totals(scale: Scale, kinds: [Kind], ring: [Size]) {
   if ring.last() is some(last) {
     rest = ring[..ring.size - 1]
     scale_keeps_totals(scale, kinds, rest)
-    prove ring.map(kind => kinds[kind].wedge)[..ring.size - 1]
-      == rest.map(kind => kinds[kind].wedge)
-    prove total_angle(scale.pieces, ring)
-      == total_angle(scale.pieces, rest) + scale.pieces[last].angle
   }
 }
 

@@ -92,13 +92,6 @@ proof fn shares_keep_their_order(
   require low.numerator.value() * high.denominator.value()
     < high.numerator.value() * low.denominator.value()
   claim part * other_whole < other_part * whole
-
-  scale = low.denominator.value() * high.denominator.value()
-  prove part * other_whole * scale
-    == low.numerator.value() * high.denominator.value() * (whole * other_whole)
-  prove other_part * whole * scale
-    == high.numerator.value() * low.denominator.value() * (whole * other_whole)
-  prove part * other_whole * scale < other_part * whole * scale
 }
 
 proof fn one_share_is_a_tie(counting: Counting, a: Int, b: Int, both: [Int], extremes: Extremes) {
@@ -129,7 +122,6 @@ proof fn one_share_is_a_tie(counting: Counting, a: Int, b: Int, both: [Int], ext
     } by {
       both_is_the_sum(counting, a, b, both, x)
       tiles_are_not_negative(counting, a, x)
-      tiles_are_not_negative(counting, b, x)
     }
 
     prove are_tied(counting, a, b)
@@ -182,8 +174,9 @@ proof fn leaders_are_tied(counting: Counting, group: [Size], a: Int, other: [Siz
 
   if a != group[0] { ties_join(counting, group[0], a, b) }
   ties_go_both_ways(counting, other[0], b)
+
+  // The chain runs from one leader, through a and b, to the other.
   if b != other[0] { ties_join(counting, group[0], b, other[0]) }
-  ties_go_both_ways(counting, group[0], other[0])
 }
 
 proof fn tied_shapes_share_a_group(counting: Counting, groups: [List<Size>]) {
@@ -198,7 +191,7 @@ proof fn tied_shapes_share_a_group(counting: Counting, groups: [List<Size>]) {
     i = groups.find_where(group => group.has(a)) else 0
     j = groups.find_where(group => group.has(b)) else 0
     leaders_are_tied(counting, groups[i], a, groups[j], b)
-    prove i == j
+    prove i == j  // No two groups have tied leaders.
   }
 }
 
@@ -225,7 +218,7 @@ proof fn floor_keeps_tie(counting: Counting, solution: [Integer], floor: Floor, 
 
   floor_is_a_solution(counting, floor)
   solution_counts_shape(counting, floor, a)
-  solution_counts_shape(counting, floor, b)
+  solution_counts_shape(counting, floor, b)  // So the tie applies to the floor's own counts.
   prove tiles_in(counting, a, counting.counts_in(floor)) == floor.count(a)
   prove tiles_in(counting, b, counting.counts_in(floor)) == floor.count(b)
 }

@@ -89,7 +89,6 @@ proof fn next_piece_fits(
   claim (partial.ring + [ring[partial.ring.size]]).is_prefix_of(ring)
 
   at = partial.ring.size
-  prove ring[..at] == partial.ring
   starts_with_least(ring, at)  // So the search tries this piece.
   rest_is_fillable(pieces, turn, first, gaps, ring, at + 1)
 }

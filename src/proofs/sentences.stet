@@ -4,8 +4,6 @@ part of sentences
 pub proof fn other_face_is_left(catalog: Catalog, face: Face) {
   require catalog.faces.has(face), is_never_shown(catalog.shapes, face)
   claim lies_one_way_up(catalog.shapes, face.shape, not face.is_flipped)
-
-  prove not face.is_flipped or has_two_faces(catalog.shapes[face.shape])
 }
 
 proof fn alike_tile_shows_face(catalog: Catalog, tile: Laid, corner: Corner) {
@@ -20,7 +18,6 @@ proof fn alike_tile_shows_face(catalog: Catalog, tile: Laid, corner: Corner) {
   )
 
   shape = catalog.shapes[tile.shape]
-  prove not corner.face.is_flipped or has_two_faces(shape)
   if has_two_faces(shape) {
     faces_differ(shape, tile.position, corner.position)
     faces_differ(shape, corner.position, tile.position)
@@ -42,7 +39,6 @@ proof fn copy_shows_face(catalog: Catalog, floor: Floor, point: [Laid], way: [Co
     }
   } by {
     tile = point[combined(point.size, shift, place)]
-    prove rotated(point, shift)[place] == tile
     alike_tile_shows_face(catalog, tile, way[place])
   }
 }

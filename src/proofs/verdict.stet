@@ -19,7 +19,6 @@ proof fn score_by_kinds(catalog: Catalog, points: [Integer], corners: [Laid]) {
   ring = ways.ring_of(catalog, corners)
   worths = range_list(0, catalog.kinds.size).map(k => value_at(points, k))
   sum_by_classes(ring.map(kind => Int(kind)), worths)
-  prove ring.map(kind => Int(kind)).sum(kind => worths[kind]) == score(catalog, points, corners)
   prove every k in 0..catalog.kinds.size {
     ring.map(kind => Int(kind)).count(each => each == k)
       == floors.uses(catalog.shapes, corners, catalog.kinds[k].wedge)
@@ -92,7 +91,6 @@ proof fn points_are_scores(counting: Counting, points: [Integer]) {
   prove every point: List<Laid> {
     if is_way(catalog.shapes, point) { score(catalog, points, point) <= 0 }
   } by {
-    point_has_one_meeting(counting, point)
     column_scores_point(counting, points, point)
   }
 }
@@ -142,7 +140,6 @@ proof fn no_solution_no_face(counting: Counting, j: Int) {
   } by {
     floor_is_a_solution(counting, floor)
     solution_counts_face(counting, floor, j)
-    prove floor.tiles.count(tile => shows_face(shapes, tile, counting.catalog.faces[j])) == 0
   }
 }
 

@@ -17,10 +17,6 @@ pub proof fn way_is_real(catalog: Catalog, ring: [Size], way: [Corner]) {
   require is_ring(catalog.kinds, ring), is_way_of(catalog.kinds, ring, way)
   claim is_way(catalog.shapes, laid(way))
 
-  prove every place in 0..way.size {
-    has_wedge(catalog.shapes, way[place], catalog.kinds[ring[place]].wedge)
-  }
-
   prove wedges_of(catalog.shapes, laid(way)) == ring.map(kind => catalog.kinds[kind].wedge)
 }
 
@@ -40,13 +36,6 @@ proof fn rotation_still_shows(
 ) {
   require picks_show(catalog, ring, picks, way), 0 <= shift < ring.size
   claim picks_show(catalog, rotated(ring, shift), rotated(picks, shift), rotated(way, shift))
-
-  prove every place in 0..ring.size {
-    from = combined(ring.size, shift, place)
-    rotated(ring, shift)[place] == ring[from]
-      and rotated(picks, shift)[place] == picks[from]
-      and rotated(way, shift)[place] == way[from]
-  }
 }
 
 proof fn own_picks_show(catalog: Catalog, ring: [Size], way: [Corner]) {
@@ -67,16 +56,6 @@ proof fn alike_tiles_have_same_picks(
     picks_show(catalog, other_ring, other_picks, other),
     all_look_alike(catalog.shapes, way, other)
   claim ring == other_ring and picks == other_picks
-
-  prove every place in 0..ring.size {
-    ring[place] == other_ring[place] and picks[place] == other_picks[place]
-  } by {
-    prove look_alike(
-      catalog.shapes,
-      catalog.kinds[ring[place]].corners[picks[place]].laid(),
-      catalog.kinds[other_ring[place]].corners[other_picks[place]].laid(),
-    )
-  }
 }
 
 proof fn one_copy_sorts_first(ring: [Size], picks: [Size], shift: Int) {
@@ -84,10 +63,7 @@ proof fn one_copy_sorts_first(ring: [Size], picks: [Size], shift: Int) {
   require sorts_first(ring, picks), sorts_first(ring, rotated(picks, shift))
   claim rotated(picks, shift) == picks
 
-  if shift > 0 {
-    rotations_add(ring, shift, ring.size - shift)
-    rotations_add(picks, shift, ring.size - shift)
-  }
+  if shift > 0 { rotations_add(ring, shift, ring.size - shift) }
 }
 
 // The way is listed for this order of this meeting.
@@ -122,13 +98,12 @@ pub proof fn copies_are_the_same_entry(
   picks = picks_of(catalog.kinds, ring, way)
   other_picks = picks_of(catalog.kinds, other_ring, other)
   own_picks_show(catalog, ring, way)
-  own_picks_show(catalog, other_ring, other)
+  own_picks_show(catalog, other_ring, other)  // So the two can be compared by their picks.
   prove every shift in 0..way.size {
     if all_look_alike(catalog.shapes, rotated(laid(way), shift), laid(other)) {
       i == j and a == b and picks == other_picks
     }
   } by {
-    rotation_still_shows(catalog, ring, picks, laid(way), shift)
     alike_tiles_have_same_picks(
       catalog,
       rotated(ring, shift),
@@ -188,7 +163,6 @@ pub proof fn kinds_have_same_wedges(catalog: Catalog, way: [Laid]) {
     tile = way[place]
     (kind, pick) = filed_under(catalog, tile)
     corner = catalog.kinds[kind].corners[pick]
-    prove has_wedge(catalog.shapes, corner, catalog.kinds[kind].wedge)
     prove view(catalog.shapes[tile.shape], tile.is_flipped, tile.position)[0]
       == view(catalog.shapes[tile.shape], corner.face.is_flipped, corner.position)[0]
   }
@@ -218,7 +192,6 @@ proof fn best_shift_sorts_first(ring: [Size], picks: [Size]) {
     if rotated(ring, shift) == ring { rotated(picks, best) <= rotated(rotated(picks, best), shift) }
   } by {
     rotations_add(ring, best, shift)
-    rotations_add(picks, best, shift)
   }
 }
 
@@ -236,7 +209,6 @@ proof fn ring_has_copy(catalog: Catalog, ring: [Size], picks: [Size], way: [Laid
   listed = range_list(0, ring.size).map(place => catalog.kinds[ring[place]].corners[first[place]])
   picks_are_found_again(catalog.kinds, ring, first, listed)
   prove all_look_alike(catalog.shapes, rotated(way, combined(way.size, shift, best)), laid(listed))
-  prove is_way_of(catalog.kinds, ring, listed) and are_copies(catalog.shapes, way, laid(listed))
 }
 
 pub proof fn way_is_listed(catalog: Catalog, meetings: [Meeting], way: [Laid]) {
@@ -253,9 +225,6 @@ pub proof fn way_is_listed(catalog: Catalog, meetings: [Meeting], way: [Laid]) {
   ring = ring_of(catalog, way)
   picks = way.map(tile => filed_under(catalog, tile).1)
   prove picks_show(catalog, ring, picks, way)
-  prove any meeting in meetings {
-    any shift in 0..ring.size { meeting.orders.has(rotated(ring, shift)) }
-  }
 
   prove every shift in 0..ring.size {
     any listed: List<Corner> {
@@ -263,7 +232,6 @@ pub proof fn way_is_listed(catalog: Catalog, meetings: [Meeting], way: [Laid]) {
         and are_copies(catalog.shapes, way, laid(listed))
     }
   } by {
-    rotation_still_shows(catalog, ring, picks, way, shift)
     ring_has_copy(catalog, rotated(ring, shift), rotated(picks, shift), way, shift)
   }
 }
