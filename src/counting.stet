@@ -151,7 +151,14 @@ pub spec fn Verdict.is_true_of(self, counting: Counting) -> Bool {
 pub spec fn Proportions.are_true_of(self, counting: Counting) -> Bool {
   catalog = counting.catalog
   @shapes.size == catalog.shapes.size
-    and every shape, range in @shapes { bounds_tiles(catalog.shapes, shape, range) }
+    and every shape, range in @shapes {
+      bounds_tiles(catalog.shapes, shape, range)
+        and range.is_exact(
+          counting.equations,
+          counting.shape_weights(shape),
+          counting.tile_weights(),
+        )
+    }
     and every face in @useless_faces {
       catalog.faces.has(face) and is_never_shown(catalog.shapes, face)
     }

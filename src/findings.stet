@@ -59,7 +59,7 @@ fn what_is_needed(counting: Counting, proportions: Proportions) -> Text {
 
   var rows: List<List<Text>> = [["shape", "share of the tiles"]], useless = ""
   for shape, range in proportions.shapes {
-    rows.push(share_row(counting.catalog, shape, range))
+    rows.push(share_row(counting, shape, range))
     if range.high.is_zero() {
       useless.add(useless_shape(counting, shape))
     } else if proportions.useless_faces.first_where(face => face.shape == shape) is some(face) {
@@ -75,10 +75,15 @@ fn what_is_needed(counting: Counting, proportions: Proportions) -> Text {
     + example(counting, proportions.example)
 }
 
-fn share_row(catalog: Catalog, shape: Size, range: Range) -> List<Text> {
-  proved require bounds_tiles(catalog.shapes, shape, range)
+fn share_row(counting: Counting, shape: Size, range: Range) -> List<Text> {
+  proved require bounds_tiles(counting.catalog.shapes, shape, range)
+  proved require range.is_exact(
+    counting.equations,
+    counting.shape_weights(shape),
+    counting.tile_weights(),
+  )
 
-  [catalog.shapes[shape].name, names.of_range(range), percentages(range)]
+  [counting.catalog.shapes[shape].name, names.of_range(range), percentages(range)]
 }
 
 fn useless_shape(counting: Counting, shape: Size) -> Text {

@@ -3,7 +3,6 @@ import unicode
 import ./catalog { Catalog, Corner }
 import ./counting { Counting, Verdict }
 import ./fraction { Fraction }
-import ./meetings { Meeting }
 import ./names
 import ./outline
 import ./sentences { bounds_points, is_never_laid, is_never_met }
@@ -100,7 +99,7 @@ pub fn meeting_points<E>(counting: Counting, verdict: Verdict, add: fn([u8]) fai
       none
     }
 
-    add(heading(catalog, meeting, share))
+    add(heading(counting, index, share))
     for order, ring in meeting.orders {
       invariant has_printed_up_to(counting, index, order)
 
@@ -129,13 +128,22 @@ pub fn meeting_points<E>(counting: Counting, verdict: Verdict, add: fn([u8]) fai
   add("  Corners can meet in {way_count.with_noun("way", "ways")}.\n")
 }
 
-fn heading(catalog: Catalog, meeting: Meeting, share: Range?) -> Text {
+fn heading(counting: Counting, index: Size, share: Range?) -> Text {
+  require index < counting.meetings.size
   proved require if share is some(range) {
-    bounds_points(catalog, meeting, range)
+    unknown = counting.catalog.faces.size + index
+    bounds_points(counting.catalog, counting.meetings[index], range)
+      and range.is_exact(
+        counting.equations,
+        counting.unit_weights(unknown),
+        counting.meeting_weights(),
+      )
   } else {
-    is_never_met(catalog, meeting)
+    is_never_met(counting.catalog, counting.meetings[index])
   }
 
+  catalog = counting.catalog
+  meeting = counting.meetings[index]
   angles = names.of_sum(meeting.kinds, " x ", kind => "{catalog.kinds[kind].wedge.angle}")
   outlook = if share is some(range) { "share {names.of_range(range)}" } else { never_repeats }
   "  {names.of_meeting(meeting)} ({angles}): {outlook}\n"
