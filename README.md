@@ -50,21 +50,30 @@ The file `-` is standard input. The exit code is 0 if the set isn't ruled out, 1
 All of this is about a floor that could go on without end. A "useless" shape may still serve once, as a centerpiece or in a border.
 
 ## How sure it is
-**Proved**
-- The search finds just the rings of corner kinds whose angles total exactly one turn and whose touching sides match. It misses none, and gives each in one rotation only.
-- No corner of a flipped one-sided tile is ever on offer, and each corner that is has its tile's own angle and sides.
-- The report's last section always ends with the fixed sentence for its verdict. That the one for a pass says it isn't proof is tested.
+**Proved,** for any shapes that were read
+- Each listed way totals exactly one turn, its touching sides match, and it has no one-sided tile flipped.
+- Every way for the tiles to meet is listed, and none is a rotated copy of another. Tiles of one shape that look alike count as the same.
+- The equations count each tile's corners as its shape was written, and every repeating floor solves them.
+- A pass's findings end with "That isn't proof that a tiling exists."
 
-**Checked on every run, by checks that are proved.** The solver isn't proved, and the program panics sooner than print an answer that fails these.
-- A set is ruled out only if the equations have no solution with any tiles.
-- No solution lies outside a shape's or a meeting point's range, and a solution reaches each end.
-- The ratio of a pair of shapes is confirmed as forced only if it's the same in every solution.
+**Checked on every run, by checks that are proved.** The solver isn't proved, and the program panics sooner than use an answer that fails its check. That these follow from the checks is proved.
+- A set is ruled out, and the exit code is 1, only if no repeating floor can be made of it. With the scores that say why, every tile totals more than 0, and no way for tiles to meet does.
+- No repeating floor has a share outside a shape's or a meeting point's range, and a solution of the equations reaches each end.
+- No repeating floor has a shape that's called useless, a tile the other way up from "can only use", or a meeting point or a way that's marked "in no repeating floor".
+- Every repeating floor has each forced ratio, with the numbers that are given. Any two shapes that aren't useless, and that keep one ratio in every solution, are in a forced ratio together.
 - The example counts solve the equations.
 
+**Where the proofs stop**
+- They start from the shapes that were read, and end at the values that each line is worded from. src/sentences.stet says what the findings mean.
+- To a proof, a floor is one repeat's tiles and meeting points, up to 2^48 of them, with as many corners of each angle and sides on the tiles as at the points (src/floors.stet). That a real floor is like that is plain reasoning, and so is carrying "ruled out" over to floors that never repeat.
+- They don't say that a run finishes, or that it doesn't panic or refuse its input.
+
 **Only tested**
-- Reading the file, checking outlines, and finding each tile's symmetries and all of its corners.
-- Filling each ring with named corners, once for each way. That's compared with laying every tile in every position.
-- Setting up the equations, choosing the pairs to confirm, gathering them into the printed ratios, marking what no repeating floor has, and the wording. Known floors, such as the Archimedean ones, have to be allowed.
+- Reading the file, checking outlines, and the limit on the angles' common denominator.
+- That numbers are in their lowest terms. The proofs rely on that to see that two spellings of a length, such as 5 and 5.0, match.
+- The wording, the names and the percentages. The printed corners and ways are read back, and compared with laying every tile in every position.
+- That each useless shape, one-way-up shape and unusable way gets its remark, which corners are named as fitting nowhere, and that the example has every shape that isn't useless.
+- That known floors, such as the Archimedean ones, get an answer that allows them.
 
 ## Speed
 A set of 13 zellige shapes that meet in 180,000 ways takes under a second. Thin corners and shared side lengths make the work grow exponentially, and there's no limit on it. The six rhombuses of a 24-fold pattern (695,155 ways) take 5 s and 270 MB, and those of a 32-fold one would need some 50 GB, even with `--brief`. Fifteen scalene triangles with shared lengths took 10 s with `--brief`, and their full report was stopped after 200 s.
