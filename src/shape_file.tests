@@ -39,6 +39,11 @@ test "a one-sided mark isn't lost in the name, or behind a # in the name" {
     == "1: `one-sided` needs a plain space before it, and a name can't have a #"
 }
 
+test "a one-sided mark isn't lost behind a number such as #2" {
+  expect mistake_in("shape wedge #2 one-sided\nangles 1/4 1/6 1/12\nsides 1 2 1.732")
+    .starts_with("1: `one-sided` needs")
+}
+
 test "a comment on a shape's line doesn't change its mark" {
   square = "\nangles 1/4\nsides 1\nrepeat 4"
   expect not parse("shape a{each("#note", " # not one-sided")}{square}")[0].is_one_sided
