@@ -44,6 +44,17 @@ test "a one-sided mark isn't lost behind a number such as #2" {
     .starts_with("1: `one-sided` needs")
 }
 
+const name_pieces: List<Text> = ["", "a", "2", "#", " ", "\t", "\u{a0}", ","]
+
+fn name_piece() -> Text { name_pieces[each(0..name_pieces.size)] }
+
+test "a line that ends in the mark gives no tile to flip, unless a lone # comments it out" {
+  name = name_piece() + name_piece() + name_piece() + name_piece()
+  heading = "shape a{name}{each("one-sided", "One-Sided")}"
+  shapes = parse("{heading}\nangles 1/4\nsides 1\nrepeat 4") catch _ { return }
+  expect shapes[0].is_one_sided or heading.words().has("#")
+}
+
 test "a comment on a shape's line doesn't change its mark" {
   square = "\nangles 1/4\nsides 1\nrepeat 4"
   expect not parse("shape a{each("#note", " # not one-sided")}{square}")[0].is_one_sided
