@@ -91,11 +91,12 @@ fn parse_heading(line: Line) -> (Text, Bool) {
   (name, is_one_sided)
 }
 
-// Also finds a mark that's stuck to the name, or that a # in the name has made part of a comment.
+// Also finds a mark that's stuck to the name, or that's behind a # which may have been meant as
+// part of the name, as in `wedge #2`. Only a # by itself is surely a comment.
 fn mentions_mark(content: Str) -> Bool {
   for word in content.words() {
-    if word.starts_with("#") { break }
-    if word.contains("one-sided") { return true }
+    if word == "#" { break }
+    if word.lower_ascii().contains("one-sided") { return true }
   }
 
   false
