@@ -39,3 +39,10 @@ test "two repetitions can cross each other" {
   expect verdict(angles, "1 1 3 1 2 3", repeat: 2) == "fine"
   expect verdict(angles, "1 2 3 2 2 3", repeat: 2) == "a: its outline crosses itself"
 }
+
+test "a slot crosses the outline even if a side is split just there" {
+  far_side_split = verdict("1/4 1/4 3/4 3/4 1/4 1/4 1/4 1/2 1/2 1/4", "1 3 1 3 1 2 1 1 1 2")
+  expect far_side_split.starts_with("a: its outline crosses")
+  slot_split = verdict("1/4 1/4 1/2 3/4 3/4 1/2 1/4 1/4 1/4 1/4", "1 2 1 1 1 2 1 2 3 2")
+  expect slot_split.starts_with("a: its outline crosses")
+}
