@@ -1,3 +1,4 @@
+import random
 import ./shape_file
 
 fn verdict(angles: Str, sides: Str, repeat: Int = 1) -> Text {
@@ -45,4 +46,49 @@ test "a slot crosses the outline even if a side is split just there" {
   expect far_side_split.starts_with("a: its outline crosses")
   slot_split = verdict("1/4 1/4 1/2 3/4 3/4 1/2 1/4 1/4 1/4 1/4", "1 2 1 1 1 2 1 2 3 2")
   expect slot_split.starts_with("a: its outline crosses")
+}
+
+// On a square grid, a side is a number of right turns (-1, 0 or 1) and then some steps forward.
+data GridSide { turns: Int, steps: Int }
+
+// Returns the points that the sides step on, without the one that they start from.
+fn walk(sides: [GridSide], repeat: Int) -> List<(Int, Int)> {
+  var points = List<(Int, Int)>(), at = (0, 0), heading = 0
+  for _ in 0..repeat {
+    for side in sides {
+      heading = (heading + side.turns).floor_mod(4)
+      (x, y) = [(0, 1), (1, 0), (0, -1), (-1, 0)][heading]
+      for _ in 0..side.steps {
+        at = (at.0 + x, at.1 + y)
+        points.push(at)
+      }
+    }
+  }
+
+  points
+}
+
+// Draws sides until they close, after one turn in all.
+fn closed_sides(edit rng: random.Rng, repeat: Int) -> List<GridSide> {
+  loop {
+    count = 2 + rng.below(14 / repeat + 3)
+    sides = List.filled_by(count, _ => {
+      GridSide { turns: min(rng.below(4) - 1, 1), steps: 1 + rng.below(3) }
+    })
+
+    is_one_turn = sides.sum(side => side.turns) * repeat == 4
+    if is_one_turn and walk(sides, repeat).last() == (0, 0) { return sides }
+  }
+}
+
+test "an outline on a grid is refused just if it comes to some point twice" (seed: u64) {
+  var rng = random.new(seed)
+  for repeat in [1, 2, 4] {
+    sides = closed_sides(edit rng, repeat)
+    points = walk(sides, repeat)
+    angles = sides.map(side => "{2 - side.turns}/4").join(" ")
+    lengths = sides.map(side => "{side.steps}").join(" ")
+    expected = if Set.of(points).size == points.size { "fine" } else { "a: its outline crosses" }
+    expect verdict(angles, lengths, repeat).starts_with(expected)
+  }
 }
