@@ -14,7 +14,7 @@
 6. Passing the counting test is never presented as proof that a tiling exists.
 
 ## Other rules
-- A shape is refused if it has fewer than 3 corners, if its angles don't total a polygon's, if its outline crosses itself, or if it misses closing by more than 1% of its perimeter.
+- A shape is refused if it has fewer than 3 corners, if its angles don't total a polygon's, if its outline crosses or touches itself, or if it misses closing by more than 1% of its perimeter.
 - A `shape` line is refused if `one-sided` is on it but wouldn't count, as in `shape a #2 one-sided` or `shape a,one-sided`. A comment whose # has a space on each side may say anything.
 - Two different lengths within about 2% of each other get a warning.
 - Two shapes with the same outline and different names stay apart, as two colors would.

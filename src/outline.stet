@@ -14,6 +14,8 @@ const origin = Point { x: 0.0, y: 0.0 }
 
 fn Point.plus(self, step: Point) -> Point { Point { x: @x + step.x, y: @y + step.y } }
 
+fn Point.minus(self, other: Point) -> Point { Point { x: @x - other.x, y: @y - other.y } }
+
 fn Point.scaled(self, factor: F64) -> Point { Point { x: @x * factor, y: @y * factor } }
 
 fn Point.length(self) -> F64 { (@x * @x + @y * @y).sqrt() }
@@ -25,13 +27,31 @@ fn Point.turned(self, turns: F64) -> Point {
 
 data Segment { from: Point, to: Point }
 
-// Returns 1 or -1 for the side of the line that the point is on, or 0 if it's too close to tell.
+// Closer than this, only the floats' rounding keeps two things apart.
+const hair = 1e-9
+
+// Returns 1 or -1 for the side of the line that the point is on, or 0 if it's on the line.
 fn Segment.side_of(self, point: Point) -> Int {
-  area = (@to.x - @from.x) * (point.y - @from.y) - (@to.y - @from.y) * (point.x - @from.x)
-  if area > 1e-9 { 1 } else if area < -1e-9 { -1 } else { 0 }
+  (along, across) = (@to.minus(@from), point.minus(@from))
+  area = along.x * across.y - along.y * across.x
+  if area.abs() <= hair * along.length() { 0 } else if area > 0.0 { 1 } else { -1 }
+}
+
+fn Segment.has(self, point: Point) -> Bool {
+  (back, ahead) = (@from.minus(point), @to.minus(point))
+  is_between = back.x * ahead.x + back.y * ahead.y < 0.0
+  back.length() <= hair or ahead.length() <= hair or (is_between and @side_of(point) == 0)
 }
 
 fn Segment.straddles(self, other: Segment) -> Bool { other.side_of(@from) * other.side_of(@to) < 0 }
+
+fn Segment.meets(self, other: Segment) -> Bool {
+  (@straddles(other) and other.straddles(self))
+    or @has(other.from)
+    or @has(other.to)
+    or other.has(@from)
+    or other.has(@to)
+}
 
 // Returns a step for each listed side.
 fn steps(shape: Shape) -> List<Point> {
@@ -61,7 +81,7 @@ fn gap(shape: Shape) -> Point {
 // These two take a shape whose angles have the right total.
 pub fn closes(shape: Shape) -> Bool { gap(shape).length() * 100.0 <= F64(tolerance_percent) }
 
-pub fn crosses_itself(shape: Shape) -> Bool {
+pub fn meets_itself(shape: Shape) -> Bool {
   has_notch = shape.angles.any(angle => Fraction.of(1, 2).is_below(angle))
   if not has_notch { return false }
 
@@ -69,12 +89,18 @@ pub fn crosses_itself(shape: Shape) -> Bool {
   error = gap(shape)
   closed = steps(shape).map(step => step.plus(error.scaled(-step.length())))
 
-  // By symmetry, if any two sides cross, then one of the first repetition's does.
+  // By symmetry, if any two sides meet, then one of the first repetition's does.
+  last = closed.size * shape.repeat - 1
   var first = List<Segment>(), at = origin
   for repetition in 0..shape.repeat {
-    for step in closed {
+    for position, step in closed {
+      index = closed.size * repetition + position
       side = Segment { from: at, to: at.plus(step.turned(F64(repetition) / F64(shape.repeat))) }
-      if first.any(other => side.straddles(other) and other.straddles(side)) { return true }
+      for earlier, other in first {
+        are_neighbors = index == earlier + 1 or (earlier == 0 and index == last)
+        if not are_neighbors and side.meets(other) { return true }
+      }
+
       if repetition == 0 { first.push(side) }
       at = side.to
     }

@@ -9,6 +9,8 @@ fn verdict(angles: Str, sides: Str, repeat: Int = 1) -> Text {
   "fine"
 }
 
+const meets = "a: its outline crosses or touches itself"
+
 test "a rounded length still closes" {
   expect verdict("1/8 1/4 1/8", "1 1 {each("1.4", "1.41", "1.41421356")}") == "fine"
 }
@@ -32,20 +34,26 @@ test "notches and straight corners are fine" {
 test "a slot that's deeper than its tile crosses the outline" {
   angles = "1/4 1/4 3/4 3/4 1/4 1/4 1/4 1/4"
   expect verdict(angles, "1 1 1 1 1 2 3 2") == "fine"
-  expect verdict(angles, "1 3 1 3 1 2 3 2") == "a: its outline crosses itself"
+  expect verdict(angles, "1 3 1 3 1 2 3 2") == meets
+}
+
+test "a slot may come close to the far side, but not reach it" {
+  angles = "1/4 1/4 3/4 3/4 1/4 1/4 1/4 1/4"
+  expect verdict(angles, "1 1.9999 1 1.9999 1 2 3 2") == "fine"
+  expect verdict(angles, "1 2 1 2 1 2 3 2") == meets
 }
 
 test "two repetitions can cross each other" {
   angles = "1/4 1/4 3/4 3/4 1/4 1/4"
   expect verdict(angles, "1 1 3 1 2 3", repeat: 2) == "fine"
-  expect verdict(angles, "1 2 3 2 2 3", repeat: 2) == "a: its outline crosses itself"
+  expect verdict(angles, "1 2 3 2 2 3", repeat: 2) == meets
 }
 
 test "a slot crosses the outline even if a side is split just there" {
   far_side_split = verdict("1/4 1/4 3/4 3/4 1/4 1/4 1/4 1/2 1/2 1/4", "1 3 1 3 1 2 1 1 1 2")
-  expect far_side_split.starts_with("a: its outline crosses")
+  expect far_side_split == meets
   slot_split = verdict("1/4 1/4 1/2 3/4 3/4 1/2 1/4 1/4 1/4 1/4", "1 2 1 1 1 2 1 2 3 2")
-  expect slot_split.starts_with("a: its outline crosses")
+  expect slot_split == meets
 }
 
 // On a square grid, a side is a number of right turns (-1, 0 or 1) and then some steps forward.
@@ -88,7 +96,7 @@ test "an outline on a grid is refused just if it comes to some point twice" (see
     points = walk(sides, repeat)
     angles = sides.map(side => "{2 - side.turns}/4").join(" ")
     lengths = sides.map(side => "{side.steps}").join(" ")
-    expected = if Set.of(points).size == points.size { "fine" } else { "a: its outline crosses" }
-    expect verdict(angles, lengths, repeat).starts_with(expected)
+    expected = if Set.of(points).size == points.size { "fine" } else { meets }
+    expect verdict(angles, lengths, repeat) == expected
   }
 }

@@ -22,7 +22,7 @@ pub type Flaw =
   | too_few_corners
   | wrong_angle_total(total: Fraction, expected: Fraction)
   | not_closed
-  | crosses_itself
+  | meets_itself
 
 // Returns the reason why no tile has this outline, if there's one.
 pub fn Shape.flaw(self) -> Flaw? {
@@ -35,7 +35,7 @@ pub fn Shape.flaw(self) -> Flaw? {
   expected = Fraction.of(corner_count - 2, 2)
   if total != expected { return :wrong_angle_total(total, expected) }
   if not outline.closes(self) { return :not_closed }
-  if outline.crosses_itself(self) { return :crosses_itself }
+  if outline.meets_itself(self) { return :meets_itself }
 
   none
 }
@@ -47,7 +47,7 @@ pub Flaw is Shown {
       :wrong_angle_total(total, expected) =>
         "its angles total {total} of a turn, but with that many corners they must total {expected}"
       :not_closed => "its outline doesn't close. Each side goes after the corner that it leaves"
-      :crosses_itself => "its outline crosses itself"
+      :meets_itself => "its outline crosses or touches itself"
     }
   }
 }
