@@ -16,6 +16,13 @@ expect_text() {
   grep -qF -- "$2" "$1" || { echo "expected '$2' in $1, but it ends: $(tail "$1")"; exit 1; }
 }
 
+# Prints the rhombuses of a pattern with this many folds, which is a multiple of 4.
+rhombuses() {
+  for k in $(seq $(($1 / 4))); do
+    printf 'shape r%d\nangles %d/%d %d/%d\nsides 1 1\nrepeat 2\n' "$k" "$k" "$1" $(($1 / 2 - k)) "$1"
+  done
+}
+
 expect_exit 0 "$examples/courtyard.tiles"
 expect_text out 'Corners can meet in 18 ways.'
 expect_text out 'no repeating floor can use pentagon'
@@ -33,10 +40,13 @@ expect_text err 'no such file or folder'
 
 # The six rhombuses of a 24-fold pattern have an angle for each multiple of 1/24 below 1/2. So their
 # ways are the necklaces of numbers from 1 to 11 that total 24, of which there are 695,155.
-for k in 1 2 3 4 5 6; do
-  printf 'shape r%d\nangles %d/24 %d/24\nsides 1 1\nrepeat 2\n' "$k" "$k" $((12 - k))
-done > rhombuses
+rhombuses 24 > rhombuses
 expect_exit 0 rhombuses
 expect_text out 'Corners can meet in 695,155 ways.'
 expect_text err '--brief leaves them out'
 [ "$(grep '^    r' out | sort -u | wc -l)" = 695155 ]
+
+# Those of a 32-fold pattern meet in over 100 million ways, which --brief has no need to find.
+rhombuses 32 > rhombuses
+timeout 20 "$PROGRAM" --brief rhombuses > out || { echo "--brief failed, or took 20 s"; exit 1; }
+expect_text out 'r8     0 to 1'
