@@ -126,3 +126,28 @@ test "a whole set's mirror image has the same shares" (a: Sample, b: Sample, is_
   text = a.described("a", true) + b.described("b", is_one_sided)
   expect outcome(mirrored(catalog_of(text))) == outcome(text)
 }
+
+// Returns the number of ways to make a total from these parts, whatever their order.
+fn partition_count(total: Size, parts: [Int]) -> Int {
+  var counts = [1] + List.filled(total, 0)
+  for part in parts {
+    for sum in part..=total { counts[sum] += counts[sum - part] }
+  }
+
+  counts[total]
+}
+
+// With equal sides, any angles that total a turn can meet, in any order. These sets have at most a
+// few thousand sorts of meeting point, but up to some 10^16 orders.
+test "thin shapes are counted by their sorts of meeting point, however many orders those have" {
+  folds = each(16, 24, 32, 48, 64)
+  tips = [1, 2, 3, 4][each(0..2)..each(3..=4)]
+  text = tips.map(tip => {
+    "shape r{tip}\nangles {tip}/{folds} {folds / 2 - tip}/{folds}\nsides 1 1\nrepeat 2\n"
+  })
+
+  counting = counting_of(text.join(""))
+  angles = Set.of(tips + tips.map(tip => folds / 2 - tip)).keys()
+  expect counting.meetings.size == partition_count(folds, angles)
+  expect counting.verdict() is :not_ruled_out(_)
+}
