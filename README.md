@@ -76,4 +76,11 @@ All of this is about a floor that could go on without end. A "useless" shape may
 - That known floors, such as the Archimedean ones, get an answer that allows them.
 
 ## Speed
-A set of 13 zellige shapes that meet in 180,000 ways takes under a second. Thin corners and shared side lengths make the work grow exponentially, and there's no limit on it. The six rhombuses of a 24-fold pattern (695,155 ways) take 5 s and 270 MB, and those of a 32-fold one would need some 50 GB, even with `--brief`. Fifteen scalene triangles with shared lengths took 10 s with `--brief`, and their full report was stopped after 200 s.
+A set of 13 zellige shapes that meet in 180,000 ways takes under a second. Thin corners and shared side lengths make the work grow exponentially, and there's no limit on it. `--brief` only needs the sorts of meeting point, and not their ways, so try it first.
+
+| Shapes | `--brief` | The full report |
+|-|-|-|
+| the 6 rhombuses of a 24-fold pattern (695,155 ways) | under 1 s | 4 s and 270 MB |
+| the 8 rhombuses of a 32-fold pattern | under 1 s | some 50 GB |
+| the 12 rhombuses of a 48-fold pattern | 8 s and 170 MB | out of reach |
+| the 5 triangles whose angles are sixteenths of a turn (14,584 sorts) | under 1 s | 5 minutes |

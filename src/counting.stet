@@ -3,9 +3,8 @@ import big { Integer }
 import ./catalog { Catalog, Face, Kind, mirror_image_has_same_corners }
 import ./equations { Equations, dot, value_at, weighted_sum }
 import ./floors { Floor, Tile, cover_no_floor }
-import ./meetings { Meeting, are_complete, are_different_sorts, are_real, find, have_no_copies }
+import ./meetings { Meeting, are_complete, are_different_sorts, are_real, find }
 import ./ratios { ForcedRatio }
-import ./rotations { rotated }
 import ./sentences {
   bounds_points, bounds_tiles, is_forced_ratio, is_never_met, is_never_shown, is_of_sort, score,
   scores_rule_out, shows_face,
@@ -24,9 +23,7 @@ pub type Counting {
   pub readonly equations: Equations,
 }
   claim @equations.columns.size == @catalog.faces.size + @meetings.size
-  claim are_real(@catalog.kinds, @meetings)
-    and are_complete(@catalog.kinds, @meetings)
-    and have_no_copies(@meetings)
+  claim are_real(@catalog.kinds, @meetings) and are_complete(@catalog.kinds, @meetings)
   claim are_different_sorts(@meetings)
   claim are_counting_equations(@catalog, @meetings, @equations)
 

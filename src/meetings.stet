@@ -65,8 +65,8 @@ fn in_units(angle: Angle, turn: Units) -> Units {
 }
 
 // The meeting points that use the same kinds of corner, which counting can't tell apart. `kinds` is
-// sorted, and each ring is an order that they can go in.
-pub data Meeting { kinds: List<Size>, orders: List<List<Size>> }
+// sorted.
+pub data Meeting { kinds: List<Size> }
 
 // Corners of these kinds fit around a point, in this order.
 pub spec fn is_ring(kinds: [Kind], ring: [Size]) -> Bool {
@@ -74,60 +74,22 @@ pub spec fn is_ring(kinds: [Kind], ring: [Size]) -> Bool {
   every kind in ring { 0 <= kind < kinds.size } and fit_around(ring.map(kind => kinds[kind].wedge))
 }
 
-// Each order fits around a point, and has just the kinds of its meeting.
+// Each meeting's kinds fit around a point, in some order.
 pub spec fn are_real(kinds: [Kind], meetings: [Meeting]) -> Bool {
+  opaque
   every meeting in meetings {
-    meeting.orders.size > 0 and every ring in meeting.orders {
-      is_ring(kinds, ring) and is_permutation(ring, meeting.kinds)
-    }
+    any ring: List<Size> { is_ring(kinds, ring) and is_permutation(ring, meeting.kinds) }
   }
 }
 
-// Every ring is an order of some meeting, starting from one of its corners.
+// Every ring has just the kinds of some meeting.
 pub spec fn are_complete(kinds: [Kind], meetings: [Meeting]) -> Bool {
   opaque
   every ring: List<Size> {
     if is_ring(kinds, ring) {
-      any meeting in meetings {
-        any shift in 0..ring.size { meeting.orders.has(rotated(ring, shift)) }
-      }
+      any meeting in meetings { is_permutation(ring, meeting.kinds) }
     }
   }
-}
-
-// No order is there twice, even rotated or under another meeting.
-pub spec fn have_no_copies(meetings: [Meeting]) -> Bool {
-  opaque
-  every i, meeting in meetings {
-    every j, other_meeting in meetings {
-      every a, ring in meeting.orders {
-        every b, other in other_meeting.orders {
-          every shift in 0..ring.size {
-            if rotated(ring, shift) == other { i == j and a == b }
-          }
-        }
-      }
-    }
-  }
-}
-
-// Those with the fewest corners come first.
-pub fn find(kinds: [Kind]) -> List<Meeting> {
-  claim if succeeds {
-    are_real(kinds, result) and are_complete(kinds, result) and have_no_copies(result)
-  }
-
-  claim if succeeds { are_different_sorts(result) }
-
-  scale = Scale(kinds)
-  found = rings.find(scale.pieces, scale.turn).keys()
-  prove every ring: List<Size> {
-    is_ring(kinds, ring) == is_meeting(scale.pieces, scale.turn, ring)
-  } by {
-    scale_keeps_rings(scale, kinds, ring)
-  }
-
-  group(found)
 }
 
 pub spec fn are_different_sorts(meetings: [Meeting]) -> Bool {
@@ -135,29 +97,72 @@ pub spec fn are_different_sorts(meetings: [Meeting]) -> Bool {
     and every meeting in meetings { meeting.kinds.is_sorted() }
 }
 
-fn group(found: [List<Size>]) -> List<Meeting> {
-  proved require found.all_distinct(ring => ring)
+// Those with the fewest corners come first.
+pub fn find(kinds: [Kind]) -> List<Meeting> {
+  claim if succeeds {
+    are_real(kinds, result) and are_complete(kinds, result) and are_different_sorts(result)
+  }
 
-  // No ring is added, lost or repeated.
+  scale = Scale(kinds)
+  found = rings.one_of_each_sort(scale.pieces, scale.turn)
+  prove every ring: List<Size> {
+    is_ring(kinds, ring) == is_meeting(scale.pieces, scale.turn, ring)
+  } by {
+    scale_keeps_rings(scale, kinds, ring)
+  }
+
+  meetings_of(found)
+}
+
+fn meetings_of(found: [List<Size>]) -> List<Meeting> {
   claim every meeting in result {
-    every ring in meeting.orders { found.has(ring) and is_permutation(ring, meeting.kinds) }
+    any ring in found { is_permutation(ring, meeting.kinds) }
   }
 
   claim every ring in found {
-    any meeting in result { meeting.orders.has(ring) }
-  }
-
-  claim every meeting in result {
-    meeting.orders.size > 0 and meeting.orders.all_distinct(ring => ring)
-  }
-
-  claim every meeting in result {
-    every ring in meeting.orders { meeting.kinds == ring.sorted() }
+    any meeting in result { is_permutation(ring, meeting.kinds) }
   }
 
   claim are_different_sorts(result)
 
-  groups = found.group_by(ring => ring.sorted())
-  unsorted = groups.entry_list().map(entry => Meeting { kinds: entry.key, orders: entry.value })
+  unsorted = found.group_by(ring => ring.sorted()).keys().map(kinds => Meeting { kinds })
+  prove every meeting in unsorted {
+    any ring in found { meeting.kinds == ring.sorted() }
+  }
+
+  prove every meeting in unsorted { meeting.kinds.is_sorted() }
   unsorted.sorted_by(meeting => (meeting.kinds.size, meeting.kinds[..]))
+}
+
+// Returns each ring just once, starting from one of its corners. There can be far more of these
+// than there are meetings.
+pub fn every_ring(kinds: [Kind]) -> Set<List<Size>> {
+  claim if succeeds {
+    every ring in result { is_ring(kinds, ring) }
+  }
+
+  claim if succeeds {
+    every ring: List<Size> {
+      if is_ring(kinds, ring) {
+        any shift in 0..ring.size { result.has(rotated(ring, shift)) }
+      }
+    }
+  }
+
+  claim if succeeds {
+    every ring in result {
+      every shift in 0..ring.size {
+        if result.has(rotated(ring, shift)) { rotated(ring, shift) == ring }
+      }
+    }
+  }
+
+  scale = Scale(kinds)
+  prove every ring: List<Size> {
+    is_ring(kinds, ring) == is_meeting(scale.pieces, scale.turn, ring)
+  } by {
+    scale_keeps_rings(scale, kinds, ring)
+  }
+
+  rings.find(scale.pieces, scale.turn)
 }

@@ -1,4 +1,5 @@
 import ./catalog { Catalog, Corner }
+import ./listings
 import ./model { every_tile, every_way, lay, least_rotation }
 import ./names
 import ./samples { Sample, catalog_of, half_triangle, regular }
@@ -6,8 +7,8 @@ import ./ways { each_way }
 
 fn all_ways(catalog: Catalog) -> List<List<Corner>> {
   var ways = List<List<Corner>>()
-  for meeting in find(catalog.kinds) {
-    for ring in meeting.orders { ways.append(each_way(catalog, ring).list()) }
+  for listing in listings.find(catalog.kinds, find(catalog.kinds)) {
+    for ring in listing.orders { ways.append(each_way(catalog, ring).list()) }
   }
 
   ways

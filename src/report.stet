@@ -3,6 +3,7 @@ import unicode
 import ./catalog { Catalog, Corner }
 import ./counting { Counting, Verdict }
 import ./fraction { Fraction }
+import ./listings { Listing, are_complete, have_no_copies }
 import ./names
 import ./outline
 import ./sentences { bounds_points, is_never_laid, is_never_met }
@@ -79,6 +80,7 @@ pub fn meeting_points<E>(counting: Counting, verdict: Verdict, add: fn([u8]) fai
   }
 
   catalog = counting.catalog
+  listed = listings.find(catalog.kinds, counting.meetings)
   ranges = counting.meeting_shares()
   useless_faces = if verdict is :not_ruled_out(proportions) {
     proportions.useless_faces
@@ -90,8 +92,8 @@ pub fn meeting_points<E>(counting: Counting, verdict: Verdict, add: fn([u8]) fai
 
   add("\nMEETING POINTS (each sort's share of them all, and then its ways, clockwise)\n")
   var way_count = 0
-  for index, meeting in counting.meetings {
-    invariant has_printed_up_to(counting, index, 0)
+  for index, listing in listed {
+    invariant has_printed_up_to(catalog, listed, index, 0)
 
     share: Range? = if ranges is some(all) and not all[index].high.is_zero() {
       all[index]
@@ -100,19 +102,19 @@ pub fn meeting_points<E>(counting: Counting, verdict: Verdict, add: fn([u8]) fai
     }
 
     add(heading(counting, index, share))
-    for order, ring in meeting.orders {
-      invariant has_printed_up_to(counting, index, order)
+    for order, ring in listing.orders {
+      invariant has_printed_up_to(catalog, listed, index, order)
 
       for way in each_way(catalog, ring) {
         invariant _rest.kinds == catalog.kinds and _rest.ring == ring
         invariant every other: List<Corner> {
           is_printed(other)
-            == (comes_before(counting, index, order, other)
+            == (comes_before(catalog, listed, index, order, other)
               or (is_way_of(catalog.kinds, ring, other) and not _rest.has_left(other)))
         }
 
         proof ways.way_is_real(catalog, ring, way)
-        proof way_is_new(counting, index, order, way)
+        proof way_is_new(catalog, listed, index, order, way)
         is_exception = share is not none and way.any(corner => useless_faces.has(corner.face))
         proof if is_exception {
           sentences.way_needs_its_faces(catalog, useless_faces, ring, way)
@@ -124,7 +126,7 @@ pub fn meeting_points<E>(counting: Counting, verdict: Verdict, add: fn([u8]) fai
     }
   }
 
-  proof list_is_complete(counting)
+  proof list_is_complete(catalog, listed)
   add("  Corners can meet in {way_count.with_noun("way", "ways")}.\n")
 }
 

@@ -12,6 +12,7 @@ test "the last side has to match the first" {
 
 test "thin pieces that never close don't slow the search" {
   expect find([piece(7), piece(14), piece(21)], 360).is_empty()
+  expect one_of_each_sort([piece(7), piece(14), piece(21)], 360).is_empty()
 }
 
 // Tries every sequence, and keeps the least rotation of each one that closes.
@@ -38,4 +39,7 @@ test "agrees with trying every sequence" (drawn: FewPieces, turn: Small) {
   var expected = Set<List<Size>>()
   by_brute_force(pieces, turn, [], edit expected)
   expect find(pieces, turn) == expected
+
+  sorts = Set.of(expected.map(ring => ring.sorted())).keys().sorted()
+  expect one_of_each_sort(pieces, turn).map(ring => ring.sorted()).sorted() == sorts
 }

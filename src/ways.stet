@@ -1,6 +1,7 @@
 // Fills a ring of kinds with named corners, once for each way.
 import ./catalog { Catalog, Corner, Kind, has_wedge }
-import ./meetings { Meeting, are_complete, are_real, have_no_copies, is_ring }
+import ./listings { Listing, are_complete, have_no_copies }
+import ./meetings { is_ring }
 import ./rotations { combined, rotate, rotated, rotations_add }
 import ./tiles {
   Laid, all_look_alike, are_copies, is_on_offer, is_way, look_alike, view, wedges_of,

@@ -66,22 +66,22 @@ proof fn one_copy_sorts_first(ring: [Size], picks: [Size], shift: Int) {
   if shift > 0 { rotations_add(ring, shift, ring.size - shift) }
 }
 
-// The way is listed for this order of this meeting.
+// The way is listed for this order of this listing.
 pub spec fn is_listed_at(
   kinds: [Kind],
-  meetings: [Meeting],
+  listings: [Listing],
   index: Int,
   order: Int,
   way: [Corner],
 ) -> Bool {
-  0 <= index < meetings.size
-    and 0 <= order < meetings[index].orders.size
-    and is_way_of(kinds, meetings[index].orders[order], way)
+  0 <= index < listings.size
+    and 0 <= order < listings[index].orders.size
+    and is_way_of(kinds, listings[index].orders[order], way)
 }
 
 pub proof fn copies_are_the_same_entry(
   catalog: Catalog,
-  meetings: [Meeting],
+  listings: [Listing],
   i: Int,
   a: Int,
   way: [Corner],
@@ -89,12 +89,12 @@ pub proof fn copies_are_the_same_entry(
   b: Int,
   other: [Corner],
 ) {
-  require have_no_copies(meetings), are_copies(catalog.shapes, laid(way), laid(other))
-  require is_listed_at(catalog.kinds, meetings, i, a, way),
-    is_listed_at(catalog.kinds, meetings, j, b, other)
+  require have_no_copies(listings), are_copies(catalog.shapes, laid(way), laid(other))
+  require is_listed_at(catalog.kinds, listings, i, a, way),
+    is_listed_at(catalog.kinds, listings, j, b, other)
   claim i == j and a == b and way == other
 
-  (ring, other_ring) = (meetings[i].orders[a], meetings[j].orders[b])
+  (ring, other_ring) = (listings[i].orders[a], listings[j].orders[b])
   picks = picks_of(catalog.kinds, ring, way)
   other_picks = picks_of(catalog.kinds, other_ring, other)
   own_picks_show(catalog, ring, way)
@@ -211,10 +211,10 @@ proof fn ring_has_copy(catalog: Catalog, ring: [Size], picks: [Size], way: [Laid
   prove all_look_alike(catalog.shapes, rotated(way, combined(way.size, shift, best)), laid(listed))
 }
 
-pub proof fn way_is_listed(catalog: Catalog, meetings: [Meeting], way: [Laid]) {
-  require are_complete(catalog.kinds, meetings), is_way(catalog.shapes, way), way.size <= 1 << 48
-  claim any meeting in meetings {
-    any ring in meeting.orders {
+pub proof fn way_is_listed(catalog: Catalog, listings: [Listing], way: [Laid]) {
+  require are_complete(catalog.kinds, listings), is_way(catalog.shapes, way), way.size <= 1 << 48
+  claim any listing in listings {
+    any ring in listing.orders {
       any listed: List<Corner> {
         is_way_of(catalog.kinds, ring, listed) and are_copies(catalog.shapes, way, laid(listed))
       }

@@ -1,0 +1,87 @@
+// Finds the orders that each meeting's kinds of corner can go in. Counting doesn't need them.
+import ./catalog { Kind }
+import ./meetings { Meeting, every_ring, is_ring }
+import ./rotations { rotated }
+
+// A meeting's kinds, and each ring that has just those.
+pub data Listing { kinds: List<Size>, orders: List<List<Size>> }
+
+// Each order fits around a point, and has just the kinds of its listing.
+pub spec fn are_real(kinds: [Kind], listings: [Listing]) -> Bool {
+  every listing in listings {
+    listing.orders.size > 0 and every ring in listing.orders {
+      is_ring(kinds, ring) and is_permutation(ring, listing.kinds)
+    }
+  }
+}
+
+// Every ring is an order of some listing, starting from one of its corners.
+pub spec fn are_complete(kinds: [Kind], listings: [Listing]) -> Bool {
+  opaque
+  every ring: List<Size> {
+    if is_ring(kinds, ring) {
+      any listing in listings {
+        any shift in 0..ring.size { listing.orders.has(rotated(ring, shift)) }
+      }
+    }
+  }
+}
+
+// No order is there twice, even rotated or under another listing.
+pub spec fn have_no_copies(listings: [Listing]) -> Bool {
+  opaque
+  every i, listing in listings {
+    every j, other_listing in listings {
+      every a, ring in listing.orders {
+        every b, other in other_listing.orders {
+          every shift in 0..ring.size {
+            if rotated(ring, shift) == other { i == j and a == b }
+          }
+        }
+      }
+    }
+  }
+}
+
+// Returns a listing for each of the kinds' meetings.
+pub fn find(kinds: [Kind], meetings: [Meeting]) -> List<Listing> {
+  claim result.size == meetings.size
+    and every index, listing in result { listing.kinds == meetings[index].kinds }
+
+  claim are_real(kinds, result) and are_complete(kinds, result) and have_no_copies(result)
+
+  found = every_ring(kinds) catch _ { panic("these angles were fine for the meetings") }
+  listings = group(found.keys())
+  if listings.map(listing => listing.kinds) != meetings.map(meeting => meeting.kinds) {
+    panic("both searches find the same sorts, and put them in the same order")
+  }
+
+  listings
+}
+
+fn group(found: [List<Size>]) -> List<Listing> {
+  proved require found.all_distinct(ring => ring)
+
+  // No ring is added, lost or repeated.
+  claim every listing in result {
+    every ring in listing.orders { found.has(ring) and is_permutation(ring, listing.kinds) }
+  }
+
+  claim every ring in found {
+    any listing in result { listing.orders.has(ring) }
+  }
+
+  claim every listing in result {
+    listing.orders.size > 0 and listing.orders.all_distinct(ring => ring)
+  }
+
+  claim every listing in result {
+    every ring in listing.orders { listing.kinds == ring.sorted() }
+  }
+
+  claim result.all_distinct(listing => listing.kinds)
+
+  groups = found.group_by(ring => ring.sorted())
+  unsorted = groups.entry_list().map(entry => Listing { kinds: entry.key, orders: entry.value })
+  unsorted.sorted_by(listing => (listing.kinds.size, listing.kinds[..]))
+}
