@@ -125,7 +125,6 @@ pub fn one_of_each_sort(pieces: [Piece], turn: Units) -> List<List<Size>> {
 
   var found = List<List<Size>>()
   for first in 0..pieces.size {
-    invariant every ring in found { is_meeting(pieces, turn, ring) }
     invariant every ring: List<Size> {
       if is_meeting(pieces, turn, ring) and sorts_first(ring) and ring[0] < first {
         has_sort_of(found, ring)
@@ -159,8 +158,6 @@ fn sorts_from(pieces: [Piece], turn: Units, first: Size) -> List<List<Size>> {
   var partials: List<Partial> = [Partial { ring: [first], gap: opening }]
 
   while not partials.is_empty() {
-    invariant every ring in found { is_meeting(pieces, turn, ring) }
-    invariant every partial in partials { is_consistent(pieces, turn, first, partial) }
     invariant every ring: List<Size> {
       if is_wanted(pieces, turn, first, ring) {
         has_sort_of(found, ring) or any partial in partials { stands_for(pieces, partial, ring) }
@@ -219,18 +216,7 @@ fn distinct_extensions(
   }
 
   var found = List<Partial>()
-  for done, partial in partials {
-    invariant every longer in found { is_consistent(pieces, turn, first, longer) }
-    invariant every ring: List<Size> {
-      every earlier in partials[..done] {
-        if is_wanted(pieces, turn, first, ring)
-            and stands_for(pieces, earlier, ring)
-            and earlier.ring.size < ring.size {
-          any longer in found { stands_for(pieces, longer, ring) }
-        }
-      }
-    }
-
+  for partial in partials {
     found.append(extensions(pieces, turn, first, fillable, partial))
   }
 

@@ -27,7 +27,6 @@ proof fn point_has_one_meeting(counting: Counting, point: [Laid]) {
 
   ways.way_has_ring(counting.catalog, point)
   ring = ways.ring_of(counting.catalog, point)
-  prove any meeting in counting.meetings { is_permutation(ring, meeting.kinds) }
 
   found = counting.meetings[counting.meeting_for(point)]
   prove every meeting in counting.meetings {

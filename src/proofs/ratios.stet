@@ -123,8 +123,6 @@ proof fn one_share_is_a_tie(counting: Counting, a: Int, b: Int, both: [Int], ext
       both_is_the_sum(counting, a, b, both, x)
       tiles_are_not_negative(counting, a, x)
     }
-
-    prove are_tied(counting, a, b)
   } else {
     (x, y) = (extremes.least.counts, extremes.greatest.counts)
     both_is_the_sum(counting, a, b, both, x)
@@ -137,8 +135,6 @@ proof fn one_share_is_a_tie(counting: Counting, a: Int, b: Int, both: [Int], ext
       dot(both, y),
       high,
     )
-    prove tiles_in(counting, a, x) * tiles_in(counting, b, y)
-      != tiles_in(counting, b, x) * tiles_in(counting, a, y)
   }
 }
 

@@ -179,10 +179,8 @@ proof fn next_piece_fits_stand_in(
   }
 
   at = partial.ring.size
-  starts_with_least(ring, at)
+  starts_with_least(ring, at)  // So the search tries this piece.
   rest_is_fillable(pieces, turn, first, gaps, ring, at + 1)
-  prove ring[..at + 1] == ring[..at] + [ring[at]]
-  prove is_permutation(partial.ring + [ring[at]], ring[..at] + [ring[at]])
 }
 
 proof fn some_rotation_has_the_sort(

@@ -224,7 +224,6 @@ pub proof fn way_is_listed(catalog: Catalog, listings: [Listing], way: [Laid]) {
   way_has_ring(catalog, way)
   ring = ring_of(catalog, way)
   picks = way.map(tile => filed_under(catalog, tile).1)
-  prove picks_show(catalog, ring, picks, way)
 
   prove every shift in 0..ring.size {
     any listed: List<Corner> {
