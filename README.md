@@ -53,10 +53,10 @@ All of this is about a floor that could go on without end. A "useless" shape may
 **Proved,** for any shapes that were read
 - Each listed way totals exactly one turn, its touching sides match, and it has no one-sided tile flipped.
 - Every way for the tiles to meet is listed, and none is a rotated copy of another. Tiles of one shape that look alike count as the same.
-- The equations count each tile's corners as its shape was written, and every repeating floor solves them.
+- The equations count each tile's corners as its shape was written. They have every sort of meeting point, and none that can't be laid. Every repeating floor solves them.
 - A pass's findings end with "That isn't proof that a tiling exists."
 
-**Checked on every run, by checks that are proved.** The solver isn't proved, and the program panics sooner than use an answer that fails its check. That these follow from the checks is proved.
+**Checked on every run.** The solver isn't proved, so each of its answers is checked, and the program stops with a panic if one is wrong. It's proved that if the checks pass:
 - A set is ruled out, and the exit code is 1, only if no repeating floor can be made of it. With the scores that say why, every tile totals more than 0, and no way for tiles to meet does.
 - No repeating floor has a share outside a shape's or a meeting point's range, and a solution of the equations reaches each end.
 - No repeating floor has a shape that's called useless, a tile the other way up from "can only use", or a meeting point or a way that's marked "in no repeating floor".
@@ -64,13 +64,13 @@ All of this is about a floor that could go on without end. A "useless" shape may
 - The example counts solve the equations.
 
 **Where the proofs stop**
-- They start from the shapes that were read, and end at the values that each line is worded from. src/sentences.stet says what the findings mean.
-- To a proof, a floor is one repeat's tiles and meeting points, up to 2^48 of them, with as many corners of each angle and sides on the tiles as at the points (src/floors.stet). That a real floor is like that is plain reasoning, and so is carrying "ruled out" over to floors that never repeat.
+- They start after the file is read, and stop before the report is put into words. src/sentences.stet says what they take each finding to mean.
+- They take a floor to be one repeat of a pattern, in which every tile's corner is at one meeting point (src/floors.stet). That real floors are like that is argued and not proved, and so is that "ruled out" holds for floors that never repeat.
 - They don't say that a run finishes, or that it doesn't panic or refuse its input.
 
 **Only tested**
-- Reading the file, checking outlines, and the limit on the angles' common denominator.
-- That numbers are in their lowest terms. The proofs rely on that to see that two spellings of a length, such as 5 and 5.0, match.
+- Reading the file, including which tiles are marked one-sided. Also checking outlines, and the limit on the angles' common denominator.
+- That numbers are in their lowest terms. That's what makes two spellings of a length, such as 5 and 5.0, match.
 - The wording, the names and the percentages. The printed corners and ways are read back, and compared with laying every tile in every position.
 - That each useless shape, one-way-up shape and unusable way gets its remark, which corners are named as fitting nowhere, and that the example has every shape that isn't useless.
 - That known floors, such as the Archimedean ones, get an answer that allows them.
