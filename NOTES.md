@@ -1,9 +1,7 @@
 # Notes
 
 ## Open questions about the spec
-- **Is a mirror image a copy?** The spec only merges rotated copies, so a way and its mirror image are both listed when they differ. One-sided tiles may allow just one of them.
-- **When do two sides match?** Only when their lengths are exactly equal, so a length such as √2 has to be rounded the same way everywhere. Treating close lengths as equal would be a guess about the maker's joints, so the report only warns of them.
-- **Which counting equations?** One for each kind of corner: the tiles supply as many as the meeting points use. Stronger tests exist, and would rule out more sets.
+None.
 
 ## Rules that must always hold
 1. The corners at every listed meeting point total exactly one turn, and the sides that touch have the same length.
@@ -14,8 +12,11 @@
 6. Passing the counting test is never presented as proof that a tiling exists.
 
 ## Other rules
+- A way and its mirror image are both listed when they differ.
+- Two sides match only when their lengths are exactly equal.
+- There's one counting equation for each kind of corner: the tiles supply as many as the meeting points use.
 - A shape is refused if it has fewer than 3 corners, if its angles don't total a polygon's, if its outline crosses or touches itself, or if it misses closing by more than 1% of its perimeter.
-- A `shape` line is refused if `one-sided` is on it but wouldn't count, as in `shape a #2 one-sided` or `shape a,one-sided`. A comment whose # has a space on each side may say anything.
+- A `shape` line is refused if `one-sided` is on it but wouldn't count, as in `shape a #2 one-sided` or `shape a,one-sided`. A comment whose # has a space on each side may say anything, so `shape wedge # one-sided` is a tile that may be flipped.
 - Two different lengths within about 2% of each other get a warning.
 - Two shapes with the same outline and different names stay apart, as two colors would.
 - A shape that's its own mirror image is never shown flipped, since that changes nothing.

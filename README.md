@@ -25,7 +25,7 @@ The file `-` is standard input. The exit code is 0 if the set isn't ruled out, 1
 - Go clockwise around the tile, face up. Each side goes under the corner that it leaves.
 - An angle is the inside one, as a fraction of a turn: 1/4 is 90°, and a notch is more than 1/2. Numbers are written as `3`, `3/8` or `0.375`.
 - `repeat 8` means that the lists go around 8 times.
-- A `one-sided` tile is never flipped. Any other may be.
+- A `one-sided` tile is never flipped. Any other may be. In `shape wedge # one-sided` the mark is only a comment, so that tile may be flipped.
 - Sides match only if they're exactly equal, so round a length the same way everywhere. To let two short sides lie along a long one, split it with a corner of 1/2.
 
 ## Reading the report
