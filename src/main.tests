@@ -51,6 +51,31 @@ test "marks the ways that no repeating floor has" with scenarios {
   })
 }
 
+const golden = embed "golden/"
+
+fn golden_file(name: Str) -> Text {
+  file = golden.first_where(file => file.0 == name) else panic("there's no such file")
+  file.1.utf8_lossy()
+}
+
+// Expects that golden/NAME.tiles gets just the report in golden/NAME.report.
+fn expect_golden(name: Str, args: Str = "-", exit_code: u8 = 0) {
+  expect run_command(args, input: golden_file("{name}.tiles"))
+    == CommandResult { exit_code, stdout: golden_file("{name}.report") }
+}
+
+test "with over a million ways, the report has just the sorts" with scenarios {
+  with_tool(() => expect_golden(each("thin-rhombuses", "two-colors")))
+}
+
+test "a set with over a million ways can still be ruled out" with scenarios {
+  with_tool(() => expect_golden("thin-stars", exit_code: 1))
+}
+
+test "ways that flip a tile count toward the million only if it may be flipped" with scenarios {
+  with_tool(() => expect_golden(each("one-sided-spike", "spike")))
+}
+
 // A tile with a lopsided notch, and a triangle that fills the notch if one of them is flipped.
 fn socket_and_plug(socket_mark: Str) -> Text {
   "shape socket {socket_mark}\nangles 1/4 7/18 7/9 1/3 1/4 1/4 1/4\nsides 1 0.879 0.653 1 5 3 5\n"
