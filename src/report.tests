@@ -36,6 +36,30 @@ test "the printed ways are those of laying every tile in every position" (
   expect text.contains("Corners can meet in {printed.size.with_commas()} way")
 }
 
+// A rhombus whose tip is this part of a turn, which has to be even.
+fn rhombus(name: Str, tips: Int) -> Text {
+  "shape {name}\nangles 1/{tips} {tips / 2 - 1}/{tips}\nsides 1 1\nrepeat 2\n"
+}
+
+// The things that can multiply the ways for thin tips to meet.
+type Variety = angles | colors | flips
+
+// These sets have from a few million ways to some 10^70, so any code that goes through them fails.
+test "a list that's too long is left out whole, whatever makes it long" {
+  tips = each(40, 60, 120)
+  text = printed_list(counting_of(match each(Variety.all) {
+    :angles => rhombus("a", tips) + rhombus("b", tips / 2)
+    :colors => rhombus("a", 2 * tips) + rhombus("b", 2 * tips)
+    :flips => "shape a\nangles 1/{tips} {tips / 2 - 1}/{tips} 1/2 1/{tips} {tips / 2 - 1}/{tips}\n"
+      + "sides 3 1 2 3 3"
+  }))
+
+  expect not text.contains("\n    ")
+  expect text.ends_with(
+    "\n  Corners can meet in more than 1,000,000 ways, so the ways aren't listed.\n"
+  )
+}
+
 test "each printed corner has the angle and sides on its row" (a: Sample, b: Sample) {
   catalog = catalog_of(a.described("a", true) + b.described("b", false))
   var seen = List<model.Laid>()

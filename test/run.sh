@@ -50,3 +50,29 @@ expect_text err '--brief leaves them out'
 rhombuses 32 > rhombuses
 timeout 20 "$PROGRAM" --brief rhombuses > out || { echo "--brief failed, or took 20 s"; exit 1; }
 expect_text out 'r8     0 to 1'
+
+# Prints a square in each of several colors, for each count of colors. No two counts share a side.
+squares() {
+  side=0
+  for colors; do
+    side=$((side + 1))
+    for color in $(seq "$colors"); do
+      printf 'shape s%d-%d\nangles 1/4\nsides %d\nrepeat 4\n' "$side" "$color" "$side"
+    done
+  done
+}
+
+expect_no_ways() {
+  expect_text out "  Corners can meet in more than 1,000,000 ways, so the ways aren't listed."
+  [ "$(sed '/^COUNTING TEST/q' out | grep -c '^    ')" = 0 ]
+}
+
+# Squares in k colors meet in (k^4 + k^2 + 2k) / 4 ways, so these make just a million.
+squares 44 22 11 4 2 1 1 > squares
+expect_exit 0 squares
+expect_text out 'Corners can meet in 1,000,000 ways.'
+[ "$(grep '^    s' out | sort -u | wc -l)" = 1000000 ]
+
+squares 44 22 11 4 2 1 1 1 > squares
+expect_exit 0 squares
+expect_no_ways
