@@ -5,11 +5,13 @@ None.
 
 ## Rules that must always hold
 1. The corners at every listed meeting point total exactly one turn, and the sides that touch have the same length.
-2. Every way for corners to meet is listed, and a rotated copy isn't listed again.
+2. Either every way for corners to meet is listed, and a rotated copy isn't listed again, or none is and the report says so. I never get part of the list.
 3. A tile that I marked as one-sided is never flipped.
 4. I'm never told that a set can't cover a floor, that a shape is useless or that a ratio is forced, if some floor would show otherwise.
 5. Every proportion is exact, and each end of a range really solves the equations.
 6. Passing the counting test is never presented as proof that a tiling exists.
+7. I'm told that there are more than 1,000,000 ways only when there are.
+8. The limit on ways doesn't change COUNTING TEST, the verdict or the exit code.
 
 ## Other rules
 - A way and its mirror image are both listed when they differ.

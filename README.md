@@ -32,6 +32,7 @@ The file `-` is standard input. The exit code is 0 if the set isn't ruled out, 1
 **CORNERS** gives a letter to each kind of corner, which is an angle and its two sides. `star.2` is the second corner in star's list, and `wedge.2'` is on a flipped tile. Corners that a rotation of the tile swaps go by one name.
 
 **MEETING POINTS** has each sort of point, such as `A + 2C`, with the share of a floor's points that it could have. Under it is each way to lay the tiles there.
+- With more than 1,000,000 ways, none is listed, and the report says so. Rotated copies count once, and no one-sided tile is flipped.
 
 **COUNTING TEST** asks that the tiles supply just as many corners of each kind as the meeting points use. Shares are by number of tiles, and not by area. For examples/false-hope.tiles:
 
@@ -52,7 +53,7 @@ All of this is about a floor that could go on without end. A "useless" shape may
 ## How sure it is
 **Proved,** for any shapes that were read
 - Each listed way totals exactly one turn, its touching sides match, and it has no one-sided tile flipped.
-- Every way for the tiles to meet is listed, and none is a rotated copy of another. Tiles of one shape that look alike count as the same.
+- Either every way for the tiles to meet is listed, or none is and the report says that there are too many. No listed way is a rotated copy of another. Tiles of one shape that look alike count as the same.
 - The equations count each tile's corners as its shape was written. They have every sort of meeting point, and none that can't be laid. Every repeating floor solves them.
 - A pass's findings end with "That isn't proof that a tiling exists."
 

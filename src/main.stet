@@ -38,7 +38,7 @@ spec fn were_read(shapes: [Shape]) -> Bool {
 }
 
 fn run(options: Options) -> u8 {
-  // The report is about the shapes that were read, and only --brief leaves out their ways.
+  // The report is about the shapes that were read, and only --brief leaves out a section.
   claim before findings.text(counting, _) { were_read(counting.catalog.shapes) }
   claim before report.meeting_points(counting, _, _) { were_read(counting.catalog.shapes) }
   claim if succeeds {

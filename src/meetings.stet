@@ -1,6 +1,7 @@
 // Finds the meeting points that a catalog's corners can make.
 import ./catalog { Kind }
 import ./fraction
+import ./ring_count
 import ./rings { Piece, Units, is_meeting, total_angle }
 import ./rotations { rotated }
 import ./shapes { Angle }
@@ -165,4 +166,10 @@ pub fn every_ring(kinds: [Kind]) -> Set<List<Size>> {
   }
 
   rings.find(scale.pieces, scale.turn)
+}
+
+// Returns how many rings `every_ring` would find, or fewer if that nears the largest Int.
+pub fn count_rings(kinds: [Kind]) -> Int {
+  scale = Scale(kinds)
+  ring_count.of(scale.pieces, scale.turn)
 }

@@ -71,4 +71,5 @@ test "agrees with laying every tile in every position" (
   })))
 
   expect listed.sorted() == every_way(tiles)
+  expect ways.count(catalog) == listed.size
 }

@@ -57,7 +57,10 @@ pub fn close_lengths(catalog: Catalog) -> Text {
   text
 }
 
-// Passes on a line at a time, since a few shapes can meet in millions of ways.
+// With more ways than this, none of them is listed.
+const max_ways = 1_000_000
+
+// Passes on a line at a time, since the list can be very long.
 pub fn meeting_points<E>(counting: Counting, verdict: Verdict, add: fn([u8]) fails E) {
   spec shapes = counting.catalog.shapes
   proved require verdict.is_true_of(counting)
@@ -70,8 +73,9 @@ pub fn meeting_points<E>(counting: Counting, verdict: Verdict, add: fn([u8]) fai
     every add_way(way: earlier) returned _ { not are_copies(shapes, laid(earlier), laid(way)) }
   }
 
-  // Every way for the tiles to meet is there.
-  claim if succeeds {
+  // If the report says that there are too many ways, it has none. Otherwise it has them all.
+  claim if too_many_ways called { add_way never called }
+  claim if succeeds and too_many_ways never called {
     every way: List<Laid> {
       if is_way(shapes, way) {
         any add_way(way: printed) returned _ { are_copies(shapes, way, laid(printed)) }
@@ -80,7 +84,13 @@ pub fn meeting_points<E>(counting: Counting, verdict: Verdict, add: fn([u8]) fai
   }
 
   catalog = counting.catalog
-  listed = listings.find(catalog.kinds, counting.meetings)
+  has_too_many_ways = ways.count(catalog) > max_ways
+  listed = if has_too_many_ways {
+    counting.meetings.map(meeting => Listing { kinds: meeting.kinds, orders: [] })
+  } else {
+    listings.find(catalog.kinds, counting.meetings)
+  }
+
   ranges = counting.meeting_shares()
   useless_faces = if verdict is :not_ruled_out(proportions) {
     proportions.useless_faces
@@ -126,8 +136,16 @@ pub fn meeting_points<E>(counting: Counting, verdict: Verdict, add: fn([u8]) fai
     }
   }
 
-  proof list_is_complete(catalog, listed)
-  add("  Corners can meet in {way_count.with_noun("way", "ways")}.\n")
+  if has_too_many_ways {
+    add(too_many_ways())
+  } else {
+    proof list_is_complete(catalog, listed)
+    add("  Corners can meet in {way_count.with_noun("way", "ways")}.\n")
+  }
+}
+
+fn too_many_ways() -> Text {
+  "  Corners can meet in more than {max_ways.with_commas()} ways, so the ways aren't listed.\n"
 }
 
 fn heading(counting: Counting, index: Size, share: Range?) -> Text {

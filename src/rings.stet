@@ -78,7 +78,7 @@ fn find_first_rotations(pieces: [Piece], turn: Units) -> Set<List<Size>> {
 }
 
 // What's left to fill: an angle, and the side that the next piece has to start at.
-data Gap { angle: Units, side: Int }
+pub data Gap { angle: Units, side: Int }
 
 data Partial { ring: List<Size>, gap: Gap }
 
@@ -291,14 +291,14 @@ fn extensions(
 }
 
 // Returns the gap that's left once the piece is laid, or none if it doesn't fit.
-fn Gap.after(self, piece: Piece) -> Gap? {
+pub fn Gap.after(self, piece: Piece) -> Gap? {
   if piece.start != @side or piece.angle > @angle { return none }
   Gap { angle: @angle - piece.angle, side: piece.end }
 }
 
 // Returns the gaps that some pieces can close, by working backward. Without this, a search among
 // thin pieces could spend years in dead ends.
-fn fillable_gaps(pieces: [Piece], turn: Units, first: Size, closed: Gap) -> Set<Gap> {
+pub fn fillable_gaps(pieces: [Piece], turn: Units, first: Size, closed: Gap) -> Set<Gap> {
   require closed.angle == 0
   claim has_all_gaps(pieces, turn, first, result, closed.side)
 

@@ -1,3 +1,5 @@
+import ./ring_count
+
 fn piece(angle: Units, start: Int = 0, end: Int = 0) -> Piece { Piece { angle, start, end } }
 
 test "a rotation is listed once, and a mirror image separately" {
@@ -13,6 +15,7 @@ test "the last side has to match the first" {
 test "thin pieces that never close don't slow the search" {
   expect find([piece(7), piece(14), piece(21)], 360).is_empty()
   expect one_of_each_sort([piece(7), piece(14), piece(21)], 360).is_empty()
+  expect ring_count.of([piece(7), piece(14), piece(21)], 360) == 0
 }
 
 // Tries every sequence, and keeps the least rotation of each one that closes.
@@ -39,6 +42,7 @@ test "agrees with trying every sequence" (drawn: FewPieces, turn: Small) {
   var expected = Set<List<Size>>()
   by_brute_force(pieces, turn, [], edit expected)
   expect find(pieces, turn) == expected
+  expect ring_count.of(pieces, turn) == expected.size
 
   sorts = Set.of(expected.map(ring => ring.sorted())).keys().sorted()
   expect one_of_each_sort(pieces, turn).map(ring => ring.sorted()).sorted() == sorts

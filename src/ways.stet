@@ -1,7 +1,7 @@
 // Fills a ring of kinds with named corners, once for each way.
 import ./catalog { Catalog, Corner, Kind, has_wedge }
 import ./listings { Listing, are_complete, have_no_copies }
-import ./meetings { is_ring }
+import ./meetings { count_rings, is_ring }
 import ./rotations { combined, rotate, rotated, rotations_add }
 import ./tiles {
   Laid, all_look_alike, are_copies, is_on_offer, is_way, look_alike, view, wedges_of,
@@ -46,6 +46,17 @@ pub spec fn is_way_of(kinds: [Kind], ring: [Size], way: [Corner]) -> Bool {
 }
 
 pub spec fn laid(way: [Corner]) -> [Laid] { way.map(corner => corner.laid()) }
+
+// Returns how many ways a list would have, or fewer if that nears the largest Int.
+pub fn count(catalog: Catalog) -> Int {
+  // If each corner is a kind of its own, then each ring is one way.
+  singles = catalog.kinds.flat_map(kind => kind.corners.map(corner => Kind {
+    wedge: kind.wedge,
+    corners: [corner],
+  }))
+
+  count_rings(singles) catch _ { panic("these angles were fine for the meetings") }
+}
 
 // Gives one way at a time, since there can be too many to keep.
 pub type Ways {
