@@ -4,11 +4,12 @@ set -eu
 examples=$(dirname "$0")/../examples
 
 # Runs the program, saves what it prints in the files out and err, and checks its exit code.
+# That's 124 if it takes over a minute.
 expect_exit() {
   expected=$1
   shift
   code=0
-  "$PROGRAM" "$@" > out 2> err || code=$?
+  timeout 60 "$PROGRAM" "$@" > out 2> err || code=$?
   [ "$code" = "$expected" ] || { echo "$*: exited with $code, not $expected: $(cat err)"; exit 1; }
 }
 
@@ -67,6 +68,12 @@ expect_no_ways() {
   [ "$(sed '/^COUNTING TEST/q' out | grep -c '^    ')" = 0 ]
 }
 
+expect_no_shares() {
+  expect_text out "  There are $1 sorts, which is more than 5,000, so their shares aren't worked out."
+  [ "$(grep -c '^  [^ ].*)$' out)" = "$(echo "$1" | tr -d ,)" ]
+  [ "$(grep -c 'in no repeating floor' out)" = 0 ]
+}
+
 # Squares in k colors meet in (k^4 + k^2 + 2k) / 4 ways, so these make just a million.
 squares 44 22 11 4 2 1 1 > squares
 expect_exit 0 squares
@@ -76,3 +83,25 @@ expect_text out 'Corners can meet in 1,000,000 ways.'
 squares 44 22 11 4 2 1 1 1 > squares
 expect_exit 0 squares
 expect_no_ways
+
+# The five triangles whose angles are sixteenths of a turn, with their corners on one circle.
+printf 'shape t%s\nangles %s\nsides %s\n' \
+  1 '1/16 1/16 6/16' '0.707 0.383 0.383' \
+  2 '1/16 2/16 5/16' '0.924 0.383 0.707' \
+  3 '1/16 3/16 4/16' '1 0.383 0.924' \
+  4 '2/16 2/16 4/16' '1 0.707 0.707' \
+  5 '2/16 3/16 3/16' '0.924 0.707 0.924' > triangles
+expect_exit 0 triangles
+expect_no_shares 14,584
+expect_text out 'Corners can meet in 151,262 ways.'
+[ "$(grep '^    t' out | sort -u | wc -l)" = 151262 ]
+
+rhombuses 28 > rhombuses
+expect_exit 0 rhombuses
+expect_no_ways
+[ "$(grep -cE '\): (share|in no repeating floor)' out)" = 3210 ]
+
+rhombuses 32 > rhombuses
+expect_exit 0 rhombuses
+expect_no_ways
+expect_no_shares 7,434
