@@ -45,6 +45,9 @@ fn run(options: Options) -> u8 {
     findings.text called and (options.brief or report.meeting_points called)
   }
 
+  // Nobody waits for the shares of more than 5,000 sorts.
+  claim before Counting.meeting_shares(counting) { counting.meetings.size <= 5000 }
+
   claim if succeeds and result == 1 {
     any shape_file.parse(_) returned shapes { cover_no_floor(shapes) }
   }
