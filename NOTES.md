@@ -11,7 +11,7 @@ None.
 5. Every proportion is exact, and each end of a range really solves the equations.
 6. Passing the counting test is never presented as proof that a tiling exists.
 7. I'm told that there are more than 1,000,000 ways only when there are.
-8. The limit on ways doesn't change COUNTING TEST, the verdict or the exit code.
+8. Neither the limit on ways nor the one on sorts changes COUNTING TEST, the verdict or the exit code.
 
 ## Other rules
 - A way and its mirror image are both listed when they differ.

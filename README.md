@@ -33,6 +33,9 @@ The file `-` is standard input. The exit code is 0 if the set isn't ruled out, 1
 
 **MEETING POINTS** has each sort of point, such as `A + 2C`, with the share of a floor's points that it could have. Under it is each way to lay the tiles there.
 - With more than 1,000,000 ways, none is listed, and the report says so. Rotated copies count once, and no one-sided tile is flipped.
+- With more than 5,000 sorts, their shares aren't worked out, and the report says so. No sort or way is then marked "in no repeating floor".
+
+The two limits are independent, and neither changes the rest of the report or the exit code.
 
 **COUNTING TEST** asks that the tiles supply just as many corners of each kind as the meeting points use. Shares are by number of tiles, and not by area. For examples/false-hope.tiles:
 

@@ -24,7 +24,7 @@ Options is cli.Cli { file as "FILE", brief as "-b --brief" }
 const exit_ruled_out: u8 = 1
 const exit_trouble: u8 = 2
 
-// Each sort of meeting point is solved for in turn, which takes minutes once there are thousands.
+// Each sort of meeting point is solved for in turn, which is slow once there are thousands.
 const slow_meeting_count = 1000
 
 fn read_catalog(file: cli.FileOrDash) -> Catalog {
@@ -40,7 +40,7 @@ spec fn were_read(shapes: [Shape]) -> Bool {
 fn run(options: Options) -> u8 {
   // The report is about the shapes that were read, and only --brief leaves out a section.
   claim before findings.text(counting, _) { were_read(counting.catalog.shapes) }
-  claim before report.meeting_points(counting, _, _) { were_read(counting.catalog.shapes) }
+  claim before report.meeting_points(counting, _, _, _) { were_read(counting.catalog.shapes) }
   claim if succeeds {
     findings.text called and (options.brief or report.meeting_points called)
   }
@@ -64,7 +64,10 @@ fn run(options: Options) -> u8 {
   verdict = counting.verdict()
   io.with_stdout(add => {
     add(report.corners(catalog) + report.close_lengths(catalog))
-    if not options.brief { report.meeting_points(counting, verdict, add) }
+    if not options.brief {
+      report.meeting_points(counting, verdict, report.Limits {}, add)
+    }
+
     add(findings.text(counting, verdict))
   })
 

@@ -4,6 +4,7 @@ import ./catalog { Catalog, Corner }
 import ./counting { Counting, Verdict }
 import ./fraction { Fraction }
 import ./listings { Listing, are_complete, have_no_copies }
+import ./meetings { Meeting }
 import ./names
 import ./outline
 import ./sentences { bounds_points, is_never_laid, is_never_met }
@@ -57,11 +58,18 @@ pub fn close_lengths(catalog: Catalog) -> Text {
   text
 }
 
-// With more ways than this, none of them is listed.
-const max_ways = 1_000_000
+pub data Limits {
+  ways: Size = 1_000_000,  // With more, none of them is listed.
+  sorts: Size = 5000,      // With more, their shares aren't worked out.
+}
 
 // Passes on a line at a time, since the list can be very long.
-pub fn meeting_points<E>(counting: Counting, verdict: Verdict, add: fn([u8]) fails E) {
+pub fn meeting_points<E>(
+  counting: Counting,
+  verdict: Verdict,
+  limits: Limits,
+  add: fn([u8]) fails E,
+) {
   spec shapes = counting.catalog.shapes
   proved require verdict.is_true_of(counting)
 
@@ -84,14 +92,16 @@ pub fn meeting_points<E>(counting: Counting, verdict: Verdict, add: fn([u8]) fai
   }
 
   catalog = counting.catalog
-  has_too_many_ways = ways.count(catalog) > max_ways
+  has_too_many_ways = ways.count(catalog) > limits.ways
   listed = if has_too_many_ways {
     counting.meetings.map(meeting => Listing { kinds: meeting.kinds, orders: [] })
   } else {
     listings.find(catalog.kinds, counting.meetings)
   }
 
-  ranges = counting.meeting_shares()
+  sort_count = counting.meetings.size
+  has_shares = sort_count <= limits.sorts
+  ranges = if has_shares { counting.meeting_shares() } else { none }
   useless_faces = if verdict is :not_ruled_out(proportions) {
     proportions.useless_faces
   } else {
@@ -111,7 +121,8 @@ pub fn meeting_points<E>(counting: Counting, verdict: Verdict, add: fn([u8]) fai
       none
     }
 
-    add(heading(counting, index, share))
+    add(heading(catalog, counting.meetings[index]))
+    add(if has_shares { ": {outlook(counting, index, share)}\n" } else { "\n" })
     for order, ring in listing.orders {
       invariant has_printed_up_to(catalog, listed, index, order)
 
@@ -136,19 +147,30 @@ pub fn meeting_points<E>(counting: Counting, verdict: Verdict, add: fn([u8]) fai
     }
   }
 
+  if not has_shares { add(too_many_sorts(sort_count, limits.sorts)) }
   if has_too_many_ways {
-    add(too_many_ways())
+    add(too_many_ways(limits.ways))
   } else {
     proof list_is_complete(catalog, listed)
     add("  Corners can meet in {way_count.with_noun("way", "ways")}.\n")
   }
 }
 
-fn too_many_ways() -> Text {
-  "  Corners can meet in more than {max_ways.with_commas()} ways, so the ways aren't listed.\n"
+fn too_many_sorts(count: Size, limit: Size) -> Text {
+  "  There are {count.with_commas()} sorts, which is more than {limit.with_commas()}, "
+    + "so their shares aren't worked out.\n"
 }
 
-fn heading(counting: Counting, index: Size, share: Range?) -> Text {
+fn too_many_ways(limit: Size) -> Text {
+  "  Corners can meet in more than {limit.with_commas()} ways, so the ways aren't listed.\n"
+}
+
+fn heading(catalog: Catalog, meeting: Meeting) -> Text {
+  angles = names.of_sum(meeting.kinds, " x ", kind => "{catalog.kinds[kind].wedge.angle}")
+  "  {names.of_meeting(meeting)} ({angles})"
+}
+
+fn outlook(counting: Counting, index: Size, share: Range?) -> Text {
   require index < counting.meetings.size
   proved require if share is some(range) {
     unknown = counting.catalog.faces.size + index
@@ -162,11 +184,7 @@ fn heading(counting: Counting, index: Size, share: Range?) -> Text {
     is_never_met(counting.catalog, counting.meetings[index])
   }
 
-  catalog = counting.catalog
-  meeting = counting.meetings[index]
-  angles = names.of_sum(meeting.kinds, " x ", kind => "{catalog.kinds[kind].wedge.angle}")
-  outlook = if share is some(range) { "share {names.of_range(range)}" } else { never_repeats }
-  "  {names.of_meeting(meeting)} ({angles}): {outlook}\n"
+  if share is some(range) { "share {names.of_range(range)}" } else { never_repeats }
 }
 
 fn add_way<E>(catalog: Catalog, way: [Corner], is_exception: Bool, add: fn([u8]) fails E) {

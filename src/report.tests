@@ -1,6 +1,6 @@
 // The claims stop at the values that are worded, so these tests read the printed text back.
 import ./model { every_tile, every_way, lay, least_rotation }
-import ./samples { Sample, catalog_of, counting_of }
+import ./samples { Sample, catalog_of, counting_of, cross, regular, star }
 import ./shapes { Shape }
 
 // Reads a name such as b.2' as the tile that it stands for.
@@ -11,9 +11,9 @@ fn named_tile(shapes: [Shape], name: Str) -> model.Laid {
   lay(shapes, shape, position - 1, name.ends_with("'"))
 }
 
-fn printed_list(counting: Counting) -> Text {
+fn printed_list(counting: Counting, limits: Limits = Limits {}) -> Text {
   var text = ""
-  meeting_points(counting, counting.verdict(), bytes => text.add(bytes.utf8_lossy()))
+  meeting_points(counting, counting.verdict(), limits, bytes => text.add(bytes.utf8_lossy()))
   text
 }
 
@@ -34,6 +34,48 @@ test "the printed ways are those of laying every tile in every position" (
 
   expect printed.sorted() == every_way(tiles)
   expect text.contains("Corners can meet in {printed.size.with_commas()} way")
+}
+
+// Tries each limit at the set's own count and at one less, and expects the whole list with just
+// that limit's part cut out.
+fn expect_limits_apply(counting: Counting) {
+  whole = printed_list(counting)
+  lines = whole.lines()
+  entries = lines[2..lines.size - 1]
+  if entries.is_empty() { return }
+
+  way_count = entries.count(line => line.starts_with("    "))
+  sort_count = entries.size - way_count
+  limits = Limits { ways: way_count - each(0, 1), sorts: sort_count - each(0, 1) }
+  var expected = "\n{lines[1]}\n"
+  for line in entries {
+    if way_count > limits.ways and line.starts_with("    ") { continue }
+    bare = line.cut(':').0.trim_suffix(" (in no repeating floor)")
+    expected.add("{if sort_count > limits.sorts { bare } else { line }}\n")
+  }
+
+  if sort_count > limits.sorts {
+    expected.add("  There are {sort_count.with_commas()} sorts, which is more than ")
+    expected.add("{limits.sorts.with_commas()}, so their shares aren't worked out.\n")
+  }
+
+  expected.add(
+    if way_count > limits.ways {
+      "  Corners can meet in more than {limits.ways.with_commas()} ways, so the ways aren't listed.\n"
+    } else {
+      "{lines[lines.size - 1]}\n"
+    }
+  )
+
+  expect printed_list(counting, limits) == expected
+}
+
+test "each limit leaves out just its own part, and only once it's passed" (a: Sample, b: Sample) {
+  expect_limits_apply(counting_of(a.described("a", true) + b.described("b", false)))
+}
+
+test "without shares nothing is marked, for a useless shape or a set that's ruled out" {
+  expect_limits_apply(counting_of(each(regular([4]) + star, Text(cross))))
 }
 
 // A rhombus whose tip is this part of a turn, which has to be even.
