@@ -214,6 +214,14 @@ test "warns of lengths that nearly match" with scenarios {
   })
 }
 
+test "a mistyped strip gets a warning, with or without --brief" with scenarios {
+  with_tool(() => {
+    expect_golden("strip", "--brief -")
+    expect_golden("band")
+    expect_golden("band-off-by-a-tenth", "--brief -")
+  })
+}
+
 fn trouble(message: Str) -> CommandResult {
   CommandResult { exit_code: 2, stderr: "tiles: {message}\n" }
 }

@@ -1,0 +1,3 @@
+shape band
+  angles 1/4 1/4 1/4 1/4
+  sides 20 2 20.1 2.4
