@@ -222,6 +222,42 @@ test "a mistyped strip gets a warning, with or without --brief" with scenarios {
   })
 }
 
+fn warnings_for(input: Str) -> List<Text> {
+  run = run_command("--brief -", input: input)
+  expect run.stderr == ""
+  run.stdout.lines().filter(line => line.contains("Warning")).map(line => Text(line))
+}
+
+fn miss_warning(name: Str) -> Text {
+  "  Warning: {name} misses closing by more than a tenth of its shortest side. Check its lengths."
+}
+
+// Two sides of a parallelogram are too long, by x and y. With right angles or those of 60 degrees,
+// the square of its miss is a whole number, so this needs no floats.
+test "a miss gets a warning just if it's over a tenth of the shortest side" with scenarios {
+  (x, y, is_slanted) = (each(0, 3), each(0, 4, 5), each(false, true))
+  (long, short) = (each(1000, 1_000_000_000_000), each(1, 30, 49, 50, 69, 70))
+  angles = if is_slanted { "1/6 1/3 1/6 1/3" } else { "1/4 1/4 1/4 1/4" }
+  miss_squared = x * x + y * y + if is_slanted { x * y } else { 0 }
+  with_tool(() => {
+    input = "shape a\nangles {angles}\nsides {long} {short} {long + x} {short + y}"
+    expect warnings_for(input).has(miss_warning("a")) == (100 * miss_squared > short * short)
+  })
+}
+
+test "each miss gets one warning, in the file's order, after those of lengths" with scenarios {
+  strips = [("z", "3"), ("true", "1"), ("near", "1.01"), ("a", "2")].map(
+    ((name, end)) => "shape {name}\nangles 1/4 1/4 1/4 1/4\nsides 100 1 100 {end}\n"
+  )
+  with_tool(() => {
+    expect warnings_for(star + strips.join("")) == [
+      "  Warning: sides 1 and 1.01 don't match. If they should, write them alike.",
+      miss_warning("z"),
+      miss_warning("a"),
+    ]
+  })
+}
+
 fn trouble(message: Str) -> CommandResult {
   CommandResult { exit_code: 2, stderr: "tiles: {message}\n" }
 }
