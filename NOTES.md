@@ -11,7 +11,7 @@ None.
 5. Every proportion is exact, and each end of a range really solves the equations.
 6. Passing the counting test is never presented as proof that a tiling exists.
 7. I'm told that there are more than 1,000,000 ways only when there are.
-8. Neither the limit on ways nor the one on sorts changes COUNTING TEST, the verdict or the exit code.
+8. Neither the limit on ways, nor the one on sorts, nor a warning changes COUNTING TEST, the verdict or the exit code.
 
 ## Other rules
 - A way and its mirror image are both listed when they differ.
@@ -20,6 +20,7 @@ None.
 - A shape is refused if it has fewer than 3 corners, if its angles don't total a polygon's, if its outline crosses or touches itself, or if it misses closing by more than 1% of its perimeter.
 - A `shape` line is refused if `one-sided` is on it but wouldn't count, as in `shape a #2 one-sided` or `shape a,one-sided`. A comment whose # has a space on each side may say anything, so `shape wedge # one-sided` is a tile that may be flipped.
 - Two different lengths within about 2% of each other get a warning.
+- Warnings of shapes that miss closing come after those, one for each shape, in the file's order. A miss of exactly a tenth of the shortest side gets none. Nor does one that's over that by less than rounding could add, which is about 10^-14 of the perimeter for four sides.
 - Two shapes with the same outline and different names stay apart, as two colors would.
 - A shape that's its own mirror image is never shown flipped, since that changes nothing.
 - A shape's share counts its flipped and unflipped tiles together. The report says if only one of those can be used.

@@ -29,7 +29,7 @@ The file `-` is standard input. The exit code is 0 if the set isn't ruled out, 1
 - Sides match only if they're exactly equal, so round a length the same way everywhere. To let two short sides lie along a long one, split it with a corner of 1/2.
 
 ## Reading the report
-**CORNERS** gives a letter to each kind of corner, which is an angle and its two sides. `star.2` is the second corner in star's list, and `wedge.2'` is on a flipped tile. Corners that a rotation of the tile swaps go by one name.
+**CORNERS** gives a letter to each kind of corner, which is an angle and its two sides. `star.2` is the second corner in star's list, and `wedge.2'` is on a flipped tile. Corners that a rotation of the tile swaps go by one name. It warns of two lengths that nearly match, and of a shape that misses closing by more than a tenth of its shortest side.
 
 **MEETING POINTS** has each sort of point, such as `A + 2C`, with the share of a floor's points that it could have. Under it is each way to lay the tiles there.
 - With more than 1,000,000 ways, none is listed, and the report says so. Rotated copies count once, and no one-sided tile is flipped.

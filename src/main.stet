@@ -63,7 +63,7 @@ fn run(options: Options) -> u8 {
 
   verdict = counting.verdict()
   io.with_stdout(add => {
-    add(report.corners(catalog) + report.close_lengths(catalog))
+    add(report.corners(catalog) + report.close_lengths(catalog) + report.wide_misses(catalog))
     if not options.brief {
       report.meeting_points(counting, verdict, report.Limits {}, add)
     }

@@ -78,8 +78,16 @@ fn gap(shape: Shape) -> Point {
   end
 }
 
-// These two take a shape whose angles have the right total.
+// These three take a shape whose angles have the right total.
 pub fn closes(shape: Shape) -> Bool { gap(shape).length() * 100.0 <= F64(tolerance_percent) }
+
+// A long, thin shape still `closes` if a short side is far off. The miss has to pass a tenth of the
+// shortest side by more than rounding could add. A `hair` would hide the miss of a very long strip.
+pub fn has_wide_miss(shape: Shape) -> Bool {
+  rounding = 16.0 * F64.epsilon() * F64(shape.sides.size)
+  miss = gap(shape).length() - rounding
+  steps(shape).any(step => miss * 10.0 > step.length())
+}
 
 pub fn meets_itself(shape: Shape) -> Bool {
   has_notch = shape.angles.any(angle => Fraction.of(1, 2).is_below(angle))

@@ -25,6 +25,17 @@ test "a wrong or misplaced side doesn't close" {
   expect verdict("1/4 1/4 1/4 1/4", "1 1 2 2").contains("doesn't close")
 }
 
+// The corners of 1/2 split each long side in many, which gives rounding more to add up.
+test "rounding doesn't turn a miss of just a tenth into a wide one, or hide one just over" {
+  (tip, short, splits) = (each(1..12), each(1, 7, 13), each(1, 50))
+  straight = " 1/2".repeat(splits - 1)
+  angles = " {tip}/24{straight} {12 - tip}/24".repeat(2)
+  long = " 133.7".repeat(splits)
+  text = "shape a\nangles{angles}\nsides{long} {short}{long} {short * 11 / 10}.{short % 10}"
+  expect not has_wide_miss(shape_file.parse(text)[0])
+  expect has_wide_miss(shape_file.parse(text + "0000001")[0])
+}
+
 test "notches and straight corners are fine" {
   expect verdict("1/4 5/8", "1 1", repeat: 8) == "fine"
   expect verdict("1/4 1/4 3/4 1/4 1/4 1/4", "1 1 1 1 2 2.02") == "fine"

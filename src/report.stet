@@ -58,6 +58,16 @@ pub fn close_lengths(catalog: Catalog) -> Text {
   text
 }
 
+pub fn wide_misses(catalog: Catalog) -> Text {
+  warning = "misses closing by more than a tenth of its shortest side. Check its lengths."
+  var text = ""
+  for shape in catalog.shapes {
+    if outline.has_wide_miss(shape) { text.add("  Warning: {shape.name} {warning}\n") }
+  }
+
+  text
+}
+
 pub data Limits {
   ways: Size = 1_000_000,  // With more, none of them is listed.
   sorts: Size = 5000,      // With more, their shares aren't worked out.
