@@ -57,6 +57,8 @@ All of this is about a floor that could go on without end. A "useless" shape may
 **Proved,** for any shapes that were read
 - Each listed way totals exactly one turn, its touching sides match, and it has no one-sided tile flipped.
 - Either every way for the tiles to meet is listed, or none is and the report says that there are too many. No listed way is a rotated copy of another. Tiles of one shape that look alike count as the same.
+- The report says that there are more than 1,000,000 ways only when there are.
+- The sorts' shares are never worked out for more than 5,000 sorts.
 - The equations count each tile's corners as its shape was written. They have every sort of meeting point, and none that can't be laid. Every repeating floor solves them.
 - A pass's findings end with "That isn't proof that a tiling exists."
 

@@ -45,6 +45,10 @@ fn run(options: Options) -> u8 {
     findings.text called and (options.brief or report.meeting_points called)
   }
 
+  claim before report.meeting_points(limits: limits) {
+    limits.ways == 1_000_000 and limits.sorts == 5000
+  }
+
   // Nobody waits for the shares of more than 5,000 sorts.
   claim before Counting.meeting_shares(counting) { counting.meetings.size <= 5000 }
 

@@ -168,8 +168,30 @@ pub fn every_ring(kinds: [Kind]) -> Set<List<Size>> {
   rings.find(scale.pieces, scale.turn)
 }
 
+// Every ring is listed, starting from one of its corners.
+pub spec fn has_every_ring(kinds: [Kind], listed: [List<Size>]) -> Bool {
+  opaque
+  every ring: List<Size> {
+    if is_ring(kinds, ring) {
+      any shift in 0..ring.size { listed.has(rotated(ring, shift)) }
+    }
+  }
+}
+
 // Returns how many rings `every_ring` would find, or fewer if that nears the largest Int.
 pub fn count_rings(kinds: [Kind]) -> Int {
+  claim if succeeds {
+    every listed: List<List<Size>> {
+      if has_every_ring(kinds, listed) { result <= listed.size }
+    }
+  }
+
   scale = Scale(kinds)
+  prove every ring: List<Size> {
+    is_ring(kinds, ring) == is_meeting(scale.pieces, scale.turn, ring)
+  } by {
+    scale_keeps_rings(scale, kinds, ring)
+  }
+
   ring_count.of(scale.pieces, scale.turn)
 }

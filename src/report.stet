@@ -8,8 +8,9 @@ import ./meetings { Meeting }
 import ./names
 import ./outline
 import ./sentences { bounds_points, is_never_laid, is_never_met }
+import ./shapes { Shape }
 import ./shares { Range }
-import ./tiles { Laid, are_copies, is_way }
+import ./tiles { Laid, are_copies, is_way, meet_in_at_least }
 import ./ways { each_way, is_listed_at, is_way_of, laid }
 
 part proofs/report
@@ -124,11 +125,16 @@ pub fn meeting_points<E>(
   var way_count = 0
   for index, listing in listed {
     invariant has_printed_up_to(catalog, listed, index, 0)
+    invariant if has_too_many_ways { add_way never called }
 
     share: Range? = if ranges is some(all) and not all[index].high.is_zero() {
       all[index]
     } else {
       none
+    }
+
+    proof if ranges is some(all) and share is none {
+      sentences.no_share_is_never_met(catalog, counting.meetings[index], all[index])
     }
 
     add(heading(catalog, counting.meetings[index]))
@@ -159,7 +165,7 @@ pub fn meeting_points<E>(
 
   if not has_shares { add(too_many_sorts(sort_count, limits.sorts)) }
   if has_too_many_ways {
-    add(too_many_ways(limits.ways))
+    add(too_many_ways(proof_only(catalog.shapes), limits.ways))
   } else {
     proof list_is_complete(catalog, listed)
     add("  Corners can meet in {way_count.with_noun("way", "ways")}.\n")
@@ -167,11 +173,15 @@ pub fn meeting_points<E>(
 }
 
 fn too_many_sorts(count: Size, limit: Size) -> Text {
+  proved require count > limit
+
   "  There are {count.with_commas()} sorts, which is more than {limit.with_commas()}, "
     + "so their shares aren't worked out.\n"
 }
 
-fn too_many_ways(limit: Size) -> Text {
+fn too_many_ways(shapes: ProofOnly<List<Shape>>, limit: Size) -> Text {
+  proved require meet_in_at_least(shapes, limit + 1)
+
   "  Corners can meet in more than {limit.with_commas()} ways, so the ways aren't listed.\n"
 }
 

@@ -118,3 +118,19 @@ pub spec fn are_copies(shapes: [Shape], way: [Laid], other: [Laid]) -> Bool {
   opaque
   any shift in 0..way.size { all_look_alike(shapes, rotated(way, shift), other) }
 }
+
+// No shorter list has a copy of every way for these tiles to meet.
+pub spec fn meet_in_at_least(shapes: [Shape], count: Int) -> Bool {
+  every listed: List<List<Laid>> {
+    if has_every_way(shapes, listed) { listed.size >= count }
+  }
+}
+
+pub spec fn has_every_way(shapes: [Shape], listed: [List<Laid>]) -> Bool {
+  opaque
+  every way: List<Laid> {
+    if is_way(shapes, way) {
+      any entry in listed { are_copies(shapes, way, entry) }
+    }
+  }
+}

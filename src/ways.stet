@@ -1,10 +1,12 @@
 // Fills a ring of kinds with named corners, once for each way.
 import ./catalog { Catalog, Corner, Kind, has_wedge }
 import ./listings { Listing, are_complete, have_no_copies }
-import ./meetings { count_rings, is_ring }
+import ./meetings { count_rings, has_every_ring, is_ring }
 import ./rotations { combined, rotate, rotated, rotations_add }
+import ./shapes { Shape }
 import ./tiles {
-  Laid, all_look_alike, are_copies, is_on_offer, is_way, look_alike, view, wedges_of,
+  Laid, all_look_alike, are_copies, has_every_way, is_on_offer, is_way, look_alike,
+  meet_in_at_least, view, wedges_of,
 }
 
 part proofs/ways
@@ -49,13 +51,35 @@ pub spec fn laid(way: [Corner]) -> [Laid] { way.map(corner => corner.laid()) }
 
 // Returns how many ways a list would have, or fewer if that nears the largest Int.
 pub fn count(catalog: Catalog) -> Int {
-  // If each corner is a kind of its own, then each ring is one way.
-  singles = catalog.kinds.flat_map(kind => kind.corners.map(corner => Kind {
-    wedge: kind.wedge,
-    corners: [corner],
-  }))
+  claim meet_in_at_least(catalog.shapes, result)
+
+  singles = single_kinds(catalog)
+  prove every listed: List<List<Laid>> {
+    if has_every_way(catalog.shapes, listed) {
+      any rings: List<List<Size>> { has_every_ring(singles, rings) and rings.size == listed.size }
+    }
+  } by {
+    ways_are_rings(catalog.shapes, singles, listed)
+  }
 
   count_rings(singles) catch _ { panic("these angles were fine for the meetings") }
+}
+
+// Makes each corner a kind of its own, so that each ring is just one way.
+fn single_kinds(catalog: Catalog) -> List<Kind> {
+  claim are_singles(catalog.shapes, result)
+
+  var singles = List<Kind>()
+  for i, kind in catalog.kinds {
+    invariant are_singles(catalog.shapes, singles)
+    invariant every single in singles {
+      any earlier in 0..i { catalog.kinds[earlier].corners.has(single.corners[0]) }
+    }
+
+    singles.append(kind.corners.map(corner => Kind { wedge: kind.wedge, corners: [corner] }))
+  }
+
+  singles
 }
 
 // Gives one way at a time, since there can be too many to keep.

@@ -1,4 +1,4 @@
-// What follows from a face that no floor shows.
+// What follows from a face that no floor shows, or a meeting point that has no share.
 part of sentences
 
 pub proof fn other_face_is_left(catalog: Catalog, face: Face) {
@@ -58,4 +58,9 @@ pub proof fn way_needs_its_faces(catalog: Catalog, useless: [Face], ring: [Size]
       copy_shows_face(catalog, floor, point, way, place)
     }
   }
+}
+
+pub proof fn no_share_is_never_met(catalog: Catalog, meeting: Meeting, range: Range) {
+  require bounds_points(catalog, meeting, range), range.high.is_zero()
+  claim is_never_met(catalog, meeting)
 }

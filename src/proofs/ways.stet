@@ -234,3 +234,80 @@ pub proof fn way_is_listed(catalog: Catalog, listings: [Listing], way: [Laid]) {
     ring_has_copy(catalog, rotated(ring, shift), rotated(picks, shift), way, shift)
   }
 }
+
+// Each kind has one real corner, and no two of those look alike.
+spec fn are_singles(shapes: [Shape], kinds: [Kind]) -> Bool {
+  every kind in kinds {
+    kind.corners.size == 1 and has_wedge(shapes, kind.corners[0], kind.wedge)
+  }
+    and every i, kind in kinds {
+      every j, other in kinds {
+        if look_alike(shapes, kind.corners[0].laid(), other.corners[0].laid()) { i == j }
+      }
+    }
+}
+
+// For each tile, the single kind that looks like it.
+spec fn singles_in(shapes: [Shape], singles: [Kind], way: [Laid]) -> [Size] {
+  way.map(tile => single_for(shapes, singles, tile))
+}
+
+spec fn single_for(shapes: [Shape], singles: [Kind], tile: Laid) -> Size {
+  opaque
+
+  if singles.size > 1 << 48 { return 0 }
+
+  singles.find_where(
+    kind => kind.corners.first() is some(corner) and look_alike(shapes, corner.laid(), tile)
+  ) else 0
+}
+
+proof fn single_is_found(shapes: [Shape], singles: [Kind], index: Int, tile: Laid) {
+  require are_singles(shapes, singles), 0 <= index < singles.size
+  require look_alike(shapes, singles[index].corners[0].laid(), tile)
+  claim single_for(shapes, singles, tile) == index
+}
+
+proof fn ring_is_listed(shapes: [Shape], singles: [Kind], listed: [List<Laid>], ring: [Size]) {
+  require are_singles(shapes, singles), has_every_way(shapes, listed)
+  require is_ring(singles, ring), ring.size <= 1 << 48
+  claim any entry in listed {
+    any shift in 0..ring.size { singles_in(shapes, singles, entry) == rotated(ring, shift) }
+  }
+
+  way = ring.map(kind => singles[kind].corners[0].laid())
+  prove wedges_of(shapes, way) == ring.map(kind => singles[kind].wedge)
+  prove is_way(shapes, way)
+  prove any entry in listed { are_copies(shapes, way, entry) }
+  entry = listed.first_where(each => are_copies(shapes, way, each)) else return
+  prove every shift in 0..ring.size {
+    if all_look_alike(shapes, rotated(way, shift), entry) {
+      singles_in(shapes, singles, entry) == rotated(ring, shift)
+    }
+  } by {
+    prove every place in 0..ring.size {
+      single_for(shapes, singles, entry[place]) == rotated(ring, shift)[place]
+    } by {
+      single_is_found(shapes, singles, rotated(ring, shift)[place], entry[place])
+    }
+  }
+}
+
+proof fn ways_are_rings(shapes: [Shape], singles: [Kind], listed: [List<Laid>]) {
+  require are_singles(shapes, singles), has_every_way(shapes, listed)
+  require singles.size <= 1 << 48,
+    listed.size <= 1 << 48,
+    every way in listed { way.size <= 1 << 48 }
+  claim any rings: List<List<Size>> { has_every_ring(singles, rings) and rings.size == listed.size }
+
+  found = listed.map(way => singles_in(shapes, singles, way))
+  prove every ring: List<Size> {
+    if is_ring(singles, ring) {
+      any shift in 0..ring.size { found.has(rotated(ring, shift)) }
+    }
+  } by {
+    ring_is_listed(shapes, singles, listed, ring)
+  }
+
+  prove has_every_ring(singles, found)
+}
