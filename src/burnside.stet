@@ -70,15 +70,4 @@ proof fn filed_apart(listed: [List<Size>], size: Int, a: Turning, b: Turning) {
 
   rotations_add(a.ring, a.shift, listed_shift(listed, a.ring, size))
   rotations_add(b.ring, b.shift, listed_shift(listed, b.ring, size))
-  rotation_keeps_apart(a.ring, b.ring, filed(listed, a).shift)
-}
-
-proof fn rotation_keeps_apart(a: [Size], b: [Size], shift: Int) {
-  require a.size == b.size, 0 <= shift < a.size, rotated(a, shift) == rotated(b, shift)
-  claim a == b
-
-  if shift > 0 {
-    rotations_add(a, shift, a.size - shift)
-    rotations_add(b, shift, a.size - shift)
-  }
 }

@@ -119,8 +119,6 @@ pub fn meeting_points<E>(
     catalog.faces
   }
 
-  prove every face in useless_faces { sentences.is_never_shown(catalog.shapes, face) }
-
   add("\nMEETING POINTS (each sort's share of them all, and then its ways, clockwise)\n")
   var way_count = 0
   for index, listing in listed {
@@ -143,7 +141,6 @@ pub fn meeting_points<E>(
       invariant has_printed_up_to(catalog, listed, index, order)
 
       for way in each_way(catalog, ring) {
-        invariant _rest.kinds == catalog.kinds and _rest.ring == ring
         invariant every other: List<Corner> {
           is_printed(other)
             == (comes_before(catalog, listed, index, order, other)

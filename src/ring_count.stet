@@ -101,6 +101,7 @@ fn motifs_from(pieces: [Piece], turn: Units, side: Int) -> Map<Motif, Count> {
   var motifs = Map<Motif, Count>(), chains = Map<Gap, Count>(), size: Size = 0
   chains[Gap { angle: turn, side }] = 1
   while not chains.is_empty() {
+    // For each gap, at least that many chains of `size` pieces leave it.
     invariant counts_chains(pieces, turn, side, size, chains)
     invariant counts_motifs(pieces, turn, side, motifs)
 
@@ -115,8 +116,6 @@ fn motifs_from(pieces: [Piece], turn: Units, side: Int) -> Map<Motif, Count> {
     size += 1
     prove counts_chains(pieces, turn, side, size, chains)
     for gap, count in chains {
-      invariant counts_motifs(pieces, turn, side, motifs)
-
       angle: Units = turn - gap.angle
       if gap.side == side and turn % angle == 0 {
         proof quotient_divides(turn, angle)

@@ -38,12 +38,6 @@ spec fn chains_of(pieces: [Piece], span: Span) -> [List<Size>] {
   chains_ending(pieces, span, pieces.size)
 }
 
-proof fn longer_chain_fits(pieces: [Piece], span: Span, chain: [Size], last: Int) {
-  require 0 <= last < pieces.size, pieces[last].end == span.to
-  require span.without(pieces[last]).fits(pieces, chain)
-  claim span.fits(pieces, chain + [last])
-}
-
 proof fn chains_are_real(pieces: [Piece], span: Span, count: Int) {
   decreases (span.size, count)
   claim every chain in chains_ending(pieces, span, count) {
@@ -58,11 +52,7 @@ proof fn chains_are_real(pieces: [Piece], span: Span, count: Int) {
     if last.end == span.to {
       chains_are_real(pieces, span.without(last), pieces.size)
       shorter = chains_of(pieces, span.without(last))
-      prove every chain in shorter { span.fits(pieces, chain + [count - 1]) } by {
-        longer_chain_fits(pieces, span, chain, count - 1)
-      }
-
-      prove shorter.map(chain => chain + [count - 1]).all_distinct(chain => chain)
+      prove every chain in shorter { span.fits(pieces, chain + [count - 1]) }
     }
   }
 }
@@ -340,8 +330,6 @@ proof fn average_is_listed(
     turnings_are_real(pieces, turn, sides, by_side, motifs, size)
     burnside.bound(turnings_of(pieces, turn, sides, motifs), of_size, size)
   }
-
-  prove count * size <= of_size.size * size
 }
 
 spec fn count_with_sizes(listed: [List<Size>], sizes: [Int]) -> Int {

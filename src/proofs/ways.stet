@@ -277,8 +277,6 @@ proof fn ring_is_listed(shapes: [Shape], singles: [Kind], listed: [List<Laid>], 
 
   way = ring.map(kind => singles[kind].corners[0].laid())
   prove wedges_of(shapes, way) == ring.map(kind => singles[kind].wedge)
-  prove is_way(shapes, way)
-  prove any entry in listed { are_copies(shapes, way, entry) }
   entry = listed.first_where(each => are_copies(shapes, way, each)) else return
   prove every shift in 0..ring.size {
     if all_look_alike(shapes, rotated(way, shift), entry) {
@@ -308,6 +306,4 @@ proof fn ways_are_rings(shapes: [Shape], singles: [Kind], listed: [List<Laid>]) 
   } by {
     ring_is_listed(shapes, singles, listed, ring)
   }
-
-  prove has_every_ring(singles, found)
 }
