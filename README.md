@@ -76,17 +76,21 @@ All of this is about a floor that could go on without end. A "useless" shape may
 
 **Only tested**
 - Reading the file, including which tiles are marked one-sided. Also checking outlines, and the limit on the angles' common denominator.
+- Which shapes and lengths get a warning.
+- That the list is left out whenever there are more than 1,000,000 ways, that the shares are kept up to 5,000 sorts, and that the limits and warnings leave the rest of the report alone.
 - That numbers are in their lowest terms. That's what makes two spellings of a length, such as 5 and 5.0, match.
 - The wording, the names and the percentages. The printed corners and ways are read back, and compared with laying every tile in every position.
 - That each useless shape, one-way-up shape and unusable way gets its remark, which corners are named as fitting nowhere, and that the example has every shape that isn't useless.
 - That known floors, such as the Archimedean ones, get an answer that allows them.
 
 ## Speed
-A set of 13 zellige shapes that meet in 180,000 ways takes under a second. Thin corners and shared side lengths make the work grow exponentially, and there's no limit on it. `--brief` only needs the sorts of meeting point, and not their ways, so try it first.
+A set of 13 zellige shapes that meet in 180,000 ways takes under a second. The ways are counted without going through them, so finding that there are too many adds little. But thin corners and shared side lengths make the sorts of meeting point grow exponentially too, and there's no limit on finding those. `--brief` skips their shares and their ways.
 
 | Shapes | `--brief` | The full report |
 |-|-|-|
 | the 6 rhombuses of a 24-fold pattern (695,155 ways) | under 1 s | 4 s and 270 MB |
-| the 8 rhombuses of a 32-fold pattern | under 1 s | some 50 GB |
-| the 12 rhombuses of a 48-fold pattern | 8 s and 170 MB | out of reach |
-| the 5 triangles whose angles are sixteenths of a turn (14,584 sorts) | under 1 s | 5 minutes |
+| the 7 rhombuses of a 28-fold pattern (3,210 sorts, with shares) | under 1 s | 6 s |
+| the 8 rhombuses of a 32-fold pattern (7,434 sorts) | under 1 s | under 1 s |
+| the 12 rhombuses of a 48-fold pattern (139,935 sorts) | 5 s and 170 MB | the same |
+| the 5 triangles whose angles are sixteenths of a turn (14,584 sorts, 151,262 ways) | under 1 s | under 1 s |
+| 2 rhombuses with tips of 1° and 2° | under 1 s | under 1 s |
