@@ -11,7 +11,10 @@ None.
 5. Every proportion is exact, and each end of a range really solves the equations.
 6. Passing the counting test is never presented as proof that a tiling exists.
 7. I'm told that there are more than 1,000,000 ways only when there are.
-8. Neither the limit on ways, nor the one on sorts, nor a warning changes COUNTING TEST, the verdict or the exit code.
+8. Neither the limit on ways, nor the one on sorts, nor a warning changes COUNTING TEST, ORDER, the verdict or the exit code.
+9. No repeating floor with just the points seen (any, if none is given) needs more of a shape for my floor's area, by the printed areas, than the top of `to lay`.
+10. I'm told "No order" only when no repeating floor has just the points seen: every one of them, and no other.
+11. A valid `floor` block changes no section but ORDER, nor the verdict or the exit code.
 
 ## Other rules
 - A way and its mirror image are both listed when they differ.
@@ -27,3 +30,7 @@ None.
 - A useless shape is in no forced ratio.
 - The angles' common denominator has to be below 2^62, and `repeat` below 2^32.
 - With over 1,000 sorts of meeting point, a line on standard error suggests `--brief`.
+- A `floor` block runs to the next `shape` line. Its mistakes are reported after any in the shapes, and even if the set would be ruled out.
+- A stock is written in digits alone, so `3.0` is refused.
+- A `seen` takes only the names that CORNERS prints, so `square.2` is unknown where all four corners go by `square.1`.
+- An area counts as a tie, and may be rounded either way, if it agrees with one to 60 digits, and 4 more for each character of the shape's longest-written side.
