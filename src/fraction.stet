@@ -64,10 +64,16 @@ pub fn Fraction.neg(self) -> Fraction {
   Fraction { numerator: @numerator.neg(), denominator: @denominator }
 }
 
+pub fn Fraction.abs(self) -> Fraction {
+  Fraction { numerator: @numerator.abs(), denominator: @denominator }
+}
+
 pub fn Fraction.add(self, other: Fraction) -> Fraction {
   numerator = @numerator.mul(other.denominator).add(other.numerator.mul(@denominator))
   Fraction(numerator, @denominator.mul(other.denominator))
 }
+
+pub fn Fraction.sub(self, other: Fraction) -> Fraction { @add(other.neg()) }
 
 pub fn Fraction.mul(self, other: Fraction) -> Fraction {
   Fraction(@numerator.mul(other.numerator), @denominator.mul(other.denominator))
