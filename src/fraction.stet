@@ -24,6 +24,10 @@ pub fn Fraction.of(numerator: Int, denominator: Int = 1) -> Fraction {
   Fraction(Integer.from_int(numerator), Integer.from_int(denominator))
 }
 
+pub fn Fraction.whole(number: Integer) -> Fraction {
+  Fraction { numerator: number, denominator: Integer.from_int(1) }
+}
+
 pub fn gcd(a: Integer, b: Integer) -> Integer {
   claim result.value() >= 0
 
@@ -83,6 +87,10 @@ pub fn Fraction.div(self, other: Fraction) -> Fraction {
   require other.numerator.sign() > 0
 
   Fraction(@numerator.mul(other.denominator), @denominator.mul(other.numerator))
+}
+
+pub fn Fraction.rounded(self, rounding: Round) -> Integer {
+  @numerator.div_rounded(@denominator, rounding) else panic("the denominator isn't zero")
 }
 
 // Returns the nearest float to a fraction from 0 to 1.

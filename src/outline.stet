@@ -55,9 +55,7 @@ fn Segment.meets(self, other: Segment) -> Bool {
 
 // Returns a step for each listed side.
 fn steps(shape: Shape) -> List<Point> {
-  var total = Fraction.of(0)
-  for side in shape.sides { total = total.add(side.value) }
-
+  total = shape.listed_length()
   var found = List<Point>(), heading = 0.0
   for i, side in shape.sides {
     heading += 0.5 - shape.angles[i].to_float()

@@ -18,6 +18,13 @@ pub data Shape {
   repeat: u32 = 1,
 } where angles.size == sides.size, angles.size > 0, repeat > 0
 
+// The total of the listed sides, which is the perimeter unless they repeat.
+pub fn Shape.listed_length(self) -> Fraction {
+  var total = Fraction.of(0)
+  for side in @sides { total = total.add(side.value) }
+  total
+}
+
 pub type Flaw =
   | too_few_corners
   | wrong_angle_total(total: Fraction, expected: Fraction)
