@@ -1,7 +1,7 @@
 // Sets up the counting equations for a catalog, and draws conclusions from them.
 import big { Integer }
 import ./catalog { Catalog, Face, Kind, mirror_image_has_same_corners }
-import ./equations { Equations, dot, value_at, weighted_sum }
+import ./equations { Equations, dot, value_at, values_of, weighted_sum }
 import ./floors { Floor, Tile, cover_no_floor }
 import ./meetings { Meeting, are_complete, are_different_sorts, are_real, find }
 import ./ratios { ForcedRatio }
@@ -218,7 +218,7 @@ pub fn Counting.verdict(self) -> Verdict {
 }
 
 fn Counting.useless_faces(self, edit of_tiles: Shares) -> List<Face> {
-  proved require of_tiles.equations == @equations and of_tiles.whole == @tile_weights()
+  proved require of_tiles.equations == @equations and values_of(of_tiles.whole) == @tile_weights()
   claim every face in result {
     @catalog.faces.has(face) and is_never_shown(@catalog.shapes, face)
   }
@@ -229,7 +229,7 @@ fn Counting.useless_faces(self, edit of_tiles: Shares) -> List<Face> {
 
   var useless = List<Face>()
   for j, face in @catalog.faces {
-    invariant of_tiles.equations == @equations and of_tiles.whole == @tile_weights()
+    invariant of_tiles.equations == @equations and values_of(of_tiles.whole) == @tile_weights()
     invariant every found in useless {
       @catalog.faces.has(found) and is_never_shown(@catalog.shapes, found)
     }

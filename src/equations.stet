@@ -20,6 +20,8 @@ pub spec fn value_at(values: [Integer], i: Int) -> Int {
   if 0 <= i < values.size { values[i].value() } else { 0 }
 }
 
+pub spec fn values_of(numbers: [Integer]) -> [Int] { numbers.map(number => number.value()) }
+
 pub spec fn Equations.balance(self, counts: [Integer]) -> Bool {
   counts.size == @columns.size
     and every count in counts { count.value() >= 0 }
@@ -54,6 +56,22 @@ pub fn weighted_sum(weights: [Int], values: [Integer]) -> Integer {
   total
 }
 
+// The same, for weights that may not fit in an Int.
+pub fn big_weighted_sum(weights: [Integer], values: [Integer]) -> Integer {
+  require weights.size == values.size
+  claim result.value() == dot(values_of(weights), values)
+
+  var total = Integer.from_int(0)
+  for i, weight in weights {
+    invariant total.value()
+      == range_list(0, i).sum(j => values_of(weights)[j] * value_at(values, j))
+
+    if not values[i].is_zero() { total = total.add(values[i].mul(weight)) }
+  }
+
+  total
+}
+
 pub fn Equations.are_solved_by(self, counts: [Integer]) -> Bool {
   claim result == @balance(counts)
 
@@ -73,27 +91,29 @@ pub fn Equations.are_capped_by(
   self,
   points: [Integer],
   part: [Int],
-  whole: [Int],
+  whole: [Integer],
   share: Quotient,
 ) -> Bool {
+  spec weights = values_of(whole)
   require points.size == @kind_count, part.size == @columns.size, whole.size == @columns.size
-  claim result == every j, column in @columns { gain(part, whole, share, j) <= dot(column, points) }
+  claim result
+    == every j, column in @columns { gain(part, weights, share, j) <= dot(column, points) }
   claim if result {
     every counts: List<Integer> {
-      if @balance(counts) { excess(part, whole, counts, share) <= 0 }
+      if @balance(counts) { excess(part, weights, counts, share) <= 0 }
     }
   } by {
     prove every counts: List<Integer> {
-      if @balance(counts) { excess(part, whole, counts, share) <= 0 }
+      if @balance(counts) { excess(part, weights, counts, share) <= 0 }
     } by {
-      points_cap_the_share(self, points, part, whole, share, counts)
+      points_cap_the_share(self, points, part, weights, share, counts)
     }
   }
 
   for j, column in @columns {
-    invariant every i in 0..j { gain(part, whole, share, i) <= dot(@columns[i], points) }
+    invariant every i in 0..j { gain(part, weights, share, i) <= dot(@columns[i], points) }
 
-    added = share.denominator.mul_int(part[j]).sub(share.numerator.mul_int(whole[j]))
+    added = share.denominator.mul_int(part[j]).sub(share.numerator.mul(whole[j]))
     if added.compare(weighted_sum(column, points)) > 0 { return false }
   }
 

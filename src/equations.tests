@@ -17,9 +17,11 @@ test "counts have to balance, and can't be negative" {
 }
 
 test "points show that at most 8 tiles in 16 are squares" {
-  expect squares_and_octagons().are_capped_by(integers([2, -1]), [1, 0, 0], [1, 1, 0], in_16(8))
+  expect squares_and_octagons()
+    .are_capped_by(integers([2, -1]), [1, 0, 0], integers([1, 1, 0]), in_16(8))
 }
 
 test "no points can show a cap that's too low" (a: i8, b: i8) {
-  expect not squares_and_octagons().are_capped_by(integers([a, b]), [1, 0, 0], [1, 1, 0], in_16(7))
+  expect not squares_and_octagons()
+    .are_capped_by(integers([a, b]), [1, 0, 0], integers([1, 1, 0]), in_16(7))
 }

@@ -1,13 +1,14 @@
 // Finds the least and the greatest share that some unknowns can have, and checks each answer.
 import big { Integer }
-import ./equations { Equations, Quotient, dot, excess, weighted_sum }
+import ./equations { Equations, Quotient, big_weighted_sum, dot, excess, values_of, weighted_sum }
 import ./fraction { Fraction, divide_exactly, gcd }
 import ./simplex { Simplex }
 
-// `whole` is 1 for each unknown that the shares are of, such as the tiles, and 0 for the rest.
+// `whole` has a weight for each unknown that the shares are of, such as 1 for each tile, or else
+// its area. It's 0 for the rest.
 pub type Shares {
   pub readonly equations: Equations,
-  pub readonly whole: List<Int>,
+  pub readonly whole: List<Integer>,
   simplex: Simplex,
 }
   claim @whole.size == @equations.columns.size
@@ -22,6 +23,7 @@ pub spec fn has_none(equations: Equations, whole: [Int]) -> Bool {
   }
 }
 
+// `whole` is 1 or 0 for each unknown.
 pub fn of(equations: Equations, whole: [Int]) -> Outcome {
   require whole.size == equations.columns.size
   claim if result is :unsolvable(_) { has_none(equations, whole) }
@@ -30,21 +32,34 @@ pub fn of(equations: Equations, whole: [Int]) -> Outcome {
       and every j, column in equations.columns { whole[j] <= dot(column, points) }
   }
 
-  claim if result is :solvable(shares) { shares.equations == equations and shares.whole == whole }
+  claim if result is :solvable(shares) {
+    shares.equations == equations and values_of(shares.whole) == whole
+  }
 
-  var simplex = Simplex(equations, whole)
+  weights = whole.map(weight => Integer.from_int(weight))
+  var simplex = Simplex(equations, weights)
   proposal = simplex.maximize(whole)
   if weighted_sum(whole, proposal.counts).sign() > 0 {
-    return :solvable(Shares { equations, whole, simplex })
+    return :solvable(Shares { equations, whole: weights, simplex })
   }
 
   points = lowest_terms(proposal.points)
   nothing = Quotient { numerator: Integer.from_int(0), denominator: Integer.from_int(1) }
-  if not equations.are_capped_by(points, whole, whole, nothing) {
+  if not equations.are_capped_by(points, whole, weights, nothing) {
     panic("the solver's points hold")
   }
 
   :unsolvable(points)
+}
+
+// No weight may be negative, and some solution has to have some of `whole`.
+pub fn by_weight(equations: Equations, whole: [Integer]) -> Shares {
+  require whole.size == equations.columns.size
+  claim result.equations == equations and result.whole == whole
+
+  var simplex = Simplex(equations, whole)
+  _ = simplex.maximize(whole.map(weight => weight.sign()))
+  Shares { equations, whole, simplex }
 }
 
 // Divides the numbers by all that they have in common.
@@ -105,9 +120,9 @@ pub fn Extremes.range(self) -> Range { Range { low: @least.share, high: @greates
 pub fn Shares.extremes(edit self, part: [Int]) -> Extremes {
   require part.size == @whole.size
   claim @equations == old @equations and @whole == old @whole
-  claim result.range().is_exact(@equations, part, @whole)
-  claim is_reached(@equations, part, @whole, result.least)
-  claim is_reached(@equations, part, @whole, result.greatest)
+  claim result.range().is_exact(@equations, part, values_of(@whole))
+  claim is_reached(@equations, part, values_of(@whole), result.least)
+  claim is_reached(@equations, part, values_of(@whole), result.greatest)
 
   // The least goes first, since it's usually zero, as it is in the last answer.
   negated = part.map(weight => -weight)
@@ -123,16 +138,16 @@ pub fn Shares.extremes(edit self, part: [Int]) -> Extremes {
 fn Shares.maximize(edit self, part: [Int]) -> Extreme {
   require part.size == @whole.size
   claim @equations == old @equations and @whole == old @whole
-  claim is_reached(@equations, part, @whole, result)
+  claim is_reached(@equations, part, values_of(@whole), result)
   claim every counts: List<Integer> {
-    if @equations.balance(counts) { above(part, @whole, counts, result.share) <= 0 }
+    if @equations.balance(counts) { above(part, values_of(@whole), counts, result.share) <= 0 }
   }
 
   proposal = @simplex.maximize(part)
   if not @equations.are_solved_by(proposal.counts) { panic("the solver's counts balance") }
   best = Quotient {
     numerator: weighted_sum(part, proposal.counts),
-    denominator: weighted_sum(@whole, proposal.counts),
+    denominator: big_weighted_sum(@whole, proposal.counts),
   }
 
   if not @equations.are_capped_by(proposal.points, part, @whole, best) {
@@ -141,9 +156,11 @@ fn Shares.maximize(edit self, part: [Int]) -> Extreme {
 
   share = Fraction(best.numerator, best.denominator)
   prove every counts: List<Integer> {
-    if excess(part, @whole, counts, best) <= 0 { above(part, @whole, counts, share) <= 0 }
+    if excess(part, values_of(@whole), counts, best) <= 0 {
+      above(part, values_of(@whole), counts, share) <= 0
+    }
   } by {
-    reducing_keeps_the_cap(best, share, dot(part, counts), dot(@whole, counts))
+    reducing_keeps_the_cap(best, share, dot(part, counts), dot(values_of(@whole), counts))
   }
 
   Extreme { share, counts: proposal.counts }

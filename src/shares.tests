@@ -50,3 +50,13 @@ test "a difference that's too small for floats is still found" {
   equations = Equations { kind_count: 2, columns: [[1, 0], [0, 1]] + each(uses, uses.reversed()) }
   expect range_text(equations, [1, 0, 0, 0], [1, 1, 0, 0]) == "{large}/{2 * large + 1} to 1/2"
 }
+
+test "weights may be too far apart for an Int, or for a float" {
+  equations = Equations { kind_count: 2, columns: [[4, 0], [0, 8], [-1, -2], [-4, 0]] }
+  (zero, one) = (Integer.from_int(0), Integer.from_int(1))
+  heavy = Integer.from_int(10).pow(each(0, 3, 30, 400))
+  var shares = by_weight(equations, [one, heavy, zero, zero])
+  each_in_pairs = Fraction(one, heavy.add(one))
+  expect shares.extremes([1, 0, 0, 0]).range() == Range { low: each_in_pairs, high: Fraction.of(1) }
+  expect shares.extremes([0, 1, 0, 0]).range() == Range { low: Fraction.of(0), high: each_in_pairs }
+}

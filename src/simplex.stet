@@ -8,8 +8,18 @@ import ./fraction { divide_exactly }
 // A column's number in one row, if that isn't zero.
 data Entry { row: Size, value: Int }
 
+// The last row has the column's weight in `whole`, which can be of any size.
+data Column { entries: List<Entry>, weight: Integer, rough_weight: F64 }
+
+fn Column.new(corners: [Int], weight: Integer) -> Column {
+  entries = List
+    .filled_by(corners.size, row => Entry { row, value: corners[row] })
+    .filter(entry => entry.value != 0)
+  Column { entries, weight, rough_weight: weight.to_float() else F64.infinity() }
+}
+
 pub type Simplex {
-  columns: List<List<Entry>>,
+  columns: List<Column>,
   // The column that each row is solved for. A row with none has a slack variable instead.
   basis: List<Size?>,
   // The inverse of the basis, times `scale`. That's the size of its determinant, so all is whole.
@@ -20,10 +30,10 @@ pub type Simplex {
 // The best counts that were found, and points for each kind of corner to show that none are better.
 pub data Proposal { counts: List<Integer>, points: List<Integer> }
 
-pub fn Simplex.new(equations: Equations, whole: [Int]) -> Simplex {
+pub fn Simplex.new(equations: Equations, whole: [Integer]) -> Simplex {
   row_count = equations.kind_count + 1
   var simplex = Simplex {
-    columns: List.filled_by(whole.size, j => entries(equations.columns[j] + [whole[j]])),
+    columns: List.filled_by(whole.size, j => Column(equations.columns[j], whole[j])),
     basis: List.filled(row_count, none),
     inverse: List.filled_by(row_count, i => {
       List.filled_by(row_count, k => Integer.from_int(if i == k { 1 } else { 0 }))
@@ -42,20 +52,15 @@ pub fn Simplex.new(equations: Equations, whole: [Int]) -> Simplex {
   simplex
 }
 
-fn entries(column: [Int]) -> List<Entry> {
-  List
-    .filled_by(column.size, row => Entry { row, value: column[row] })
-    .filter(entry => entry.value != 0)
-}
-
-fn product(row: [Integer], column: [Entry]) -> Integer {
-  var total = Integer.from_int(0)
-  for entry in column { total = total.add(row[entry.row].mul_int(entry.value)) }
+fn product(row: [Integer], column: Column) -> Integer {
+  var total = row[row.size - 1].mul(column.weight)
+  for entry in column.entries { total = total.add(row[entry.row].mul_int(entry.value)) }
   total
 }
 
-// Maximizes the total of `part`, starting from the last answer. The first call has to pass `whole`,
-// which takes up the last row's slack if any solution can. Otherwise its counts are all zero.
+// Maximizes the total of `part`, starting from the last answer. The first call has to pass 1 for
+// each unknown in `whole`, which takes up the last row's slack if any solution can. Otherwise its
+// counts are all zero.
 pub fn Simplex.maximize(edit self, part: [Int]) -> Proposal {
   last_row = @basis.size - 1
   start = List.filled_by(@basis.size, row => @basic_column(row))
@@ -76,8 +81,13 @@ pub fn Simplex.maximize(edit self, part: [Int]) -> Proposal {
   }
 }
 
-fn Simplex.basic_column(self, row: Size) -> List<Entry> {
-  if @basis[row] is some(column) { @columns[column] } else { [Entry { row, value: 1 }] }
+fn Simplex.basic_column(self, row: Size) -> Column {
+  if @basis[row] is some(column) { @columns[column] } else { @slack_column(row) }
+}
+
+fn Simplex.slack_column(self, row: Size) -> Column {
+  if row == @basis.size - 1 { return Column([], Integer.from_int(1)) }
+  Column(List.filled(row, 0) + [1], Integer.from_int(0))
 }
 
 // Returns a column as a mix of the basis's columns.
@@ -122,7 +132,8 @@ fn Simplex.best_by_floats(self, part: [Int], prices: [Integer]) -> Size? {
   var best: Size? = none, best_profit = 0.0
   for j, column in @columns {
     var profit = F64(part[j])
-    for entry in column { profit -= estimates[entry.row] * F64(entry.value) }
+    for entry in column.entries { profit -= estimates[entry.row] * F64(entry.value) }
+    profit -= estimates[estimates.size - 1] * column.rough_weight
     if profit > best_profit {
       best = j
       best_profit = profit
@@ -135,10 +146,10 @@ fn Simplex.best_by_floats(self, part: [Int], prices: [Integer]) -> Size? {
 // Returns the row whose count first falls to zero in this direction. Nearly all counts are zero
 // already, so ties are the rule. They're broken as if a vanishing amount of each column in `start`
 // had been added, which keeps the method from cycling.
-fn Simplex.first_to_run_out(self, direction: [Integer], start: [List<Entry>]) -> Size {
+fn Simplex.first_to_run_out(self, direction: [Integer], start: [Column]) -> Size {
   var rows: List<Size> = List.filled_by(@basis.size, row => row)
   rows.retain(row => direction[row].sign() > 0)
-  rows = @least_ratios(rows, direction, [Entry { row: @basis.size - 1, value: 1 }])
+  rows = @least_ratios(rows, direction, @slack_column(@basis.size - 1))
   for column in start {
     if rows.size > 1 { rows = @least_ratios(rows, direction, column) }
   }
@@ -147,7 +158,7 @@ fn Simplex.first_to_run_out(self, direction: [Integer], start: [List<Entry>]) ->
 }
 
 // Returns the rows where the column is least in proportion to the direction.
-fn Simplex.least_ratios(self, rows: [Size], direction: [Integer], column: [Entry]) -> List<Size> {
+fn Simplex.least_ratios(self, rows: [Size], direction: [Integer], column: Column) -> List<Size> {
   var tied = List<Size>(), least = Integer.from_int(0)
   for row in rows {
     value = product(@inverse[row], column)
