@@ -7,8 +7,10 @@ import system
 import ./catalog { Catalog }
 import ./counting { Counting }
 import ./findings
+import ./floor_block
 import ./floors { cover_no_floor }
 import ./meetings { AnglesTooFine }
+import ./plans { Plan }
 import ./report
 import ./shape_file { Mistake }
 import ./shapes { Shape }
@@ -27,14 +29,18 @@ const exit_trouble: u8 = 2
 // Each sort of meeting point is solved for in turn, which is slow once there are thousands.
 const slow_meeting_count = 1000
 
-fn read_catalog(file: cli.FileOrDash) -> Catalog {
+fn read_input(file: cli.FileOrDash) -> (Catalog, Plan?) {
   bytes = io.reader_or_stdin(file.path()).read_all()
   text = bytes.utf8() else fail Mistake { line: none, message: "it isn't UTF-8 text" }
-  Catalog(shape_file.parse(text))
+  contents = shape_file.parse(text)
+  catalog = Catalog(contents.shapes)
+  block = contents.floor else return (catalog, none)
+  plan = floor_block.parse(block, catalog)
+  (catalog, plan)
 }
 
 spec fn were_read(shapes: [Shape]) -> Bool {
-  any shape_file.parse(_) returned parsed { parsed == shapes }
+  any shape_file.parse(_) returned parsed { parsed.shapes == shapes }
 }
 
 fn run(options: Options) -> u8 {
@@ -53,10 +59,10 @@ fn run(options: Options) -> u8 {
   claim before Counting.meeting_shares(counting) { counting.meetings.size <= 5000 }
 
   claim if succeeds and result == 1 {
-    any shape_file.parse(_) returned shapes { cover_no_floor(shapes) }
+    any shape_file.parse(_) returned parsed { cover_no_floor(parsed.shapes) }
   }
 
-  catalog = read_catalog(options.file)
+  (catalog, _) = read_input(options.file)
   counting = Counting(catalog)
   if not options.brief and counting.meetings.size > slow_meeting_count {
     count = counting.meetings.size

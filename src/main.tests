@@ -274,3 +274,12 @@ test "a file that can't be used gives 2, and no report" with scenarios {
     expect run_command("").exit_code == 2
   })
 }
+
+test "a mistake in the floor gives 2 and no report, even if the set is ruled out" with scenarios {
+  with_tool(() => {
+    write_file("set", "floor 1\nstock p5 1\n" + regular([each(4, 8)]))
+    expect run_command("set") == trouble("set:2: there's no shape named p5")
+    write_file("set", "floor 1")
+    expect run_command("set") == trouble("set: there are no shapes")
+  })
+}

@@ -32,8 +32,8 @@ test "rounding doesn't turn a miss of just a tenth into a wide one, or hide one 
   angles = " {tip}/24{straight} {12 - tip}/24".repeat(2)
   long = " 133.7".repeat(splits)
   text = "shape a\nangles{angles}\nsides{long} {short}{long} {short * 11 / 10}.{short % 10}"
-  expect not has_wide_miss(shape_file.parse(text)[0])
-  expect has_wide_miss(shape_file.parse(text + "0000001")[0])
+  expect not has_wide_miss(shape_file.parse(text).shapes[0])
+  expect has_wide_miss(shape_file.parse(text + "0000001").shapes[0])
 }
 
 test "notches and straight corners are fine" {

@@ -10,13 +10,22 @@ pub fn Mistake.located_in(self, file: Str) -> Text {
 }
 
 // A line that has words in it, apart from its comment.
-data Line { number: Int, content: Text, keyword: Text, values: List<Text> }
+pub data Line { number: Int, content: Text, keyword: Text, values: List<Text> }
 
-fn Line.mistake(self, take message: Text) -> Mistake { Mistake { line: @number, message } }
+pub fn Line.mistake(self, take message: Text) -> Mistake { Mistake { line: @number, message } }
 
-pub fn parse(text: Str) -> List<Shape> {
-  var shapes = List<Shape>()
-  for block in blocks(text) {
+// The floor's lines are left for src/floor_block.stet, since they may name later shapes.
+pub data Contents { shapes: List<Shape>, floor: List<Line>? }
+
+pub fn parse(text: Str) -> Contents {
+  var shapes = List<Shape>(), floor: List<Line>? = none
+  for block in take blocks(text) {
+    if block[0].keyword == "floor" {
+      if floor is not none { fail block[0].mistake("there's already a `floor` block") }
+      floor = block
+      continue
+    }
+
     shape = parse_shape(block[0], block[1..])
     if shapes.any(earlier => earlier.name == shape.name) {
       fail block[0].mistake("there's already a shape named {shape.name}")
@@ -27,17 +36,17 @@ pub fn parse(text: Str) -> List<Shape> {
   }
 
   if shapes.is_empty() { fail Mistake { line: none, message: "there are no shapes" } }
-  shapes
+  Contents { shapes, floor }
 }
 
-// Returns the lines of each shape, starting with its `shape` line.
+// Returns the lines of each block, starting with its `shape` or `floor` line.
 fn blocks(text: Str) -> List<List<Line>> {
   var found = List<List<Line>>()
   for index, content in text.trim_prefix("\u{feff}").lines() {
     words: List<Text> = content.cut('#').0.words().map(word => Text(word))
     keyword = words.first() else continue
     line = Line { number: index + 1, content, keyword, values: copy words[1..] }
-    if keyword == "shape" { found.push([]) }
+    if keyword is "shape" | "floor" { found.push([]) }
     edit block = found.last() else fail line.mistake("expected `shape NAME` first")
     block.push(line)
   }

@@ -7,7 +7,7 @@ test "reads shapes, and skips comments and blank lines" {
   shapes = parse(
     "\u{feff}# Two shapes\r\nshape خاتم\r\n angles 1/4 0.625 # a point and a notch\n\n"
       + "\tsides 5 5.0\nrepeat 8\nshape wedge one-sided\nsides 1 1 1.414\nangles 1/8 1/4 1/8"
-  )
+  ).shapes
   expect shapes.map(shape => (shape.name, shape.is_one_sided, Int(shape.repeat)))
     == [("خاتم", false, 8), ("wedge", true, 1)]
   expect shapes[0].angles == [Fraction.of(1, 4), Fraction.of(5, 8)]
@@ -51,14 +51,14 @@ fn name_piece() -> Text { name_pieces[each(0..name_pieces.size)] }
 test "a line that ends in the mark gives no tile to flip, unless a lone # comments it out" {
   name = name_piece() + name_piece() + name_piece() + name_piece()
   heading = "shape a{name}{each("one-sided", "One-Sided")}"
-  shapes = parse("{heading}\nangles 1/4\nsides 1\nrepeat 4") catch _ { return }
-  expect shapes[0].is_one_sided or heading.words().has("#")
+  contents = parse("{heading}\nangles 1/4\nsides 1\nrepeat 4") catch _ { return }
+  expect contents.shapes[0].is_one_sided or heading.words().has("#")
 }
 
 test "a comment on a shape's line doesn't change its mark" {
   square = "\nangles 1/4\nsides 1\nrepeat 4"
-  expect not parse("shape a{each("#note", " # not one-sided")}{square}")[0].is_one_sided
-  expect parse("shape a one-sided{each("#note", " # glazed")}{square}")[0].is_one_sided
+  expect not parse("shape a{each("#note", " # not one-sided")}{square}").shapes[0].is_one_sided
+  expect parse("shape a one-sided{each("#note", " # glazed")}{square}").shapes[0].is_one_sided
 }
 
 test "a number out of range is refused" {

@@ -1,0 +1,50 @@
+import ./samples { plan_of, regular }
+
+// The shapes take the first 8 lines.
+fn mistake_in(block: Str) -> Text {
+  _ = plan_of(regular([4, 8]) + block) catch mistake {
+    return "{mistake.line else 0}: {mistake.message}"
+  }
+
+  "none"
+}
+
+test "the block may come before, between or after the shapes, with its lines in any order" {
+  details = each("spare 7.5\nstock p8 30 # glazed\n", "\n  stock p8 030\n  spare 15/2\n")
+  var parts: List<Text> = [regular([4]), regular([8])]
+  parts.insert(each(0..=2), "floor 12.5\n{details}")
+  plan = plan_of(parts.join(""))
+  expect plan.area == Fraction.of(25, 2) and plan.spare_percent == Fraction.of(15, 2)
+  expect "{plan.stock}" == "[0, 30]"
+}
+
+test "spares and stock are 0 if they're left out" {
+  expect plan_of(regular([4]) + "floor 1") == plan_of(regular([4]) + "floor 1\nspare 0\nstock p4 0")
+}
+
+test "a number that's outside its form is refused" {
+  expect mistake_in("floor {each("", "0", "0/3", "-1", "1 2", "1e3", "1,000")}")
+    == "9: floor takes one area above 0, such as 120000 or 12.5"
+  expect mistake_in("floor 1\nspare {each("", "-5", "5%", "5 5")}")
+    == "10: spare takes one percentage, such as 5 or 7.5"
+}
+
+test "a stock takes a known shape and a whole number" {
+  expect mistake_in("floor 1\nstock {each("", "p4", "p4 1 2")}")
+    == "10: expected `stock SHAPE COUNT`"
+  expect mistake_in("floor 1\nstock p5 1") == "10: there's no shape named p5"
+  count = each("-1", "+1", "1.5", "3.0", "4/2", "many")
+  expect mistake_in("floor 1\nstock p4 {count}").starts_with("10: `{count}` isn't a count of tiles")
+}
+
+test "nothing may be given twice, even as 0" {
+  expect mistake_in("floor 1\nfloor 1") == "10: there's already a `floor` block"
+  expect mistake_in("floor 1\nspare 0\nspare 0") == "11: the floor already has its `spare` line"
+  expect mistake_in("floor 1\nstock p4 0\nstock p8 1\nstock p4 0")
+    == "12: p4 already has its `stock` line"
+}
+
+test "a line in the wrong block is refused" {
+  expect mistake_in("floor 1\nrepeat 4") == "10: expected shape, spare or stock, not `repeat`"
+  expect mistake_in("spare 5") == "9: expected shape, angles, sides or repeat, not `spare`"
+}
