@@ -5,12 +5,14 @@ import ./counting { Counting, Proportions, Verdict }
 import ./floors { cover_no_floor }
 import ./fraction { Fraction }
 import ./names
+import ./order_form
+import ./plans { Plan }
 import ./ratios { ForcedRatio }
 import ./report { indented_table }
 import ./sentences { bounds_tiles, is_forced_ratio, is_useless, lies_one_way_up, scores_rule_out }
 import ./shares { Range }
 
-pub fn text(counting: Counting, verdict: Verdict) -> Text {
+pub fn text(counting: Counting, verdict: Verdict, plan: Plan?) -> Text {
   proved require verdict.is_true_of(counting)
 
   // Whatever else is said, the last word is one of these two.
@@ -19,7 +21,10 @@ pub fn text(counting: Counting, verdict: Verdict) -> Text {
 
   match verdict {
     :ruled_out(points) => why_ruled_out(counting, points) + ruled_out
-    :not_ruled_out(proportions) => what_is_needed(counting, proportions) + not_ruled_out
+    :not_ruled_out(proportions) => {
+      order = if plan is some(floor) { order_form.text(counting, floor) } else { "" }
+      what_is_needed(counting, proportions) + order + not_ruled_out
+    }
   }
 }
 

@@ -45,7 +45,7 @@ spec fn were_read(shapes: [Shape]) -> Bool {
 
 fn run(options: Options) -> u8 {
   // The report is about the shapes that were read, and only --brief leaves out a section.
-  claim before findings.text(counting, _) { were_read(counting.catalog.shapes) }
+  claim before findings.text(counting, _, _) { were_read(counting.catalog.shapes) }
   claim before report.meeting_points(counting, _, _, _) { were_read(counting.catalog.shapes) }
   claim if succeeds {
     findings.text called and (options.brief or report.meeting_points called)
@@ -62,7 +62,7 @@ fn run(options: Options) -> u8 {
     any shape_file.parse(_) returned parsed { cover_no_floor(parsed.shapes) }
   }
 
-  (catalog, _) = read_input(options.file)
+  (catalog, plan) = read_input(options.file)
   counting = Counting(catalog)
   if not options.brief and counting.meetings.size > slow_meeting_count {
     count = counting.meetings.size
@@ -78,7 +78,7 @@ fn run(options: Options) -> u8 {
       report.meeting_points(counting, verdict, report.Limits {}, add)
     }
 
-    add(findings.text(counting, verdict))
+    add(findings.text(counting, verdict, plan))
   })
 
   if verdict is :ruled_out(_) { exit_ruled_out } else { 0 }

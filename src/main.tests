@@ -283,3 +283,20 @@ test "a mistake in the floor gives 2 and no report, even if the set is ruled out
     expect run_command("set") == trouble("set: there are no shapes")
   })
 }
+
+test "with no points seen, the order covers every solution" with scenarios {
+  with_tool(() => expect_golden("order-ranges", "--brief -"))
+}
+
+test "a floor adds an order unless the set is ruled out, and changes nothing else" with scenarios {
+  shapes = each(regular([8]), star + cross, golden_file("two-colors.tiles"))
+  args = each("-", "--brief -")
+  with_tool(() => {
+    plain = run_command(args, input: shapes)
+    planned = run_command(args, input: "floor 100\n" + shapes)
+    (before, order) = planned.stdout.cut_text("ORDER\n")
+    expect (order is none) == (plain.exit_code == 1)
+    after = (order else "").cut_text("\n\n").1 else ""
+    expect CommandResult { ..planned, stdout: before + after } == plain
+  })
+}

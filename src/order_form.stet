@@ -1,0 +1,34 @@
+// Words the report's ORDER section.
+import big { Integer }
+import ./catalog { Catalog }
+import ./counting { Counting }
+import ./fraction { Fraction }
+import ./names
+import ./orders { Order }
+import ./plans { Plan }
+import ./report { indented_table }
+import ./shares { Range }
+
+pub fn text(counting: Counting, plan: Plan) -> Text {
+  "\nORDER\n" + item_table(counting.catalog, plan, orders.of(counting, plan))
+}
+
+fn item_table(catalog: Catalog, plan: Plan, order: Order) -> Text {
+  var rows: List<List<Text>> = [["shape", "area", "to lay", "with spares", "in stock", "to cut"]]
+  for shape, item in order.items {
+    rows.push([
+      catalog.shapes[shape].name,
+      order.areas.decimal(shape),
+      span(item.least.to_lay, item.greatest.to_lay),
+      span(item.least.with_spares, item.greatest.with_spares),
+      "{plan.stock[shape]}",
+      span(item.least.to_cut, item.greatest.to_cut),
+    ])
+  }
+
+  indented_table(rows)
+}
+
+fn span(least: Integer, greatest: Integer) -> Text {
+  names.of_range(Range { low: Fraction.whole(least), high: Fraction.whole(greatest) })
+}
