@@ -1,15 +1,19 @@
 // Reads a file's `floor` block, once its shapes are known. README.md has the format.
 import big { Integer }
-import ./catalog { Catalog }
+import ./catalog { Catalog, Corner }
 import ./fraction { Fraction }
+import ./names
 import ./plans { Plan }
 import ./shape_file { Line }
+import ./tiles { Wedge }
 
 // The block starts with its `floor` line.
 pub fn parse(block: [Line], catalog: Catalog) -> Plan {
   area = parse_area(block[0])
   var spare_percent: Fraction? = none
   var stock: List<Integer?> = List.filled(catalog.shapes.size, none)
+  var seen = List<List<Corner>>()
+  by_name = corners_by_name(catalog)
   for line in block[1..] {
     match line.keyword {
       "spare" => {
@@ -24,7 +28,8 @@ pub fn parse(block: [Line], catalog: Catalog) -> Plan {
 
         stock[shape] = count
       }
-      else => fail line.mistake("expected shape, spare or stock, not `{line.keyword}`")
+      "seen" => seen.push(parse_seen(line, catalog, by_name))
+      else => fail line.mistake("expected shape, spare, stock or seen, not `{line.keyword}`")
     }
   }
 
@@ -32,6 +37,7 @@ pub fn parse(block: [Line], catalog: Catalog) -> Plan {
     area,
     spare_percent: spare_percent else Fraction.of(0),
     stock: stock.map(count => count else Integer.from_int(0)),
+    seen,
   }
 }
 
@@ -58,4 +64,41 @@ fn parse_stock(line: Line, catalog: Catalog) -> (Size, Integer) {
     else fail line.mistake("`{digits}` isn't a count of tiles: write a whole number, 0 or more")
 
   (index, count.to_integer())
+}
+
+data NamedCorner { corner: Corner, wedge: Wedge }
+
+fn corners_by_name(catalog: Catalog) -> Map<Text, NamedCorner> {
+  var by_name = Map<Text, NamedCorner>()
+  for kind in catalog.kinds {
+    for corner in kind.corners {
+      by_name[names.of_corner(catalog, corner)] = NamedCorner { corner, wedge: kind.wedge }
+    }
+  }
+
+  by_name
+}
+
+fn parse_seen(line: Line, catalog: Catalog, by_name: Map<Text, NamedCorner>) -> List<Corner> {
+  var way = List<NamedCorner>(), total = Fraction.of(0)
+  for name in line.values {
+    named = by_name.get(name) else fail line.mistake("there's no corner named {name} in CORNERS")
+    total = total.add(named.wedge.angle)
+    way.push(named)
+  }
+
+  if total != Fraction.of(1) {
+    fail line.mistake("these angles total {total} of a turn, but they must total one turn")
+  }
+
+  for place, named in way {
+    next = (place + 1) % way.size
+    if named.wedge.end != way[next].wedge.start {
+      pair = "{line.values[place]} and {line.values[next]}"
+      sides = [named.wedge.end, way[next].wedge.start].map(side => names.of_length(catalog, side))
+      fail line.mistake("between {pair}, sides {sides.join(" and ")} don't match")
+    }
+  }
+
+  way.map(named => named.corner)
 }

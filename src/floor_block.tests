@@ -1,4 +1,5 @@
-import ./samples { plan_of, regular }
+import ./model
+import ./samples { Sample, catalog_of, half_triangle, plan_of, regular }
 
 // The shapes take the first 8 lines.
 fn mistake_in(block: Str) -> Text {
@@ -45,6 +46,54 @@ test "nothing may be given twice, even as 0" {
 }
 
 test "a line in the wrong block is refused" {
-  expect mistake_in("floor 1\nrepeat 4") == "10: expected shape, spare or stock, not `repeat`"
+  expect mistake_in("floor 1\nrepeat 4") == "10: expected shape, spare, stock or seen, not `repeat`"
   expect mistake_in("spare 5") == "9: expected shape, angles, sides or repeat, not `spare`"
+}
+
+test "a seen takes only the names that CORNERS prints" {
+  name = each("p5.1", "p4", "p4.0", "p4.2", "p4.01", "p4.1'", "A")
+  expect mistake_in("floor 1\nseen p8.1 p8.1 {name}")
+    == "10: there's no corner named {name} in CORNERS"
+}
+
+test "a shape's name may be a keyword, or look like a corner's" {
+  name = each("floor", "seen", "p4.1", "p4'")
+  shape = "shape {name}\nangles 1/4\nsides 1\nrepeat 4\n"
+  plan = plan_of(regular([4, 8]) + shape + "floor 1\nstock {name} 2\nseen p8.1 p8.1 {name}.1")
+  expect "{plan.stock}" == "[0, 0, 2]"
+  expect plan.seen[0].map(corner => Int(corner.face.shape)) == [1, 1, 2]
+}
+
+test "a seen can't flip a one-sided tile" {
+  block = "floor 1\nseen half.1 half.1' half.1 half.1'"
+  expect mistake_in(half_triangle("") + block) == "none"
+  expect mistake_in(half_triangle("one-sided") + block)
+    == "13: there's no corner named half.1' in CORNERS"
+}
+
+test "a seen's angles are judged before its sides" {
+  start = half_triangle("") + "floor 1\nseen"
+  expect mistake_in(start) == "13: these angles total 0 of a turn, but they must total one turn"
+  expect mistake_in(start + " half.1".repeat(8))
+    == "13: these angles total 2 of a turn, but they must total one turn"
+  expect mistake_in("{start} p4.1 p4.1 p4.1 half.1")
+    == "13: between half.1 and p4.1, sides 1.732 and 1 don't match"
+}
+
+test "four corners are taken as a seen just if the model can lay them" {
+  catalog = catalog_of(Sample.slant.described("a", false) + Sample.brick.described("b", true))
+  known = corners_by_name(catalog).entry_list()
+  way = List.filled_by(4, _ => known[each(0..6)])
+  line = Line { number: 1, content: "", keyword: "seen", values: way.map(entry => entry.key) }
+  taken = parse_seen(line, catalog, corners_by_name(catalog)) catch _ { [] }
+
+  tiles = model.every_tile(catalog.shapes)
+  indexes = way.map(entry => {
+    corner = entry.value.corner
+    tile = model.lay(catalog.shapes, corner.face.shape, corner.position, corner.face.is_flipped)
+    Int(tiles.find(tile) else panic("the model has every tile"))
+  })
+
+  is_way = model.every_way(tiles).has(model.least_rotation(indexes))
+  expect taken == if is_way { way.map(entry => entry.value.corner) } else { [] }
 }

@@ -300,3 +300,12 @@ test "a floor adds an order unless the set is ruled out, and changes nothing els
     expect CommandResult { ..planned, stdout: before + after } == plain
   })
 }
+
+test "a seen that can't be laid gives 2 and no report" with scenarios {
+  with_tool(() => {
+    expect run_command("--brief -", input: golden_file("seen-flipped-one-sided.tiles"))
+      == trouble("-:5: there's no corner named wedge.1' in CORNERS")
+    expect run_command("--brief -", input: golden_file("seen-unmatched.tiles"))
+      == trouble("-:6: between brick.1 and brick.1, sides 5 and 10 don't match")
+  })
+}
