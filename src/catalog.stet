@@ -119,6 +119,9 @@ pub fn Catalog.new(take shapes: List<Shape>) -> Catalog {
   Catalog { shapes, faces, kinds }
 }
 
+// Returns every corner, in the order that the report lists them.
+pub fn Catalog.corners(self) -> List<Corner> { @kinds.flat_map(kind => kind.corners) }
+
 fn all_faces(shapes: [Shape]) -> List<Face> {
   claim are_faces(shapes, shapes.size, result)
 

@@ -309,3 +309,18 @@ test "a seen that can't be laid gives 2 and no report" with scenarios {
       == trouble("-:6: between brick.1 and brick.1, sides 5 and 10 don't match")
   })
 }
+
+test "the points seen settle the order" with scenarios {
+  with_tool(() => {
+    expect_golden("order-octagons")
+    expect_golden("order-stars", "--brief -")
+  })
+}
+
+test "an order keeps colors apart, and counts both ways up together" with scenarios {
+  with_tool(() => expect_golden(each("order-colors", "order-wedges"), "--brief -"))
+}
+
+test "there's no order if one seen way is in no solution, though another is" with scenarios {
+  with_tool(() => expect_golden("no-order", "--brief -"))
+}

@@ -7,10 +7,21 @@ import ./names
 import ./orders { Order }
 import ./plans { Plan }
 import ./report { indented_table }
+import ./seen_points
 import ./shares { Range }
 
 pub fn text(counting: Counting, plan: Plan) -> Text {
-  "\nORDER\n" + item_table(counting.catalog, plan, orders.of(counting, plan))
+  "\nORDER\n" + match orders.of(counting, plan) {
+    some(order) => item_table(counting.catalog, plan, order)
+    none => no_order(counting.catalog, plan)
+  }
+}
+
+fn no_order(catalog: Catalog, plan: Plan) -> Text {
+  overlooked = seen_points.overlooked(catalog, plan.seen)
+  corners = overlooked.map(corner => names.of_corner(catalog, corner))
+  hint = if corners.is_empty() { "" } else { "  No seen point has {corners.join(" or ")}.\n" }
+  "  No order: no repeating floor has just the points seen.\n{hint}"
 }
 
 fn item_table(catalog: Catalog, plan: Plan, order: Order) -> Text {

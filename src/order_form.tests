@@ -1,9 +1,10 @@
-import ./samples { counting_of, plan_of, regular }
+import ./samples { counting_of, cross, half_triangle, plan_of, regular, star }
+
+fn section_for(input: Str) -> Text { text(counting_of(input), plan_of(input)) }
 
 // Returns the table's rows, with a comma between cells.
 fn rows_for(input: Str) -> List<Text> {
-  section = text(counting_of(input), plan_of(input))
-  section.lines()[3..].map(line => {
+  section_for(input).lines()[3..].map(line => {
     line.split_text("  ").map(cell => cell.trim()).filter(cell => not cell.is_empty()).join(", ")
   })
 }
@@ -27,4 +28,31 @@ test "numbers of any size are exact" {
   rows = rows_for(regular([4]) + speck + "floor 1{zeros}1\nstock p4 1{zeros}0")
   expect rows[0] == "p4, 1, 0 to 1{zeros}1, 0 to 1{zeros}1, 1{zeros}0, 0 to 1"
   expect rows[1].ends_with(", 0, 0 to 1{zeros}1{zeros}{zeros}")
+}
+
+test "a range's ends may leave a seen way out, and a copy of a way adds nothing" {
+  copies = each("", "seen p8.1 p8.1 p4.1\n", "seen p8.1 p4.1 p8.1\n")
+  block = "floor 100\n{copies}seen p8.1 p8.1 p4.1\nseen p4.1 p4.1 p4.1 p4.1"
+  expect rows_for(regular([4, 8]) + block)
+    == ["p4, 1, 18 to 100, 18 to 100, 0, 18 to 100", "p8, 4.82843, 0 to 18, 0 to 18, 0, 0 to 18"]
+}
+
+const refusal = "\nORDER\n  No order: no repeating floor has just the points seen.\n"
+
+test "overlooked corners come in the order of CORNERS" {
+  expect section_for(star + cross + "floor 1\nseen star.2 cross.4")
+    == refusal + "  No seen point has star.1 or cross.1 or cross.2 or cross.3.\n"
+}
+
+test "no corner is overlooked on a way up that wasn't seen" {
+  block = "floor 1\nseen half.1' half.2' half.3' half.1' half.2' half.3'\nseen star.1 cross.3"
+  expect section_for(half_triangle("") + cross + star + block)
+    == refusal + "  No seen point has cross.1 or cross.2 or cross.4 or star.2.\n"
+}
+
+// The first way uses both corners alike, and the second would leave some of one over.
+test "the second line is left out if every corner was seen" {
+  input = "shape d\nangles 1/6 1/3\nsides 1 1\nrepeat 2\nfloor 1\nseen d.1 d.2 d.1 d.2\n"
+  expect rows_for(input) == ["d, 0.866025, 2, 2, 0, 2"]
+  expect section_for(input + "seen d.2 d.2 d.2") == refusal
 }

@@ -6,6 +6,7 @@ import ./counting { Counting }
 import ./equations { Equations }
 import ./fraction { Fraction }
 import ./plans { Plan }
+import ./seen_points
 import ./shares
 
 // The numbers of tiles at one end of a shape's range.
@@ -16,9 +17,14 @@ pub data Item { least: Amounts, greatest: Amounts }
 // There's an item for each shape.
 pub data Order { areas: Areas, items: List<Item> }
 
-// Takes a set that isn't ruled out.
-pub fn of(counting: Counting, plan: Plan) -> Order {
-  scaled_to_floor(counting.catalog, counting.equations, plan)
+// Takes a set that isn't ruled out. Returns none if some seen way is in no solution.
+pub fn of(counting: Counting, plan: Plan) -> Order? {
+  catalog = counting.catalog
+  if plan.seen.is_empty() { return scaled_to_floor(catalog, counting.equations, plan) }
+
+  equations = seen_points.equations_for(catalog, plan.seen)
+  if shares.find_unusable(equations, catalog.faces.size) is not none { return none }
+  scaled_to_floor(catalog, equations, plan)
 }
 
 // The equations' first unknowns count the tiles of each face, and some solution has tiles.

@@ -44,12 +44,46 @@ pub fn of(equations: Equations, whole: [Int]) -> Outcome {
   }
 
   points = lowest_terms(proposal.points)
+  check_has_none(equations, whole, points)
+  :unsolvable(points)
+}
+
+fn check_has_none(equations: Equations, part: [Int], points: [Integer]) {
+  require part.size == equations.columns.size, points.size == equations.kind_count
+  claim has_none(equations, part)
+  claim every j, column in equations.columns { part[j] <= dot(column, points) }
+
   nothing = Quotient { numerator: Integer.from_int(0), denominator: Integer.from_int(1) }
-  if not equations.are_capped_by(points, whole, weights, nothing) {
+  if not equations.are_capped_by(points, part, List.filled(part.size, nothing.numerator), nothing) {
     panic("the solver's points hold")
   }
+}
 
-  :unsolvable(points)
+// Of the unknowns from `first` on, returns one that's in no solution, if there is one.
+pub fn find_unusable(equations: Equations, first: Size) -> Size? {
+  // One more unknown stands for one each of them all, so that one question settles it.
+  count = equations.columns.size
+  chosen = equations.columns[first..]
+  one_of_each = List.filled_by(equations.kind_count, kind => chosen.sum(column => column[kind]))
+  extended = Equations { ..equations, columns: equations.columns + [one_of_each] }
+  extra = List.filled(count, 0) + [1]
+  match take of(extended, extra) {
+    :unsolvable(points) => {
+      found = chosen.find_where(column => weighted_sum(column, points).sign() > 0)
+      unknown = first + (found else panic("their total has points"))
+      check_has_none(equations, List.filled_by(count, j => Int(j == unknown)), points)
+      unknown
+    }
+    :solvable(solver) => {
+      var shares = solver
+      found = shares.maximize(extra).counts
+      counts =
+        List.filled_by(count, j => if j < first { found[j] } else { found[j].add(found[count]) })
+      has_each = counts[first..].all(each => each.sign() > 0)
+      if not has_each or not equations.are_solved_by(counts) { panic("one solution has them all") }
+      none
+    }
+  }
 }
 
 // No weight may be negative, and some solution has to have some of `whole`.
