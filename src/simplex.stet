@@ -190,6 +190,7 @@ fn Simplex.pivot(edit self, row: Size, column: Size, direction: [Integer]) {
   for i in 0..@inverse.size {
     if i == row { continue }
     for k, edit value in @inverse[i] {
+      if value.is_zero() and (pivot_row[k].is_zero() or direction[i].is_zero()) { continue }
       value = divide_exactly(value.mul(scale).sub(pivot_row[k].mul(direction[i])), @scale)
     }
   }
