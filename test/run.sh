@@ -105,3 +105,25 @@ rhombuses 32 > rhombuses
 expect_exit 0 rhombuses
 expect_no_ways
 expect_no_shares 7,434
+
+# Past both limits, a set still gets its order. r8 is the square.
+echo 'floor 1000' >> rhombuses
+expect_exit 0 rhombuses
+expect_no_ways
+expect_no_shares 7,434
+expect_text out 'r8     1         0 to 1000  0 to 1000    0         0 to 1000'
+
+# Prints the report from its ORDER on.
+order() {
+  expect_text out 'to lay'
+  sed -n '/^ORDER/,$p' out
+}
+
+# Each kind of corner has just one name here, so seeing all 51,463 ways is like seeing none.
+{ rhombuses 20; echo 'floor 1000'; } > rhombuses
+expect_exit 0 rhombuses
+order > unseen
+sed -n 's/^    r/seen r/p' out >> rhombuses
+expect_exit 0 --brief rhombuses
+order > seen
+cmp unseen seen
