@@ -2,7 +2,8 @@
 import ./rotations { rotated }
 import ./shapes { Shape }
 import ./tiles {
-  Laid, Wedge, corners_with, further, is_on_offer, is_own_mirror_image, look_alike, view, wedge_of,
+  Laid, Wedge, corners_viewing, corners_with, further, is_on_offer, is_own_mirror_image, look_alike,
+  view, wedge_of,
 }
 
 part proofs/catalog
@@ -39,6 +40,7 @@ pub type Catalog {
   claim are_distinct(@kinds)
   claim has_every_face(@shapes, @faces)
   claim has_true_symmetries(@shapes, @faces, @kinds)
+  claim has_true_periods(@shapes, @faces)
 
 // However a tile may be laid, some corner in the catalog looks just like it.
 pub spec fn has_every_corner(shapes: [Shape], kinds: [Kind]) -> Bool {
@@ -97,6 +99,11 @@ pub spec fn has_true_symmetries(shapes: [Shape], faces: [Face], kinds: [Kind]) -
   }
 }
 
+pub spec fn has_true_periods(shapes: [Shape], faces: [Face]) -> Bool {
+  opaque
+  every face in faces { is_face(shapes, face) }
+}
+
 pub spec fn is_allowed(shapes: [Shape], face: Face) -> Bool {
   face.shape < shapes.size
     and face.period <= shapes[face.shape].angles.size
@@ -120,7 +127,11 @@ pub fn Catalog.new(take shapes: List<Shape>) -> Catalog {
 }
 
 // Returns every corner, in the order that the report lists them.
-pub fn Catalog.corners(self) -> List<Corner> { @kinds.flat_map(kind => kind.corners) }
+pub fn Catalog.corners(self) -> List<Corner> {
+  claim every corner: Corner { result.has(corner) == is_listed(@kinds, corner) }
+
+  @kinds.flat_map(kind => kind.corners)
+}
 
 fn all_faces(shapes: [Shape]) -> List<Face> {
   claim are_faces(shapes, shapes.size, result)

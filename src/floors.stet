@@ -2,7 +2,9 @@
 // equations, so that the counting test can be judged by it.
 import ./fraction { Fraction }
 import ./shapes { Shape }
-import ./tiles { Laid, Wedge, corners_with, is_on_offer, is_way, wedges_of }
+import ./tiles {
+  Laid, Wedge, corners_viewing, corners_with, is_on_offer, is_way, look_alike, view, wedges_of,
+}
 
 pub spec data Tile { shape: Int, is_flipped: Bool }
 
@@ -50,6 +52,28 @@ pub spec fn Floor.is_made_of(self, shapes: [Shape]) -> Bool {
     }
 }
 
+// How many of the whole tile's corners look just like this one.
+pub spec fn Tile.supplies_alike(self, shapes: [Shape], corner: Laid) -> Int {
+  shape = shapes.get(@shape) else return 0
+  if corner.shape != @shape { return 0 }
+  corners_viewing(shape, @is_flipped, view(shape, corner.is_flipped, corner.position))
+}
+
+// For the same reason, this is true of every such floor too. It tells apart corners that have the
+// same wedge, unless their tiles look alike.
+pub spec fn Floor.balances_each_corner(self, shapes: [Shape]) -> Bool {
+  opaque
+  every corner: Laid {
+    @tiles.sum(tile => tile.supplies_alike(shapes, corner))
+      == @points.sum(point => point.count(laid => look_alike(shapes, laid, corner)))
+  }
+}
+
+// `areas` has one tile's, for each shape.
+pub spec fn Floor.area(self, areas: [Int]) -> Int {
+  @tiles.sum(tile => areas.get(tile.shape) else 0)
+}
+
 pub spec fn Floor.count(self, shape: Int) -> Int { @tiles.count(tile => tile.shape == shape) }
 
 pub spec fn cover_no_floor(shapes: [Shape]) -> Bool {
@@ -69,6 +93,9 @@ pub proof fn squares_cover_a_floor(square: Shape) {
   require square.angles.size == 1, square.repeat == 4
   require square.angles[0].numerator.value() == 1, square.angles[0].denominator.value() == 4
   claim not cover_no_floor([square])
+  claim any floor: Floor {
+    floor.tiles.size == 1 and floor.is_made_of([square]) and floor.balances_each_corner([square])
+  }
 
   corner = Laid { shape: 0, is_flipped: false, position: 0 }
   point = [corner, corner, corner, corner]
@@ -76,7 +103,7 @@ pub proof fn squares_cover_a_floor(square: Shape) {
   prove tiles.total_turns([wedge, wedge, wedge, wedge])
     == tiles.Turns { numerator: 256, denominator: 256 }
 
-  prove Floor { tiles: [Tile { shape: 0, is_flipped: false }], points: [point] }.is_made_of([
-    square,
-  ])
+  grid = Floor { tiles: [Tile { shape: 0, is_flipped: false }], points: [point] }
+  prove grid.is_made_of([square])
+  prove grid.balances_each_corner([square])
 }

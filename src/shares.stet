@@ -1,6 +1,8 @@
 // Finds the least and the greatest share that some unknowns can have, and checks each answer.
 import big { Integer }
-import ./equations { Equations, Quotient, big_weighted_sum, dot, excess, values_of, weighted_sum }
+import ./equations {
+  Equations, Quotient, big_weighted_sum, dot, excess, value_at, values_of, weighted_sum,
+}
 import ./fraction { Fraction, divide_exactly, gcd }
 import ./simplex { Simplex }
 
@@ -59,8 +61,23 @@ fn check_has_none(equations: Equations, part: [Int], points: [Integer]) {
   }
 }
 
+// One solution has some of each unknown from `first` on.
+pub spec fn can_use_all(equations: Equations, first: Int) -> Bool {
+  any counts: List<Integer> {
+    equations.balance(counts) and every j, count in counts { j < first or count.value() > 0 }
+  }
+}
+
 // Of the unknowns from `first` on, returns one that's in no solution, if there is one.
 pub fn find_unusable(equations: Equations, first: Size) -> Size? {
+  claim if result is some(unknown) {
+    first <= unknown < equations.columns.size and every counts: List<Integer> {
+      if equations.balance(counts) { counts[unknown].value() == 0 }
+    }
+  }
+
+  claim if result is none { can_use_all(equations, first) }
+
   // One more unknown stands for one each of them all, so that one question settles it.
   count = equations.columns.size
   chosen = equations.columns[first..]
@@ -71,7 +88,12 @@ pub fn find_unusable(equations: Equations, first: Size) -> Size? {
     :unsolvable(points) => {
       found = chosen.find_where(column => weighted_sum(column, points).sign() > 0)
       unknown = first + (found else panic("their total has points"))
-      check_has_none(equations, List.filled_by(count, j => Int(j == unknown)), points)
+      only = List.filled_by(count, j => Int(j == unknown))
+      check_has_none(equations, only, points)
+      prove every counts: List<Integer> { dot(only, counts) == value_at(counts, unknown) } by {
+        one_weight_picks_one(only, unknown, counts)
+      }
+
       unknown
     }
     :solvable(solver) => {
@@ -203,6 +225,13 @@ fn Shares.maximize(edit self, part: [Int]) -> Extreme {
 proof fn negation_negates(part: [Int], negated: [Int], counts: [Integer]) {
   require negated.size == part.size, every i in 0..part.size { negated[i] == -part[i] }
   claim dot(negated, counts) == -dot(part, counts)
+}
+
+proof fn one_weight_picks_one(only: [Int], unknown: Int, counts: [Integer]) {
+  require 0 <= unknown < only.size, every j, weight in only { weight == Int(j == unknown) }
+  claim dot(only, counts) == value_at(counts, unknown)
+
+  sum_differs_at(range_list(0, only.size), unknown, j => only[j] * value_at(counts, j), _ => 0)
 }
 
 proof fn reducing_keeps_the_cap(cap: Quotient, reduced: Fraction, part: Int, whole: Int) {

@@ -73,6 +73,12 @@ pub spec fn corners_with(shape: Shape, is_flipped: Bool, wedge: Wedge) -> Int {
     * range_list(0, shape.angles.size).count(at => wedge_of(shape, is_flipped, at) == wedge)
 }
 
+// How many of a whole tile's corners have this view of it.
+pub spec fn corners_viewing(shape: Shape, is_flipped: Bool, outline: [Wedge]) -> Int {
+  shape.repeat
+    * range_list(0, shape.angles.size).count(at => view(shape, is_flipped, at) == outline)
+}
+
 // A sum of angles, in turns. It isn't reduced, so it's exact without any common unit.
 pub spec data Turns { numerator: Int, denominator: Int }
 

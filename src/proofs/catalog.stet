@@ -27,7 +27,7 @@ spec fn are_faces(shapes: [Shape], count: Int, faces: [Face]) -> Bool {
     }
 }
 
-spec fn is_listed(kinds: [Kind], corner: Corner) -> Bool {
+pub spec fn is_listed(kinds: [Kind], corner: Corner) -> Bool {
   any kind in kinds { kind.corners.has(corner) }
 }
 
@@ -366,4 +366,88 @@ pub proof fn mirror_image_has_same_corners(shape: Shape, wedge: Wedge) {
     view(shape, false, at).count(each => each == wedge)
       == tally(shape, false, wedge, shape.angles.size)
   }
+}
+
+// How many of the first `count` corners look like the one at `position`.
+spec fn alike_tally(shape: Shape, is_flipped: Bool, position: Int, count: Int) -> Int {
+  range_list(0, count).count(at => view(shape, is_flipped, at) == view(shape, is_flipped, position))
+}
+
+// One corner in each period does.
+proof fn one_alike_each_period(
+  shape: Shape,
+  is_flipped: Bool,
+  period: Int,
+  position: Int,
+  count: Int,
+) {
+  require is_period(shape, period), 0 <= position < period, 0 <= count <= shape.angles.size
+  decreases count
+  claim if count <= period {
+    alike_tally(shape, is_flipped, position, count) == Int(position < count)
+  }
+
+  claim if count >= period {
+    alike_tally(shape, is_flipped, position, count)
+      == alike_tally(shape, is_flipped, position, count - period) + 1
+  }
+
+  if count == 0 { return }
+  last = count - 1
+  one_alike_each_period(shape, is_flipped, period, position, last)
+  if last >= period {
+    repeats_each_period(shape, is_flipped, period, last)
+  } else if last != position {
+    differ_within_period(shape, is_flipped, period, min(last, position), max(last, position))
+  }
+}
+
+proof fn alike_in_whole_periods(
+  shape: Shape,
+  is_flipped: Bool,
+  period: Int,
+  position: Int,
+  count: Int,
+) {
+  require is_period(shape, period), 0 <= position < period, 0 <= count <= shape.angles.size
+  require in_first_period(period, count) == 0
+  decreases count
+  claim alike_tally(shape, is_flipped, position, count) == count / period
+
+  if count >= period {
+    alike_in_whole_periods(shape, is_flipped, period, position, count - period)
+    one_alike_each_period(shape, is_flipped, period, position, count)
+  }
+}
+
+// Whichever way up a tile lies, `symmetry` of its corners look like any one of them.
+pub proof fn symmetry_counts_alike(catalog: Catalog, face: Face, is_flipped: Bool, position: Int) {
+  require catalog.faces.has(face)
+
+  spec shape = catalog.shapes[face.shape]
+
+  require 0 <= position < shape.angles.size
+
+  claim corners_viewing(shape, is_flipped, view(shape, is_flipped, position)) == face.symmetry
+
+  prove is_face(catalog.shapes, face)
+  first_period_suffices(shape, is_flipped, face.period, position)
+  period_divides_outline(shape, face.period)
+  alike_in_whole_periods(
+    shape,
+    is_flipped,
+    face.period,
+    in_first_period(face.period, position),
+    shape.angles.size,
+  )
+}
+
+pub proof fn mirror_image_has_same_views(shape: Shape, position: Int) {
+  require not shape.is_one_sided, not has_two_faces(shape), 0 <= position < shape.angles.size
+  claim any at in 0..shape.angles.size { view(shape, true, at) == view(shape, false, position) }
+
+  // The mirror swaps the corners in pairs.
+  flipping_changes_nothing(shape, position)
+  flipping_changes_nothing(shape, unflipped(shape, position))
+  prove unflipped(shape, unflipped(shape, position)) == position
 }
