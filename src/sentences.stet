@@ -126,3 +126,15 @@ pub spec fn is_never_laid(shapes: [Shape], way: [Laid]) -> Bool {
     }
   }
 }
+
+pub spec fn is_seen(shapes: [Shape], seen: [List<Corner>], point: [Laid]) -> Bool {
+  any way in seen { are_copies(shapes, point, laid(way)) }
+}
+
+// It's a floor with no points but those seen. If none was seen, any floor will do.
+pub spec fn has_only(shapes: [Shape], seen: [List<Corner>], floor: Floor) -> Bool {
+  floor.is_made_of(shapes)
+    and (seen.is_empty()
+      or (floor.balances_each_corner(shapes)
+        and every point in floor.points { is_seen(shapes, seen, point) }))
+}

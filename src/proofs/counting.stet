@@ -2,7 +2,7 @@
 part of counting
 
 // The unknown that counts this tile.
-spec fn Counting.face_for(self, tile: Tile) -> Int {
+pub spec fn Counting.face_for(self, tile: Tile) -> Int {
   opaque
 
   claim if tile.is_allowed(@catalog.shapes) {
@@ -52,6 +52,18 @@ spec fn as_integer(number: Int) -> Integer {
   Integer { negative: false, magnitude: big.Nat { limbs } }
 }
 
+// How often each of the first `size` unknowns comes up.
+pub spec fn tallies(unknowns: [Int], size: Int) -> [Integer] {
+  opaque
+
+  claim result.size == max(size, 0)
+  claim if unknowns.size <= 1 << 48 {
+    every j in 0..size { result[j].value() == unknowns.count(each => each == j) }
+  }
+
+  range_list(0, size).map(j => as_integer(unknowns.count(each => each == j)))
+}
+
 pub spec fn Counting.counts_in(self, floor: Floor) -> [Integer] {
   opaque
 
@@ -62,11 +74,27 @@ pub spec fn Counting.counts_in(self, floor: Floor) -> [Integer] {
     }
   }
 
-  range_list(0, @equations.columns.size)
-    .map(j => as_integer(@unknowns(floor).count(each => each == j)))
+  tallies(@unknowns(floor), @equations.columns.size)
 }
 
-spec fn weight_at(weights: [Int], j: Int) -> Int { weights.get(j) else 0 }
+pub spec fn weight_at(weights: [Int], j: Int) -> Int { weights.get(j) else 0 }
+
+pub proof fn weigh_tallies(unknowns: [Int], weights: [Int]) {
+  require unknowns.size <= 1 << 48, every j in unknowns { 0 <= j < weights.size }
+  claim dot(weights, tallies(unknowns, weights.size)) == unknowns.sum(j => weight_at(weights, j))
+
+  sum_by_classes(unknowns, weights)
+  prove dot(weights, tallies(unknowns, weights.size))
+    == range_list(0, weights.size).sum(j => unknowns.count(each => each == j) * weights[j])
+  prove unknowns.sum(j => weights[j]) == unknowns.sum(j => weight_at(weights, j))
+}
+
+// The first counts are those of the floor's tiles, face by face.
+pub spec fn Counting.counts_tiles_of(self, floor: Floor, counts: [Integer]) -> Bool {
+  every j in 0..@catalog.faces.size {
+    value_at(counts, j) == floor.tiles.map(tile => @face_for(tile)).count(each => each == j)
+  }
+}
 
 proof fn points_have_meetings(counting: Counting, floor: Floor) {
   require floor.is_made_of(counting.catalog.shapes)
@@ -88,11 +116,7 @@ proof fn weigh_one_by_one(counting: Counting, floor: Floor, weights: [Int]) {
     )
 
   points_have_meetings(counting, floor)
-  unknowns = counting.unknowns(floor)
-  sum_by_classes(unknowns, weights)
-  prove dot(weights, counting.counts_in(floor))
-    == range_list(0, weights.size).sum(j => unknowns.count(each => each == j) * weights[j])
-  prove unknowns.sum(j => weights[j]) == unknowns.sum(j => weight_at(weights, j))
+  weigh_tallies(counting.unknowns(floor), weights)
 }
 
 proof fn tile_supplies_its_column(counting: Counting, tile: Tile, k: Int) {

@@ -6,7 +6,7 @@ pub proof fn other_face_is_left(catalog: Catalog, face: Face) {
   claim lies_one_way_up(catalog.shapes, face.shape, not face.is_flipped)
 }
 
-proof fn alike_tile_shows_face(catalog: Catalog, tile: Laid, corner: Corner) {
+pub proof fn alike_tile_shows_face(catalog: Catalog, tile: Laid, corner: Corner) {
   require is_on_offer(catalog.shapes, tile),
     is_on_offer(catalog.shapes, corner.laid()),
     catalog.faces.has(corner.face)
