@@ -8,7 +8,7 @@ import ./shapes { Shape }
 const significant_digits = 6
 
 // The rounded area of one tile of each shape, as a whole number of units. A unit is 10^-places.
-pub data Areas { units: List<Integer>, places: Size }
+pub data Areas { units: List<Integer>, places: Size } where every area in units { area.sign() > 0 }
 
 pub fn of(shapes: [Shape]) -> Areas {
   claim result.units.size == shapes.size
@@ -19,8 +19,13 @@ pub fn of(shapes: [Shape]) -> Areas {
   Areas { units: rounded.map(area => area.digits.mul(ten_to(places + area.exponent))), places }
 }
 
-// Converts another area, such as a floor's, without rounding it.
-pub fn Areas.in_units(self, area: Fraction) -> Fraction { area.mul(power_of_ten(@places)) }
+// Converts a whole number of the sides' unit squared.
+pub fn Areas.in_units(self, area: Integer) -> Integer { area.mul(ten_to(@places)) }
+
+// Over the area's own denominator, this is its number of units.
+pub spec fn Areas.numerator_in_units(self, area: Fraction) -> Int {
+  area.numerator.value() * big.power(10, @places)
+}
 
 // Writes a shape's area as a plain decimal, with no needless zeros.
 pub fn Areas.decimal(self, shape: Size) -> Text {

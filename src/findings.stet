@@ -9,11 +9,13 @@ import ./order_form
 import ./plans { Plan }
 import ./ratios { ForcedRatio }
 import ./report { indented_table }
+import ./seen_points { are_listed }
 import ./sentences { bounds_tiles, is_forced_ratio, is_useless, lies_one_way_up, scores_rule_out }
 import ./shares { Range }
 
 pub fn text(counting: Counting, verdict: Verdict, plan: Plan?) -> Text {
   proved require verdict.is_true_of(counting)
+  proved require if plan is some(floor) { are_listed(counting.catalog, floor.seen) }
 
   // Whatever else is said, the last word is one of these two.
   claim result.ends_with(if verdict is :ruled_out(_) { ruled_out } else { not_ruled_out })

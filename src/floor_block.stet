@@ -1,14 +1,17 @@
 // Reads a file's `floor` block, once its shapes are known. README.md has the format.
 import big { Integer }
-import ./catalog { Catalog, Corner }
+import ./catalog { Catalog, Corner, is_listed }
 import ./fraction { Fraction }
 import ./names
 import ./plans { Plan }
+import ./seen_points { are_listed }
 import ./shape_file { Line }
 import ./tiles { Wedge }
 
 // The block starts with its `floor` line.
 pub fn parse(block: [Line], catalog: Catalog) -> Plan {
+  claim if succeeds { are_listed(catalog, result.seen) }
+
   area = parse_area(block[0])
   var spare_percent: Fraction? = none
   var stock: List<Integer?> = List.filled(catalog.shapes.size, none)
@@ -69,6 +72,8 @@ fn parse_stock(line: Line, catalog: Catalog) -> (Size, Integer) {
 data NamedCorner { corner: Corner, wedge: Wedge }
 
 fn corners_by_name(catalog: Catalog) -> Map<Text, NamedCorner> {
+  claim every _, named in result { is_listed(catalog.kinds, named.corner) }
+
   var by_name = Map<Text, NamedCorner>()
   for kind in catalog.kinds {
     for corner in kind.corners {
@@ -80,8 +85,15 @@ fn corners_by_name(catalog: Catalog) -> Map<Text, NamedCorner> {
 }
 
 fn parse_seen(line: Line, catalog: Catalog, by_name: Map<Text, NamedCorner>) -> List<Corner> {
+  proved require every _, named in by_name { is_listed(catalog.kinds, named.corner) }
+  claim if succeeds {
+    every corner in result { is_listed(catalog.kinds, corner) }
+  }
+
   var way = List<NamedCorner>(), total = Fraction.of(0)
   for name in line.values {
+    invariant every earlier in way { is_listed(catalog.kinds, earlier.corner) }
+
     named = by_name.get(name) else fail line.mistake("there's no corner named {name} in CORNERS")
     total = total.add(named.wedge.angle)
     way.push(named)

@@ -43,6 +43,17 @@ pub fn divide_exactly(number: Integer, divisor: Integer) -> Integer {
   division.quotient
 }
 
+pub spec fn is_rounded_up(quotient: Int, number: Int, divisor: Int) -> Bool {
+  (quotient - 1) * divisor < number <= quotient * divisor
+}
+
+pub fn divide_up(number: Integer, divisor: Integer) -> Integer {
+  require divisor.sign() > 0
+  claim is_rounded_up(result.value(), number.value(), divisor.value())
+
+  number.div_rounded(divisor, :ceiling) else panic("the divisor isn't zero")
+}
+
 // Reads a number with no sign, written as 3, 3/8 or 0.375.
 pub fn Fraction.parse(text: Str) -> Fraction? {
   if text.cut('/') is (above, some(below)) {

@@ -51,6 +51,11 @@ fn run(options: Options) -> u8 {
     findings.text called and (options.brief or report.meeting_points called)
   }
 
+  // The order is for the floor that was read.
+  claim before findings.text(_, _, plan) {
+    every floor_block.parse(_, _) returned parsed { plan == parsed }
+  }
+
   claim before report.meeting_points(limits: limits) {
     limits.ways == 1_000_000 and limits.sorts == 5000
   }

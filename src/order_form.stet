@@ -8,9 +8,12 @@ import ./orders { Order }
 import ./plans { Plan }
 import ./report { indented_table }
 import ./seen_points
+import ./sentences { no_floor_has_just }
 import ./shares { Range }
 
 pub fn text(counting: Counting, plan: Plan) -> Text {
+  proved require seen_points.are_listed(counting.catalog, plan.seen)
+
   "\nORDER\n" + match orders.of(counting, plan) {
     some(order) => item_table(counting.catalog, plan, order)
     none => no_order(counting.catalog, plan)
@@ -18,6 +21,8 @@ pub fn text(counting: Counting, plan: Plan) -> Text {
 }
 
 fn no_order(catalog: Catalog, plan: Plan) -> Text {
+  proved require no_floor_has_just(catalog.shapes, plan.seen)
+
   overlooked = seen_points.overlooked(catalog, plan.seen)
   corners = overlooked.map(corner => names.of_corner(catalog, corner))
   hint = if corners.is_empty() { "" } else { "  No seen point has {corners.join(" or ")}.\n" }
@@ -25,6 +30,8 @@ fn no_order(catalog: Catalog, plan: Plan) -> Text {
 }
 
 fn item_table(catalog: Catalog, plan: Plan, order: Order) -> Text {
+  proved require order.is_true_of(catalog, plan)
+
   var rows: List<List<Text>> = [["shape", "area", "to lay", "with spares", "in stock", "to cut"]]
   for shape, item in order.items {
     rows.push([

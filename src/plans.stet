@@ -8,4 +8,4 @@ pub data Plan {
   spare_percent: Fraction,
   stock: List<Integer>,      // for each shape
   seen: List<List<Corner>>,  // the ways that corners meet in it, if any are known
-}
+} where area.numerator.sign() > 0

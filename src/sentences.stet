@@ -1,10 +1,12 @@
 // What the report's sentences mean, in terms of tiles and floors. Each function that words one of
 // them has a `proved require` that it's true.
 import big { Integer }
+import ./areas { Areas }
 import ./catalog { Catalog, Corner, Face, faces_differ, has_two_faces }
-import ./equations { value_at }
+import ./equations { value_at, values_of }
 import ./floors { Floor, Tile, is_share_within }
 import ./meetings { Meeting }
+import ./plans { Plan }
 import ./rotations { combined, rotated }
 import ./shapes { Shape }
 import ./shares { Range }
@@ -137,4 +139,48 @@ pub spec fn has_only(shapes: [Shape], seen: [List<Corner>], floor: Floor) -> Boo
     and (seen.is_empty()
       or (floor.balances_each_corner(shapes)
         and every point in floor.points { is_seen(shapes, seen, point) }))
+}
+
+// "No order: no repeating floor has just the points seen." One that has no others lacks one of
+// them.
+pub spec fn no_floor_has_just(shapes: [Shape], seen: [List<Corner>]) -> Bool {
+  opaque
+  every floor: Floor {
+    if has_only(shapes, seen, floor) {
+      any way in seen {
+        every point in floor.points { not are_copies(shapes, point, laid(way)) }
+      }
+    }
+  }
+}
+
+// A shape's "to lay".
+pub spec fn bounds_to_lay(
+  shapes: [Shape],
+  plan: Plan,
+  measured: Areas,
+  shape: Int,
+  least: Integer,
+  greatest: Integer,
+) -> Bool {
+  opaque
+  every floor: Floor {
+    if has_only(shapes, plan.seen, floor) and not floor.tiles.is_empty() {
+      needs_between(floor, plan, measured, shape, least, greatest)
+    }
+  }
+}
+
+// Scaled to the plan's area and rounded up, the floor's count of the shape is in this range.
+pub spec fn needs_between(
+  floor: Floor,
+  plan: Plan,
+  measured: Areas,
+  shape: Int,
+  least: Integer,
+  greatest: Integer,
+) -> Bool {
+  numerator = floor.count(shape) * measured.numerator_in_units(plan.area)
+  denominator = floor.area(values_of(measured.units)) * plan.area.denominator.value()
+  (least.value() - 1) * denominator < numerator <= greatest.value() * denominator
 }

@@ -202,6 +202,11 @@ pub proof fn floor_is_a_solution(counting: Counting, floor: Floor) {
   )
 }
 
+pub proof fn solution_counts_tiles(counting: Counting, floor: Floor) {
+  require floor.is_made_of(counting.catalog.shapes)
+  claim counting.counts_tiles_of(floor, counting.counts_in(floor))
+}
+
 pub proof fn solution_counts_shape(counting: Counting, floor: Floor, shape: Int) {
   require floor.is_made_of(counting.catalog.shapes)
   claim dot(counting.shape_weights(shape), counting.counts_in(floor)) == floor.count(shape)
