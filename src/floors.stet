@@ -105,5 +105,5 @@ pub proof fn squares_cover_a_floor(square: Shape) {
 
   grid = Floor { tiles: [Tile { shape: 0, is_flipped: false }], points: [point] }
   prove grid.is_made_of([square])
-  prove grid.balances_each_corner([square])
+  prove grid.balances_each_corner([square])  // Its four corners all look alike.
 }

@@ -117,7 +117,6 @@ fn scaled_to_floor(counting: Counting, plan: Plan, equations: Equations) -> Orde
 
   var of_area = shares.by_weight(equations, weights), items = List<Item>()
   for shape in 0..catalog.shapes.size {
-    invariant of_area.equations == equations and of_area.whole == weights
     invariant items.size == shape
       and every done, item in items { item.is_exact(catalog, plan, equations, measured, done) }
 

@@ -449,5 +449,4 @@ pub proof fn mirror_image_has_same_views(shape: Shape, position: Int) {
   // The mirror swaps the corners in pairs.
   flipping_changes_nothing(shape, position)
   flipping_changes_nothing(shape, unflipped(shape, position))
-  prove unflipped(shape, unflipped(shape, position)) == position
 }

@@ -86,7 +86,6 @@ pub proof fn weigh_tallies(unknowns: [Int], weights: [Int]) {
   sum_by_classes(unknowns, weights)
   prove dot(weights, tallies(unknowns, weights.size))
     == range_list(0, weights.size).sum(j => unknowns.count(each => each == j) * weights[j])
-  prove unknowns.sum(j => weights[j]) == unknowns.sum(j => weight_at(weights, j))
 }
 
 // The first counts are those of the floor's tiles, face by face.
@@ -191,15 +190,6 @@ pub proof fn floor_is_a_solution(counting: Counting, floor: Floor) {
 
   weigh_one_by_one(counting, floor, counting.tile_weights())
   sum_bounds(floor.tiles, tile => weight_at(counting.tile_weights(), counting.face_for(tile)), 1, 1)
-  sum_bounds(
-    floor.points,
-    point => weight_at(
-      counting.tile_weights(),
-      counting.catalog.faces.size + counting.meeting_for(point),
-    ),
-    0,
-    0,
-  )
 }
 
 pub proof fn solution_counts_tiles(counting: Counting, floor: Floor) {

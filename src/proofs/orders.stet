@@ -152,8 +152,6 @@ proof fn item_bounds_floors(
   )
 
   (above, below) = (measured.numerator_in_units(plan.area), plan.area.denominator.value())
-  big.power_is_nonnegative(10, measured.places)
-  prove above >= 0
   prove every floor: Floor {
     if has_only(catalog.shapes, plan.seen, floor) and not floor.tiles.is_empty() {
       needs_between(floor, plan, measured, shape, item.least.to_lay, item.greatest.to_lay)
@@ -162,7 +160,6 @@ proof fn item_bounds_floors(
     range_bounds_floor(counting, plan, equations, measured, shape, item.density, floor)
     (count, area) = (floor.count(shape), floor.area(values_of(measured.units)))
     prove every tile in floor.tiles { (values_of(measured.units).get(tile.shape) else 0) > 0 }
-    prove area > 0
     rounding_keeps_the_order(count, area, item.density.low, above, below, item.least.to_lay.value())
     rounding_keeps_the_order(
       count,

@@ -45,7 +45,6 @@ proof fn tile_supplies_corner(counting: Counting, tile: Tile, corner: Corner) {
     mirror_image_has_same_views(shape, corner.position)
   }
 
-  prove any at in 0..shape.angles.size { view(shape, tile.is_flipped, at) == outline }
   prove every at in 0..shape.angles.size {
     corners_viewing(shape, tile.is_flipped, view(shape, tile.is_flipped, at))
       == corner.face.symmetry
@@ -63,10 +62,6 @@ proof fn point_uses_corner(catalog: Catalog, point: [Laid], way: [Corner], corne
   claim point.count(each => look_alike(shapes, each, corner.laid()))
     == way.count(each => each == corner)
 
-  prove every each in way {
-    look_alike(shapes, each.laid(), corner.laid()) == (each == corner)
-  }
-
   prove every shift in 0..point.size {
     if all_look_alike(shapes, rotated(point, shift), laid(way)) {
       point.count(each => look_alike(shapes, each, corner.laid()))
@@ -80,7 +75,7 @@ proof fn point_uses_corner(catalog: Catalog, point: [Laid], way: [Corner], corne
 
     prove turned.count(each => look_alike(shapes, each, corner.laid()))
       == way.count(each => each == corner)
-    prove is_permutation(turned, point)
+    prove is_permutation(turned, point)  // So turning it changed no count.
   }
 }
 
@@ -153,7 +148,6 @@ pub proof fn floor_is_a_solution(
   }
 
   classes = unknowns(counting, seen, first, floor)
-  prove every class in classes { 0 <= class < equations.columns.size }
   prove every k in 0..equations.kind_count {
     dot(equations.columns.map(column => column[k]), counts) == 0
   } by {
