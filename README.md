@@ -1,6 +1,6 @@
 # Tiles Around a Corner
 
-A command that finds which tile corners can meet in a full turn, and solves for the proportions of shapes that a repeating, edge-to-edge floor would need. It reports useless shapes, forced ratios for ordering, and sets that can't cover a floor.
+A command that finds which tile corners can meet in a full turn, and solves for the proportions of shapes that a repeating, edge-to-edge floor would need. It reports useless shapes, forced ratios for ordering, and sets that can't cover a floor. Given a floor's area, it says how many tiles to cut.
 
 **Counting can rule a floor out, but never in.** The pentagons and decagons in examples/false-hope.tiles pass, and cover no floor.
 
@@ -28,6 +28,19 @@ The file `-` is standard input. The exit code is 0 if the set isn't ruled out, 1
 - A `one-sided` tile is never flipped. Any other may be. In `shape wedge # one-sided` the mark is only a comment, so that tile may be flipped.
 - Sides match only if they're exactly equal, so round a length the same way everywhere. To let two short sides lie along a long one, split it with a corner of 1/2.
 
+## Describing the floor
+To get an order, put one `floor` block before, between or after the shapes, as examples/old-floor.tiles does:
+
+    floor 120000
+      spare 5
+      stock square 300
+      seen octagon.1 octagon.1 square.1
+
+- `floor` gives the area, in the sides' unit squared. The other lines are optional, in any order.
+- `spare` is a percentage to add. **Waste at the floor's edge is left to the spares,** since the order goes by area alone.
+- `stock` is how many tiles of a shape you already have.
+- Each `seen` is one way that corners meet in your floor, clockwise from any corner, by the names that CORNERS prints. Give all of the floor's ways, or none. A mirror image that differs is another way.
+
 ## Reading the report
 **CORNERS** gives a letter to each kind of corner, which is an angle and its two sides. `star.2` is the second corner in star's list, and `wedge.2'` is on a flipped tile. Corners that a rotation of the tile swaps go by one name. It warns of two lengths that nearly match, and of a shape that misses closing by more than a tenth of its shortest side.
 
@@ -51,6 +64,19 @@ The two limits are independent, and neither changes the rest of the report or th
 
     NOT RULED OUT: the corners can balance. That isn't proof that a tiling exists.
 
+**ORDER** comes before that verdict, if there's a `floor` block and the set isn't ruled out. For the floor above:
+
+    ORDER
+      shape    area     to lay  with spares  in stock  to cut
+      octagon  120.711  824     866          0         866
+      square   25       824     866          300       566
+
+- `area` is one tile's, to six significant digits, once any miss in its outline is shared among its sides. The rest is worked out exactly from the printed areas.
+- `to lay` is the least and the greatest count that a solution has for the floor's area, each rounded up, as in `113 to 206`. Flipped and unflipped tiles count together.
+- `with spares` adds the percentage and rounds up again. `to cut` takes away the stock, and stops at 0.
+
+With no `seen`, every solution of the counting test counts. Otherwise only the ways seen may be used, and each named corner has to balance by itself, so two colors of one outline stay apart. A range's ends may leave some seen ways out. If some seen way is in no solution, you've probably overlooked a meeting point. The report then says "No order", and names each corner that's in no seen way although its tile, that way up, is in one.
+
 All of this is about a floor that could go on without end. A "useless" shape may still serve once, as a centerpiece or in a border.
 
 ## How sure it is
@@ -60,6 +86,7 @@ All of this is about a floor that could go on without end. A "useless" shape may
 - The report says that there are more than 1,000,000 ways only when there are.
 - The sorts' shares are never worked out for more than 5,000 sorts.
 - The equations count each tile's corners as its shape was written. They have every sort of meeting point, and none that can't be laid. Every repeating floor solves them.
+- For the points seen, there's an equation for each named corner. Every repeating floor with no other points solves those.
 - A pass's findings end with "That isn't proof that a tiling exists."
 
 **Checked on every run.** The solver isn't proved, so each of its answers is checked, and the program stops with a panic if one is wrong. It's proved that if the checks pass:
@@ -68,6 +95,9 @@ All of this is about a floor that could go on without end. A "useless" shape may
 - No repeating floor has a shape that's called useless, a tile the other way up from "can only use", or a meeting point or a way that's marked "in no repeating floor".
 - Every repeating floor has each forced ratio, with the numbers that are given. Any two shapes that aren't useless, and that keep one ratio in every solution, are in a forced ratio together.
 - The example counts solve the equations.
+- No repeating floor with only the points seen (any, if none is given) needs more of a shape than the top of `to lay`, going by the order's areas. Rounded up, none needs fewer than the bottom.
+- Each end of `to lay` is some solution's count, rounded up. `with spares` and `to cut` follow from it exactly.
+- The report says "No order" only if no repeating floor has every point seen and no other. It gives a table only if some solution has every way seen.
 
 **Where the proofs stop**
 - They start after the file is read, and stop before the report is put into words. src/sentences.stet says what they take each finding to mean.
@@ -75,13 +105,15 @@ All of this is about a floor that could go on without end. A "useless" shape may
 - They don't say that a run finishes, or that it doesn't panic or refuse its input.
 
 **Only tested**
-- Reading the file, including which tiles are marked one-sided. Also checking outlines, and the limit on the angles' common denominator.
+- Reading the file, including which tiles are marked one-sided and the `floor` block. Also checking outlines and each `seen`, and the limit on the angles' common denominator.
+- Each tile's area, and that the printed one is the one that the order used.
+- Which corners are named under "No order", and that a `floor` block adds ORDER and changes nothing else.
 - Which shapes and lengths get a warning.
 - That the list is left out whenever there are more than 1,000,000 ways, that the shares are kept up to 5,000 sorts, and that the limits and warnings leave the rest of the report alone.
 - That numbers are in their lowest terms. That's what makes two spellings of a length, such as 5 and 5.0, match.
 - The wording, the names and the percentages. The printed corners and ways are read back, and compared with laying every tile in every position.
 - That each useless shape, one-way-up shape and unusable way gets its remark, which corners are named as fitting nowhere, and that the example has every shape that isn't useless.
-- That known floors, such as the Archimedean ones, get an answer that allows them.
+- That known floors, such as the Archimedean ones, get an answer that allows them, and that random floors of squares and half squares get an order that covers them.
 
 ## Speed
 A set of 13 zellige shapes that meet in 180,000 ways takes under a second. The ways are counted without going through them, so finding that there are too many adds little. But thin corners and shared side lengths make the sorts of meeting point grow exponentially too, and there's no limit on finding those. `--brief` skips their shares and their ways.
@@ -94,3 +126,5 @@ A set of 13 zellige shapes that meet in 180,000 ways takes under a second. The w
 | the 12 rhombuses of a 48-fold pattern (139,935 sorts) | 5 s and 170 MB | the same |
 | the 5 triangles whose angles are sixteenths of a turn (14,584 sorts, 151,262 ways) | under 1 s | under 1 s |
 | 2 rhombuses with tips of 1° and 2° | under 1 s | under 1 s |
+
+An order adds about 2 s for the 48-fold rhombuses. With all 695,155 ways of the 24-fold ones given as `seen`, `--brief` takes 5 s and 840 MB.

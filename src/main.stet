@@ -1,6 +1,6 @@
 // tiles [--brief] FILE
 //
-// Reads a set of shapes, and prints the report on it.
+// Reads a set of shapes and any floor that they're for, and prints the report.
 import cli
 import io
 import system

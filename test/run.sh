@@ -32,6 +32,9 @@ expect_exit 0 --brief - < "$examples/false-hope.tiles"
 expect_text out 'Forced ratio: pentagon : decagon = 4 : 1'
 expect_text out "That isn't proof that a tiling exists."
 
+expect_exit 0 "$examples/old-floor.tiles"
+expect_text out 'square   25       824     866          300       566'
+
 printf 'shape octagon\nangles 3/8\nsides 1\nrepeat 8\n' > octagon
 expect_exit 1 octagon
 expect_text out "can't cover a floor edge to edge"
