@@ -1,7 +1,7 @@
 # Notes
 
 ## Open questions about the spec
-None.
+- What should `mirrored` do with a `seen` that has a one-sided tile which differs from its mirror image? The ticket doesn't say. That way's mirror image would flip the tile, against rule 3, and is refused if it's written out. So for now the file is refused, with exit code 2 and that `seen`'s line number. Leaving out just that mirror image would be the other choice, but could give an order for a floor that isn't the one meant.
 
 ## Rules that must always hold
 1. The corners at every listed meeting point total exactly one turn, and the sides that touch have the same length.
@@ -15,6 +15,8 @@ None.
 9. No repeating floor with just the points seen (any, if none is given) needs more of a shape for my floor's area, by the printed areas, than the top of `to lay`.
 10. I'm told "No order" only when no repeating floor has just the points seen: every one of them, and no other.
 11. A valid `floor` block changes no section but ORDER, nor the verdict or the exit code.
+12. Any order that I get with `mirrored` is the one that I'd get by writing out the mirror images myself.
+13. Without `mirrored`, a `seen` never stands for its mirror image.
 
 ## Other rules
 - A way and its mirror image are both listed when they differ.
@@ -33,4 +35,6 @@ None.
 - A `floor` block runs to the next `shape` line. Its mistakes are reported after any in the shapes, and even if the set would be ruled out.
 - A stock is written in digits alone, so `3.0` is refused.
 - A `seen` takes only the names that CORNERS prints, so `square.2` is unknown where all four corners go by `square.1`.
-- An area counts as a tie, and may be rounded either way, if it agrees with one to 60 digits, and 4 more for each character of the shape's longest-written side.
+- A corner's mirror image is always on the same shape, even if another shape has the mirrored outline.
+- A one-sided shape that's its own mirror image works with `mirrored`, since each of its corners looks like an unflipped one in a mirror.
+, and may be rounded either way, if it agrees with one to 60 digits, and 4 more for each character of the shape's longest-written side.
