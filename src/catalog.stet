@@ -129,6 +129,33 @@ pub fn Catalog.new(take shapes: List<Shape>) -> Catalog {
 // Returns every corner, in the order that the report lists them.
 pub fn Catalog.corners(self) -> List<Corner> { @kinds.flat_map(kind => kind.corners) }
 
+// Returns the corner that each one looks like in a mirror. It leaves out those that could only look
+// that way if a one-sided tile were flipped.
+pub fn Catalog.mirror_images(self) -> Map<Corner, Corner> {
+  var images = Map<Corner, Corner>()
+  for face in @faces {
+    corners = mirrored_corners(@shapes[face.shape], face) else continue
+    for position, image in corners { images[Corner { face, position }] = image }
+  }
+
+  images
+}
+
+// Returns the mirror image of each of the face's corners, in their order.
+fn mirrored_corners(shape: Shape, face: Face) -> List<Corner>? {
+  if mirror_shift(shape) is some(shift) {
+    last = shape.angles.size - 1
+    return List.filled_by(face.period, at => Corner {
+      face,
+      position: (shift + last - at) % face.period,
+    })
+  }
+
+  if shape.is_one_sided { return none }
+  other_face = Face { ..face, is_flipped: not face.is_flipped }
+  List.filled_by(face.period, position => Corner { face: other_face, position })
+}
+
 fn all_faces(shapes: [Shape]) -> List<Face> {
   claim are_faces(shapes, shapes.size, result)
 
@@ -203,12 +230,7 @@ fn faces_of(shapes: [Shape], index: Size) -> List<Face> {
 
   shape = shapes[index]
   count = shape.angles.size
-  wedges = List.filled_by(count, position => wedge_at(shape, position))
-  prove every shift in 1..=count {
-    rotated(wedges, shift) == view(shape, false, further(shape, false, 0, shift))
-  }
-
-  prove wedges == view(shape, false, 0)
+  wedges = wedges_around(shape)
   period = shift_between(wedges, wedges) else panic("a full shift changes nothing")
   upright = Face {
     shape: index,
@@ -217,10 +239,25 @@ fn faces_of(shapes: [Shape], index: Size) -> List<Face> {
     symmetry: count / period * shape.repeat,
   }
 
-  mirror_image = wedges.reversed().map(wedge => wedge.mirrored())
-  prove mirror_image == view(shape, true, count - 1)
-  if shape.is_one_sided or shift_between(wedges, mirror_image) is not none { return [upright] }
+  if shape.is_one_sided or mirror_shift(shape) is not none { return [upright] }
   [upright, Face { ..upright, is_flipped: true }]
+}
+
+fn wedges_around(shape: Shape) -> List<Wedge> {
+  claim result == view(shape, false, 0)
+  claim every shift in 1..=shape.angles.size {
+    rotated(result, shift) == view(shape, false, further(shape, false, 0, shift))
+  }
+
+  List.filled_by(shape.angles.size, position => wedge_at(shape, position))
+}
+
+// Returns the shift that turns the outline into its mirror image, if any does.
+fn mirror_shift(shape: Shape) -> Size? {
+  wedges = wedges_around(shape)
+  mirror_image = wedges.reversed().map(wedge => wedge.mirrored())
+  prove mirror_image == view(shape, true, wedges.size - 1)
+  shift_between(wedges, mirror_image)
 }
 
 // Returns the smallest positive shift that turns one outline into the other.

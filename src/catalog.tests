@@ -1,4 +1,6 @@
-import ./samples { catalog_of, half_triangle, regular, star }
+import ./model
+import ./names
+import ./samples { Sample, catalog_of, cross, half_triangle, regular, star }
 
 test "corners that a rotation swaps count as one, however the shape is written" {
   square = each(regular([4]), "shape a\nangles 1/4 1/4\nsides 1 1.0\nrepeat 2")
@@ -27,4 +29,50 @@ test "corners with the same angle and sides are of one kind" {
   kinds = catalog_of(star + regular([4])).kinds
   expect kinds.map(kind => kind.corners.map(corner => (corner.face.shape, corner.position)))
     == [[(0, 0), (1, 0)], [(0, 1)]]
+}
+
+// Returns each corner's name, followed by its mirror image's.
+fn mirror_pairs(text: Str) -> List<Text> {
+  catalog = catalog_of(text)
+  catalog.mirror_images().map((corner, image) => {
+    "{names.of_corner(catalog, corner)} {names.of_corner(catalog, image)}"
+  })
+}
+
+test "a mirror swaps the corners of a shape that's its own mirror image, and doesn't flip it" {
+  expect mirror_pairs(cross.replace("cross", each("cross", "cross one-sided")))
+    == ["cross.1 cross.1", "cross.2 cross.4", "cross.3 cross.3", "cross.4 cross.2"]
+}
+
+test "a mirror flips any other shape, so a one-sided one has no mirror images" {
+  expect mirror_pairs(Sample.slant.described("a", false))
+    == ["a.1 a.1'", "a.2 a.2'", "a.1' a.1", "a.2' a.2"]
+  expect mirror_pairs(Sample.slant.described("a", true) + Sample.other_slant.described("b", true))
+    == []
+}
+
+// Returns the same shape, with its lists written out in full from another corner.
+fn written_from(shape: Shape, start: Int) -> Shape {
+  count = shape.angles.size
+  positions = List.filled_by(count * shape.repeat, at => (start + at) % count)
+  Shape {
+    ..shape,
+    angles: positions.map(at => shape.angles[at]),
+    sides: positions.map(at => shape.sides[at]),
+    repeat: 1,
+  }
+}
+
+test "a corner's mirror image is the one that the model lays like its flipped tile" {
+  text = each(Sample.all).described("a", each(false, true)) + cross
+  start = each(0..6)
+  catalog = Catalog(catalog_of(text).shapes.map(shape => written_from(shape, start)))
+  images = catalog.mirror_images()
+  for corner in catalog.corners() {
+    flipped =
+      model.lay(catalog.shapes, corner.face.shape, corner.position, not corner.face.is_flipped)
+    expect images.get(corner) == catalog.corners().first_where(other => {
+      model.lay(catalog.shapes, other.face.shape, other.position, other.face.is_flipped) == flipped
+    })
+  }
 }
