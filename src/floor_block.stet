@@ -5,7 +5,7 @@ import ./fraction { Fraction }
 import ./names
 import ./plans { Plan }
 import ./seen_points { are_listed }
-import ./shape_file { Line }
+import ./shape_file { Line, Mistake }
 import ./tiles { Wedge }
 
 // The block starts with its `floor` line.
@@ -15,7 +15,7 @@ pub fn parse(block: [Line], catalog: Catalog) -> Plan {
   area = parse_area(block[0])
   var spare_percent: Fraction? = none
   var stock: List<Integer?> = List.filled(catalog.shapes.size, none)
-  var seen = List<List<Corner>>()
+  var seen = List<List<Corner>>(), seen_line_numbers = List<Int>(), is_mirrored = false
   by_name = corners_by_name(catalog)
   for line in block[1..] {
     match line.keyword {
@@ -31,10 +31,25 @@ pub fn parse(block: [Line], catalog: Catalog) -> Plan {
 
         stock[shape] = count
       }
-      "seen" => seen.push(parse_seen(line, catalog, by_name))
-      else => fail line.mistake("expected shape, spare, stock or seen, not `{line.keyword}`")
+      "seen" => {
+        seen.push(parse_seen(line, catalog, by_name))
+        seen_line_numbers.push(line.number)
+      }
+      "mirrored" => {
+        if is_mirrored {
+          fail line.mistake("the floor already has its `mirrored` line")
+        }
+
+        if not line.values.is_empty() { fail line.mistake("mirrored takes no value") }
+        is_mirrored = true
+      }
+      else =>
+        fail line.mistake("expected shape, spare, stock, seen or mirrored, not `{line.keyword}`")
     }
   }
+
+  // A way that's there twice does no harm, as src/seen_points.stet explains.
+  if is_mirrored { seen.append(mirrored_ways(catalog, seen, seen_line_numbers)) }
 
   Plan {
     area,
@@ -113,4 +128,30 @@ fn parse_seen(line: Line, catalog: Catalog, by_name: Map<Text, NamedCorner>) -> 
   }
 
   way.map(named => named.corner)
+}
+
+// Returns each way's mirror image. One that would flip a one-sided tile is a mistake on its way's
+// line, since it would be refused if it were written out.
+fn mirrored_ways(
+  catalog: Catalog,
+  seen: [List<Corner>],
+  line_numbers: [Int],
+) -> List<List<Corner>> {
+  images = catalog.mirror_images()
+  var mirrored = List<List<Corner>>()
+  for index, way in seen {
+    mirrored.push(way.reversed().map(corner => {
+      images.get(corner) else fail would_flip(catalog, corner, line_numbers[index])
+    }))
+  }
+
+  mirrored
+}
+
+fn would_flip(catalog: Catalog, corner: Corner, line_number: Int) -> Mistake {
+  name = catalog.shapes[corner.face.shape].name
+  Mistake {
+    line: line_number,
+    message: "this point can't be `mirrored`, since that would flip {name}, which is one-sided",
+  }
 }

@@ -1,5 +1,5 @@
 import ./model
-import ./samples { Sample, catalog_of, half_triangle, plan_of, regular }
+import ./samples { Sample, catalog_of, cross, half_triangle, plan_of, regular, star }
 
 // The shapes take the first 8 lines.
 fn mistake_in(block: Str) -> Text {
@@ -46,8 +46,13 @@ test "nothing may be given twice, even as 0" {
 }
 
 test "a line in the wrong block is refused" {
-  expect mistake_in("floor 1\nrepeat 4") == "10: expected shape, spare, stock or seen, not `repeat`"
+  expect mistake_in("floor 1\nrepeat 4")
+    == "10: expected shape, spare, stock, seen or mirrored, not `repeat`"
   expect mistake_in("spare 5") == "9: expected shape, angles, sides or repeat, not `spare`"
+  expect mistake_in("mirrored\nfloor 1")
+    == "9: expected shape, angles, sides or repeat, not `mirrored`"
+  expect mistake_in("floor 1\n{regular([3])}mirrored")
+    == "14: expected shape, angles, sides or repeat, not `mirrored`"
 }
 
 test "a seen takes only the names that CORNERS prints" {
@@ -96,4 +101,32 @@ test "four corners are taken as a seen just if the model can lay them" {
 
   is_way = model.every_way(tiles).has(model.least_rotation(indexes))
   expect taken == if is_way { way.map(entry => entry.value.corner) } else { [] }
+}
+
+test "a mirror image has the corners in the opposite order, each as it looks in a mirror" {
+  text = "shape ramp\nangles 1/4 1/4 3/8 1/8\nsides 5 5 7.071 10\n"
+    + "floor 1\nseen ramp.1 ramp.4 ramp.3 ramp.2'\n"
+  expect plan_of(text + "mirrored") == plan_of(text + "seen ramp.2 ramp.3' ramp.4' ramp.1'")
+}
+
+test "mirrored applies to every seen, before it or after" {
+  start = star + cross + "floor 1\n"
+  var lines: List<Text> = ["seen star.1 cross.3\n", "spare 5\n", "seen star.2 cross.2\n"]
+  by_hand = plan_of(start + lines.join("") + "seen cross.3 star.1\nseen cross.4 star.2")
+  lines.insert(each(0..=3), "  mirrored # both ways\n")
+  expect plan_of(start + lines.join("")) == by_hand
+}
+
+test "mirrored can't flip a one-sided tile, but one that isn't seen is no obstacle" {
+  block = "floor 1\nmirrored\nseen p8.1 p8.1 p4.1\n"
+  halves = "seen half.1 half.3 half.2 half.1 half.3 half.2"
+  expect mistake_in(half_triangle("") + block + halves) == "none"
+  expect mistake_in(half_triangle("one-sided") + block) == "none"
+  expect mistake_in(half_triangle("one-sided") + block + halves)
+    == "15: this point can't be `mirrored`, since that would flip half, which is one-sided"
+}
+
+test "a one-sided tile that's its own mirror image needs no flipping to be mirrored" {
+  text = star + cross.replace("cross", "cross one-sided") + "floor 1\nseen star.2 cross.2\n"
+  expect plan_of(text + "mirrored") == plan_of(text + "seen cross.4 star.2")
 }
