@@ -130,3 +130,34 @@ test "a one-sided tile that's its own mirror image needs no flipping to be mirro
   text = star + cross.replace("cross", "cross one-sided") + "floor 1\nseen star.2 cross.2\n"
   expect plan_of(text + "mirrored") == plan_of(text + "seen cross.4 star.2")
 }
+
+// Returns the name of the corner that the model lays like this one in a mirror, if there is one.
+fn mirrored_name(catalog: Catalog, corner: Corner) -> Text? {
+  flipped =
+    model.lay(catalog.shapes, corner.face.shape, corner.position, not corner.face.is_flipped)
+  corner_laid_as(catalog, flipped).map(image => names.of_corner(catalog, image))
+}
+
+fn corner_laid_as(catalog: Catalog, tile: model.Laid) -> Corner? {
+  catalog.corners().first_where(corner => {
+    model.lay(catalog.shapes, corner.face.shape, corner.position, corner.face.is_flipped) == tile
+  })
+}
+
+test "mirrored is like writing out the model's mirror image" (a: Sample, b: Sample, pick: u16) {
+  shapes = a.described("a", false) + b.described("b", true) + regular([4])
+  catalog = catalog_of(shapes)
+  tiles = model.every_tile(catalog.shapes)
+  ways = model.every_way(tiles)
+  way = ways[Int(pick) % ways.size].map(index => {
+    corner_laid_as(catalog, tiles[index]) else panic("the catalog has every tile")
+  })
+
+  text = "{shapes}floor 1\nseen {way.map(corner => names.of_corner(catalog, corner)).join(" ")}\n"
+  image = way.reversed().filter_map(corner => mirrored_name(catalog, corner))
+  if image.size == way.size {
+    expect plan_of(text + "mirrored") == plan_of(text + "seen {image.join(" ")}")
+  } else {
+    expect plan_of(text + "mirrored") fails Mistake { line: 14, .. }
+  }
+}

@@ -130,3 +130,9 @@ sed -n 's/^    r/seen r/p' out >> rhombuses
 expect_exit 0 --brief rhombuses
 order > seen
 cmp unseen seen
+
+# Those ways have their own mirror images among them already.
+echo mirrored >> rhombuses
+expect_exit 0 --brief rhombuses
+order > mirrored
+cmp seen mirrored
