@@ -2,8 +2,8 @@
 import ./rotations { rotated }
 import ./shapes { Shape }
 import ./tiles {
-  Laid, Wedge, corners_viewing, corners_with, further, is_on_offer, is_own_mirror_image, look_alike,
-  view, wedge_of,
+  Laid, Wedge, can_be_mirrored, corners_viewing, corners_with, further, is_on_offer,
+  is_own_mirror_image, look_alike, view, wedge_of,
 }
 
 part proofs/catalog
@@ -41,6 +41,7 @@ pub type Catalog {
   claim has_every_face(@shapes, @faces)
   claim has_true_symmetries(@shapes, @faces, @kinds)
   claim has_true_periods(@shapes, @faces)
+  claim has_whole_periods(@faces, @kinds)
 
 // However a tile may be laid, some corner in the catalog looks just like it.
 pub spec fn has_every_corner(shapes: [Shape], kinds: [Kind]) -> Bool {
@@ -104,6 +105,11 @@ pub spec fn has_true_periods(shapes: [Shape], faces: [Face]) -> Bool {
   every face in faces { is_face(shapes, face) }
 }
 
+pub spec fn has_whole_periods(faces: [Face], kinds: [Kind]) -> Bool {
+  opaque
+  lists_periods(faces, kinds)
+}
+
 pub spec fn is_allowed(shapes: [Shape], face: Face) -> Bool {
   face.shape < shapes.size
     and face.period <= shapes[face.shape].angles.size
@@ -132,19 +138,63 @@ pub fn Catalog.corners(self) -> List<Corner> { @kinds.flat_map(kind => kind.corn
 // Returns the corner that each one looks like in a mirror. It leaves out those that could only look
 // that way if a one-sided tile were flipped.
 pub fn Catalog.mirror_images(self) -> Map<Corner, Corner> {
-  var images = Map<Corner, Corner>()
-  for face in @faces {
-    corners = mirrored_corners(@shapes[face.shape], face) else continue
-    for position, image in corners { images[Corner { face, position }] = image }
+  claim every corner, image in result {
+    is_listed(@kinds, image) and look_alike(@shapes, image.laid(), corner.laid().mirrored())
   }
 
+  claim every corner: Corner {
+    if is_listed(@kinds, corner) {
+      result.has(corner) == can_be_mirrored(@shapes, corner.face.shape)
+    }
+  }
+
+  var images = Map<Corner, Corner>()
+  for done, face in @faces {
+    invariant every corner: Corner {
+      images.has(corner)
+        == (@faces[..done].has(corner.face)
+          and corner.position < corner.face.period
+          and can_be_mirrored(@shapes, corner.face.shape))
+    }
+
+    corners = @mirrored_corners(face) else continue
+    spec earlier = images
+    for position, image in corners {
+      invariant every corner: Corner {
+        images.has(corner)
+          == (earlier.has(corner) or (corner.face == face and corner.position < position))
+      }
+
+      images[Corner { face, position }] = image
+    }
+  }
+
+  prove lists_periods(@faces, @kinds)
   images
 }
 
 // Returns the mirror image of each of the face's corners, in their order.
-fn mirrored_corners(shape: Shape, face: Face) -> List<Corner>? {
+fn Catalog.mirrored_corners(self, face: Face) -> List<Corner>? {
+  proved require @faces.has(face)
+  claim (result is not none) == can_be_mirrored(@shapes, face.shape)
+  claim if result is some(images) {
+    images.size == face.period and every position, image in images {
+      is_listed(@kinds, image)
+        and look_alike(@shapes, image.laid(), Corner { face, position }.laid().mirrored())
+    }
+  }
+
+  shape = @shapes[face.shape]
+  prove is_face(@shapes, face)
   if mirror_shift(shape) is some(shift) {
     last = shape.angles.size - 1
+    prove every at in 0..face.period {
+      view(shape, false, (shift + last - at) % face.period) == view(shape, true, at)
+    } by {
+      shift_mirrors_corner(shape, face.period, shift, at)
+    }
+
+    proof face_is_listed(self, face)
     return List.filled_by(face.period, at => Corner {
       face,
       position: (shift + last - at) % face.period,
@@ -153,6 +203,8 @@ fn mirrored_corners(shape: Shape, face: Face) -> List<Corner>? {
 
   if shape.is_one_sided { return none }
   other_face = Face { ..face, is_flipped: not face.is_flipped }
+  proof has_other_face(self, face)
+  proof face_is_listed(self, other_face)
   List.filled_by(face.period, position => Corner { face: other_face, position })
 }
 
@@ -254,9 +306,16 @@ fn wedges_around(shape: Shape) -> List<Wedge> {
 
 // Returns the shift that turns the outline into its mirror image, if any does.
 fn mirror_shift(shape: Shape) -> Size? {
+  claim (result is not none) == is_own_mirror_image(shape)
+  claim if result is some(shift) { is_mirror_shift(shape, shift) }
+
   wedges = wedges_around(shape)
   mirror_image = wedges.reversed().map(wedge => wedge.mirrored())
   prove mirror_image == view(shape, true, wedges.size - 1)
+  prove every at in 0..wedges.size {
+    view(shape, false, at) == rotated(wedges, if at == 0 { wedges.size } else { at })
+  }
+
   shift_between(wedges, mirror_image)
 }
 

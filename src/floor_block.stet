@@ -6,18 +6,34 @@ import ./names
 import ./plans { Plan }
 import ./seen_points { are_listed }
 import ./shape_file { Line, Mistake }
-import ./tiles { Wedge }
+import ./tiles { Wedge, can_be_mirrored, is_mirror_image }
+import ./ways { laid }
 
 // The block starts with its `floor` line.
 pub fn parse(block: [Line], catalog: Catalog) -> Plan {
+  require not block.is_empty()
   claim if succeeds { are_listed(catalog, result.seen) }
+
+  // There's a way for each `seen`. Only with `mirrored` are there more, which are their images.
+  spec written = block[1..].count(line => line.keyword == "seen")
+  claim if succeeds {
+    if block[1..].any(line => line.keyword == "mirrored") {
+      result.seen.size == 2 * written
+        and are_mirror_images(catalog, result.seen[written..], result.seen[..written])
+    } else {
+      result.seen.size == written
+    }
+  }
 
   area = parse_area(block[0])
   var spare_percent: Fraction? = none
   var stock: List<Integer?> = List.filled(catalog.shapes.size, none)
   var seen = List<List<Corner>>(), seen_line_numbers = List<Int>(), is_mirrored = false
   by_name = corners_by_name(catalog)
-  for line in block[1..] {
+  for done, line in block[1..] {
+    invariant seen.size == block[1..][..done].count(earlier => earlier.keyword == "seen")
+    invariant is_mirrored == block[1..][..done].any(earlier => earlier.keyword == "mirrored")
+
     match line.keyword {
       "spare" => {
         if spare_percent is not none { fail line.mistake("the floor already has its `spare` line") }
@@ -130,6 +146,12 @@ fn parse_seen(line: Line, catalog: Catalog, by_name: Map<Text, NamedCorner>) -> 
   way.map(named => named.corner)
 }
 
+spec fn are_mirror_images(catalog: Catalog, images: [List<Corner>], seen: [List<Corner>]) -> Bool {
+  images.size == seen.size and every index, way in seen {
+    is_mirror_image(catalog.shapes, laid(images[index]), laid(way))
+  }
+}
+
 // Returns each way's mirror image. One that would flip a one-sided tile is a mistake on its way's
 // line, since it would be refused if it were written out.
 fn mirrored_ways(
@@ -137,6 +159,15 @@ fn mirrored_ways(
   seen: [List<Corner>],
   line_numbers: [Int],
 ) -> List<List<Corner>> {
+  proved require are_listed(catalog, seen)
+  claim succeeds == every way in seen {
+    every corner in way { can_be_mirrored(catalog.shapes, corner.face.shape) }
+  }
+
+  claim if succeeds {
+    are_listed(catalog, result) and are_mirror_images(catalog, result, seen)
+  }
+
   images = catalog.mirror_images()
   var mirrored = List<List<Corner>>()
   for index, way in seen {

@@ -148,8 +148,8 @@ test "mirrored is like writing out the model's mirror image" (a: Sample, b: Samp
   shapes = a.described("a", false) + b.described("b", true) + regular([4])
   catalog = catalog_of(shapes)
   tiles = model.every_tile(catalog.shapes)
-  ways = model.every_way(tiles)
-  way = ways[Int(pick) % ways.size].map(index => {
+  choices = model.every_way(tiles)
+  way = choices[Int(pick) % choices.size].map(index => {
     corner_laid_as(catalog, tiles[index]) else panic("the catalog has every tile")
   })
 

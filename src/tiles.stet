@@ -67,6 +67,13 @@ pub spec fn is_own_mirror_image(shape: Shape) -> Bool {
   }
 }
 
+pub spec fn Laid.mirrored(self) -> Laid { Laid { ..self, is_flipped: not @is_flipped } }
+
+// A tile can look as this shape does in a mirror, with no one-sided tile flipped.
+pub spec fn can_be_mirrored(shapes: [Shape], index: Int) -> Bool {
+  shapes.get(index) is some(shape) and (not shape.is_one_sided or is_own_mirror_image(shape))
+}
+
 // How many of a whole tile's corners have this wedge.
 pub spec fn corners_with(shape: Shape, is_flipped: Bool, wedge: Wedge) -> Int {
   shape.repeat
@@ -123,6 +130,12 @@ pub spec fn all_look_alike(shapes: [Shape], way: [Laid], other: [Laid]) -> Bool 
 pub spec fn are_copies(shapes: [Shape], way: [Laid], other: [Laid]) -> Bool {
   opaque
   any shift in 0..way.size { all_look_alike(shapes, rotated(way, shift), other) }
+}
+
+// It has the way's corners in the opposite order, each as it looks in a mirror.
+pub spec fn is_mirror_image(shapes: [Shape], image: [Laid], way: [Laid]) -> Bool {
+  opaque
+  all_look_alike(shapes, image, way.reversed().map(laid => laid.mirrored()))
 }
 
 // No shorter list has a copy of every way for these tiles to meet.

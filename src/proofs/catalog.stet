@@ -450,3 +450,61 @@ pub proof fn mirror_image_has_same_views(shape: Shape, position: Int) {
   flipping_changes_nothing(shape, position)
   flipping_changes_nothing(shape, unflipped(shape, position))
 }
+
+// Turning the outline by this many corners gives its mirror image.
+spec fn is_mirror_shift(shape: Shape, shift: Int) -> Bool {
+  1 <= shift <= shape.angles.size
+    and view(shape, false, further(shape, false, 0, shift))
+      == view(shape, true, shape.angles.size - 1)
+}
+
+proof fn first_period_is_remainder(period: Int, at: Int) {
+  require period > 0, at >= 0
+  decreases at
+  claim in_first_period(period, at) == at % period
+
+  if at >= period { first_period_is_remainder(period, at - period) }
+}
+
+proof fn whole_periods_drop_out(period: Int, whole: Int, at: Int) {
+  require period > 0, whole >= 0, at >= 0, in_first_period(period, whole) == 0
+  decreases whole
+  claim in_first_period(period, whole + at) == in_first_period(period, at)
+
+  if whole >= period { whole_periods_drop_out(period, whole - period, at) }
+}
+
+proof fn shift_mirrors_corner(shape: Shape, period: Int, shift: Int, at: Int) {
+  require is_period(shape, period), is_mirror_shift(shape, shift), 0 <= at < shape.angles.size
+  claim view(shape, false, (shift + shape.angles.size - 1 - at) % period) == view(shape, true, at)
+
+  last = shape.angles.size - 1
+  start = further(shape, false, 0, shift)
+  image = further(shape, false, start, last - at)
+  alike_further_on(shape, false, start, true, last, last - at)
+  first_period_suffices(shape, false, period, image)
+
+  // The sum is at most one lap past that corner, and a lap is a whole number of periods.
+  period_divides_outline(shape, period)
+  whole_periods_drop_out(period, shape.angles.size, image)
+  first_period_is_remainder(period, shift + last - at)
+}
+
+proof fn has_other_face(catalog: Catalog, face: Face) {
+  require catalog.faces.has(face), has_two_faces(catalog.shapes[face.shape])
+  claim catalog.faces.has(Face { ..face, is_flipped: not face.is_flipped })
+
+  found = catalog.faces.first_where(
+    other => other.shape == face.shape and other.is_flipped != face.is_flipped
+  )
+  prove found is not none
+  if found is some(other) {
+    prove is_face(catalog.shapes, face) and is_face(catalog.shapes, other)
+    prove other.period == face.period
+  }
+}
+
+proof fn face_is_listed(catalog: Catalog, face: Face) {
+  require catalog.faces.has(face)
+  claim every position in 0..face.period { is_listed(catalog.kinds, Corner { face, position }) }
+}
