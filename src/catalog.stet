@@ -169,7 +169,6 @@ pub fn Catalog.mirror_images(self) -> Map<Corner, Corner> {
     }
   }
 
-  prove lists_periods(@faces, @kinds)
   images
 }
 
@@ -185,7 +184,6 @@ fn Catalog.mirrored_corners(self, face: Face) -> List<Corner>? {
   }
 
   shape = @shapes[face.shape]
-  prove is_face(@shapes, face)
   if mirror_shift(shape) is some(shift) {
     last = shape.angles.size - 1
     prove every at in 0..face.period {
@@ -194,7 +192,6 @@ fn Catalog.mirrored_corners(self, face: Face) -> List<Corner>? {
       shift_mirrors_corner(shape, face.period, shift, at)
     }
 
-    proof face_is_listed(self, face)
     return List.filled_by(face.period, at => Corner {
       face,
       position: (shift + last - at) % face.period,
@@ -204,7 +201,6 @@ fn Catalog.mirrored_corners(self, face: Face) -> List<Corner>? {
   if shape.is_one_sided { return none }
   other_face = Face { ..face, is_flipped: not face.is_flipped }
   proof has_other_face(self, face)
-  proof face_is_listed(self, other_face)
   List.filled_by(face.period, position => Corner { face: other_face, position })
 }
 

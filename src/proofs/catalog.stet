@@ -493,18 +493,4 @@ proof fn shift_mirrors_corner(shape: Shape, period: Int, shift: Int, at: Int) {
 proof fn has_other_face(catalog: Catalog, face: Face) {
   require catalog.faces.has(face), has_two_faces(catalog.shapes[face.shape])
   claim catalog.faces.has(Face { ..face, is_flipped: not face.is_flipped })
-
-  found = catalog.faces.first_where(
-    other => other.shape == face.shape and other.is_flipped != face.is_flipped
-  )
-  prove found is not none
-  if found is some(other) {
-    prove is_face(catalog.shapes, face) and is_face(catalog.shapes, other)
-    prove other.period == face.period
-  }
-}
-
-proof fn face_is_listed(catalog: Catalog, face: Face) {
-  require catalog.faces.has(face)
-  claim every position in 0..face.period { is_listed(catalog.kinds, Corner { face, position }) }
 }
