@@ -40,6 +40,19 @@ To get an order, put one `floor` block before, between or after the shapes, as e
 - `spare` is a percentage to add. **Waste at the floor's edge is left to the spares,** since the order goes by area alone.
 - `stock` is how many tiles of a shape you already have.
 - Each `seen` is one way that corners meet in your floor, clockwise from any corner, by the names that CORNERS prints. Give all of the floor's ways, or none. A mirror image that differs is another way.
+- `mirrored` makes each `seen` stand for its mirror image too, as though you had written that on a line of its own. It takes no value, and comes at most once.
+
+For the shapes of examples/courtyard.tiles, this block also has `cross.4 star.2`, and orders 206 stars and 206 crosses:
+
+    floor 120000
+      mirrored
+      seen star.1 cross.3
+      seen star.2 cross.2
+      seen star.1 cross.1 star.1 cross.1
+
+A way's mirror image has its corners in the opposite order, each as it looks in a mirror. So that of `ramp.1 ramp.4 ramp.3 ramp.2'` is `ramp.2 ramp.3' ramp.4' ramp.1'`. The mirror images count as seen for the whole of ORDER. One that's already there adds nothing, and with no `seen`, `mirrored` changes nothing.
+
+**`mirrored` never flips a one-sided tile.** If a `seen` has one that differs from its mirror image, that line is a mistake. Leave `mirrored` out, and write the ways that your floor has.
 
 ## Reading the report
 **CORNERS** gives a letter to each kind of corner, which is an angle and its two sides. `star.2` is the second corner in star's list, and `wedge.2'` is on a flipped tile. Corners that a rotation of the tile swaps go by one name. It warns of two lengths that nearly match, and of a shape that misses closing by more than a tenth of its shortest side.
@@ -87,7 +100,8 @@ All of this is about a floor that could go on without end. A "useless" shape may
 - The sorts' shares are never worked out for more than 5,000 sorts.
 - The equations count each tile's corners as its shape was written. They have every sort of meeting point, and none that can't be laid. Every repeating floor solves them.
 - For the points seen, there's an equation for each named corner. Every repeating floor with no other points solves those.
-- A pass's findings end with "That isn't proof that a tiling exists."
+- With `mirrored`, each `seen` gets its mirror image, and no other way is added. Without it, none is. Mirroring flips no one-sided tile, and is refused just when a `seen` has one that differs from its mirror image.
+ end with "That isn't proof that a tiling exists."
 
 **Checked on every run.** The solver isn't proved, so each of its answers is checked, and the program stops with a panic if one is wrong. It's proved that if the checks pass:
 - A set is ruled out, and the exit code is 1, only if no repeating floor can be made of it. With the scores that say why, every tile totals more than 0, and no way for tiles to meet does.
@@ -106,6 +120,7 @@ All of this is about a floor that could go on without end. A "useless" shape may
 
 **Only tested**
 - Reading the file, including which tiles are marked one-sided and the `floor` block. Also checking outlines and each `seen`, and the limit on the angles' common denominator.
+- That a mirror image is a valid `seen`, and that writing it out is the same as `mirrored`.
 - Each tile's area, and that the printed one is the one that the order used.
 - Which corners are named under "No order", and that a `floor` block adds ORDER and changes nothing else.
 - Which shapes and lengths get a warning.
@@ -127,4 +142,4 @@ A set of 13 zellige shapes that meet in 180,000 ways takes under a second. The w
 | the 5 triangles whose angles are sixteenths of a turn (14,584 sorts, 151,262 ways) | under 1 s | under 1 s |
 | 2 rhombuses with tips of 1° and 2° | under 1 s | under 1 s |
 
-An order adds about 2 s for the 48-fold rhombuses. With all 695,155 ways of the 24-fold ones given as `seen`, `--brief` takes 5 s and 840 MB.
+An order adds about 2 s for the 48-fold rhombuses. With all 695,155 ways of the 24-fold ones given as `seen`, `--brief` takes 5 s and 840 MB, or 7 s and 1.5 GB with `mirrored`.

@@ -105,6 +105,7 @@ pub spec fn has_true_periods(shapes: [Shape], faces: [Face]) -> Bool {
   every face in faces { is_face(shapes, face) }
 }
 
+// The kinds have just the first `period` corners of each face.
 pub spec fn has_whole_periods(faces: [Face], kinds: [Kind]) -> Bool {
   opaque
   lists_periods(faces, kinds)
