@@ -13,3 +13,39 @@
 2. **Is each sort's share worth its time?** The five triangles whose angles are sixteenths of a turn take 5 minutes, nearly all of it on the shares of their 14,584 sorts, and under a second with `--brief`. The program does suggest `--brief` at once. Leaving those shares out above some number of sorts would save the time.
 3. **Is 1% of the perimeter too forgiving for a long, thin tile?** A strip with four right angles and `sides 100 1 100 3` is accepted with no warning, and its two ends then don't match. A tighter test would refuse some lengths that were just rounded.
 4. **Should `shape wedge # one-sided` be refused?** It's read as a comment, so the tile may be flipped. Refusing it would also refuse `# not one-sided`.
+
+## 2027-01-07: a second review, after ORDER and `mirrored`
+**Tried.** 2,000 random sets of shapes, of which 1,768 also got a floor with random `seen` lines, about half of them `mirrored`. Their corners' names, areas, orders, "No order" lines and refusals matched a separate exact model, apart from one area at a tie, and no other section changed. Also odd names, numbers and line ends, thin and mistyped outlines, a file cut at every byte or given twice, a link, a pipe, a folder, a full disk, the report piped back in, and about 300 larger sets for speed. **No wrong answer and no panic.** Both bugs are slowness, timed with up to four runs at once on four cores.
+
+### Bugs, worst first
+1. **An order takes 7 minutes for a floor in many colors.** This Python prints the star and cross floor in diagonal bands of 40 colors, with its 560 ways as `seen`:
+
+       k = 40
+       for i in range(k):
+           print(f"shape s{i}\nangles 1/4 5/8\nsides 5 5\nrepeat 8")
+           print(f"shape c{i}\nangles 1/4 3/8 3/4 3/8\nsides 5 5 5 5\nrepeat 4")
+       print("floor 120000")
+       for i in range(k):
+           for j in [(i - d) % k for d in (0, 1, 7, 8)]:
+               print(f"seen s{i}.1 c{j}.3\nseen s{i}.2 c{j}.2\nseen s{i}.2 c{j}.4")
+           print(f"seen s{i}.1 c{(i - 7) % k}.1 s{(i + 1) % k}.1 c{i}.1")
+           print(f"seen s{i}.1 c{i}.1 s{(i + 7) % k}.1 c{(i - 1) % k}.1")
+
+   That's just 240 equations in 640 unknowns, so it should take seconds, as README.md says that 695,155 `seen` lines do. `--brief` took 425 s, with no hint that it would, and under 0.1 s without the `seen` lines. With 30 colors it took 66 s. With the colors laid at random, 20 took up to 16 s, 30 took 53 s and 40 took 165 s.
+2. **A range of rectangles takes minutes, even under both limits.** This prints the 55 rectangles with whole sides up to 10:
+
+       for a in $(seq 10); do for b in $(seq $a 10); do
+         printf "shape r${a}x$b\nangles 1/4 1/4\nsides $a $b\nrepeat 2\n"
+       done; done
+
+   They have 2,530 sorts and as many ways. The report should take seconds: the limit of 5,000 sorts is there to stop the shares taking minutes, and README.md gives 6 s for 3,210. It took 205 s, against 0.4 s for the `--brief` that it suggests. With sides up to 11 (3,696 sorts), I stopped it after 9 minutes. `--brief` slows too, to 62 s for sides up to 13 and 168 s for 14. With `floor 120000` added to those, I stopped it after 9 minutes.
+
+### Damaged text
+- NOTES.md's last line lost its start in a2c1706, so the rule can't be read. It began "- An area counts as a tie". It's still to be mended.
+- README.md's last line under "Proved" lost its start in 1a5a744. This review mends that.
+
+### For the owner to decide
+1. **Should angles that nearly match get a warning, as lengths do?** Take a star with `angles 1/6 2/3` and `repeat 6`, and a rhombus with `angles 0.1667 0.3333` and `repeat 2`, both with `sides 5 5`. The star is called useless and none is ordered, with no warning. With `1/6 1/3`, up to half of the tiles can be stars.
+2. **Should `mirrored` know of left and right tiles that are cut as two shapes?** Take `left`, with `angles 1/4 1/4 3/8 1/8` and `sides 5 5 7.071 10`, and its mirror image `right`. With `floor 10000`, `mirrored` and `seen left.1 left.4 left.3 left.2`, the order is 267 left and 0 right, with no warning. If both are one-sided, the file is refused, though the mirrored point can be laid with no flip. Both follow NOTES.md, whose open question this bears on.
+3. **Should the order remark on a shape that's in no `seen`?** If examples/old-floor.tiles has only `seen square.1 square.1 square.1 square.1`, it orders 0 octagons and says nothing more. An overlooked way gives "No order" only if the rest can't balance without it.
+4. **Should a doubtful mark in a comment be refused?** `shape wedge #2 one-sided` is, but `shape wedge #2 one sided` and `shape wedge # 2 one-sided` are tiles that get flipped.
