@@ -93,15 +93,18 @@ With no `seen`, every solution of the counting test counts. Otherwise only the w
 All of this is about a floor that could go on without end. A "useless" shape may still serve once, as a centerpiece or in a border.
 
 ## How sure it is
+Every floor here is **edge to edge**, with angles and lengths **exactly as you wrote them**. So nothing is said of a floor where a corner rests partway along another tile's side, unless you split that side. And `0.1667` isn't `1/6`: a rounded angle can make a shape "useless", with no warning.
+
 **Proved,** for any shapes that were read
 - Each listed way totals exactly one turn, its touching sides match, and it has no one-sided tile flipped.
-- Either every way for the tiles to meet is listed, or none is and the report says that there are too many. No listed way is a rotated copy of another. Tiles of one shape that look alike count as the same.
+- Without `--brief`, either every way for the tiles to meet is listed, or none is and the report says that there are too many. No listed way is a rotated copy of another. Tiles of one shape that look alike count as the same.
 - The report says that there are more than 1,000,000 ways only when there are.
 - The sorts' shares are never worked out for more than 5,000 sorts.
 - The equations count each tile's corners as its shape was written. They have every sort of meeting point, and none that can't be laid. Every repeating floor solves them.
 - For the points seen, there's an equation for each named corner. Every repeating floor with no other points solves those.
-- With `mirrored`, each `seen` gets its mirror image, and no other way is added. Without it, none is. Mirroring flips no one-sided tile, and is refused just when a `seen` has one that differs from its mirror image.
- end with "That isn't proof that a tiling exists."
+- `mirrored` adds each `seen`'s mirror image, and no other way. The image has the same shapes, even if you've described a left and a right tile. Without `mirrored`, no way is added.
+- `mirrored` flips no one-sided tile. It refuses a `seen` with a one-sided tile that differs from its own mirror image, and can mirror any other.
+- If a set isn't ruled out, its verdict ends with "That isn't proof that a tiling exists."
 
 **Checked on every run.** The solver isn't proved, so each of its answers is checked, and the program stops with a panic if one is wrong. It's proved that if the checks pass:
 - A set is ruled out, and the exit code is 1, only if no repeating floor can be made of it. With the scores that say why, every tile totals more than 0, and no way for tiles to meet does.
@@ -109,12 +112,12 @@ All of this is about a floor that could go on without end. A "useless" shape may
 - No repeating floor has a shape that's called useless, a tile the other way up from "can only use", or a meeting point or a way that's marked "in no repeating floor".
 - Every repeating floor has each forced ratio, with the numbers that are given. Any two shapes that aren't useless, and that keep one ratio in every solution, are in a forced ratio together.
 - The example counts solve the equations.
-- No repeating floor with only the points seen (any, if none is given) needs more of a shape than the top of `to lay`, going by the order's areas. Rounded up, none needs fewer than the bottom.
+- No repeating floor with only the points seen (any, if none is given) needs more of a shape than the top of `to lay`, going by the order's areas and with no waste at the edge. Once its count is rounded up, none needs fewer than the bottom.
 - Each end of `to lay` is some solution's count, rounded up. `with spares` and `to cut` follow from it exactly.
-- The report says "No order" only if no repeating floor has every point seen and no other. It gives a table only if some solution has every way seen.
+- The report says "No order" only if no repeating floor has every point seen and no other. It gives a table only if some solution has every way seen. A table doesn't show that you've noted all of your floor's ways.
 
 **Where the proofs stop**
-- They start after the file is read, and stop before the report is put into words. src/sentences.stet says what they take each finding to mean.
+- They start after the file is read, and stop before the report is put into words, apart from its verdict. src/sentences.stet says what they take each finding to mean.
 - They take a floor to be one repeat of a pattern, in which every tile's corner is at one meeting point (src/floors.stet). That real floors are like that is argued and not proved, and so is that "ruled out" holds for floors that never repeat.
 - They don't say that a run finishes, or that it doesn't panic or refuse its input.
 
