@@ -49,3 +49,41 @@
 2. **Should `mirrored` know of left and right tiles that are cut as two shapes?** Take `left`, with `angles 1/4 1/4 3/8 1/8` and `sides 5 5 7.071 10`, and its mirror image `right`. With `floor 10000`, `mirrored` and `seen left.1 left.4 left.3 left.2`, the order is 267 left and 0 right, with no warning. If both are one-sided, the file is refused, though the mirrored point can be laid with no flip. Both follow NOTES.md, whose open question this bears on.
 3. **Should the order remark on a shape that's in no `seen`?** If examples/old-floor.tiles has only `seen square.1 square.1 square.1 square.1`, it orders 0 octagons and says nothing more. An overlooked way gives "No order" only if the rest can't balance without it.
 4. **Should a doubtful mark in a comment be refused?** `shape wedge #2 one-sided` is, but `shape wedge #2 one sided` and `shape wedge # 2 one-sided` are tiles that get flipped.
+
+## 2027-01-07: a third review, of measured and curved tiles
+**Tried.** 1,000 random repeating floors of irregular triangles and four-sided tiles, some one-sided. None was refused or ruled out, each of their points was listed once, and each order covered the floor's real count. Then 1,000 subsets of those tiles, with sides split, bent or mirrored, of which 285 were ruled out. Their printed scores, examples, "No meeting point has" lines and warnings of close lengths were read back and held. No share, ratio or count of ways changed with the unit, the shapes' order or the first corner. Also fish scales and wavy tiles with up to 360 corners, rosette wedges, the regular polygons up to 42 sides, the largest `repeat`, odd options and file names, UTF-16, and closed standard streams. **No wrong answer and no panic.** Both bugs are slowness, timed with up to four runs at once on four cores. The second review's bugs and NOTES.md's cut line are still open.
+
+### Bugs, worst first
+1. **Fifty measured triangles get no verdict in 9 minutes, even with `--brief`.** This Python prints the tiles of a real repeating floor, measured to a degree and a millimeter:
+
+       import cmath, random
+       n = 5
+       random.seed(1)
+       move = [complex(random.uniform(-2, 2), random.uniform(-2, 2)) for _ in range(n * n)]
+       for k in range(2 * n * n):
+           i, j, half = k // 2 // n, k // 2 % n, k % 2
+           cell = [(i, j), (i + 1, j), (i + 1, j + 1), (i, j + 1), (i, j)][2 * half:][:3]
+           p = [complex(10 * x, 10 * y) + move[x % n * n + y % n] for x, y in cell]
+           e = [p[(c + 1) % 3] - p[c] for c in range(3)]
+           h = [round(cmath.phase(z) / cmath.tau * 360) for z in e]
+           print(f"shape t{k}\nangles", *(f"{(180 - h[c] + h[c - 1]) % 360}/360" for c in range(3)))
+           print("sides", *(f"{abs(z):.1f}" for z in e))
+
+   They should get "NOT RULED OUT" in seconds. They have 6,740 sorts, and README.md gives under 1 s for triangles with 14,584. I stopped `--brief` after 9 minutes, with nothing printed. With `.2f` for the sides, it takes 5 s. With `n = 4` (32 triangles, 2,121 sorts and 7,118 ways, so under both limits), `--brief` took 67 s and the full report 214 s. Try these along with the second review's rectangles, which may be the same bug.
+2. **Writing angles more exactly turns seconds into minutes and gigabytes.** This prints the 31 rhombuses whose diagonals are as two different whole numbers up to 10, with angles to nine places, as a calculator gives them:
+
+       from math import atan, gcd, pi
+       top, places = 10, 9
+       for b in range(2, top + 1):
+           for a in range(1, b):
+               if gcd(a, b) == 1:
+                   x = round(atan(a / b) / pi, places)
+                   print(f"shape r{a}x{b}\nangles {x:.{places}f} {0.5 - x:.{places}f}")
+                   print("sides 5 5\nrepeat 2")
+
+   With six places, the full report takes 19 s and 200 MB. With nine, I stopped both it and `--brief` after 7 minutes, at 4.9 GB each, with nothing printed and no hint. It should take about as long either way. README.md warns only that the sorts can be many, and the digits don't add to those: with `top = 9`, six places give 5,610 sorts in 8 s and 60 MB, and nine give 5,436 sorts in 109 s and 970 MB.
+
+### For the owner to decide
+1. **Should there be a limit on finding the sorts, or an early warning?** README.md says that there's none, and an ordinary set runs into that. For the 12 triangles whose angles are multiples of 15°, with their corners on one circle, `--brief` passed 6 GB in 29 s, with nothing printed, and I stopped it. So did the 18 rhombuses in steps of 5°, in 43 s. The 8 such triangles in steps of 18° take 54 s and 760 MB. Your ticket on long lists asked for "seconds and little memory, however many ways there are".
+2. **Should seen points that can't be in one floor get a remark?** Take a square `w` with sides of 5 and a hexagon `h` with sides of 7, which can never touch. With `floor 120000`, `seen w.1 w.1 w.1 w.1` and `seen h.1 h.1 h.1`, no floor has just those points. Yet the order is `0 to 4800` and `0 to 943`, since the equations balance. Two colors of square get a table too, if the points where the colors meet were overlooked. That follows the ticket, and README.md names the gap.
+3. **Should a floor that's smaller than one tile get a warning?** examples/old-floor.tiles is 12 square meters, with lengths in cm. With `floor 12`, or with `floor 120.000` for 120,000, it has 1 octagon to lay in place of 824, and says nothing more.
