@@ -1,7 +1,7 @@
 # Notes
 
 ## Open questions about the spec
-- What should `mirrored` do with a `seen` that has a one-sided tile which differs from its mirror image? The ticket doesn't say. That way's mirror image would flip the tile, against rule 3, and is refused if it's written out. So for now the file is refused, with exit code 2 and that `seen`'s line number. Leaving out just that mirror image would be the other choice, but could give an order for a floor that isn't the one meant.
+None.
 
 ## Rules that must always hold
 1. The corners at every listed meeting point total exactly one turn, and the sides that touch have the same length.
@@ -37,4 +37,4 @@
 - A `seen` takes only the names that CORNERS prints, so `square.2` is unknown where all four corners go by `square.1`.
 - A corner's mirror image is always on the same shape, even if another shape has the mirrored outline.
 - A one-sided shape that's its own mirror image works with `mirrored`, since each of its corners looks like an unflipped one in a mirror.
-, and may be rounded either way, if it agrees with one to 60 digits, and 4 more for each character of the shape's longest-written side.
+- An area counts as a tie, and may be rounded either way, if it agrees with one to 60 digits, and 4 more for each character of the shape's longest-written side.
