@@ -258,6 +258,18 @@ test "each miss gets one warning, in the file's order, after those of lengths" w
   })
 }
 
+test "a rounded angle gets a warning, after the others and only once" with scenarios {
+  with_tool(() => {
+    expect_golden("rounded-rhombus", "--brief -")
+    expect_golden("rounded-strip")
+    expect_golden("rounded-twelve", exit_code: 1)
+  })
+}
+
+test "whole degrees, two places, padding and fractions get no warning" with scenarios {
+  with_tool(() => expect_golden("rounded-unnoticed", "--brief -"))
+}
+
 fn trouble(message: Str) -> CommandResult {
   CommandResult { exit_code: 2, stderr: "tiles: {message}\n" }
 }
