@@ -270,6 +270,47 @@ test "whole degrees, two places, padding and fractions get no warning" with scen
   with_tool(() => expect_golden("rounded-unnoticed", "--brief -"))
 }
 
+type Degrees = Int where 1 <= it <= 179
+type Places = Int where 2 <= it <= 15
+type Slip = Int where -1 <= it <= 2
+
+// Tries every whole number of degrees, for one that's near an angle of `digits` / 10^`places`.
+fn rounding_warnings(name: Str, digits: Int, places: Places) -> List<Text> {
+  misses = List.filled_by(361, degrees => (360 * digits - degrees * Int(10).pow(places)).abs())
+  if places < 3 or misses.has(0) { return [] }
+  degrees = misses.find_where(miss => miss < 360) else return []
+  meant = "{degrees / degrees.gcd(360)}/{360 / degrees.gcd(360)}"
+  written = "0.{digits.zero_pad(places)}"
+  ["  Warning: {name} has an angle of {written}. If you meant {meant}, write it that way.\n"]
+}
+
+// The tips of a four-pointed star are rounded down or up, or are one further off than that.
+test "any rounding of whole degrees gets a warning, which changes nothing else" (
+  degrees: Degrees,
+  places: Places,
+  slip: Slip,
+) with scenarios {
+  turn = Int(10).pow(places)
+  tip = turn * degrees / 360 + slip
+  if tip <= 0 { return }
+  angles = [tip, turn * 3 / 4 - tip]
+
+  var decimals = "floor 100\n", fractions = "floor 100\n", warnings = Set<Text>()
+  for name in ["z", "a"] {
+    start = "shape {name}\nsides 1 1\nrepeat 4\nangles"
+    decimals.add("{start} 0.{angles[0].zero_pad(places)} 0.{angles[1].zero_pad(places)}\n")
+    fractions.add("{start} {angles[0]}/{turn} {angles[1]}/{turn}\n")
+    for angle in angles { warnings.extend(rounding_warnings(name, angle, places)) }
+  }
+
+  with_tool(() => {
+    unwarned = run_command("-", input: fractions)
+    (corners, some(rest)) = unwarned.stdout.cut_text("\n\n") else panic("there's no report")
+    expect run_command("-", input: decimals)
+      == CommandResult { ..unwarned, stdout: "{corners}\n{warnings.keys().join("")}\n{rest}" }
+  })
+}
+
 fn trouble(message: Str) -> CommandResult {
   CommandResult { exit_code: 2, stderr: "tiles: {message}\n" }
 }
