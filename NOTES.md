@@ -17,6 +17,7 @@ None.
 11. A valid `floor` block changes no section but ORDER, nor the verdict or the exit code.
 12. Any order that I get with `mirrored` is the one that I'd get by writing out the mirror images myself.
 13. Without `mirrored`, a `seen` never stands for its mirror image.
+14. A warning of a rounded angle changes nothing else in the report, nor the exit code.
 
 ## Other rules
 - A way and its mirror image are both listed when they differ.
@@ -26,6 +27,7 @@ None.
 - A `shape` line is refused if `one-sided` is on it but wouldn't count, as in `shape a #2 one-sided` or `shape a,one-sided`. A comment whose # has a space on each side may say anything, so `shape wedge # one-sided` is a tile that may be flipped.
 - Two different lengths within about 2% of each other get a warning.
 - Warnings of shapes that miss closing come after those, one for each shape, in the file's order. A miss of exactly a tenth of the shortest side gets none. Nor does one that's over that by less than rounding could add, which is about 10^-14 of the perimeter for four sides.
+- A rounded angle gets a warning for each shape that has it, and for each spelling, such as `.333` and `0.333`.
 - Two shapes with the same outline and different names stay apart, as two colors would.
 - A shape that's its own mirror image is never shown flipped, since that changes nothing.
 - A shape's share counts its flipped and unflipped tiles together. The report says if only one of those can be used.

@@ -57,6 +57,12 @@ A way's mirror image has its corners in the opposite order, each as it looks in 
 ## Reading the report
 **CORNERS** gives a letter to each kind of corner, which is an angle and its two sides. `star.2` is the second corner in star's list, and `wedge.2'` is on a flipped tile. Corners that a rotation of the tile swaps go by one name. It warns of two lengths that nearly match, and of a shape that misses closing by more than a tenth of its shortest side.
 
+Last, it warns of an angle that looks rounded, such as `0.1667` for `1/6`. That's a decimal of three or more places that misses a whole number of degrees by less than 1 in its last place. The angle is still taken as written. **These roundings get no warning:**
+- one or two places, as in `0.17`
+- a rounding that's padded with zeros, as in `0.16670`, or written as a fraction, as in `1667/10000`
+- one that's off by 1 or more in its last place, as in `0.1668`
+- a rounding of an angle that isn't whole degrees, as in `0.142857` for `1/7`. If that happens to land near whole degrees, the warning names those, so `0.063` gets `23/360` and not `1/16`.
+
 **MEETING POINTS** has each sort of point, such as `A + 2C`, with the share of a floor's points that it could have. Under it is each way to lay the tiles there.
 - With more than 1,000,000 ways, none is listed, and the report says so. Rotated copies count once, and no one-sided tile is flipped.
 - With more than 5,000 sorts, their shares aren't worked out, and the report says so. No sort or way is then marked "in no repeating floor".
@@ -93,7 +99,7 @@ With no `seen`, every solution of the counting test counts. Otherwise only the w
 All of this is about a floor that could go on without end. A "useless" shape may still serve once, as a centerpiece or in a border.
 
 ## How sure it is
-Every floor here is **edge to edge**, with angles and lengths **exactly as you wrote them**. So nothing is said of a floor where a corner rests partway along another tile's side, unless you split that side. And `0.1667` isn't `1/6`: a rounded angle can make a shape "useless", with no warning.
+Every floor here is **edge to edge**, with angles and lengths **exactly as you wrote them**. So nothing is said of a floor where a corner rests partway along another tile's side, unless you split that side. And `0.1667` isn't `1/6`: a rounded angle can make a shape "useless", and not every one gets a warning.
 
 **Proved,** for any shapes that were read
 - Each listed way totals exactly one turn, its touching sides match, and it has no one-sided tile flipped.
@@ -126,7 +132,7 @@ Every floor here is **edge to edge**, with angles and lengths **exactly as you w
 - That a mirror image is a valid `seen`, and that writing it out is the same as `mirrored`.
 - Each tile's area, and that the printed one is the one that the order used.
 - Which corners are named under "No order", and that a `floor` block adds ORDER and changes nothing else.
-- Which shapes and lengths get a warning.
+- Which shapes, lengths and angles get a warning.
 - That the list is left out whenever there are more than 1,000,000 ways, that the shares are kept up to 5,000 sorts, and that the limits and warnings leave the rest of the report alone.
 - That numbers are in their lowest terms. That's what makes two spellings of a length, such as 5 and 5.0, match.
 - The wording, the names and the percentages. The printed corners and ways are read back, and compared with laying every tile in every position.

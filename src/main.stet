@@ -12,6 +12,7 @@ import ./floors { cover_no_floor }
 import ./meetings { AnglesTooFine }
 import ./plans { Plan }
 import ./report
+import ./roundings { Rounding }
 import ./shape_file { Mistake }
 import ./shapes { Shape }
 
@@ -29,14 +30,14 @@ const exit_trouble: u8 = 2
 // Each sort of meeting point is solved for in turn, which is slow once there are thousands.
 const slow_meeting_count = 1000
 
-fn read_input(file: cli.FileOrDash) -> (Catalog, Plan?) {
+fn read_input(file: cli.FileOrDash) -> (Catalog, List<Rounding>, Plan?) {
   bytes = io.reader_or_stdin(file.path()).read_all()
   text = bytes.utf8() else fail Mistake { line: none, message: "it isn't UTF-8 text" }
   contents = shape_file.parse(text)
   catalog = Catalog(contents.shapes)
-  block = contents.floor else return (catalog, none)
+  block = contents.floor else return (catalog, contents.roundings, none)
   plan = floor_block.parse(block, catalog)
-  (catalog, plan)
+  (catalog, contents.roundings, plan)
 }
 
 spec fn were_read(shapes: [Shape]) -> Bool {
@@ -67,7 +68,7 @@ fn run(options: Options) -> u8 {
     any shape_file.parse(_) returned parsed { cover_no_floor(parsed.shapes) }
   }
 
-  (catalog, plan) = read_input(options.file)
+  (catalog, roundings, plan) = read_input(options.file)
   counting = Counting(catalog)
   if not options.brief and counting.meetings.size > slow_meeting_count {
     count = counting.meetings.size
@@ -79,6 +80,7 @@ fn run(options: Options) -> u8 {
   verdict = counting.verdict()
   io.with_stdout(add => {
     add(report.corners(catalog) + report.close_lengths(catalog) + report.wide_misses(catalog))
+    add(report.rounded_angles(roundings))
     if not options.brief {
       report.meeting_points(counting, verdict, report.Limits {}, add)
     }

@@ -7,6 +7,7 @@ import ./listings { Listing, are_complete, have_no_copies }
 import ./meetings { Meeting }
 import ./names
 import ./outline
+import ./roundings { Rounding }
 import ./sentences { bounds_points, is_never_laid, is_never_met }
 import ./shapes { Shape }
 import ./shares { Range }
@@ -64,6 +65,16 @@ pub fn wide_misses(catalog: Catalog) -> Text {
   var text = ""
   for shape in catalog.shapes {
     if outline.has_wide_miss(shape) { text.add("  Warning: {shape.name} {warning}\n") }
+  }
+
+  text
+}
+
+pub fn rounded_angles(roundings: [Rounding]) -> Text {
+  var text = ""
+  for rounding in roundings {
+    text.add("  Warning: {rounding.shape_name} has an angle of {rounding.written}. ")
+    text.add("If you meant {rounding.meant}, write it that way.\n")
   }
 
   text
