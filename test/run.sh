@@ -136,3 +136,32 @@ echo mirrored >> rhombuses
 expect_exit 0 --brief rhombuses
 order > mirrored
 cmp seen mirrored
+
+# Prints the triangles whose angles are multiples of half a turn over $1, with their corners on one
+# circle.
+triangles() {
+  awk -v n="$1" 'function side(k) { return sin(atan2(0, -1) * k / n) } BEGIN {
+    for (a = 1; a < n; a++) for (b = a; (c = n - a - b) >= b; b++) {
+      printf "shape t%d-%d\nangles %d/%d %d/%d %d/%d\n", a, b, a, 2 * n, b, 2 * n, c, 2 * n
+      printf "sides %.3f %.3f %.3f\n", side(c), side(a), side(b)
+    }
+  }'
+}
+
+expect_too_many_sorts() {
+  expect_exit 2 "$@"
+  [ ! -s out ]
+  advice='Try fewer shapes, or leave out the thinnest.'
+  [ "$(cat err)" = "tiles: there are more than 1,000,000 sorts of meeting point. $advice" ]
+}
+
+triangles 12 > triangles
+expect_too_many_sorts triangles
+rhombuses 72 > rhombuses
+expect_too_many_sorts --brief rhombuses
+
+# A mistake in the file comes first.
+printf 'floor 120000\nstock kite 3\n' >> rhombuses
+expect_exit 2 --brief rhombuses
+expect_text err "there's no shape named kite"
+[ ! -s out ]
