@@ -25,6 +25,7 @@ pub type Counting {
   claim @equations.columns.size == @catalog.faces.size + @meetings.size
   claim are_real(@catalog.kinds, @meetings) and are_complete(@catalog.kinds, @meetings)
   claim are_different_sorts(@meetings)
+  claim @meetings.size <= 1_000_000
   claim are_counting_equations(@catalog, @meetings, @equations)
 
 // A tile supplies each of its corners, counted around the whole shape as it was written. A meeting

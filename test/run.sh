@@ -165,3 +165,9 @@ printf 'floor 120000\nstock kite 3\n' >> rhombuses
 expect_exit 2 --brief rhombuses
 expect_text err "there's no shape named kite"
 [ ! -s out ]
+
+# The sorts can also be too many by far, or come from a few shapes with hundreds of corners at a point.
+triangles 18 | expect_too_many_sorts -
+rhombuses 360 > rhombuses
+expect_too_many_sorts rhombuses
+head -n 24 rhombuses | expect_too_many_sorts -
