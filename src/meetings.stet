@@ -5,6 +5,7 @@ import ./ring_count
 import ./rings { Piece, Units, is_meeting, total_angle }
 import ./rotations { rotated }
 import ./shapes { Angle }
+import ./sorts
 import ./tiles { fit_around, total_turns }
 
 part proofs/meetings
@@ -105,7 +106,7 @@ pub fn find(kinds: [Kind]) -> List<Meeting> {
   }
 
   scale = Scale(kinds)
-  found = rings.one_of_each_sort(scale.pieces, scale.turn)
+  found = sorts.find(scale.pieces, scale.turn)
   prove every ring: List<Size> {
     is_ring(kinds, ring) == is_meeting(scale.pieces, scale.turn, ring)
   } by {

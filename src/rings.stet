@@ -80,7 +80,7 @@ fn find_first_rotations(pieces: [Piece], turn: Units) -> Set<List<Size>> {
 // What's left to fill: an angle, and the side that the next piece has to start at.
 pub data Gap { angle: Units, side: Int }
 
-data Partial { ring: List<Size>, gap: Gap }
+pub data Partial { ring: List<Size>, gap: Gap }
 
 // Finds the rings that start with `first`. A ring that sorts first has no lower index than that.
 fn find_from(pieces: [Piece], turn: Units, first: Size) -> Set<List<Size>> {
@@ -113,138 +113,8 @@ fn find_from(pieces: [Piece], turn: Units, first: Size) -> Set<List<Size>> {
   found
 }
 
-// Returns a ring of each sort, where rings are of one sort if they have the same pieces. That's far
-// quicker than `find`, since thin pieces can go in a great many orders.
-pub fn one_of_each_sort(pieces: [Piece], turn: Units) -> List<List<Size>> {
-  claim every ring in result { is_meeting(pieces, turn, ring) }
-  claim every ring: List<Size> {
-    if is_meeting(pieces, turn, ring) { has_sort_of(result, ring) }
-  } by {
-    some_rotation_has_the_sort(pieces, turn, result, ring)
-  }
-
-  var found = List<List<Size>>()
-  for first in 0..pieces.size {
-    invariant every ring: List<Size> {
-      if is_meeting(pieces, turn, ring) and sorts_first(ring) and ring[0] < first {
-        has_sort_of(found, ring)
-      }
-    }
-
-    found.append(sorts_from(pieces, turn, first))
-  }
-
-  found
-}
-
-pub spec fn has_sort_of(rings: [List<Size>], ring: [Size]) -> Bool {
-  any other in rings { is_permutation(other, ring) }
-}
-
-// Finds the sorts whose lowest index is `first`, by growing all their rings a piece at a time.
-fn sorts_from(pieces: [Piece], turn: Units, first: Size) -> List<List<Size>> {
-  require first < pieces.size
-  claim every ring in result { is_meeting(pieces, turn, ring) }
-  claim every ring: List<Size> {
-    if is_wanted(pieces, turn, first, ring) { has_sort_of(result, ring) }
-  }
-
-  var found = List<List<Size>>()
-  if pieces[first].angle > turn { return found }
-
-  closed = Gap { angle: 0, side: pieces[first].start }
-  fillable = fillable_gaps(pieces, turn, first, closed)
-  opening = Gap { angle: turn - pieces[first].angle, side: pieces[first].end }
-  var partials: List<Partial> = [Partial { ring: [first], gap: opening }]
-
-  while not partials.is_empty() {
-    invariant every ring: List<Size> {
-      if is_wanted(pieces, turn, first, ring) {
-        has_sort_of(found, ring) or any partial in partials { stands_for(pieces, partial, ring) }
-      }
-    }
-
-    found.append(finished_rings(pieces, turn, first, partials))
-    partials = distinct_extensions(pieces, turn, first, fillable, partials)
-  }
-
-  found
-}
-
-fn finished_rings(
-  pieces: [Piece],
-  turn: Units,
-  first: Size,
-  partials: [Partial],
-) -> List<List<Size>> {
-  proved require first < pieces.size
-  proved require every partial in partials { is_consistent(pieces, turn, first, partial) }
-  claim every ring in result { is_meeting(pieces, turn, ring) }
-  claim every ring: List<Size> {
-    every partial in partials {
-      if is_wanted(pieces, turn, first, ring)
-          and stands_for(pieces, partial, ring)
-          and partial.ring.size == ring.size {
-        has_sort_of(result, ring)
-      }
-    }
-  }
-
-  closed = Gap { angle: 0, side: pieces[first].start }
-  partials.filter(partial => partial.gap == closed).map(partial => partial.ring)
-}
-
-fn distinct_extensions(
-  pieces: [Piece],
-  turn: Units,
-  first: Size,
-  fillable: Set<Gap>,
-  partials: [Partial],
-) -> List<Partial> {
-  proved require first < pieces.size
-  proved require every partial in partials { is_consistent(pieces, turn, first, partial) }
-  proved require has_all_gaps(pieces, turn, first, fillable, pieces[first].start)
-  claim every longer in result { is_consistent(pieces, turn, first, longer) }
-  claim every ring: List<Size> {
-    every partial in partials {
-      if is_wanted(pieces, turn, first, ring)
-          and stands_for(pieces, partial, ring)
-          and partial.ring.size < ring.size {
-        any longer in result { stands_for(pieces, longer, ring) }
-      }
-    }
-  }
-
-  var found = List<Partial>()
-  for partial in partials {
-    found.append(extensions(pieces, turn, first, fillable, partial))
-  }
-
-  kept = one_of_each(found)
-  prove every ring: List<Size> {
-    if any longer in found { stands_for(pieces, longer, ring) } {
-      any longer in kept { stands_for(pieces, longer, ring) }
-    }
-  }
-
-  kept
-}
-
-// Partial rings with the same pieces and the same gap can be finished in the same ways, so this
-// keeps just one of them.
-fn one_of_each(partials: [Partial]) -> List<Partial> {
-  claim every kept in result { partials.has(kept) }
-  claim every partial in partials {
-    any kept in result {
-      kept.gap == partial.gap and is_permutation(kept.ring, partial.ring)
-    }
-  }
-
-  Map.of(partials, partial => ((partial.ring.sorted(), partial.gap), partial)).values()
-}
-
 // Returns each way to lay one more piece and leave a gap that can be filled, last piece first.
-fn extensions(
+pub fn extensions(
   pieces: [Piece],
   turn: Units,
   first: Size,
@@ -262,16 +132,6 @@ fn extensions(
     }
   } by {
     next_piece_fits(pieces, turn, first, fillable, partial, ring)
-  }
-
-  claim every ring: List<Size> {
-    if is_wanted(pieces, turn, first, ring)
-        and stands_for(pieces, partial, ring)
-        and partial.ring.size < ring.size {
-      any longer in result { stands_for(pieces, longer, ring) }
-    }
-  } by {
-    next_piece_fits_stand_in(pieces, turn, first, fillable, partial, ring)
   }
 
   var found = List<Partial>()

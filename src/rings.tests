@@ -1,4 +1,5 @@
 import ./ring_count
+import ./sorts
 
 fn piece(angle: Units, start: Int = 0, end: Int = 0) -> Piece { Piece { angle, start, end } }
 
@@ -14,7 +15,7 @@ test "the last side has to match the first" {
 
 test "thin pieces that never close don't slow the search" {
   expect find([piece(7), piece(14), piece(21)], 360).is_empty()
-  expect one_of_each_sort([piece(7), piece(14), piece(21)], 360).is_empty()
+  expect sorts.find([piece(7), piece(14), piece(21)], 360).is_empty()
   expect ring_count.of([piece(7), piece(14), piece(21)], 360) == 0
 }
 
@@ -44,6 +45,6 @@ test "agrees with trying every sequence" (drawn: FewPieces, turn: Small) {
   expect find(pieces, turn) == expected
   expect ring_count.of(pieces, turn) == expected.size
 
-  sorts = Set.of(expected.map(ring => ring.sorted())).keys().sorted()
-  expect one_of_each_sort(pieces, turn).map(ring => ring.sorted()).sorted() == sorts
+  each_sort = Set.of(expected.map(ring => ring.sorted())).keys().sorted()
+  expect sorts.find(pieces, turn).map(ring => ring.sorted()).sorted() == each_sort
 }

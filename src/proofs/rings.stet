@@ -1,18 +1,18 @@
 // Why the search misses no ring.
 part of rings
 
-spec fn is_wanted(pieces: [Piece], turn: Int, first: Int, ring: [Size]) -> Bool {
+pub spec fn is_wanted(pieces: [Piece], turn: Int, first: Int, ring: [Size]) -> Bool {
   is_meeting(pieces, turn, ring) and sorts_first(ring) and ring[0] == first
 }
 
-spec fn is_consistent(pieces: [Piece], turn: Int, first: Int, partial: Partial) -> Bool {
+pub spec fn is_consistent(pieces: [Piece], turn: Int, first: Int, partial: Partial) -> Bool {
   is_chain(pieces, partial.ring)
     and partial.ring[0] == first
     and partial.gap.angle == turn - total_angle(pieces, partial.ring)
     and partial.gap.side == pieces[partial.ring[partial.ring.size - 1]].end
 }
 
-spec fn leads_to(partials: [Partial], ring: [Size]) -> Bool {
+pub spec fn leads_to(partials: [Partial], ring: [Size]) -> Bool {
   any partial in partials { partial.ring.is_prefix_of(ring) }
 }
 
@@ -40,7 +40,7 @@ spec fn has_wider_gaps(
   }
 }
 
-spec fn has_all_gaps(
+pub spec fn has_all_gaps(
   pieces: [Piece],
   turn: Int,
   first: Int,
@@ -124,7 +124,7 @@ proof fn best_shift_sorts_first(ring: [Size]) {
   }
 }
 
-proof fn rotation_still_meets(pieces: [Piece], turn: Int, ring: [Size], shift: Int) {
+pub proof fn rotation_still_meets(pieces: [Piece], turn: Int, ring: [Size], shift: Int) {
   require is_meeting(pieces, turn, ring), 0 <= shift < ring.size
   claim is_meeting(pieces, turn, rotated(ring, shift))
 }
@@ -145,61 +145,4 @@ proof fn some_rotation_is_listed(
   best = best_shift(ring, ring.size)
   rotation_still_meets(pieces, turn, ring, best)
   best_shift_sorts_first(ring)
-}
-
-// The partial ring has the pieces that the ring starts with, in some order, and leaves the same
-// gap.
-spec fn stands_for(pieces: [Piece], partial: Partial, ring: [Size]) -> Bool {
-  size = partial.ring.size
-  0 < size <= ring.size
-    and is_permutation(partial.ring, ring[..size])
-    and partial.gap.angle == total_angle(pieces, ring[size..])
-    and pieces.get(ring[size - 1]) is some(last)
-    and partial.gap.side == last.end
-}
-
-proof fn next_piece_fits_stand_in(
-  pieces: [Piece],
-  turn: Int,
-  first: Int,
-  gaps: Set<Gap>,
-  partial: Partial,
-  ring: [Size],
-) {
-  require is_wanted(pieces, turn, first, ring), stands_for(pieces, partial, ring)
-  require has_all_gaps(pieces, turn, first, gaps, pieces[first].start)
-  require partial.ring.size < ring.size
-  claim first <= ring[partial.ring.size] < pieces.size
-  claim partial.gap.after(pieces[ring[partial.ring.size]]) is some(gap) and gaps.has(gap)
-  claim every longer: Partial {
-    if longer.ring == partial.ring + [ring[partial.ring.size]]
-        and partial.gap.after(pieces[ring[partial.ring.size]]) == longer.gap {
-      stands_for(pieces, longer, ring)
-    }
-  }
-
-  at = partial.ring.size
-  starts_with_least(ring, at)  // So the search tries this piece.
-  rest_is_fillable(pieces, turn, first, gaps, ring, at + 1)
-}
-
-proof fn some_rotation_has_the_sort(
-  pieces: [Piece],
-  turn: Int,
-  found: [List<Size>],
-  ring: List<Size>,
-) {
-  require is_meeting(pieces, turn, ring), ring.size <= 1 << 48
-  require every other: List<Size> {
-    if is_meeting(pieces, turn, other) and sorts_first(other) { has_sort_of(found, other) }
-  }
-
-  claim has_sort_of(found, ring)
-
-  best = best_shift(ring, ring.size)
-  rotation_still_meets(pieces, turn, ring, best)
-  best_shift_sorts_first(ring)
-
-  prove has_sort_of(found, rotated(ring, best))
-  prove is_permutation(rotated(ring, best), ring)
 }
