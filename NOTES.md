@@ -11,13 +11,14 @@ None.
 5. Every proportion is exact, and each end of a range really solves the equations.
 6. Passing the counting test is never presented as proof that a tiling exists.
 7. I'm told that there are more than 1,000,000 ways only when there are.
-8. Neither the limit on ways, nor the one on sorts, nor a warning changes COUNTING TEST, ORDER, the verdict or the exit code.
+8. Neither the limit on ways, nor the one on the sorts' shares, nor a warning changes COUNTING TEST, ORDER, the verdict or the exit code.
 9. No repeating floor with just the points seen (any, if none is given) needs more of a shape for my floor's area, by the printed areas, than the top of `to lay`.
 10. I'm told "No order" only when no repeating floor has just the points seen: every one of them, and no other.
 11. A valid `floor` block changes no section but ORDER, nor the verdict or the exit code.
 12. Any order that I get with `mirrored` is the one that I'd get by writing out the mirror images myself.
 13. Without `mirrored`, a `seen` never stands for its mirror image.
 14. A warning of a rounded angle changes nothing else in the report, nor the exit code.
+15. I'm told that there are more than 1,000,000 sorts only when there are, and I never get a report from just some of them.
 
 ## Other rules
 - A way and its mirror image are both listed when they differ.
@@ -33,7 +34,7 @@ None.
 - A shape's share counts its flipped and unflipped tiles together. The report says if only one of those can be used.
 - A useless shape is in no forced ratio.
 - The angles' common denominator has to be below 2^62, and `repeat` below 2^32.
-- With over 1,000 sorts of meeting point, a line on standard error suggests `--brief`.
+- With over 1,000 sorts of meeting point, a line on standard error suggests `--brief`, unless the set is refused.
 - A `floor` block runs to the next `shape` line. Its mistakes are reported after any in the shapes, and even if the set would be ruled out.
 - A stock is written in digits alone, so `3.0` is refused.
 - A `seen` takes only the names that CORNERS prints, so `square.2` is unknown where all four corners go by `square.1`.

@@ -8,7 +8,7 @@ A command that finds which tile corners can meet in a full turn, and solves for 
     tmp/main examples/courtyard.tiles            # the whole report
     tmp/main --brief examples/false-hope.tiles   # without the list of meeting points
 
-The file `-` is standard input. The exit code is 0 if the set isn't ruled out, 1 if it is, and 2 for a mistake in the input or lost output.
+The file `-` is standard input. The exit code is 0 if the set isn't ruled out, 1 if it is, and 2 for a mistake in the input, too many sorts of meeting point, or lost output.
 
 ## Describing shapes
 
@@ -67,7 +67,7 @@ Last, it warns of an angle that looks rounded, such as `0.1667` for `1/6`. That'
 - With more than 1,000,000 ways, none is listed, and the report says so. Rotated copies count once, and no one-sided tile is flipped.
 - With more than 5,000 sorts, their shares aren't worked out, and the report says so. No sort or way is then marked "in no repeating floor".
 
-The two limits are independent, and neither changes the rest of the report or the exit code.
+The two limits are independent, and neither changes the rest of the report or the exit code. But **a set with more than 1,000,000 sorts is refused,** and gets no report, even with `--brief`. A mistake in the file is reported ahead of that.
 
 **COUNTING TEST** asks that the tiles supply just as many corners of each kind as the meeting points use. Shares are by number of tiles, and not by area. For examples/false-hope.tiles:
 
@@ -105,6 +105,7 @@ Every floor here is **edge to edge**, with angles and lengths **exactly as you w
 - Each listed way totals exactly one turn, its touching sides match, and it has no one-sided tile flipped.
 - Without `--brief`, either every way for the tiles to meet is listed, or none is and the report says that there are too many. No listed way is a rotated copy of another. Tiles of one shape that look alike count as the same.
 - The report says that there are more than 1,000,000 ways only when there are.
+- A set is refused for having more than 1,000,000 sorts only when it has, and no such set gets a report.
 - The sorts' shares are never worked out for more than 5,000 sorts.
 - The equations count each tile's corners as its shape was written. They have every sort of meeting point, and none that can't be laid. Every repeating floor solves them.
 - For the points seen, there's an equation for each named corner. Every repeating floor with no other points solves those.
@@ -140,7 +141,7 @@ Every floor here is **edge to edge**, with angles and lengths **exactly as you w
 - That known floors, such as the Archimedean ones, get an answer that allows them, and that random floors of squares and half squares get an order that covers them.
 
 ## Speed
-A set of 13 zellige shapes that meet in 180,000 ways takes under a second. The ways are counted without going through them, so finding that there are too many adds little. But thin corners and shared side lengths make the sorts of meeting point grow exponentially too, and there's no limit on finding those. `--brief` skips their shares and their ways.
+A set of 13 zellige shapes that meet in 180,000 ways takes under a second. The ways are counted without going through them, so finding that there are too many adds little. But thin corners and shared side lengths make the sorts of meeting point grow exponentially too, up to the 1,000,000 at which the search stops. `--brief` skips their shares and their ways.
 
 | Shapes | `--brief` | The full report |
 |-|-|-|

@@ -3,13 +3,14 @@ import big { Integer }
 import ./catalog { Catalog, Face, Kind, mirror_image_has_same_corners }
 import ./equations { Equations, dot, value_at, values_of, weighted_sum }
 import ./floors { Floor, Tile, cover_no_floor }
-import ./meetings { Meeting, are_complete, are_different_sorts, are_real, find }
+import ./meetings { Meeting, are_complete, are_different_sorts, are_more_than, are_real, find }
 import ./ratios { ForcedRatio }
 import ./sentences {
   bounds_points, bounds_tiles, is_forced_ratio, is_never_met, is_never_shown, is_of_sort, score,
   scores_rule_out, shows_face,
 }
 import ./shares { Extremes, Range, Shares, lowest_terms }
+import ./sorts { TooManySorts }
 import ./sums { sum_by_classes }
 import ./tiles { Laid, corners_with, is_on_offer, is_own_mirror_image, is_way }
 import ./ways
@@ -51,6 +52,7 @@ pub spec fn are_counting_equations(
 
 pub fn Counting.new(take catalog: Catalog) -> Counting {
   claim if succeeds { result.catalog == catalog }
+  claim if fails TooManySorts(_) { are_more_than(catalog.kinds, 1_000_000) }
 
   kinds = catalog.kinds
   meetings = find(kinds)

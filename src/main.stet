@@ -15,6 +15,7 @@ import ./report
 import ./roundings { Rounding }
 import ./shape_file { Mistake }
 import ./shapes { Shape }
+import ./sorts { TooManySorts }
 
 // Finds which tile corners can meet in a full turn, and the proportions that a floor would need.
 data Options {
@@ -64,6 +65,13 @@ fn run(options: Options) -> u8 {
   // Nobody waits for the shares of more than 5,000 sorts.
   claim before Counting.meeting_shares(counting) { counting.meetings.size <= 5000 }
 
+  // A set is refused for its sorts only if it has too many, and then nothing is printed.
+  claim if fails TooManySorts(_) {
+    report.corners never called and any catalog: Catalog {
+      were_read(catalog.shapes) and meetings.are_more_than(catalog.kinds, 1_000_000)
+    }
+  }
+
   claim if succeeds and result == 1 {
     any shape_file.parse(_) returned parsed { cover_no_floor(parsed.shapes) }
   }
@@ -98,6 +106,9 @@ fn main() -> u8 {
       io.Error(error) => error.unquoted()
       Mistake(mistake) => mistake.located_in(options.file.text())
       AnglesTooFine(_) => "the angles' common denominator has to be below 2^62"
+      TooManySorts(refusal) =>
+        "there are more than {refusal.limit.with_commas()} sorts of meeting point. "
+          + "Try fewer shapes, or leave out the thinnest."
     }
 
     io.report(exit_trouble, "tiles: {system.unquoted_line(message)}")

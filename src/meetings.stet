@@ -5,7 +5,7 @@ import ./ring_count
 import ./rings { Piece, Units, is_meeting, total_angle }
 import ./rotations { rotated }
 import ./shapes { Angle }
-import ./sorts
+import ./sorts { TooManySorts }
 import ./tiles { fit_around, total_turns }
 
 part proofs/meetings
@@ -99,14 +99,27 @@ pub spec fn are_different_sorts(meetings: [Meeting]) -> Bool {
     and every meeting in meetings { meeting.kinds.is_sorted() }
 }
 
+// No complete list of the meetings is as short as `limit`.
+pub spec fn are_more_than(kinds: [Kind], limit: Int) -> Bool {
+  opaque
+  every listed: List<Meeting> {
+    if are_complete(kinds, listed) { listed.size > limit }
+  }
+}
+
+const max_sorts = 1_000_000
+
 // Those with the fewest corners come first.
 pub fn find(kinds: [Kind]) -> List<Meeting> {
+  claim if fails TooManySorts(_) { are_more_than(kinds, 1_000_000) }
+  claim if succeeds { result.size <= 1_000_000 }
   claim if succeeds {
     are_real(kinds, result) and are_complete(kinds, result) and are_different_sorts(result)
   }
 
   scale = Scale(kinds)
-  found = sorts.find(scale.pieces, scale.turn)
+  proof scale_keeps_sort_count(scale, kinds, max_sorts)
+  found = sorts.find(scale.pieces, scale.turn, max_sorts)
   prove every ring: List<Size> {
     is_ring(kinds, ring) == is_meeting(scale.pieces, scale.turn, ring)
   } by {
@@ -125,7 +138,7 @@ fn meetings_of(found: [List<Size>]) -> List<Meeting> {
     any meeting in result { is_permutation(ring, meeting.kinds) }
   }
 
-  claim are_different_sorts(result)
+  claim are_different_sorts(result) and result.size <= found.size
 
   unsorted = found.group_by(ring => ring.sorted()).keys().map(kinds => Meeting { kinds })
   prove every meeting in unsorted {
@@ -133,6 +146,7 @@ fn meetings_of(found: [List<Size>]) -> List<Meeting> {
   }
 
   prove every meeting in unsorted { meeting.kinds.is_sorted() }
+  proof pigeonhole(unsorted, meeting => meeting.kinds, found.map(ring => ring.sorted()))
   unsorted.sorted_by(meeting => (meeting.kinds.size, meeting.kinds[..]))
 }
 

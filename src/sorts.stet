@@ -8,6 +8,13 @@ import ./rotations { rotated }
 
 part proofs/sorts
 
+// Some ring has just these pieces.
+pub spec fn is_sort(pieces: [Piece], turn: Int, sort: [Size]) -> Bool {
+  any ring: List<Size> {
+    is_meeting(pieces, turn, ring) and is_permutation(ring, sort)
+  }
+}
+
 // Every ring has just the pieces of some list.
 pub spec fn has_every_sort(pieces: [Piece], turn: Int, listed: [List<Size>]) -> Bool {
   every ring: List<Size> {
@@ -17,33 +24,91 @@ pub spec fn has_every_sort(pieces: [Piece], turn: Int, listed: [List<Size>]) -> 
   }
 }
 
-// Returns a ring of each sort.
-pub fn find(pieces: [Piece], turn: Units) -> List<List<Size>> {
-  claim every ring in result { is_meeting(pieces, turn, ring) }
-  claim has_every_sort(pieces, turn, result) by { least_orders_are_enough(pieces, turn, result) }
-
-  var found = List<List<Size>>()
-  for first in 0..pieces.size {
-    invariant every ring: List<Size> {
-      if is_least_order(pieces, turn, ring) and ring[0] < first { found.has(ring) }
-    }
-
-    found.append(find_from(pieces, turn, first))
+// No list of all the sorts is as short as `limit`.
+pub spec fn are_more_than(pieces: [Piece], turn: Int, limit: Int) -> Bool {
+  opaque
+  every listed: List<List<Size>> {
+    if has_every_sort(pieces, turn, listed) { listed.size > limit }
   }
-
-  found
 }
 
-// Finds the sorts whose lowest index is `first`.
-fn find_from(pieces: [Piece], turn: Units, first: Size) -> List<List<Size>> {
-  require first < pieces.size
-  claim every ring in result { is_meeting(pieces, turn, ring) }
-  claim every ring: List<Size> {
-    if is_least_order(pieces, turn, ring) and ring[0] == first { result.has(ring) }
+// There are more sorts than `limit`.
+pub data TooManySorts { limit: Size }
+
+// A piece, and how often a ring has it. A sort can have hundreds of thin pieces, so it's kept as a
+// list of these until the search is known to be within its limit.
+data Run { index: Size, count: Size }
+
+// Returns the pieces of each sort, which needn't be in an order that fits.
+pub fn find(pieces: [Piece], turn: Units, limit: Size) -> List<List<Size>> {
+  claim if fails { are_more_than(pieces, turn, limit) }
+  claim if succeeds {
+    result.size <= limit and every sort in result { is_sort(pieces, turn, sort) }
   }
 
-  var found = List<List<Size>>()
-  if pieces[first].angle > turn { return found }
+  claim if succeeds { has_every_sort(pieces, turn, result) } by {
+    least_orders_are_enough(pieces, turn, result)
+  }
+
+  var found = Set<List<Run>>()
+  for first in 0..pieces.size {
+    invariant found.size <= limit and are_real(pieces, turn, found)
+    invariant every ring: List<Size> {
+      if is_least_order(pieces, turn, ring) and ring[0] < first { has_sort_of(found, ring) }
+    }
+
+    find_from(pieces, turn, first, limit, edit found)
+  }
+
+  found.keys().map(runs => unpacked(runs))
+}
+
+fn packed(sorted: [Size]) -> List<Run> {
+  claim never panics
+  claim spelled_out(result) == sorted
+
+  var runs = List<Run>()
+  for done, index in sorted {
+    invariant runs.size <= done and every run in runs { run.count <= done }
+    invariant spelled_out(runs) == sorted[..done]
+
+    count = if runs.last()?.index == index { runs.remove(runs.size - 1).count } else { 0 }
+    prove spelled_out(runs) + repeated(index, count) == sorted[..done]
+    prove repeated(index, count + 1) == repeated(index, count) + [index]
+    runs.push(Run { index, count: count + 1 })
+  }
+
+  runs
+}
+
+fn unpacked(runs: [Run]) -> List<Size> {
+  claim result == spelled_out(runs)
+
+  var sorted = List<Size>()
+  for done, run in runs {
+    invariant sorted == spelled_out(runs[..done])
+
+    sorted.grow_by(run.count, run.index)
+  }
+
+  sorted
+}
+
+// Adds the sorts whose lowest index is `first`.
+fn find_from(pieces: [Piece], turn: Units, first: Size, limit: Size, edit found: Set<List<Run>>) {
+  require first < pieces.size
+  proved require found.size <= limit, are_real(pieces, turn, found)
+  claim if fails { are_more_than(pieces, turn, limit) }
+  claim if succeeds { found.size <= limit and are_real(pieces, turn, found) }
+  claim if succeeds {
+    every ring: List<Size> {
+      if has_sort_of(old found, ring) or (is_least_order(pieces, turn, ring) and ring[0] == first) {
+        has_sort_of(found, ring)
+      }
+    }
+  }
+
+  if pieces[first].angle > turn { return }
 
   closed = Gap { angle: 0, side: pieces[first].start }
   fillable = fillable_gaps(pieces, turn, first, closed)
@@ -51,10 +116,12 @@ fn find_from(pieces: [Piece], turn: Units, first: Size) -> List<List<Size>> {
   var pending: List<Partial> = [Partial { ring: [first], gap: opening }]
 
   while not pending.is_empty() {
+    invariant found.size <= limit and are_real(pieces, turn, found)
+    invariant every runs in old found { found.has(runs) }
     invariant every partial in pending { is_consistent(pieces, turn, first, partial) }
     invariant every ring: List<Size> {
       if is_least_order(pieces, turn, ring) and ring[0] == first {
-        found.has(ring) or leads_to(pending, ring)
+        has_sort_of(found, ring) or leads_to(pending, ring)
       }
     }
 
@@ -64,11 +131,16 @@ fn find_from(pieces: [Piece], turn: Units, first: Size) -> List<List<Size>> {
       continue
     }
 
-    if partial.gap == closed { found.push(partial.ring) }
+    if partial.gap == closed {
+      found.add(packed(partial.ring.sorted()))
+      if found.size > limit {
+        proof each_is_listed(pieces, turn, found, limit)
+        fail TooManySorts { limit }
+      }
+    }
+
     pending.append(extensions(pieces, turn, first, fillable, partial))
   }
-
-  found
 }
 
 // Two stretches of a chain, `early..early_end` and `late..`, that could change places.

@@ -20,3 +20,20 @@ proof fn scale_keeps_rings(scale: Scale, kinds: [Kind], ring: [Size]) {
 
   if every kind in ring { 0 <= kind < kinds.size } { scale_keeps_totals(scale, kinds, ring) }
 }
+
+proof fn scale_keeps_sort_count(scale: Scale, kinds: [Kind], limit: Int) {
+  require is_faithful(scale, kinds)
+  claim if sorts.are_more_than(scale.pieces, scale.turn, limit) { are_more_than(kinds, limit) }
+
+  prove every ring: List<Size> {
+    is_ring(kinds, ring) == is_meeting(scale.pieces, scale.turn, ring)
+  } by {
+    scale_keeps_rings(scale, kinds, ring)
+  }
+
+  prove every listed: List<Meeting> {
+    if are_complete(kinds, listed) {
+      sorts.has_every_sort(scale.pieces, scale.turn, listed.map(meeting => meeting.kinds))
+    }
+  }
+}

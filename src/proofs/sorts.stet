@@ -186,3 +186,39 @@ proof fn least_orders_are_enough(pieces: [Piece], turn: Int, listed: [List<Size>
     some_order_is_least(pieces, turn, ring)
   }
 }
+
+spec fn repeated(index: Size, count: Int) -> [Size] { range_list(0, count).map(_ => index) }
+
+spec fn spelled_out(runs: [Run]) -> [Size] { runs.flat_map(run => repeated(run.index, run.count)) }
+
+spec fn has_sort_of(found: Set<List<Run>>, ring: List<Size>) -> Bool {
+  ring.size <= 1 << 48 and found.has(packed(ring.sorted()))
+}
+
+spec fn are_real(pieces: [Piece], turn: Int, found: Set<List<Run>>) -> Bool {
+  every runs in found {
+    any ring: List<Size> {
+      is_meeting(pieces, turn, ring) and runs == packed(ring.sorted())
+    }
+  }
+}
+
+proof fn each_is_listed(pieces: [Piece], turn: Int, found: Set<List<Run>>, limit: Int) {
+  require are_real(pieces, turn, found), found.size > limit
+  claim are_more_than(pieces, turn, limit)
+
+  prove every listed: List<List<Size>> {
+    if has_every_sort(pieces, turn, listed) { listed.size > limit }
+  } by {
+    all = listed.map(sort => packed(sort.sorted()))
+    prove every ring: List<Size> {
+      every sort in listed {
+        if is_permutation(ring, sort) { ring.sorted() == sort.sorted() }
+      }
+    } by {
+      permutation_sorted(ring.sorted(), sort.sorted(), (a, b) => a < b)
+    }
+
+    pigeonhole(found.keys(), runs => runs, all)
+  }
+}
