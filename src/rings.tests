@@ -1,3 +1,4 @@
+import random
 import ./ring_count
 import ./sorts
 
@@ -17,6 +18,22 @@ test "thin pieces that never close don't slow the search" {
   expect find([piece(7), piece(14), piece(21)], 360).is_empty()
   expect sorts.find([piece(7), piece(14), piece(21)], 360, limit: 0).is_empty()
   expect ring_count.of([piece(7), piece(14), piece(21)], 360) == 0
+}
+
+// Hardly any two sums of these angles are alike, and a turn is only ever two tips with the corners
+// that are next to them. So a search that goes through all the sums below a turn fails.
+test "angles with no common unit don't slow any search" {
+  var rng = random.new(each(0..3)), pieces = List<Piece>()
+  turn = Int(10).pow(each(15, 18))
+  for _ in 0..30 {
+    tip = rng.between(turn / 30, turn / 5)
+    pieces.extend([piece(tip), piece(turn / 2 - tip)])
+  }
+
+  pairs = 30 * 29 / 2
+  expect sorts.find(pieces, turn, limit: 1000).size == pairs + 30
+  expect ring_count.of(pieces, turn) == 6 * pairs + 2 * 30
+  expect find(pieces, turn).size == 6 * pairs + 2 * 30
 }
 
 // Tries every sequence, and keeps the least rotation of each one that closes.

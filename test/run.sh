@@ -187,3 +187,4 @@ exact_rhombuses() {
 exact_rhombuses 9 | expect_exit 0 --brief -
 expect_exit 1 --brief "$here/exact-stars.tiles"
 cmp out "$here/exact-stars.report"
+exact_rhombuses 15 | expect_exit 0 -
