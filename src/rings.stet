@@ -158,10 +158,14 @@ pub fn Gap.after(self, piece: Piece) -> Gap? {
 
 // Returns the gaps that some pieces can close, by working backward. Without this, a search among
 // thin pieces could spend years in dead ends.
+//
+// Angles with many digits have hardly any sums in common, so there can be billions of such gaps.
+// Nearly all are over half a turn, and of those this keeps just the ones that a ring could get to.
 pub fn fillable_gaps(pieces: [Piece], turn: Units, first: Size, closed: Gap) -> Set<Gap> {
   require closed.angle == 0
   claim has_all_gaps(pieces, turn, first, result, closed.side)
 
+  reachable = reachable_wide_gaps(pieces, turn, first, closed.side)
   var fillable = Set.of([closed]), gaps: List<Gap> = [closed], done = 0
   while done < gaps.size {
     invariant every gap in fillable { gaps.has(gap) }
@@ -170,15 +174,15 @@ pub fn fillable_gaps(pieces: [Piece], turn: Units, first: Size, closed: Gap) -> 
     for index in first..pieces.size {
       invariant 0 <= done < gaps.size and gaps[done] == gap and fillable.has(closed)
       invariant every i in 0..done {
-        has_wider_gaps(pieces, turn, first, pieces.size, fillable, gaps[i])
+        has_wider_gaps(pieces, turn, first, pieces.size, reachable, fillable, gaps[i])
       }
 
-      invariant has_wider_gaps(pieces, turn, first, index, fillable, gap)
+      invariant has_wider_gaps(pieces, turn, first, index, reachable, fillable, gap)
 
       piece = pieces[index]
       if piece.end != gap.side or gap.angle + piece.angle > turn { continue }
       wider = Gap { angle: gap.angle + piece.angle, side: piece.start }
-      if not fillable.has(wider) {
+      if (wider.angle <= turn / 2 or reachable.has(wider)) and not fillable.has(wider) {
         fillable.add(wider)
         gaps.push(wider)
       }
@@ -187,7 +191,39 @@ pub fn fillable_gaps(pieces: [Piece], turn: Units, first: Size, closed: Gap) -> 
     done += 1
   }
 
+  proof halves_have_all_gaps(pieces, turn, first, reachable, fillable, closed.side)
   fillable
+}
+
+// Returns the gaps of over half a turn that some pieces can leave, by working forward from `side`.
+fn reachable_wide_gaps(pieces: [Piece], turn: Units, first: Size, side: Int) -> Set<Gap> {
+  claim is_closed_forward(pieces, turn, first, result, side)
+
+  whole = Gap { angle: turn, side }
+  var reachable = Set.of([whole]), gaps: List<Gap> = [whole], done = 0
+  while done < gaps.size {
+    invariant every gap in reachable { gaps.has(gap) }
+
+    gap = gaps[done]
+    for index in first..pieces.size {
+      invariant 0 <= done < gaps.size and gaps[done] == gap and reachable.has(whole)
+      invariant every i in 0..done {
+        has_narrower_gaps(pieces, turn, first, pieces.size, reachable, gaps[i])
+      }
+
+      invariant has_narrower_gaps(pieces, turn, first, index, reachable, gap)
+
+      narrower = gap.after(pieces[index]) else continue
+      if narrower.angle > turn / 2 and not reachable.has(narrower) {
+        reachable.add(narrower)
+        gaps.push(narrower)
+      }
+    }
+
+    done += 1
+  }
+
+  reachable
 }
 
 fn is_first_rotation(ring: [Size]) -> Bool {

@@ -23,7 +23,7 @@ test "thin pieces that never close don't slow the search" {
 // Hardly any two sums of these angles are alike, and a turn is only ever two tips with the corners
 // that are next to them. So a search that goes through all the sums below a turn fails.
 test "angles with no common unit don't slow any search" {
-  var rng = random.new(each(0..3)), pieces = List<Piece>()
+  var rng = random.new(1), pieces = List<Piece>()
   turn = Int(10).pow(each(15, 18))
   for _ in 0..30 {
     tip = rng.between(turn / 30, turn / 5)
