@@ -33,6 +33,7 @@ None.
 - A shape that's its own mirror image is never shown flipped, since that changes nothing.
 - A shape's share counts its flipped and unflipped tiles together. The report says if only one of those can be used.
 - A useless shape is in no forced ratio.
+- Where several example counts or scores would do, a small set keeps the ones that it has always had. A set is small if its faces and sorts together, times the cube of its kinds of corner, are at most 2,000,000,000. A face is a shape lying one way up.
 - The angles' common denominator has to be below 2^62, and `repeat` below 2^32.
 - With over 1,000 sorts of meeting point, a line on standard error suggests `--brief`, unless the set is refused.
 - A `floor` block runs to the next `shape` line. Its mistakes are reported after any in the shapes, and even if the set would be ruled out.

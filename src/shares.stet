@@ -4,14 +4,15 @@ import ./equations {
   Equations, Quotient, big_weighted_sum, dot, excess, value_at, values_of, weighted_sum,
 }
 import ./fraction { Fraction, divide_exactly, gcd }
-import ./simplex { Simplex }
+import ./simplex { Proposal }
+import ./solver { Method, Solver }
 
 // `whole` has a weight for each unknown that the shares are of, such as 1 for each tile, or else
 // its area. It's 0 for the rest.
 pub type Shares {
   pub readonly equations: Equations,
   pub readonly whole: List<Integer>,
-  simplex: Simplex,
+  solver: Solver,
 }
   claim @whole.size == @equations.columns.size
 
@@ -26,7 +27,7 @@ pub spec fn has_none(equations: Equations, whole: [Int]) -> Bool {
 }
 
 // `whole` is 1 or 0 for each unknown.
-pub fn of(equations: Equations, whole: [Int]) -> Outcome {
+pub fn of(equations: Equations, whole: [Int], method: Method = :floats_first) -> Outcome {
   require whole.size == equations.columns.size
   claim if result is :unsolvable(_) { has_none(equations, whole) }
   claim if result is :unsolvable(points) {
@@ -39,10 +40,14 @@ pub fn of(equations: Equations, whole: [Int]) -> Outcome {
   }
 
   weights = whole.map(weight => Integer.from_int(weight))
-  var simplex = Simplex(equations, weights)
-  proposal = simplex.maximize(whole)
+  var proposer = Solver(equations, weights, method)
+  proposal = match take proposer.guess(whole) {
+    some(guess) if settles_whether_solvable(equations, whole, guess) => guess
+    else => proposer.work_out(equations, weights, whole)
+  }
+
   if weighted_sum(whole, proposal.counts).sign() > 0 {
-    return :solvable(Shares { equations, whole: weights, simplex })
+    return :solvable(Shares { equations, whole: weights, solver: proposer })
   }
 
   points = lowest_terms(proposal.points)
@@ -50,15 +55,25 @@ pub fn of(equations: Equations, whole: [Int]) -> Outcome {
   :unsolvable(points)
 }
 
+fn settles_whether_solvable(equations: Equations, whole: [Int], proposal: Proposal) -> Bool {
+  if weighted_sum(whole, proposal.counts).sign() > 0 {
+    equations.are_solved_by(proposal.counts)
+  } else {
+    shows_none(equations, whole, proposal.points)
+  }
+}
+
 fn check_has_none(equations: Equations, part: [Int], points: [Integer]) {
   require part.size == equations.columns.size, points.size == equations.kind_count
   claim has_none(equations, part)
   claim every j, column in equations.columns { part[j] <= dot(column, points) }
 
+  if not shows_none(equations, part, points) { panic("the solver's points hold") }
+}
+
+fn shows_none(equations: Equations, part: [Int], points: [Integer]) -> Bool {
   nothing = Quotient { numerator: Integer.from_int(0), denominator: Integer.from_int(1) }
-  if not equations.are_capped_by(points, part, List.filled(part.size, nothing.numerator), nothing) {
-    panic("the solver's points hold")
-  }
+  equations.are_capped_by(points, part, List.filled(part.size, nothing.numerator), nothing)
 }
 
 // One solution has some of each unknown from `first` on.
@@ -96,8 +111,8 @@ pub fn find_unusable(equations: Equations, first: Size) -> Size? {
 
       unknown
     }
-    :solvable(solver) => {
-      var shares = solver
+    :solvable(solvable) => {
+      var shares = solvable
       found = shares.maximize(extra).counts
       counts =
         List.filled_by(count, j => if j < first { found[j] } else { found[j].add(found[count]) })
@@ -113,9 +128,7 @@ pub fn by_weight(equations: Equations, whole: [Integer]) -> Shares {
   require whole.size == equations.columns.size
   claim result.equations == equations and result.whole == whole
 
-  var simplex = Simplex(equations, whole)
-  _ = simplex.maximize(whole.map(weight => weight.sign()))
-  Shares { equations, whole, simplex }
+  Shares { equations, whole, solver: Solver(equations, whole, :floats_first) }
 }
 
 // Divides the numbers by all that they have in common.
@@ -199,16 +212,29 @@ fn Shares.maximize(edit self, part: [Int]) -> Extreme {
     if @equations.balance(counts) { above(part, values_of(@whole), counts, result.share) <= 0 }
   }
 
-  proposal = @simplex.maximize(part)
-  if not @equations.are_solved_by(proposal.counts) { panic("the solver's counts balance") }
+  if @solver.guess(part) is some(guess) and @checked(part, guess) is some(best) { return best }
+  proposal = @solver.work_out(@equations, @whole, part)
+  @checked(part, proposal) else panic("the solver's counts balance, and its points hold")
+}
+
+// Returns none unless the counts are a solution, and the points show that none is better.
+fn Shares.checked(self, part: [Int], take proposal: Proposal) -> Extreme? {
+  require part.size == @whole.size
+  claim if result is some(best) { is_reached(@equations, part, values_of(@whole), best) }
+  claim if result is some(best) {
+    every counts: List<Integer> {
+      if @equations.balance(counts) { above(part, values_of(@whole), counts, best.share) <= 0 }
+    }
+  }
+
+  if not @equations.are_solved_by(proposal.counts) { return none }
   best = Quotient {
     numerator: weighted_sum(part, proposal.counts),
     denominator: big_weighted_sum(@whole, proposal.counts),
   }
 
-  if not @equations.are_capped_by(proposal.points, part, @whole, best) {
-    panic("the solver's points hold")
-  }
+  if best.denominator.sign() <= 0 { return none }
+  if not @equations.are_capped_by(proposal.points, part, @whole, best) { return none }
 
   share = Fraction(best.numerator, best.denominator)
   prove every counts: List<Integer> {

@@ -1,5 +1,5 @@
 fn range_text(equations: Equations, part: [Int], whole: [Int]) -> Text {
-  match take of(equations, whole) {
+  match take of(equations, whole, each(Method.all)) {
     :unsolvable(points) => "unsolvable {points}"
     :solvable(found) => {
       var shares = found
@@ -34,13 +34,34 @@ test "the solver's answers pass their checks" (tiles: Columns, meetings: Columns
   columns = tiles.map(tile => tile.map(count => Int(count)))
     + meetings.map(meeting => meeting.map(count => -count))
   whole = List.filled_by(columns.size, j => if j < tiles.size { 1 } else { 0 })
-  :solvable(found) = of(Equations { kind_count: 4, columns }, whole) else return
+  :solvable(found) = of(Equations { kind_count: 4, columns }, whole, each(Method.all)) else return
   var shares = found
   for tile in 0..tiles.size {
     range =
       shares.extremes(List.filled_by(columns.size, j => if j == tile { 1 } else { 0 })).range()
     expect not range.high.is_below(range.low) and not Fraction.of(1).is_below(range.high)
   }
+}
+
+type Scale = Int where 0 <= it <= 60
+type WildColumns = List<[(Count, Scale); 3]> where it.size <= 6
+
+// Floats often give up on these, or guess wrong.
+test "both methods give the same shares, however far apart the numbers are" (
+  tiles: WildColumns,
+  meetings: WildColumns,
+) {
+  columns = tiles.map(tile => tile.map(((count, scale)) => count << scale))
+    + meetings.map(meeting => meeting.map(((count, scale)) => -(count << scale)))
+  equations = Equations { kind_count: 3, columns }
+  whole = List.filled_by(columns.size, j => Int(j < tiles.size))
+  ranges: List<Range?> = Method.all.map(method => {
+    :solvable(found) = of(equations, whole, method) else return none
+    var shares = found
+    shares.extremes(List.filled_by(columns.size, j => Int(j == 0))).range()
+  })
+
+  expect ranges[0] == ranges[1]
 }
 
 test "a difference that's too small for floats is still found" {

@@ -49,6 +49,8 @@ pub fn Simplex.new(equations: Equations, whole: [Integer]) -> Simplex {
     if found is some(column) { simplex.pivot(row, column, simplex.in_basis(column)) }
   }
 
+  // This takes up the last row's slack, if any solution can.
+  _ = simplex.maximize(whole.map(weight => weight.sign()))
   simplex
 }
 
@@ -58,9 +60,8 @@ fn product(row: [Integer], column: Column) -> Integer {
   total
 }
 
-// Maximizes the total of `part`, starting from the last answer. The first call has to pass 1 for
-// each unknown in `whole`, which takes up the last row's slack if any solution can. Otherwise its
-// counts are all zero.
+// Maximizes the total of `part`, starting from the last answer. If no solution has any of `whole`,
+// the counts are all zero.
 pub fn Simplex.maximize(edit self, part: [Int]) -> Proposal {
   last_row = @basis.size - 1
   start = List.filled_by(@basis.size, row => @basic_column(row))
