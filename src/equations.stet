@@ -77,11 +77,33 @@ pub fn Equations.are_solved_by(self, counts: [Integer]) -> Bool {
 
   zero = Integer.from_int(0)
   if counts.size != @columns.size or counts.any(count => count.compare(zero) < 0) { return false }
-  for kind in 0..@kind_count {
-    if not weighted_sum(@columns.map(column => column[kind]), counts).is_zero() { return false }
+
+  // Nearly all counts are zero, so this goes by columns, and passes over those.
+  var totals = List.filled(@kind_count, zero)
+  for j, column in @columns {
+    invariant totals.size == @kind_count
+      and every kind, total in totals { total.value() == surplus(self, counts, kind, j) }
+
+    if counts[j].is_zero() { continue }
+    add_multiple(edit totals, column, counts[j])
   }
 
-  true
+  prove every kind in 0..@kind_count {
+    totals[kind].value() == dot(@columns.map(column => column[kind]), counts)
+  }
+
+  totals.all(total => total.is_zero())
+}
+
+fn add_multiple(edit totals: [Integer], column: [Int], count: Integer) {
+  require totals.size == column.size
+  claim every i, total in totals {
+    total.value() == (old totals)[i].value() + column[i] * count.value()
+  }
+
+  for i, corners in column {
+    if corners != 0 { totals[i] = totals[i].add(count.mul_int(corners)) }
+  }
 }
 
 // Give each kind of corner some points. Where the corners balance, the columns' points total zero.

@@ -14,8 +14,9 @@ spec fn column_points(equations: Equations, points: [Integer], j: Int) -> Int {
     .sum(kind => entry(equations, j, kind) * value_at(points, kind))
 }
 
-spec fn surplus(equations: Equations, counts: [Integer], kind: Int) -> Int {
-  range_list(0, equations.columns.size).sum(j => entry(equations, j, kind) * value_at(counts, j))
+// The corners of a kind that the first `size` unknowns leave over.
+spec fn surplus(equations: Equations, counts: [Integer], kind: Int, size: Int) -> Int {
+  range_list(0, size).sum(j => entry(equations, j, kind) * value_at(counts, j))
 }
 
 spec fn cell(equations: Equations, points: [Integer], counts: [Integer], j: Int, kind: Int) -> Int {
@@ -46,7 +47,7 @@ proof fn points_total_zero(equations: Equations, points: [Integer], counts: [Int
     unknowns.sum(j => cell(equations, points, counts, j, kind)) == 0
   } by {
     prove dot(equations.columns.map(column => column[kind]), counts) == 0
-    prove surplus(equations, counts, kind) == 0
+    prove surplus(equations, counts, kind, counts.size) == 0
     sum_scaled(
       unknowns,
       value_at(points, kind),
