@@ -13,3 +13,10 @@ expect_exit() {
 expect_text() {
   grep -qF -- "$2" "$1" || { echo "expected '$2' in $1, but it ends: $(tail "$1")"; exit 1; }
 }
+
+# Prints the rhombuses of a pattern with this many folds, which is a multiple of 4.
+rhombuses() {
+  for k in $(seq $(($1 / 4))); do
+    printf 'shape r%d\nangles %d/%d %d/%d\nsides 1 1\nrepeat 2\n' "$k" "$k" "$1" $(($1 / 2 - k)) "$1"
+  done
+}
