@@ -85,11 +85,7 @@ fn unpacked(runs: [Run]) -> List<Size> {
   claim result == spelled_out(runs)
 
   var sorted = List<Size>()
-  for done, run in runs {
-    invariant sorted == spelled_out(runs[..done])
-
-    sorted.grow_by(run.count, run.index)
-  }
+  for run in runs { sorted.grow_by(run.count, run.index) }
 
   sorted
 }

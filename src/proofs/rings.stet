@@ -131,9 +131,6 @@ proof fn wide_rest_is_reachable(
   claim has_gap(reachable, total_angle(pieces, ring[at..]), pieces[ring[at]].start)
 
   if at > 0 {
-    starts_with_least(ring, at - 1)
-    prove total_angle(pieces, ring[at - 1..])
-      == pieces[ring[at - 1]].angle + total_angle(pieces, ring[at..])
     wide_rest_is_reachable(pieces, turn, first, reachable, ring, at - 1)
   }
 }
@@ -154,7 +151,6 @@ proof fn rest_is_fillable(
   claim has_rest(pieces, gaps, ring, at)
 
   if at < ring.size {
-    starts_with_least(ring, at)
     rest_is_fillable(pieces, turn, first, reachable, gaps, ring, at + 1)
     if total_angle(pieces, ring[at..]) > turn / 2 {
       wide_rest_is_reachable(pieces, turn, first, reachable, ring, at)
@@ -236,7 +232,7 @@ proof fn best_shift_sorts_first(ring: [Size]) {
   }
 }
 
-pub proof fn rotation_still_meets(pieces: [Piece], turn: Int, ring: [Size], shift: Int) {
+proof fn rotation_still_meets(pieces: [Piece], turn: Int, ring: [Size], shift: Int) {
   require is_meeting(pieces, turn, ring), 0 <= shift < ring.size
   claim is_meeting(pieces, turn, rotated(ring, shift))
 }

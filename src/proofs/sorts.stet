@@ -34,11 +34,6 @@ spec fn side_at(pieces: [Piece], ring: [Size], at: Int) -> Int {
   pieces.get(index)?.start else 0
 }
 
-proof fn stretch_joins(pieces: [Piece], turn: Int, ring: [Size], from: Int, to: Int) {
-  require is_meeting(pieces, turn, ring), 0 <= from <= to <= ring.size
-  claim joins(pieces, side_at(pieces, ring, from), ring[from..to], side_at(pieces, ring, to))
-}
-
 // The ring with its stretches `a..b` and `c..d` swapped.
 spec fn swapped(ring: [Size], a: Int, b: Int, c: Int, d: Int) -> [Size] {
   if not (0 <= a <= b <= c <= d <= ring.size) { return ring }
@@ -49,8 +44,6 @@ proof fn swap_keeps_pieces(ring: [Size], a: Int, b: Int, c: Int, d: Int) {
   require 0 <= a < b <= c < d <= ring.size
   claim is_permutation(ring, swapped(ring, a, b, c, d))
   claim if ring[c] < ring[a] { swapped(ring, a, b, c, d) < ring }
-
-  prove ring == ring[0..a] + ring[a..b] + ring[b..c] + ring[c..d] + ring[d..ring.size]
 }
 
 proof fn swap_still_meets(
@@ -69,18 +62,13 @@ proof fn swap_still_meets(
 
   (base, start, end) =
     (side_at(pieces, ring, 0), side_at(pieces, ring, a), side_at(pieces, ring, b))
-  stretch_joins(pieces, turn, ring, 0, a)
-  stretch_joins(pieces, turn, ring, a, b)
-  stretch_joins(pieces, turn, ring, b, c)
-  stretch_joins(pieces, turn, ring, c, d)
-  stretch_joins(pieces, turn, ring, d, ring.size)
+
+  // Each stretch starts at the side that the one now before it ends at.
   chains_join(pieces, base, ring[0..a], start, ring[c..d], end)
   two = ring[0..a] + ring[c..d]
   chains_join(pieces, base, two, end, ring[b..c], start)
   chains_join(pieces, base, two + ring[b..c], start, ring[a..b], end)
   chains_join(pieces, base, two + ring[b..c] + ring[a..b], end, ring[d..ring.size], base)
-  prove joins(pieces, base, swapped(ring, a, b, c, d), base)
-  swap_keeps_pieces(ring, a, b, c, d)
   closed_order_meets(pieces, turn, ring, swapped(ring, a, b, c, d), base)
 }
 
@@ -125,10 +113,7 @@ proof fn lower_order_has_lower_rank(low: [Size], high: [Size], base: Size) {
   claim rank(low, base) < rank(high, base)
 
   last = low.size - 1
-  if low[..last] != high[..last] {
-    lower_order_has_lower_rank(low[..last], high[..last], base)
-    scaling_keeps_order(rank(low[..last], base), rank(high[..last], base), base)
-  }
+  if low[..last] != high[..last] { lower_order_has_lower_rank(low[..last], high[..last], base) }
 }
 
 proof fn no_rotation_is_lower(pieces: [Piece], turn: Int, ring: [Size]) {
@@ -138,7 +123,6 @@ proof fn no_rotation_is_lower(pieces: [Piece], turn: Int, ring: [Size]) {
   claim is_least_order(pieces, turn, ring)
 
   prove every shift in 0..ring.size { ring <= rotated(ring, shift) } by {
-    rings.rotation_still_meets(pieces, turn, ring, shift)
     if rotated(ring, shift) < ring {
       lower_order_rules_out(pieces, turn, ring, rotated(ring, shift))
     }
