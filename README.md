@@ -113,7 +113,7 @@ Every floor here is **edge to edge**, with angles and lengths **exactly as you w
 - `mirrored` flips no one-sided tile. It refuses a `seen` with a one-sided tile that differs from its own mirror image, and can mirror any other.
 - If a set isn't ruled out, its verdict ends with "That isn't proof that a tiling exists."
 
-**Checked on every run.** The solver isn't proved, so each of its answers is checked, and the program stops with a panic if one is wrong. It's proved that if the checks pass:
+**Checked on every run.** The solver isn't proved, so each of its answers is checked in exact arithmetic. It mostly searches in floats. If that answer fails its check, it searches again in whole numbers, and the program stops with a panic if that one is wrong too. It's proved that if the checks pass:
 - A set is ruled out, and the exit code is 1, only if no repeating floor can be made of it. With the scores that say why, every tile totals more than 0, and no way for tiles to meet does.
 - No repeating floor has a share outside a shape's or a meeting point's range, and a solution of the equations reaches each end.
 - No repeating floor has a shape that's called useless, a tile the other way up from "can only use", or a meeting point or a way that's marked "in no repeating floor".
@@ -145,11 +145,25 @@ A set of 13 zellige shapes that meet in 180,000 ways takes under a second. The w
 
 | Shapes | `--brief` | The full report |
 |-|-|-|
-| the 6 rhombuses of a 24-fold pattern (695,155 ways) | under 1 s | 4 s and 270 MB |
-| the 7 rhombuses of a 28-fold pattern (3,210 sorts, with shares) | under 1 s | 6 s |
+| the 6 rhombuses of a 24-fold pattern (695,155 ways) | under 1 s | 3 s and 270 MB |
+| the 7 rhombuses of a 28-fold pattern (3,210 sorts, with shares) | under 1 s | 3 s |
 | the 8 rhombuses of a 32-fold pattern (7,434 sorts) | under 1 s | under 1 s |
-| the 12 rhombuses of a 48-fold pattern (139,935 sorts) | 5 s and 170 MB | the same |
+| the 12 rhombuses of a 48-fold pattern (139,935 sorts) | 3 s and 170 MB | the same |
+| the 15 rhombuses of a 60-fold pattern (937,838 sorts) | 12 s and 1.4 GB | the same |
+| the 18 rhombuses in steps of 5°, or the 12 triangles in steps of 15° (refused) | 2 s and 210 MB | the same |
+| 6 rhombuses with tips of 1° to 6° (refused) | 17 s and 130 MB | the same |
 | the 5 triangles whose angles are sixteenths of a turn (14,584 sorts, 151,262 ways) | under 1 s | under 1 s |
 | 2 rhombuses with tips of 1° and 2° | under 1 s | under 1 s |
+| 32 triangles, measured to a degree and a millimeter (2,121 sorts, with shares) | under 1 s | 6 s |
+| 50 such triangles (6,740 sorts) | 1 s | 1 s |
+| the 55 rectangles with whole sides up to 10 (2,530 sorts, with shares) | under 1 s | 3 s |
+| 31 rhombuses with angles to nine places (5,894 sorts) | 3 s | 4 s |
+| the same to six places (11,273 sorts) | 9 s | 10 s |
+| 27 stars with angles to nine places | under 1 s | under 1 s |
 
-An order adds about 2 s for the 48-fold rhombuses. With all 695,155 ways of the 24-fold ones given as `seen`, `--brief` takes 5 s and 840 MB, or 7 s and 1.5 GB with `mirrored`.
+An order adds under 1 s for the 48-fold rhombuses, or for stars and crosses in 40 colors with 560 `seen` lines. With all 695,155 ways of the 24-fold ones given as `seen`, `--brief` takes 4 s and 840 MB, or 6 s and 1.5 GB with `mirrored`.
+
+Some sets within the limits still take longer:
+- Shares take longest with nearly 5,000 sorts and hundreds of kinds of corner. Another 32 measured triangles, with 4,351 sorts, take 34 s.
+- Memory grows as the sorts times the kinds. A set of 66 rhombuses in 14 sizes, with just 1,000,000 sorts, takes 52 s and 4.4 GB.
+- Where angles have no small common unit, each thin one that's added slows the search. 41 rhombuses to nine places take 47 s.

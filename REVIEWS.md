@@ -17,7 +17,7 @@
 ## 2027-01-07: a second review, after ORDER and `mirrored`
 **Tried.** 2,000 random sets of shapes, of which 1,768 also got a floor with random `seen` lines, about half of them `mirrored`. Their corners' names, areas, orders, "No order" lines and refusals matched a separate exact model, apart from one area at a tie, and no other section changed. Also odd names, numbers and line ends, thin and mistyped outlines, a file cut at every byte or given twice, a link, a pipe, a folder, a full disk, the report piped back in, and about 300 larger sets for speed. **No wrong answer and no panic.** Both bugs are slowness, timed with up to four runs at once on four cores.
 
-### Bugs, worst first
+### Bugs, worst first (all fixed)
 1. **An order takes 7 minutes for a floor in many colors.** This Python prints the star and cross floor in diagonal bands of 40 colors, with its 560 ways as `seen`:
 
        k = 40
@@ -41,7 +41,7 @@
    They have 2,530 sorts and as many ways. The report should take seconds: the limit of 5,000 sorts is there to stop the shares taking minutes, and README.md gives 6 s for 3,210. It took 205 s, against 0.4 s for the `--brief` that it suggests. With sides up to 11 (3,696 sorts), I stopped it after 9 minutes. `--brief` slows too, to 62 s for sides up to 13 and 168 s for 14. With `floor 120000` added to those, I stopped it after 9 minutes.
 
 ### Damaged text
-- NOTES.md's last line lost its start in a2c1706, so the rule can't be read. It began "- An area counts as a tie". It's still to be mended.
+- NOTES.md's last line lost its start in a2c1706, so the rule can't be read. It began "- An area counts as a tie". It has since been mended.
 - README.md's last line under "Proved" lost its start in 1a5a744. This review mends that.
 
 ### For the owner to decide
@@ -51,9 +51,9 @@
 4. **Should a doubtful mark in a comment be refused?** `shape wedge #2 one-sided` is, but `shape wedge #2 one sided` and `shape wedge # 2 one-sided` are tiles that get flipped.
 
 ## 2027-01-07: a third review, of measured and curved tiles
-**Tried.** 1,000 random repeating floors of irregular triangles and four-sided tiles, some one-sided. None was refused or ruled out, each of their points was listed once, and each order covered the floor's real count. Then 1,000 subsets of those tiles, with sides split, bent or mirrored, of which 285 were ruled out. Their printed scores, examples, "No meeting point has" lines and warnings of close lengths were read back and held. No share, ratio or count of ways changed with the unit, the shapes' order or the first corner. Also fish scales and wavy tiles with up to 360 corners, rosette wedges, the regular polygons up to 42 sides, the largest `repeat`, odd options and file names, UTF-16, and closed standard streams. **No wrong answer and no panic.** Both bugs are slowness, timed with up to four runs at once on four cores. The second review's bugs and NOTES.md's cut line are still open.
+**Tried.** 1,000 random repeating floors of irregular triangles and four-sided tiles, some one-sided. None was refused or ruled out, each of their points was listed once, and each order covered the floor's real count. Then 1,000 subsets of those tiles, with sides split, bent or mirrored, of which 285 were ruled out. Their printed scores, examples, "No meeting point has" lines and warnings of close lengths were read back and held. No share, ratio or count of ways changed with the unit, the shapes' order or the first corner. Also fish scales and wavy tiles with up to 360 corners, rosette wedges, the regular polygons up to 42 sides, the largest `repeat`, odd options and file names, UTF-16, and closed standard streams. **No wrong answer and no panic.** Both bugs are slowness, timed with up to four runs at once on four cores. The second review's bugs and NOTES.md's cut line were still open then.
 
-### Bugs, worst first
+### Bugs, worst first (all fixed)
 1. **Fifty measured triangles get no verdict in 9 minutes, even with `--brief`.** This Python prints the tiles of a real repeating floor, measured to a degree and a millimeter:
 
        import cmath, random
