@@ -165,5 +165,5 @@ An order adds under 1 s for the 48-fold rhombuses, or for stars and crosses in 4
 
 Some sets within the limits still take longer:
 - Shares take longest with nearly 5,000 sorts and hundreds of kinds of corner. Another 32 measured triangles, with 4,351 sorts, take 34 s.
-- Memory grows as the sorts times the kinds. A set of 66 rhombuses in 14 sizes, with just 1,000,000 sorts, takes 52 s and 4.4 GB.
+- Memory grows as the sorts times the kinds. A set of 64 rhombuses in 14 sizes, with just 1,000,000 sorts, takes 52 s and 4.4 GB.
 - Where angles have no small common unit, each thin one that's added slows the search. 41 rhombuses to nine places take 47 s.
