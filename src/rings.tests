@@ -23,6 +23,7 @@ test "thin pieces that never close don't slow the search" {
 // Hardly any two sums of these angles are alike, and a turn is only ever two tips with the corners
 // that are next to them. So a search that goes through all the sums below a turn fails.
 test "angles with no common unit don't slow any search" {
+  set_time_limit(120s)
   var rng = random.new(1), pieces = List<Piece>()
   turn = Int(10).pow(each(15, 18))
   for _ in 0..30 {
