@@ -63,11 +63,11 @@ Last, it warns of an angle that looks rounded, such as `0.1667` for `1/6`. That'
 - one that's off by 1 or more in its last place, as in `0.1668`
 - a rounding of an angle that isn't whole degrees, as in `0.142857` for `1/7`. If that happens to land near whole degrees, the warning names those, so `0.063` gets `23/360` and not `1/16`.
 
-**MEETING POINTS** has each sort of point, such as `A + 2C`, with the share of a floor's points that it could have. Under it is each way to lay the tiles there.
+**MEETING POINTS** has each sort of point, such as `A + 2C`, with the share of a floor's points that it could have. Under it is each way to lay the tiles there. A way and its mirror image are both listed when they differ.
 - With more than 1,000,000 ways, none is listed, and the report says so. Rotated copies count once, and no one-sided tile is flipped.
 - With more than 5,000 sorts, their shares aren't worked out, and the report says so. No sort or way is then marked "in no repeating floor".
 
-The two limits are independent, and neither changes the rest of the report or the exit code. But **a set with more than 1,000,000 sorts is refused,** and gets no report, even with `--brief`. A mistake in the file is reported ahead of that.
+The two limits are independent, and neither changes the rest of the report or the exit code. But **a set with more than 1,000,000 sorts is refused,** and gets no report, even with `--brief`. A mistake in the file is reported ahead of that. The angles' common denominator has to be below 2^62, and `repeat` below 2^32.
 
 **COUNTING TEST** asks that the tiles supply just as many corners of each kind as the meeting points use. Shares are by number of tiles, and not by area. For examples/false-hope.tiles:
 
