@@ -51,6 +51,17 @@ test "marks the ways that no repeating floor has" with scenarios {
   })
 }
 
+test "a file whose corners meet in just one way gets its whole report" with scenarios {
+  with_tool(() => {
+    write_file("set.tiles", golden_file("one-way.tiles"))
+    expect run_command("set.tiles") == CommandResult { stdout: golden_file("one-way.report") }
+  })
+}
+
+test "every way with a useless shape is marked" with scenarios {
+  with_tool(() => expect_golden("useless-star"))
+}
+
 const golden = embed "golden/"
 
 fn golden_file(name: Str) -> Text {
@@ -103,6 +114,10 @@ test "says which way up a shape has to lie, and counts it that way up" with scen
     expect unflipped.contains("can only use socket unflipped.")
     expect unflipped.contains("  socket\n") and not unflipped.contains("socket, flipped")
   })
+}
+
+test "a shape that only fits flipped needn't come first in the file" with scenarios {
+  with_tool(() => expect_golden("only-flipped", "--brief -"))
 }
 
 test "--brief leaves out only the meeting points" with scenarios {
@@ -328,6 +343,17 @@ test "a file that can't be used gives 2, and no report" with scenarios {
   })
 }
 
+test "an outline that crosses itself gives 2, and no report" with scenarios {
+  with_tool(() => {
+    write_file(
+      "slot.tiles",
+      "shape slot\n  angles 1/4 1/4 3/4 3/4 1/4 1/4 1/4 1/4\n  sides 1 3 1 3 1 2 3 2\n",
+    )
+    expect run_command("slot.tiles")
+      == trouble("slot.tiles:1: slot: its outline crosses or touches itself")
+  })
+}
+
 test "a mistake in the floor gives 2 and no report, even if the set is ruled out" with scenarios {
   with_tool(() => {
     write_file("set", "floor 1\nstock p5 1\n" + regular([each(4, 8)]))
@@ -354,6 +380,10 @@ test "a floor adds an order unless the set is ruled out, and changes nothing els
   })
 }
 
+test "a set that's ruled out gets no order, and no sort has a share" with scenarios {
+  with_tool(() => expect_golden("ruled-out-floor", exit_code: 1))
+}
+
 test "a seen that can't be laid gives 2 and no report" with scenarios {
   with_tool(() => {
     expect run_command("--brief -", input: golden_file("seen-flipped-one-sided.tiles"))
@@ -376,6 +406,10 @@ test "an order keeps colors apart, and counts both ways up together" with scenar
 
 test "there's no order if one seen way is in no solution, though another is" with scenarios {
   with_tool(() => expect_golden("no-order", "--brief -"))
+}
+
+test "there can be no order although every corner was seen" with scenarios {
+  with_tool(() => expect_golden("no-order-all-seen", "-b -"))
 }
 
 test "a seen stands for its mirror image only in a mirrored floor" with scenarios {
@@ -403,5 +437,14 @@ test "a mistake in mirrored gives 2 and no report" with scenarios {
       == trouble("-:8: the floor already has its `mirrored` line")
     expect run_command("--brief -", input: "mirrored\n" + start)
       == trouble("-:1: expected `shape NAME` first")
+  })
+}
+
+test "mirrored is refused if it would flip a one-sided tile" with scenarios {
+  input = "shape wedge one-sided\n  angles 1/4 1/6 1/12\n  sides 5 10 8.66\n"
+    + "floor 120000\n  mirrored\n  seen wedge.1 wedge.3 wedge.2 wedge.1 wedge.3 wedge.2\n"
+  message = "this point can't be `mirrored`, since that would flip wedge, which is one-sided"
+  with_tool(() => {
+    expect run_command("--brief -", input: input) == trouble("-:6: {message}")
   })
 }

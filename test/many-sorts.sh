@@ -24,6 +24,7 @@ expect_too_many_sorts() {
 
 triangles 12 > triangles
 expect_too_many_sorts triangles
+expect_too_many_sorts --brief - < "$here/twelve-triangles.tiles"
 rhombuses 72 > rhombuses
 expect_too_many_sorts --brief rhombuses
 
