@@ -2,7 +2,7 @@
 import ./catalog { Kind }
 import ./fraction
 import ./ring_count
-import ./rings { Piece, Units, is_meeting, total_angle }
+import ./rings { Piece, Units, total_angle }
 import ./rotations { rotated }
 import ./shapes { Angle }
 import ./sorts { TooManySorts }
@@ -66,8 +66,8 @@ fn in_units(angle: Angle, turn: Units) -> Units {
   units.to_int() else panic("an angle is less than a turn")
 }
 
-// The meeting points that use the same kinds of corner, which counting can't tell apart. `kinds` is
-// sorted.
+// A sort of meeting point. It stands for all the rings that have these kinds of corner, in any
+// order, since counting can't tell those apart. `kinds` is sorted.
 pub data Meeting { kinds: List<Size> }
 
 // Corners of these kinds fit around a point, in this order.
@@ -121,7 +121,7 @@ pub fn find(kinds: [Kind]) -> List<Meeting> {
   proof scale_keeps_sort_count(scale, kinds, max_sorts)
   found = sorts.find(scale.pieces, scale.turn, max_sorts)
   prove every ring: List<Size> {
-    is_ring(kinds, ring) == is_meeting(scale.pieces, scale.turn, ring)
+    is_ring(kinds, ring) == rings.is_ring(scale.pieces, scale.turn, ring)
   } by {
     scale_keeps_rings(scale, kinds, ring)
   }
@@ -175,7 +175,7 @@ pub fn every_ring(kinds: [Kind]) -> Set<List<Size>> {
 
   scale = Scale(kinds)
   prove every ring: List<Size> {
-    is_ring(kinds, ring) == is_meeting(scale.pieces, scale.turn, ring)
+    is_ring(kinds, ring) == rings.is_ring(scale.pieces, scale.turn, ring)
   } by {
     scale_keeps_rings(scale, kinds, ring)
   }
@@ -203,7 +203,7 @@ pub fn count_rings(kinds: [Kind]) -> Int {
 
   scale = Scale(kinds)
   prove every ring: List<Size> {
-    is_ring(kinds, ring) == is_meeting(scale.pieces, scale.turn, ring)
+    is_ring(kinds, ring) == rings.is_ring(scale.pieces, scale.turn, ring)
   } by {
     scale_keeps_rings(scale, kinds, ring)
   }

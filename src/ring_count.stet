@@ -3,7 +3,7 @@
 // A sum that would overflow stops at the largest Int instead. So the count is never too high, and
 // it's exact up to 2^63 divided by the longest ring's size, which is far more than can be listed.
 import ./burnside { Turning }
-import ./rings { Gap, Piece, Units, fillable_gaps, is_chain, is_meeting, total_angle }
+import ./rings { Gap, Piece, Units, fillable_gaps, is_chain, is_ring, total_angle }
 import ./rotations { rotated }
 
 part proofs/ring_count
@@ -20,7 +20,7 @@ data Motif { size: ChainSize, repeats: Int }
 pub spec fn has_every_ring(pieces: [Piece], turn: Int, listed: [List<Size>]) -> Bool {
   opaque
   every ring: List<Size> {
-    if is_meeting(pieces, turn, ring) {
+    if is_ring(pieces, turn, ring) {
       any shift in 0..ring.size { listed.has(rotated(ring, shift)) }
     }
   }

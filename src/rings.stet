@@ -22,7 +22,8 @@ pub spec fn is_chain(pieces: [Piece], ring: [Size]) -> Bool {
     and every i in 1..ring.size { pieces[ring[i - 1]].end == pieces[ring[i]].start }
 }
 
-pub spec fn is_meeting(pieces: [Piece], turn: Int, ring: [Size]) -> Bool {
+// The pieces fit around a point, in this order.
+pub spec fn is_ring(pieces: [Piece], turn: Int, ring: [Size]) -> Bool {
   is_chain(pieces, ring)
     and pieces[ring[ring.size - 1]].end == pieces[ring[0]].start
     and total_angle(pieces, ring) == turn
@@ -34,11 +35,11 @@ spec fn sorts_first(ring: [Size]) -> Bool {
 }
 
 pub fn find(pieces: [Piece], turn: Units) -> Set<List<Size>> {
-  claim every ring in result { is_meeting(pieces, turn, ring) }
+  claim every ring in result { is_ring(pieces, turn, ring) }
 
   // Every meeting is listed, starting from one of its pieces.
   claim every ring: List<Size> {
-    if is_meeting(pieces, turn, ring) {
+    if is_ring(pieces, turn, ring) {
       any shift in 0..ring.size { result.has(rotated(ring, shift)) }
     }
   } by {
@@ -58,17 +59,15 @@ pub fn find(pieces: [Piece], turn: Units) -> Set<List<Size>> {
 }
 
 fn find_first_rotations(pieces: [Piece], turn: Units) -> Set<List<Size>> {
-  claim every ring in result { is_meeting(pieces, turn, ring) and sorts_first(ring) }
+  claim every ring in result { is_ring(pieces, turn, ring) and sorts_first(ring) }
   claim every ring: List<Size> {
-    if is_meeting(pieces, turn, ring) and sorts_first(ring) { result.has(ring) }
+    if is_ring(pieces, turn, ring) and sorts_first(ring) { result.has(ring) }
   }
 
   var found = Set<List<Size>>()
   for first in 0..pieces.size {
     invariant every ring: List<Size> {
-      if is_meeting(pieces, turn, ring) and sorts_first(ring) and ring[0] < first {
-        found.has(ring)
-      }
+      if is_ring(pieces, turn, ring) and sorts_first(ring) and ring[0] < first { found.has(ring) }
     }
 
     found.add_all(find_from(pieces, turn, first))

@@ -1,7 +1,7 @@
 // Finds the sorts of ring, where rings are of one sort if they have the same pieces. Thin pieces
 // can go in a great many orders, so the search follows only the least order of each sort.
 import ./rings {
-  Gap, Partial, Piece, Units, extensions, fillable_gaps, is_chain, is_consistent, is_meeting,
+  Gap, Partial, Piece, Units, extensions, fillable_gaps, is_chain, is_consistent, is_ring,
   is_wanted, leads_to, total_angle,
 }
 import ./rotations { rotated }
@@ -10,15 +10,13 @@ part proofs/sorts
 
 // Some ring has just these pieces.
 pub spec fn is_sort(pieces: [Piece], turn: Int, sort: [Size]) -> Bool {
-  any ring: List<Size> {
-    is_meeting(pieces, turn, ring) and is_permutation(ring, sort)
-  }
+  any ring: List<Size> { is_ring(pieces, turn, ring) and is_permutation(ring, sort) }
 }
 
 // Every ring has just the pieces of some list.
 pub spec fn has_every_sort(pieces: [Piece], turn: Int, listed: [List<Size>]) -> Bool {
   every ring: List<Size> {
-    if is_meeting(pieces, turn, ring) {
+    if is_ring(pieces, turn, ring) {
       any other in listed { is_permutation(ring, other) }
     }
   }

@@ -16,7 +16,7 @@ proof fn scale_keeps_totals(scale: Scale, kinds: [Kind], ring: [Size]) {
 
 proof fn scale_keeps_rings(scale: Scale, kinds: [Kind], ring: [Size]) {
   require is_faithful(scale, kinds)
-  claim is_ring(kinds, ring) == is_meeting(scale.pieces, scale.turn, ring)
+  claim is_ring(kinds, ring) == rings.is_ring(scale.pieces, scale.turn, ring)
 
   if every kind in ring { 0 <= kind < kinds.size } { scale_keeps_totals(scale, kinds, ring) }
 }
@@ -26,7 +26,7 @@ proof fn scale_keeps_sort_count(scale: Scale, kinds: [Kind], limit: Int) {
   claim if sorts.are_more_than(scale.pieces, scale.turn, limit) { are_more_than(kinds, limit) }
 
   prove every ring: List<Size> {
-    is_ring(kinds, ring) == is_meeting(scale.pieces, scale.turn, ring)
+    is_ring(kinds, ring) == rings.is_ring(scale.pieces, scale.turn, ring)
   } by {
     scale_keeps_rings(scale, kinds, ring)
   }

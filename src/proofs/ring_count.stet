@@ -164,7 +164,7 @@ spec fn Motif.suits(self, size: Int, shift: Int) -> Bool {
 
 spec fn is_unchanged(pieces: [Piece], turn: Int, size: Int, shift: Int, ring: [Size]) -> Bool {
   opaque
-  is_meeting(pieces, turn, ring) and ring.size == size and rotated(ring, shift) == ring
+  is_ring(pieces, turn, ring) and ring.size == size and rotated(ring, shift) == ring
 }
 
 proof fn motif_makes_ring(

@@ -2,7 +2,7 @@
 part of rings
 
 pub spec fn is_wanted(pieces: [Piece], turn: Int, first: Int, ring: [Size]) -> Bool {
-  is_meeting(pieces, turn, ring) and sorts_first(ring) and ring[0] == first
+  is_ring(pieces, turn, ring) and sorts_first(ring) and ring[0] == first
 }
 
 pub spec fn is_consistent(pieces: [Piece], turn: Int, first: Int, partial: Partial) -> Bool {
@@ -232,9 +232,9 @@ proof fn best_shift_sorts_first(ring: [Size]) {
   }
 }
 
-proof fn rotation_still_meets(pieces: [Piece], turn: Int, ring: [Size], shift: Int) {
-  require is_meeting(pieces, turn, ring), 0 <= shift < ring.size
-  claim is_meeting(pieces, turn, rotated(ring, shift))
+proof fn rotation_is_a_ring(pieces: [Piece], turn: Int, ring: [Size], shift: Int) {
+  require is_ring(pieces, turn, ring), 0 <= shift < ring.size
+  claim is_ring(pieces, turn, rotated(ring, shift))
 }
 
 proof fn some_rotation_is_listed(
@@ -243,14 +243,14 @@ proof fn some_rotation_is_listed(
   listed: Set<List<Size>>,
   ring: List<Size>,
 ) {
-  require is_meeting(pieces, turn, ring), ring.size <= 1 << 48
+  require is_ring(pieces, turn, ring), ring.size <= 1 << 48
   require every other: List<Size> {
-    if is_meeting(pieces, turn, other) and sorts_first(other) { listed.has(other) }
+    if is_ring(pieces, turn, other) and sorts_first(other) { listed.has(other) }
   }
 
   claim any shift in 0..ring.size { listed.has(rotated(ring, shift)) }
 
   best = best_shift(ring, ring.size)
-  rotation_still_meets(pieces, turn, ring, best)
+  rotation_is_a_ring(pieces, turn, ring, best)
   best_shift_sorts_first(ring)
 }

@@ -10,7 +10,7 @@ spec fn is_least_order(pieces: [Piece], turn: Int, ring: [Size]) -> Bool {
 spec fn has_no_lower_order(pieces: [Piece], turn: Int, ring: [Size]) -> Bool {
   opaque
   every other: List<Size> {
-    if is_meeting(pieces, turn, other) and is_permutation(ring, other) { ring <= other }
+    if is_ring(pieces, turn, other) and is_permutation(ring, other) { ring <= other }
   }
 }
 
@@ -46,7 +46,7 @@ proof fn swap_keeps_pieces(ring: [Size], a: Int, b: Int, c: Int, d: Int) {
   claim if ring[c] < ring[a] { swapped(ring, a, b, c, d) < ring }
 }
 
-proof fn swap_still_meets(
+proof fn swap_leaves_a_ring(
   pieces: [Piece],
   turn: Int,
   ring: [Size],
@@ -55,10 +55,10 @@ proof fn swap_still_meets(
   c: Int,
   d: Int,
 ) {
-  require is_meeting(pieces, turn, ring), 0 <= a < b <= c < d <= ring.size
+  require is_ring(pieces, turn, ring), 0 <= a < b <= c < d <= ring.size
   require side_at(pieces, ring, a) == side_at(pieces, ring, c)
   require side_at(pieces, ring, b) == side_at(pieces, ring, d)
-  claim is_meeting(pieces, turn, swapped(ring, a, b, c, d))
+  claim is_ring(pieces, turn, swapped(ring, a, b, c, d))
 
   (base, start, end) =
     (side_at(pieces, ring, 0), side_at(pieces, ring, a), side_at(pieces, ring, b))
@@ -69,18 +69,22 @@ proof fn swap_still_meets(
   chains_join(pieces, base, two, end, ring[b..c], start)
   chains_join(pieces, base, two + ring[b..c], start, ring[a..b], end)
   chains_join(pieces, base, two + ring[b..c] + ring[a..b], end, ring[d..ring.size], base)
-  closed_order_meets(pieces, turn, ring, swapped(ring, a, b, c, d), base)
+  closed_order_is_a_ring(pieces, turn, ring, swapped(ring, a, b, c, d), base)
 }
 
-proof fn closed_order_meets(pieces: [Piece], turn: Int, ring: [Size], other: [Size], side: Int) {
-  require is_meeting(pieces, turn, ring),
-    is_permutation(ring, other),
-    joins(pieces, side, other, side)
-  claim is_meeting(pieces, turn, other)
+proof fn closed_order_is_a_ring(
+  pieces: [Piece],
+  turn: Int,
+  ring: [Size],
+  other: [Size],
+  side: Int,
+) {
+  require is_ring(pieces, turn, ring), is_permutation(ring, other), joins(pieces, side, other, side)
+  claim is_ring(pieces, turn, other)
 }
 
 proof fn lower_order_rules_out(pieces: [Piece], turn: Int, ring: [Size], other: List<Size>) {
-  require is_meeting(pieces, turn, other), is_permutation(ring, other), other < ring
+  require is_ring(pieces, turn, other), is_permutation(ring, other), other < ring
   require ring.size <= 1 << 48
   claim not has_no_lower_order(pieces, turn, ring)
 }
@@ -88,13 +92,13 @@ proof fn lower_order_rules_out(pieces: [Piece], turn: Int, ring: [Size], other: 
 proof fn swap_rules_out(pieces: [Piece], turn: Int, chain: [Size], swap: Swap) {
   require swap.lowers(pieces, chain)
   claim every ring: List<Size> {
-    if is_meeting(pieces, turn, ring) and chain.is_prefix_of(ring) {
+    if is_ring(pieces, turn, ring) and chain.is_prefix_of(ring) {
       not has_no_lower_order(pieces, turn, ring)
     }
   } by {
     (a, b, c, d) = (swap.early, swap.early_end, swap.late, chain.size)
     swap_keeps_pieces(ring, a, b, c, d)
-    swap_still_meets(pieces, turn, ring, a, b, c, d)
+    swap_leaves_a_ring(pieces, turn, ring, a, b, c, d)
     lower_order_rules_out(pieces, turn, ring, swapped(ring, a, b, c, d))
   }
 }
@@ -117,9 +121,7 @@ proof fn lower_order_has_lower_rank(low: [Size], high: [Size], base: Size) {
 }
 
 proof fn no_rotation_is_lower(pieces: [Piece], turn: Int, ring: [Size]) {
-  require is_meeting(pieces, turn, ring),
-    has_no_lower_order(pieces, turn, ring),
-    ring.size <= 1 << 48
+  require is_ring(pieces, turn, ring), has_no_lower_order(pieces, turn, ring), ring.size <= 1 << 48
   claim is_least_order(pieces, turn, ring)
 
   prove every shift in 0..ring.size { ring <= rotated(ring, shift) } by {
@@ -130,7 +132,7 @@ proof fn no_rotation_is_lower(pieces: [Piece], turn: Int, ring: [Size]) {
 }
 
 proof fn some_order_is_least(pieces: [Piece], turn: Int, ring: List<Size>) {
-  require is_meeting(pieces, turn, ring), ring.size <= 1 << 48, pieces.size <= 1 << 48
+  require is_ring(pieces, turn, ring), ring.size <= 1 << 48, pieces.size <= 1 << 48
   decreases rank(ring, pieces.size)
   claim any least: List<Size> {
     is_least_order(pieces, turn, least) and is_permutation(ring, least)
@@ -140,7 +142,7 @@ proof fn some_order_is_least(pieces: [Piece], turn: Int, ring: List<Size>) {
     no_rotation_is_lower(pieces, turn, ring)
   } else {
     prove every other: List<Size> {
-      if is_meeting(pieces, turn, other) and is_permutation(ring, other) and other < ring {
+      if is_ring(pieces, turn, other) and is_permutation(ring, other) and other < ring {
         any least: List<Size> {
           is_least_order(pieces, turn, least) and is_permutation(ring, least)
         }
@@ -163,7 +165,7 @@ proof fn least_orders_are_enough(pieces: [Piece], turn: Int, listed: [List<Size>
   claim has_every_sort(pieces, turn, listed)
 
   prove every ring: List<Size> {
-    if is_meeting(pieces, turn, ring) {
+    if is_ring(pieces, turn, ring) {
       any other in listed { is_permutation(ring, other) }
     }
   } by {
@@ -182,7 +184,7 @@ spec fn has_sort_of(found: Set<List<Run>>, ring: List<Size>) -> Bool {
 spec fn are_real(pieces: [Piece], turn: Int, found: Set<List<Run>>) -> Bool {
   every runs in found {
     any ring: List<Size> {
-      is_meeting(pieces, turn, ring) and runs == packed(ring.sorted())
+      is_ring(pieces, turn, ring) and runs == packed(ring.sorted())
     }
   }
 }
