@@ -76,11 +76,6 @@ fn find_first_rotations(pieces: [Piece], turn: Units) -> Set<List<Size>> {
   found
 }
 
-// What's left to fill: an angle, and the side that the next piece has to start at.
-pub data Gap { angle: Units, side: Int }
-
-pub data Partial { ring: List<Size>, gap: Gap }
-
 // Finds the rings that start with `first`. A ring that sorts first has no lower index than that.
 fn find_from(pieces: [Piece], turn: Units, first: Size) -> Set<List<Size>> {
   require first < pieces.size
@@ -90,13 +85,8 @@ fn find_from(pieces: [Piece], turn: Units, first: Size) -> Set<List<Size>> {
   }
 
   var found = Set<List<Size>>()
-  if pieces[first].angle > turn { return found }
-
-  closed = Gap { angle: 0, side: pieces[first].start }
-  fillable = fillable_gaps(pieces, turn, first, closed)
-  opening = Gap { angle: turn - pieces[first].angle, side: pieces[first].end }
-  var pending: List<Partial> = [Partial { ring: [first], gap: opening }]
-
+  search = search_from(pieces, turn, first) else return found
+  var pending: List<Partial> = [search.opening]
   while not pending.is_empty() {
     invariant every partial in pending { is_consistent(pieces, turn, first, partial) }
     invariant every ring: List<Size> {
@@ -104,44 +94,72 @@ fn find_from(pieces: [Piece], turn: Units, first: Size) -> Set<List<Size>> {
     }
 
     partial = pending.remove(pending.size - 1)
-    if partial.gap == closed and is_first_rotation(partial.ring) { found.add(partial.ring) }
-    longer = extensions(pieces, turn, first, fillable, partial)
-    pending.extend(longer)
+    if partial.gap == search.closed and is_first_rotation(partial.ring) { found.add(partial.ring) }
+    pending.append(search.extensions(partial))
   }
 
   found
 }
 
-// Returns each way to lay one more piece and leave a gap that can be filled, last piece first.
-pub fn extensions(
-  pieces: [Piece],
-  turn: Units,
-  first: Size,
+// What's left to fill: an angle, and the side that the next piece has to start at.
+pub data Gap { angle: Units, side: Int }
+
+pub data Partial { ring: List<Size>, gap: Gap }
+
+// A search for the rings that start with `first`. It begins at `opening`, and lays a piece at a
+// time until the gap is `closed`.
+pub type Search {
+  pub readonly pieces: [Piece],
+  pub readonly turn: Units,
+  pub readonly first: Size,
+  pub readonly opening: Partial,
+  pub readonly closed: Gap,
   fillable: Set<Gap>,
-  partial: Partial,
-) -> List<Partial> {
-  proved require first < pieces.size and is_consistent(pieces, turn, first, partial)
-  proved require has_all_gaps(pieces, turn, first, fillable, pieces[first].start)
-  claim every longer in result { is_consistent(pieces, turn, first, longer) }
+}
+  claim @first < @pieces.size and is_consistent(@pieces, @turn, @first, @opening)
+  claim @closed == Gap { angle: 0, side: @pieces[@first].start }
+  claim has_all_gaps(@pieces, @turn, @first, @fillable, @closed.side)
+
+// Returns none if the first piece alone is more than a turn.
+pub fn search_from(pieces: [Piece], turn: Units, first: Size) -> Search? {
+  require first < pieces.size
+  claim (result is none) == (pieces[first].angle > turn)
+  claim if result is some(search) {
+    search.pieces == pieces and search.turn == turn and search.first == first
+  }
+
+  piece = pieces[first]
+  if piece.angle > turn { return none }
+
+  opening = Partial { ring: [first], gap: Gap { angle: turn - piece.angle, side: piece.end } }
+  closed = Gap { angle: 0, side: piece.start }
+  fillable = fillable_gaps(pieces, turn, first, closed)
+  Search { pieces, turn, first, opening, closed, fillable }
+}
+
+// Returns each way to lay one more piece and leave a gap that can be filled, last piece first.
+pub fn Search.extensions(self, partial: Partial) -> List<Partial> {
+  proved require is_consistent(@pieces, @turn, @first, partial)
+  claim every longer in result { is_consistent(@pieces, @turn, @first, longer) }
   claim every ring: List<Size> {
-    if is_wanted(pieces, turn, first, ring)
+    if is_wanted(@pieces, @turn, @first, ring)
         and partial.ring.is_prefix_of(ring)
         and ring != partial.ring {
       leads_to(result, ring)
     }
   } by {
-    next_piece_fits(pieces, turn, first, fillable, partial, ring)
+    next_piece_fits(@pieces, @turn, @first, @fillable, partial, ring)
   }
 
   var found = List<Partial>()
-  for index in reverse first..pieces.size {
-    invariant every tried in index..pieces.size {
-      if partial.gap.after(pieces[tried]) is some(gap) and fillable.has(gap) {
+  for index in reverse @first..@pieces.size {
+    invariant every tried in index..@pieces.size {
+      if partial.gap.after(@pieces[tried]) is some(gap) and @fillable.has(gap) {
         any longer in found { longer.ring == partial.ring + [tried] and longer.gap == gap }
       }
     }
 
-    if partial.gap.after(pieces[index]) is some(gap) and fillable.has(gap) {
+    if partial.gap.after(@pieces[index]) is some(gap) and @fillable.has(gap) {
       found.push(Partial { ring: partial.ring + [index], gap })
     }
   }

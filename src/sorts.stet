@@ -1,8 +1,7 @@
 // Finds the sorts of ring, where rings are of one sort if they have the same pieces. Thin pieces
 // can go in a great many orders, so the search follows only the least order of each sort.
 import ./rings {
-  Gap, Partial, Piece, Units, extensions, fillable_gaps, is_chain, is_consistent, is_ring,
-  is_wanted, leads_to, total_angle,
+  Partial, Piece, Units, is_chain, is_consistent, is_ring, is_wanted, leads_to, total_angle,
 }
 import ./rotations { rotated }
 
@@ -102,13 +101,8 @@ fn find_from(pieces: [Piece], turn: Units, first: Size, limit: Size, edit found:
     }
   }
 
-  if pieces[first].angle > turn { return }
-
-  closed = Gap { angle: 0, side: pieces[first].start }
-  fillable = fillable_gaps(pieces, turn, first, closed)
-  opening = Gap { angle: turn - pieces[first].angle, side: pieces[first].end }
-  var pending: List<Partial> = [Partial { ring: [first], gap: opening }]
-
+  search = rings.search_from(pieces, turn, first) else return
+  var pending: List<Partial> = [search.opening]
   while not pending.is_empty() {
     invariant found.size <= limit and are_real(pieces, turn, found)
     invariant every runs in old found { found.has(runs) }
@@ -125,7 +119,7 @@ fn find_from(pieces: [Piece], turn: Units, first: Size, limit: Size, edit found:
       continue
     }
 
-    if partial.gap == closed {
+    if partial.gap == search.closed {
       found.add(packed(partial.ring.sorted()))
       if found.size > limit {
         proof each_is_listed(pieces, turn, found, limit)
@@ -133,7 +127,7 @@ fn find_from(pieces: [Piece], turn: Units, first: Size, limit: Size, edit found:
       }
     }
 
-    pending.append(extensions(pieces, turn, first, fillable, partial))
+    pending.append(search.extensions(partial))
   }
 }
 
