@@ -1,7 +1,9 @@
 // Finds the orders that each meeting's kinds of corner can go in. Counting doesn't need them.
 import ./catalog { Kind }
-import ./meetings { Meeting, every_ring, is_ring }
+import ./meetings { Meeting, are_different_sorts, every_ring, is_ring }
 import ./rotations { rotated }
+
+part proofs/listings
 
 // A meeting's kinds, and each ring that has just those.
 pub data Listing { kinds: List<Size>, orders: List<List<Size>> }
@@ -43,24 +45,27 @@ pub spec fn have_no_copies(listings: [Listing]) -> Bool {
   }
 }
 
-// Returns a listing for each of the kinds' meetings.
-pub fn find(kinds: [Kind], meetings: [Meeting]) -> List<Listing> {
-  claim result.size == meetings.size
-    and every index, listing in result { listing.kinds == meetings[index].kinds }
+// Returns a listing for each of the kinds' meetings, in the same order.
+pub fn find(kinds: [Kind], sorts: [Meeting]) -> List<Listing> {
+  proved require meetings.are_real(kinds, sorts),
+    meetings.are_complete(kinds, sorts),
+    are_different_sorts(sorts)
+  claim result.size == sorts.size
+    and every index, listing in result { listing.kinds == sorts[index].kinds }
 
   claim are_real(kinds, result) and are_complete(kinds, result) and have_no_copies(result)
 
-  found = every_ring(kinds) catch _ { panic("these angles were fine for the meetings") }
-  listings = group(found.keys())
-  if listings.map(listing => listing.kinds) != meetings.map(meeting => meeting.kinds) {
-    panic("both searches find the same sorts, and put them in the same order")
-  }
-
-  listings
+  found = (every_ring(kinds) catch _ { panic("these angles were fine for the meetings") }).keys()
+  proof searches_agree(kinds, found, sorts)
+  group(found, sorts)
 }
 
-fn group(found: [List<Size>]) -> List<Listing> {
-  proved require found.all_distinct(ring => ring)
+fn group(found: [List<Size>], sorts: [Meeting]) -> List<Listing> {
+  proved require found.all_distinct(ring => ring),
+    are_different_sorts(sorts),
+    are_sorts_of(found, sorts)
+  claim result.size == sorts.size
+    and every index, listing in result { listing.kinds == sorts[index].kinds }
 
   // No ring is added, lost or repeated.
   claim every listing in result {
@@ -81,7 +86,7 @@ fn group(found: [List<Size>]) -> List<Listing> {
 
   claim result.all_distinct(listing => listing.kinds)
 
-  groups = found.group_by(ring => ring.sorted())
-  unsorted = groups.entry_list().map(entry => Listing { kinds: entry.key, orders: entry.value })
-  unsorted.sorted_by(listing => (listing.kinds.size, listing.kinds[..]))
+  by_sort = found.group_by(ring => ring.sorted())
+  prove every _, orders in by_sort { orders.all_distinct(ring => ring) }
+  sorts.map(sort => Listing { kinds: sort.kinds, orders: by_sort[sort.kinds] })
 }

@@ -126,28 +126,9 @@ pub fn find(kinds: [Kind]) -> List<Meeting> {
     scale_keeps_rings(scale, kinds, ring)
   }
 
-  meetings_of(found)
-}
-
-fn meetings_of(found: [List<Size>]) -> List<Meeting> {
-  claim every meeting in result {
-    any ring in found { is_permutation(ring, meeting.kinds) }
-  }
-
-  claim every ring in found {
-    any meeting in result { is_permutation(ring, meeting.kinds) }
-  }
-
-  claim are_different_sorts(result) and result.size <= found.size
-
-  unsorted = found.group_by(ring => ring.sorted()).keys().map(kinds => Meeting { kinds })
-  prove every meeting in unsorted {
-    any ring in found { meeting.kinds == ring.sorted() }
-  }
-
-  prove every meeting in unsorted { meeting.kinds.is_sorted() }
-  proof pigeonhole(unsorted, meeting => meeting.kinds, found.map(ring => ring.sorted()))
-  unsorted.sorted_by(meeting => (meeting.kinds.size, meeting.kinds[..]))
+  found
+    .map(sort => Meeting { kinds: sort })
+    .sorted_by(meeting => (meeting.kinds.size, meeting.kinds[..]))
 }
 
 // Returns each ring just once, starting from one of its corners. There can be far more of these

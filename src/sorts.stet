@@ -36,11 +36,15 @@ pub data TooManySorts { limit: Size }
 // list of these until the search is known to be within its limit.
 data Run { index: Size, count: Size }
 
-// Returns the pieces of each sort, which needn't be in an order that fits.
+// Returns each sort once. Its pieces are sorted, so they needn't be in an order that fits.
 pub fn find(pieces: [Piece], turn: Units, limit: Size) -> List<List<Size>> {
   claim if fails { are_more_than(pieces, turn, limit) }
   claim if succeeds {
     result.size <= limit and every sort in result { is_sort(pieces, turn, sort) }
+  }
+
+  claim if succeeds {
+    result.all_distinct(sort => sort) and every sort in result { sort.is_sorted() }
   }
 
   claim if succeeds { has_every_sort(pieces, turn, result) } by {
