@@ -3,7 +3,9 @@ import big { Integer }
 import ./catalog { Catalog, Face, Kind, mirror_image_has_same_corners }
 import ./equations { Equations, dot, value_at, values_of, weighted_sum }
 import ./floors { Floor, Tile, cover_no_floor }
-import ./meetings { Meeting, are_complete, are_different_sorts, are_more_than, are_real, find }
+import ./meetings {
+  Meeting, Scale, are_complete, are_different_sorts, are_more_than, are_real, find,
+}
 import ./ratios { ForcedRatio }
 import ./sentences {
   bounds_points, bounds_tiles, is_forced_ratio, is_never_met, is_never_shown, is_of_sort, score,
@@ -21,9 +23,11 @@ part proofs/counting, proofs/verdict
 // The unknowns are the number of tiles of each face, and then the number of each meeting point.
 pub type Counting {
   pub readonly catalog: Catalog,
+  pub readonly scale: Scale,
   pub readonly meetings: List<Meeting>,
   pub readonly equations: Equations,
 }
+  claim @scale.kinds == @catalog.kinds
   claim @equations.columns.size == @catalog.faces.size + @meetings.size
   claim are_real(@catalog.kinds, @meetings) and are_complete(@catalog.kinds, @meetings)
   claim are_different_sorts(@meetings)
@@ -56,13 +60,14 @@ pub fn Counting.new(take catalog: Catalog) -> Counting {
   claim if fails TooManySorts(_) { are_more_than(catalog.kinds, 1_000_000) }
 
   kinds = catalog.kinds
-  meetings = find(kinds)
+  scale = Scale(kinds)
+  meetings = find(scale)
   supplied = catalog.faces.map(face => kinds.map(kind => corners_on(face, kind)))
   used = meetings.map(
     meeting => List.filled_by(kinds.size, kind => -meeting.kinds.count(each => each == kind))
   )
   equations = Equations { kind_count: kinds.size, columns: supplied + used }
-  Counting { catalog, meetings, equations }
+  Counting { catalog, scale, meetings, equations }
 }
 
 fn corners_on(face: Face, kind: Kind) -> Int {

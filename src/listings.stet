@@ -1,6 +1,6 @@
 // Finds the orders that each meeting's kinds of corner can go in. Counting doesn't need them.
 import ./catalog { Kind }
-import ./meetings { Meeting, are_different_sorts, every_ring, is_ring }
+import ./meetings { Meeting, Scale, are_different_sorts, every_ring, is_ring }
 import ./rotations { rotated }
 
 part proofs/listings
@@ -45,8 +45,9 @@ pub spec fn have_no_copies(listings: [Listing]) -> Bool {
   }
 }
 
-// Returns a listing for each of the kinds' meetings, in the same order.
-pub fn find(kinds: [Kind], sorts: [Meeting]) -> List<Listing> {
+// Returns a listing for each of the scale's meetings, in the same order.
+pub fn find(scale: Scale, sorts: [Meeting]) -> List<Listing> {
+  spec kinds = scale.kinds
   proved require meetings.are_real(kinds, sorts),
     meetings.are_complete(kinds, sorts),
     are_different_sorts(sorts)
@@ -55,7 +56,7 @@ pub fn find(kinds: [Kind], sorts: [Meeting]) -> List<Listing> {
 
   claim are_real(kinds, result) and are_complete(kinds, result) and have_no_copies(result)
 
-  found = (every_ring(kinds) catch _ { panic("these angles were fine for the meetings") }).keys()
+  found = every_ring(scale).keys()
   proof searches_agree(kinds, found, sorts)
   group(found, sorts)
 }

@@ -13,27 +13,28 @@ part proofs/meetings
 // The angles' common denominator is 2^62 or more.
 pub type AnglesTooFine {}
 
-// The kinds of corner in whole numbers, with a piece for each.
-data Scale { turn: Units, pieces: List<Piece> }
+// The kinds of corner in whole numbers, with a piece for each. All the searches work on these.
+pub type Scale { pub readonly kinds: ProofOnly<List<Kind>>, turn: Units, pieces: List<Piece> }
+  claim is_faithful(@pieces, @turn, @kinds)
 
 // Each angle is exactly the same part of a turn as before, and the same sides match.
-spec fn is_faithful(scale: Scale, kinds: [Kind]) -> Bool {
-  scale.turn > 0
-    and scale.pieces.size == kinds.size
+spec fn is_faithful(pieces: [Piece], turn: Int, kinds: [Kind]) -> Bool {
+  opaque
+  turn > 0
+    and pieces.size == kinds.size
     and every i, kind in kinds {
-      scale.pieces[i].angle * kind.wedge.angle.denominator.value()
-        == scale.turn * kind.wedge.angle.numerator.value()
+      pieces[i].angle * kind.wedge.angle.denominator.value()
+        == turn * kind.wedge.angle.numerator.value()
     }
     and every i in 0..kinds.size {
       every j in 0..kinds.size {
-        (scale.pieces[i].end == scale.pieces[j].start)
-          == (kinds[i].wedge.end == kinds[j].wedge.start)
+        (pieces[i].end == pieces[j].start) == (kinds[i].wedge.end == kinds[j].wedge.start)
       }
     }
 }
 
-fn Scale.new(kinds: [Kind]) -> Scale {
-  claim if succeeds { is_faithful(result, kinds) }
+pub fn Scale.new(kinds: [Kind]) -> Scale {
+  claim if succeeds { result.kinds == kinds }
 
   turn = common_denominator(kinds)
   lengths = kinds.map(kind => kind.wedge.start) + kinds.map(kind => kind.wedge.end)
@@ -43,7 +44,21 @@ fn Scale.new(kinds: [Kind]) -> Scale {
     end: lengths.find(kind.wedge.end) else panic("every length is listed"),
   })
 
-  Scale { turn, pieces }
+  Scale { kinds: proof_only(kinds), turn, pieces }
+}
+
+// Returns a scale for other kinds. Each has the wedge of one of these, and `sources` says which.
+pub fn Scale.reused_for(self, kinds: [Kind], sources: [Size]) -> Scale {
+  proved require have_wedges_of(kinds, @kinds, sources)
+  claim result.kinds == kinds
+
+  Scale { kinds: proof_only(kinds), turn: @turn, pieces: sources.map(source => @pieces[source]) }
+}
+
+pub spec fn have_wedges_of(kinds: [Kind], originals: [Kind], sources: [Size]) -> Bool {
+  sources.size == kinds.size and every i, source in sources {
+    0 <= source < originals.size and kinds[i].wedge == originals[source].wedge
+  }
 }
 
 fn common_denominator(kinds: [Kind]) -> Units {
@@ -110,22 +125,17 @@ pub spec fn are_more_than(kinds: [Kind], limit: Int) -> Bool {
 const max_sorts = 1_000_000
 
 // Those with the fewest corners come first.
-pub fn find(kinds: [Kind]) -> List<Meeting> {
+pub fn find(scale: Scale) -> List<Meeting> {
+  spec kinds = scale.kinds
   claim if fails TooManySorts(_) { are_more_than(kinds, 1_000_000) }
   claim if succeeds { result.size <= 1_000_000 }
   claim if succeeds {
     are_real(kinds, result) and are_complete(kinds, result) and are_different_sorts(result)
   }
 
-  scale = Scale(kinds)
-  proof scale_keeps_sort_count(scale, kinds, max_sorts)
+  proof scale_keeps_sort_count(scale, max_sorts)
   found = sorts.find(scale.pieces, scale.turn, max_sorts)
-  prove every ring: List<Size> {
-    is_ring(kinds, ring) == rings.is_ring(scale.pieces, scale.turn, ring)
-  } by {
-    scale_keeps_rings(scale, kinds, ring)
-  }
-
+  proof scale_keeps_rings(scale)
   found
     .map(sort => Meeting { kinds: sort })
     .sorted_by(meeting => (meeting.kinds.size, meeting.kinds[..]))
@@ -133,7 +143,8 @@ pub fn find(kinds: [Kind]) -> List<Meeting> {
 
 // Returns each ring just once, starting from one of its corners. There can be far more of these
 // than there are meetings.
-pub fn every_ring(kinds: [Kind]) -> Set<List<Size>> {
+pub fn every_ring(scale: Scale) -> Set<List<Size>> {
+  spec kinds = scale.kinds
   claim if succeeds {
     every ring in result { is_ring(kinds, ring) }
   }
@@ -154,13 +165,7 @@ pub fn every_ring(kinds: [Kind]) -> Set<List<Size>> {
     }
   }
 
-  scale = Scale(kinds)
-  prove every ring: List<Size> {
-    is_ring(kinds, ring) == rings.is_ring(scale.pieces, scale.turn, ring)
-  } by {
-    scale_keeps_rings(scale, kinds, ring)
-  }
-
+  proof scale_keeps_rings(scale)
   rings.find(scale.pieces, scale.turn)
 }
 
@@ -175,19 +180,14 @@ pub spec fn has_every_ring(kinds: [Kind], listed: [List<Size>]) -> Bool {
 }
 
 // Returns how many rings `every_ring` would find, or fewer if that nears the largest Int.
-pub fn count_rings(kinds: [Kind]) -> Int {
+pub fn count_rings(scale: Scale) -> Int {
+  spec kinds = scale.kinds
   claim if succeeds {
     every listed: List<List<Size>> {
       if has_every_ring(kinds, listed) { result <= listed.size }
     }
   }
 
-  scale = Scale(kinds)
-  prove every ring: List<Size> {
-    is_ring(kinds, ring) == rings.is_ring(scale.pieces, scale.turn, ring)
-  } by {
-    scale_keeps_rings(scale, kinds, ring)
-  }
-
+  proof scale_keeps_rings(scale)
   ring_count.of(scale.pieces, scale.turn)
 }

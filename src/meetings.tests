@@ -7,7 +7,8 @@ import ./ways { each_way }
 
 fn all_ways(catalog: Catalog) -> List<List<Corner>> {
   var ways = List<List<Corner>>()
-  for listing in listings.find(catalog.kinds, find(catalog.kinds)) {
+  scale = Scale(catalog.kinds)
+  for listing in listings.find(scale, find(scale)) {
     for ring in listing.orders { ways.append(each_way(catalog, ring).list()) }
   }
 
@@ -21,7 +22,7 @@ fn named_ways(text: Str) -> List<Text> {
 
 test "regular polygons meet in the 17 known combinations" {
   catalog = catalog_of(regular([3, 4, 5, 6, 7, 8, 9, 10, 11, 12, 15, 18, 20, 24, 42]))
-  expect find(catalog.kinds).size == 17
+  expect find(Scale(catalog.kinds)).size == 17
 
   // The 21 known orders, and the mirror images of the 8 that differ from theirs.
   expect all_ways(catalog).size == 29
@@ -45,7 +46,7 @@ test "a one-sided tile loses the meeting points that need a flip" {
 
 test "angles with no common unit in range are refused" {
   catalog = catalog_of(regular([4294967291, 4294967279]))
-  expect find(catalog.kinds) fails AnglesTooFine {}
+  expect Scale(catalog.kinds) fails AnglesTooFine {}
 }
 
 fn thin_rhombus(denominator: i128) -> Text {
@@ -71,5 +72,5 @@ test "agrees with laying every tile in every position" (
   })))
 
   expect listed.sorted() == every_way(tiles)
-  expect ways.count(catalog) == listed.size
+  expect ways.count(catalog, Scale(catalog.kinds)) == listed.size
 }

@@ -114,11 +114,11 @@ pub fn meeting_points<E>(
   }
 
   catalog = counting.catalog
-  has_too_many_ways = ways.count(catalog) > limits.ways
+  has_too_many_ways = ways.count(catalog, counting.scale) > limits.ways
   listed = if has_too_many_ways {
     counting.meetings.map(meeting => Listing { kinds: meeting.kinds, orders: [] })
   } else {
-    listings.find(catalog.kinds, counting.meetings)
+    listings.find(counting.scale, counting.meetings)
   }
 
   sort_count = counting.meetings.size

@@ -1,7 +1,7 @@
 // Fills a ring of kinds with named corners, once for each way.
 import ./catalog { Catalog, Corner, Kind, has_wedge }
 import ./listings { Listing, are_complete, have_no_copies }
-import ./meetings { count_rings, has_every_ring, is_ring }
+import ./meetings { Scale, count_rings, has_every_ring, have_wedges_of, is_ring }
 import ./rotations { combined, rotate, rotated, rotations_add }
 import ./shapes { Shape }
 import ./tiles {
@@ -50,36 +50,42 @@ pub spec fn is_way_of(kinds: [Kind], ring: [Size], way: [Corner]) -> Bool {
 pub spec fn laid(way: [Corner]) -> [Laid] { way.map(corner => corner.laid()) }
 
 // Returns how many ways a list would have, or fewer if that nears the largest Int.
-pub fn count(catalog: Catalog) -> Int {
+pub fn count(catalog: Catalog, scale: Scale) -> Int {
+  proved require scale.kinds == catalog.kinds
   claim meet_in_at_least(catalog.shapes, result)
 
-  singles = single_kinds(catalog)
+  singles = scale_of_singles(catalog, scale)
   prove every listed: List<List<Laid>> {
     if has_every_way(catalog.shapes, listed) {
-      any rings: List<List<Size>> { has_every_ring(singles, rings) and rings.size == listed.size }
+      any rings: List<List<Size>> {
+        has_every_ring(singles.kinds, rings) and rings.size == listed.size
+      }
     }
   } by {
-    ways_are_rings(catalog.shapes, singles, listed)
+    ways_are_rings(catalog.shapes, singles.kinds, listed)
   }
 
-  count_rings(singles) catch _ { panic("these angles were fine for the meetings") }
+  count_rings(singles)
 }
 
 // Makes each corner a kind of its own, so that each ring is just one way.
-fn single_kinds(catalog: Catalog) -> List<Kind> {
-  claim are_singles(catalog.shapes, result)
+fn scale_of_singles(catalog: Catalog, scale: Scale) -> Scale {
+  proved require scale.kinds == catalog.kinds
+  claim are_singles(catalog.shapes, result.kinds)
 
-  var singles = List<Kind>()
+  var singles = List<Kind>(), sources = List<Size>()
   for i, kind in catalog.kinds {
     invariant are_singles(catalog.shapes, singles)
+    invariant have_wedges_of(singles, catalog.kinds, sources)
     invariant every single in singles {
       any earlier in 0..i { catalog.kinds[earlier].corners.has(single.corners[0]) }
     }
 
     singles.append(kind.corners.map(corner => Kind { wedge: kind.wedge, corners: [corner] }))
+    sources.grow_by(kind.corners.size, i)
   }
 
-  singles
+  scale.reused_for(singles, sources)
 }
 
 // Gives one way at a time, since there can be too many to keep.
