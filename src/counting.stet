@@ -42,7 +42,7 @@ pub spec fn are_counting_equations(
   equations: Equations,
 ) -> Bool {
   opaque
-  equations.kind_count == catalog.kinds.size
+  equations.row_count == catalog.kinds.size
     and equations.columns.size == catalog.faces.size + meetings.size
     and every k, kind in catalog.kinds {
       every j, face in catalog.faces {
@@ -66,7 +66,7 @@ pub fn Counting.new(take catalog: Catalog) -> Counting {
   used = meetings.map(
     meeting => List.filled_by(kinds.size, kind => -meeting.kinds.count(each => each == kind))
   )
-  equations = Equations { kind_count: kinds.size, columns: supplied + used }
+  equations = Equations { row_count: kinds.size, columns: supplied + used }
   Counting { catalog, scale, meetings, equations }
 }
 
@@ -233,7 +233,7 @@ const max_small_work = 2e9
 // The verdict is the only answer whose counts or points are printed. A small set's come from whole
 // numbers, so that they don't depend on how the floats are tuned.
 fn Counting.verdict_method(self) -> Method {
-  work = F64(@equations.columns.size) * F64(@equations.kind_count).powi(3)
+  work = F64(@equations.columns.size) * F64(@equations.row_count).powi(3)
   if work <= max_small_work { :whole_numbers } else { :floats_first }
 }
 

@@ -1,16 +1,17 @@
 // The counting equations, and checks that settle whether an answer to them is right.
 //
 // Take one repeat of a floor, and count its tiles of each face and its meeting points of each sort.
-// Every corner is at exactly one meeting point. So for each kind of corner, the tiles supply just
-// as many as the meeting points use.
+// Every corner is at exactly one meeting point. So the tiles supply just as many corners as the
+// meeting points use. Each row says that of some of the corners: those of one kind in
+// src/counting.stet, and those of one name in src/seen_points.stet.
 import big { Integer }
 
 part proofs/equations
 
-// There's a column for each unknown count. It has the number of corners of each kind that one such
+// There's a column for each unknown count. It has the number of each row's corners that one such
 // tile supplies, or minus the number that one such meeting point uses.
-pub data Equations { kind_count: Size, columns: List<List<Int>> }
-  where every column in columns { column.size == kind_count }
+pub data Equations { row_count: Size, columns: List<List<Int>> }
+  where every column in columns { column.size == row_count }
 
 pub spec fn dot(weights: [Int], values: [Integer]) -> Int {
   range_list(0, weights.size).sum(i => weights[i] * value_at(values, i))
@@ -25,7 +26,7 @@ pub spec fn values_of(numbers: [Integer]) -> [Int] { numbers.map(number => numbe
 pub spec fn Equations.balance(self, counts: [Integer]) -> Bool {
   counts.size == @columns.size
     and every count in counts { count.value() >= 0 }
-    and every kind in 0..@kind_count { dot(@columns.map(column => column[kind]), counts) == 0 }
+    and every row in 0..@row_count { dot(@columns.map(column => column[row]), counts) == 0 }
 }
 
 // A fraction that needn't be in its lowest terms.
@@ -79,17 +80,17 @@ pub fn Equations.are_solved_by(self, counts: [Integer]) -> Bool {
   if counts.size != @columns.size or counts.any(count => count.compare(zero) < 0) { return false }
 
   // Nearly all counts are zero, so this goes by columns, and passes over those.
-  var totals = List.filled(@kind_count, zero)
+  var totals = List.filled(@row_count, zero)
   for j, column in @columns {
-    invariant totals.size == @kind_count
-      and every kind, total in totals { total.value() == surplus(self, counts, kind, j) }
+    invariant totals.size == @row_count
+      and every row, total in totals { total.value() == surplus(self, counts, row, j) }
 
     if counts[j].is_zero() { continue }
     add_multiple(edit totals, column, counts[j])
   }
 
-  prove every kind in 0..@kind_count {
-    totals[kind].value() == dot(@columns.map(column => column[kind]), counts)
+  prove every row in 0..@row_count {
+    totals[row].value() == dot(@columns.map(column => column[row]), counts)
   }
 
   totals.all(total => total.is_zero())
@@ -106,7 +107,7 @@ fn add_multiple(edit totals: [Integer], column: [Int], count: Integer) {
   }
 }
 
-// Give each kind of corner some points. Where the corners balance, the columns' points total zero.
+// Give each row's corners some points. Where the corners balance, the columns' points total zero.
 // So if each column has at least as many points as it adds to the excess, no solution has an
 // excess.
 pub fn Equations.are_capped_by(
@@ -117,7 +118,7 @@ pub fn Equations.are_capped_by(
   share: Quotient,
 ) -> Bool {
   spec weights = values_of(whole)
-  require points.size == @kind_count, part.size == @columns.size, whole.size == @columns.size
+  require points.size == @row_count, part.size == @columns.size, whole.size == @columns.size
   claim result
     == every j, column in @columns { gain(part, weights, share, j) <= dot(column, points) }
   claim if result {

@@ -6,7 +6,7 @@ fn in_16(count: Int) -> Quotient {
 
 // A square, an octagon, and the meeting point of one square with two octagons.
 fn squares_and_octagons() -> Equations {
-  Equations { kind_count: 2, columns: [[4, 0], [0, 8], [-1, -2]] }
+  Equations { row_count: 2, columns: [[4, 0], [0, 8], [-1, -2]] }
 }
 
 test "counts have to balance, and can't be negative" {

@@ -48,7 +48,7 @@ pub fn of(equations: Equations, whole: [Integer]) -> RoughSimplex? {
   unit_bits = whole.map(weight => weight.magnitude.bit_length()).max() else 0
   if unit_bits > 53 { return none }
   unit = 1 << max(unit_bits - 1, 0)
-  row_count = equations.kind_count + 1
+  basis_size = equations.row_count + 1
 
   var columns = List<List<Entry>>()
   for j, column in equations.columns {
@@ -59,21 +59,21 @@ pub fn of(equations: Equations, whole: [Integer]) -> RoughSimplex? {
 
     weight = try whole[j].to_float()
     if weight != 0.0 {
-      entries.push(Entry { row: row_count - 1, value: weight / F64(unit) })
+      entries.push(Entry { row: basis_size - 1, value: weight / F64(unit) })
     }
 
     columns.push(entries)
   }
 
-  for row in 0..row_count { columns.push([Entry { row, value: 1.0 }]) }
+  for row in 0..basis_size { columns.push([Entry { row, value: 1.0 }]) }
   var simplex = RoughSimplex {
     edges: columns[..whole.size].map(column => Edge {
       length_squared: 1.0 + column.sum(entry => entry.value * entry.value),
     }),
     columns,
     unit,
-    basis: List.filled_by(row_count, row => whole.size + row),
-    inverse: identity(row_count),
+    basis: List.filled_by(basis_size, row => whole.size + row),
+    inverse: identity(basis_size),
     rng: random.new(0),
   }
 

@@ -13,7 +13,7 @@ fn random_equations(kind_count: KindCount, seed: u8) -> Equations {
     }
   }
 
-  Equations { kind_count, columns }
+  Equations { row_count: kind_count, columns }
 }
 
 test "ordinary equations get exact answers, whether or not they have a solution" (

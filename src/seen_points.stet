@@ -33,7 +33,7 @@ pub spec fn are_equations_for(
   equations: Equations,
 ) -> Bool {
   opaque
-  equations.kind_count == named_corners(catalog).size
+  equations.row_count == named_corners(catalog).size
     and equations.columns.size == catalog.faces.size + seen.size
     and every k, corner in named_corners(catalog) {
       is_row_for(catalog, seen, corner, equations.columns.map(column => column[k]))
@@ -64,7 +64,7 @@ pub fn equations_for(catalog: Catalog, seen: [List<Corner>]) -> Equations {
   }))
 
   used = seen.map(way => corners.map(corner => -way.count(each => each == corner)))
-  Equations { kind_count: corners.size, columns: supplied + used }
+  Equations { row_count: corners.size, columns: supplied + used }
 }
 
 // Returns each corner that's in no way, although its face is in one.

@@ -16,8 +16,7 @@ pub type Shares {
 }
   claim @whole.size == @equations.columns.size
 
-// Either some solution has some of `whole`, or these points for each kind of corner show that none
-// has.
+// Either some solution has some of `whole`, or these points for each row show that none has.
 pub type Outcome = solvable(Shares) | unsolvable(List<Integer>)
 
 pub spec fn has_none(equations: Equations, whole: [Int]) -> Bool {
@@ -31,7 +30,7 @@ pub fn of(equations: Equations, whole: [Int], method: Method = :floats_first) ->
   require whole.size == equations.columns.size
   claim if result is :unsolvable(_) { has_none(equations, whole) }
   claim if result is :unsolvable(points) {
-    points.size == equations.kind_count
+    points.size == equations.row_count
       and every j, column in equations.columns { whole[j] <= dot(column, points) }
   }
 
@@ -64,7 +63,7 @@ fn settles_whether_solvable(equations: Equations, whole: [Int], proposal: Propos
 }
 
 fn check_has_none(equations: Equations, part: [Int], points: [Integer]) {
-  require part.size == equations.columns.size, points.size == equations.kind_count
+  require part.size == equations.columns.size, points.size == equations.row_count
   claim has_none(equations, part)
   claim every j, column in equations.columns { part[j] <= dot(column, points) }
 
@@ -96,7 +95,7 @@ pub fn find_unusable(equations: Equations, first: Size) -> Size? {
   // One more unknown stands for one each of them all, so that one question settles it.
   count = equations.columns.size
   chosen = equations.columns[first..]
-  one_of_each = List.filled_by(equations.kind_count, kind => chosen.sum(column => column[kind]))
+  one_of_each = List.filled_by(equations.row_count, row => chosen.sum(column => column[row]))
   extended = Equations { ..equations, columns: equations.columns + [one_of_each] }
   extra = List.filled(count, 0) + [1]
   match take of(extended, extra) {

@@ -27,23 +27,23 @@ pub type Simplex {
   scale: Integer,
 }
 
-// The best counts that were found, and points for each kind of corner to show that none are better.
+// The best counts that were found, and points for each row to show that none are better.
 pub data Proposal { counts: List<Integer>, points: List<Integer> }
 
 pub fn Simplex.new(equations: Equations, whole: [Integer]) -> Simplex {
-  row_count = equations.kind_count + 1
+  basis_size = equations.row_count + 1
   var simplex = Simplex {
     columns: List.filled_by(whole.size, j => Column(equations.columns[j], whole[j])),
-    basis: List.filled(row_count, none),
-    inverse: List.filled_by(row_count, i => {
-      List.filled_by(row_count, k => Integer.from_int(if i == k { 1 } else { 0 }))
+    basis: List.filled(basis_size, none),
+    inverse: List.filled_by(basis_size, i => {
+      List.filled_by(basis_size, k => Integer.from_int(if i == k { 1 } else { 0 }))
     }),
     scale: Integer.from_int(1),
   }
 
   // The counting equations have no slack, so solve each for any column. One that has none follows
   // from the others, and never takes part in a pivot.
-  for row in 0..equations.kind_count {
+  for row in 0..equations.row_count {
     found =
       simplex.columns.find_where(column => not product(simplex.inverse[row], column).is_zero())
     if found is some(column) { simplex.pivot(row, column, simplex.in_basis(column)) }

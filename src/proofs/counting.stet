@@ -153,7 +153,7 @@ proof fn kind_counts_wedges(catalog: Catalog, corners: [Laid], k: Int) {
 }
 
 proof fn floor_balances_kind(counting: Counting, floor: Floor, k: Int) {
-  require floor.is_made_of(counting.catalog.shapes), 0 <= k < counting.equations.kind_count
+  require floor.is_made_of(counting.catalog.shapes), 0 <= k < counting.equations.row_count
   claim dot(counting.equations.columns.map(column => column[k]), counting.counts_in(floor)) == 0
 
   shapes = counting.catalog.shapes
@@ -182,7 +182,7 @@ pub proof fn floor_is_a_solution(counting: Counting, floor: Floor) {
   claim counting.equations.balance(counting.counts_in(floor))
   claim dot(counting.tile_weights(), counting.counts_in(floor)) == floor.tiles.size
 
-  prove every k in 0..counting.equations.kind_count {
+  prove every k in 0..counting.equations.row_count {
     dot(counting.equations.columns.map(column => column[k]), counting.counts_in(floor)) == 0
   } by {
     floor_balances_kind(counting, floor, k)

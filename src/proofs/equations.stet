@@ -1,26 +1,25 @@
 // Why points on the corners cap a share in every solution. This is weak duality.
 part of equations
 
-spec fn entry(equations: Equations, j: Int, kind: Int) -> Int {
-  if 0 <= j < equations.columns.size and 0 <= kind < equations.kind_count {
-    equations.columns[j][kind]
+spec fn entry(equations: Equations, j: Int, row: Int) -> Int {
+  if 0 <= j < equations.columns.size and 0 <= row < equations.row_count {
+    equations.columns[j][row]
   } else {
     0
   }
 }
 
 spec fn column_points(equations: Equations, points: [Integer], j: Int) -> Int {
-  range_list(0, equations.kind_count)
-    .sum(kind => entry(equations, j, kind) * value_at(points, kind))
+  range_list(0, equations.row_count).sum(row => entry(equations, j, row) * value_at(points, row))
 }
 
-// The corners of a kind that the first `size` unknowns leave over.
-spec fn surplus(equations: Equations, counts: [Integer], kind: Int, size: Int) -> Int {
-  range_list(0, size).sum(j => entry(equations, j, kind) * value_at(counts, j))
+// The row's corners that the first `size` unknowns leave over.
+spec fn surplus(equations: Equations, counts: [Integer], row: Int, size: Int) -> Int {
+  range_list(0, size).sum(j => entry(equations, j, row) * value_at(counts, j))
 }
 
-spec fn cell(equations: Equations, points: [Integer], counts: [Integer], j: Int, kind: Int) -> Int {
-  entry(equations, j, kind) * value_at(points, kind) * value_at(counts, j)
+spec fn cell(equations: Equations, points: [Integer], counts: [Integer], j: Int, row: Int) -> Int {
+  entry(equations, j, row) * value_at(points, row) * value_at(counts, j)
 }
 
 proof fn points_total_zero(equations: Equations, points: [Integer], counts: [Integer]) {
@@ -30,36 +29,36 @@ proof fn points_total_zero(equations: Equations, points: [Integer], counts: [Int
     == 0
 
   unknowns = range_list(0, equations.columns.size)
-  kinds = range_list(0, equations.kind_count)
+  rows = range_list(0, equations.row_count)
   prove every j in unknowns {
     value_at(counts, j) * column_points(equations, points, j)
-      == kinds.sum(kind => cell(equations, points, counts, j, kind))
+      == rows.sum(row => cell(equations, points, counts, j, row))
   } by {
     sum_scaled(
-      kinds,
+      rows,
       value_at(counts, j),
-      kind => entry(equations, j, kind) * value_at(points, kind),
-      kind => cell(equations, points, counts, j, kind),
+      row => entry(equations, j, row) * value_at(points, row),
+      row => cell(equations, points, counts, j, row),
     )
   }
 
-  prove every kind in kinds {
-    unknowns.sum(j => cell(equations, points, counts, j, kind)) == 0
+  prove every row in rows {
+    unknowns.sum(j => cell(equations, points, counts, j, row)) == 0
   } by {
-    prove dot(equations.columns.map(column => column[kind]), counts) == 0
-    prove surplus(equations, counts, kind, counts.size) == 0
+    prove dot(equations.columns.map(column => column[row]), counts) == 0
+    prove surplus(equations, counts, row, counts.size) == 0
     sum_scaled(
       unknowns,
-      value_at(points, kind),
-      j => entry(equations, j, kind) * value_at(counts, j),
-      j => cell(equations, points, counts, j, kind),
+      value_at(points, row),
+      j => entry(equations, j, row) * value_at(counts, j),
+      j => cell(equations, points, counts, j, row),
     )
   }
 
   sum_by_rows_or_columns(
     unknowns,
-    kinds,
-    (j, kind) => cell(equations, points, counts, j, kind),
+    rows,
+    (j, row) => cell(equations, points, counts, j, row),
     j => value_at(counts, j) * column_points(equations, points, j),
     _ => 0,
   )

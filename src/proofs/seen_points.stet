@@ -148,7 +148,7 @@ pub proof fn floor_is_a_solution(
   }
 
   classes = unknowns(counting, seen, first, floor)
-  prove every k in 0..equations.kind_count {
+  prove every k in 0..equations.row_count {
     dot(equations.columns.map(column => column[k]), counts) == 0
   } by {
     row = equations.columns.map(column => column[k])

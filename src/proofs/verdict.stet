@@ -74,7 +74,7 @@ proof fn column_scores_point(counting: Counting, points: [Integer], point: [Laid
 }
 
 proof fn points_are_scores(counting: Counting, points: [Integer]) {
-  require points.size == counting.equations.kind_count
+  require points.size == counting.equations.row_count
   require every j, column in counting.equations.columns {
     counting.tile_weights()[j] <= dot(column, points)
   }
