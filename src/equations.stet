@@ -13,6 +13,19 @@ part proofs/equations
 pub data Equations { row_count: Size, columns: List<List<Int>> }
   where every column in columns { column.size == row_count }
 
+// A column's number in one row.
+pub data Entry { row: Size, value: Int }
+
+// Most of a column is zero, so both simplex methods keep just the rest.
+pub fn nonzero_entries(column: [Int]) -> List<Entry> {
+  var entries = List<Entry>()
+  for row, value in column {
+    if value != 0 { entries.push(Entry { row, value }) }
+  }
+
+  entries
+}
+
 pub spec fn dot(weights: [Int], values: [Integer]) -> Int {
   range_list(0, weights.size).sum(i => weights[i] * value_at(values, i))
 }

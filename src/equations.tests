@@ -25,3 +25,7 @@ test "no points can show a cap that's too low" (a: i8, b: i8) {
   expect not squares_and_octagons()
     .are_capped_by(integers([a, b]), [1, 0, 0], integers([1, 1, 0]), in_16(7))
 }
+
+test "a column's nonzero entries keep their rows" {
+  expect nonzero_entries([0, 8, 0, -2]) == [Entry { row: 1, value: 8 }, Entry { row: 3, value: -2 }]
+}

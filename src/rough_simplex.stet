@@ -1,13 +1,13 @@
-// The simplex method in floats, for the same equations as src/simplex.stet. It's far quicker, since
-// only its last basis is solved exactly. But rounding can lead it astray, so it may give up, or
-// propose an answer that fails its check.
+// The simplex method in floats, for the same equations as src/exact_simplex.stet. It's far quicker,
+// since only its last basis is solved exactly. But rounding can lead it astray, so it may give up,
+// or propose an answer that fails its check.
 import big { Integer }
 import math
 import random
-import ./equations { Equations }
+import ./equations { Equations, nonzero_entries }
 import ./fraction { divide_exactly, gcd }
 import ./refinement { Factor, Term }
-import ./simplex { Proposal }
+import ./exact_simplex { Proposal }
 
 // Anything smaller than these is taken for rounding.
 const least_profit = 1e-9
@@ -24,11 +24,11 @@ const max_drift = 1e-10
 const max_pivots_per_row = 100
 
 // A column's number in one row, if that isn't zero.
-data Entry { row: Size, value: F64 }
+data RoughEntry { row: Size, value: F64 }
 
 pub type RoughSimplex {
   // The unknowns, and then a slack variable for each row.
-  columns: List<List<Entry>>,
+  columns: List<List<RoughEntry>>,
   // The last row has the weights in `whole`, divided by this to be like the other rows in size.
   unit: Int,
   // The column that each row is solved for.
@@ -50,22 +50,19 @@ pub fn of(equations: Equations, whole: [Integer]) -> RoughSimplex? {
   unit = 1 << max(unit_bits - 1, 0)
   basis_size = equations.row_count + 1
 
-  var columns = List<List<Entry>>()
+  var columns = List<List<RoughEntry>>()
   for j, column in equations.columns {
-    var entries = List<Entry>()
-    for row, value in column {
-      if value != 0 { entries.push(Entry { row, value: F64(value) }) }
-    }
-
+    var entries =
+      nonzero_entries(column).map(entry => RoughEntry { row: entry.row, value: F64(entry.value) })
     weight = try whole[j].to_float()
     if weight != 0.0 {
-      entries.push(Entry { row: basis_size - 1, value: weight / F64(unit) })
+      entries.push(RoughEntry { row: basis_size - 1, value: weight / F64(unit) })
     }
 
     columns.push(entries)
   }
 
-  for row in 0..basis_size { columns.push([Entry { row, value: 1.0 }]) }
+  for row in 0..basis_size { columns.push([RoughEntry { row, value: 1.0 }]) }
   var simplex = RoughSimplex {
     edges: columns[..whole.size].map(column => Edge {
       length_squared: 1.0 + column.sum(entry => entry.value * entry.value),
@@ -100,7 +97,9 @@ fn identity(size: Size) -> List<List<F64>> {
   List.filled_by(size, i => List.filled_by(size, k => if i == k { 1.0 } else { 0.0 }))
 }
 
-fn product(row: [F64], column: [Entry]) -> F64 { column.sum(entry => row[entry.row] * entry.value) }
+fn product(row: [F64], column: [RoughEntry]) -> F64 {
+  column.sum(entry => row[entry.row] * entry.value)
+}
 
 simd fn add_multiple(edit total: [F64], factor: F64, values: [F64]) {
   require total.size == values.size
@@ -149,7 +148,7 @@ fn RoughSimplex.prices(self, worths: [F64]) -> List<F64> {
 }
 
 // Returns a column as a mix of the basis's columns.
-fn in_basis(inverse: [List<F64>], column: [Entry]) -> List<F64> {
+fn in_basis(inverse: [List<F64>], column: [RoughEntry]) -> List<F64> {
   var mix = List.filled(inverse.size, 0.0)
   for entry in column { add_multiple(edit mix, entry.value, inverse[entry.row]) }
   mix
@@ -261,7 +260,10 @@ fn RoughSimplex.exact_answer(self, part: [Int]) -> Proposal? {
 
   last_row = @basis.size - 1
   mix = try refinement.solve(rows, List.filled(last_row, 0) + [@unit], totals => {
-    in_basis(@inverse, List.filled_by(totals.size, row => Entry { row, value: totals[row] / unit }))
+    in_basis(@inverse, List.filled_by(totals.size, row => RoughEntry {
+      row,
+      value: totals[row] / unit,
+    }))
   })
 
   worths = @basis.map(column => @worth(column, part) * @unit)

@@ -2,23 +2,21 @@
 //
 // It solves the counting equations, with one more that says `whole` totals 1.
 import big { Integer }
-import ./equations { Equations }
+import ./equations { Entry, Equations, nonzero_entries }
 import ./fraction { divide_exactly }
 
-// A column's number in one row, if that isn't zero.
-data Entry { row: Size, value: Int }
-
 // The last row has the column's weight in `whole`, which can be of any size.
-data Column { entries: List<Entry>, weight: Integer, rough_weight: F64 }
+data Column { entries: List<Entry>, weight: Integer, estimated_weight: F64 }
 
 fn Column.new(corners: [Int], weight: Integer) -> Column {
-  entries = List
-    .filled_by(corners.size, row => Entry { row, value: corners[row] })
-    .filter(entry => entry.value != 0)
-  Column { entries, weight, rough_weight: weight.to_float() else F64.infinity() }
+  Column {
+    entries: nonzero_entries(corners),
+    weight,
+    estimated_weight: weight.to_float() else F64.infinity(),
+  }
 }
 
-pub type Simplex {
+pub type ExactSimplex {
   columns: List<Column>,
   // The column that each row is solved for. A row with none has a slack variable instead.
   basis: List<Size?>,
@@ -30,9 +28,9 @@ pub type Simplex {
 // The best counts that were found, and points for each row to show that none are better.
 pub data Proposal { counts: List<Integer>, points: List<Integer> }
 
-pub fn Simplex.new(equations: Equations, whole: [Integer]) -> Simplex {
+pub fn ExactSimplex.new(equations: Equations, whole: [Integer]) -> ExactSimplex {
   basis_size = equations.row_count + 1
-  var simplex = Simplex {
+  var simplex = ExactSimplex {
     columns: List.filled_by(whole.size, j => Column(equations.columns[j], whole[j])),
     basis: List.filled(basis_size, none),
     inverse: List.filled_by(basis_size, i => {
@@ -62,7 +60,7 @@ fn product(row: [Integer], column: Column) -> Integer {
 
 // Maximizes the total of `part`, starting from the last answer. If no solution has any of `whole`,
 // the counts are all zero.
-pub fn Simplex.maximize(edit self, part: [Int]) -> Proposal {
+pub fn ExactSimplex.maximize(edit self, part: [Int]) -> Proposal {
   last_row = @basis.size - 1
   start = List.filled_by(@basis.size, row => @basic_column(row))
   loop {
@@ -82,22 +80,22 @@ pub fn Simplex.maximize(edit self, part: [Int]) -> Proposal {
   }
 }
 
-fn Simplex.basic_column(self, row: Size) -> Column {
+fn ExactSimplex.basic_column(self, row: Size) -> Column {
   if @basis[row] is some(column) { @columns[column] } else { @slack_column(row) }
 }
 
-fn Simplex.slack_column(self, row: Size) -> Column {
+fn ExactSimplex.slack_column(self, row: Size) -> Column {
   if row == @basis.size - 1 { return Column([], Integer.from_int(1)) }
   Column(List.filled(row, 0) + [1], Integer.from_int(0))
 }
 
 // Returns a column as a mix of the basis's columns.
-fn Simplex.in_basis(self, column: Size) -> List<Integer> {
+fn ExactSimplex.in_basis(self, column: Size) -> List<Integer> {
   @inverse.map(row => product(row, @columns[column]))
 }
 
 // Returns the price of each row at which the basis's columns break even.
-fn Simplex.prices(self, part: [Int]) -> List<Integer> {
+fn ExactSimplex.prices(self, part: [Int]) -> List<Integer> {
   var prices = List.filled(@basis.size, Integer.from_int(0))
   for row, basic in @basis {
     if basic is some(column) and part[column] != 0 {
@@ -108,10 +106,10 @@ fn Simplex.prices(self, part: [Int]) -> List<Integer> {
   prices
 }
 
-// Returns a column that would raise the total. Floats find one far sooner than big numbers do, but
-// only exact arithmetic can say that it would, or that none would.
-fn Simplex.profitable(self, part: [Int], prices: [Integer]) -> Size? {
-  if @best_by_floats(part, prices) is some(guess) and @is_profitable(guess, part, prices) {
+// Returns a column that would raise the total. An estimate finds one far sooner, but only exact
+// arithmetic can say that it would, or that none would.
+fn ExactSimplex.profitable(self, part: [Int], prices: [Integer]) -> Size? {
+  if @most_promising(part, prices) is some(guess) and @is_profitable(guess, part, prices) {
     return guess
   }
 
@@ -122,11 +120,12 @@ fn Simplex.profitable(self, part: [Int], prices: [Integer]) -> Size? {
   none
 }
 
-fn Simplex.is_profitable(self, column: Size, part: [Int], prices: [Integer]) -> Bool {
+fn ExactSimplex.is_profitable(self, column: Size, part: [Int], prices: [Integer]) -> Bool {
   @scale.mul_int(part[column]).compare(product(prices, @columns[column])) > 0
 }
 
-fn Simplex.best_by_floats(self, part: [Int], prices: [Integer]) -> Size? {
+// Returns the column whose estimated profit is highest, as the one to try first.
+fn ExactSimplex.most_promising(self, part: [Int], prices: [Integer]) -> Size? {
   var estimates = List<F64>()
   for price in prices { estimates.push(try price.divide_to_float(@scale)) }
 
@@ -134,7 +133,7 @@ fn Simplex.best_by_floats(self, part: [Int], prices: [Integer]) -> Size? {
   for j, column in @columns {
     var profit = F64(part[j])
     for entry in column.entries { profit -= estimates[entry.row] * F64(entry.value) }
-    profit -= estimates[estimates.size - 1] * column.rough_weight
+    profit -= estimates[estimates.size - 1] * column.estimated_weight
     if profit > best_profit {
       best = j
       best_profit = profit
@@ -147,7 +146,7 @@ fn Simplex.best_by_floats(self, part: [Int], prices: [Integer]) -> Size? {
 // Returns the row whose count first falls to zero in this direction. Nearly all counts are zero
 // already, so ties are the rule. They're broken as if a vanishing amount of each column in `start`
 // had been added, which keeps the method from cycling.
-fn Simplex.first_to_run_out(self, direction: [Integer], start: [Column]) -> Size {
+fn ExactSimplex.first_to_run_out(self, direction: [Integer], start: [Column]) -> Size {
   var rows: List<Size> = List.filled_by(@basis.size, row => row)
   rows.retain(row => direction[row].sign() > 0)
   rows = @least_ratios(rows, direction, @slack_column(@basis.size - 1))
@@ -159,7 +158,12 @@ fn Simplex.first_to_run_out(self, direction: [Integer], start: [Column]) -> Size
 }
 
 // Returns the rows where the column is least in proportion to the direction.
-fn Simplex.least_ratios(self, rows: [Size], direction: [Integer], column: Column) -> List<Size> {
+fn ExactSimplex.least_ratios(
+  self,
+  rows: [Size],
+  direction: [Integer],
+  column: Column,
+) -> List<Size> {
   var tied = List<Size>(), least = Integer.from_int(0)
   for row in rows {
     value = product(@inverse[row], column)
@@ -181,7 +185,7 @@ fn Simplex.least_ratios(self, rows: [Size], direction: [Integer], column: Column
 }
 
 // Solves a row for a new column, by Bareiss's method, whose divisions are exact.
-fn Simplex.pivot(edit self, row: Size, column: Size, direction: [Integer]) {
+fn ExactSimplex.pivot(edit self, row: Size, column: Size, direction: [Integer]) {
   if direction[row].sign() < 0 {
     for edit value in @inverse[row] { value = value.neg() }
   }
