@@ -12,7 +12,7 @@ import ./sentences {
   scores_rule_out, shows_face,
 }
 import ./shares { Extremes, Range, Shares, lowest_terms }
-import ./solver { Method }
+import ./solver
 import ./sorts { TooManySorts }
 import ./sums { sum_by_classes }
 import ./tiles { Laid, corners_with, is_on_offer, is_own_mirror_image, is_way }
@@ -190,7 +190,8 @@ pub fn Counting.verdict(self) -> Verdict {
     }
   }
 
-  var of_tiles = match take shares.of(@equations, @all_tiles(), @verdict_method()) {
+  method = solver.method_for_printing(@equations)
+  var of_tiles = match take shares.of(@equations, @all_tiles(), method) {
     :unsolvable(points) => {
       proof no_solution_no_floor(self)
       proof points_are_scores(self, points)
@@ -224,17 +225,6 @@ pub fn Counting.verdict(self) -> Verdict {
     ratios: ratios.find(self, solutions),
     example: @example(solutions),
   })
-}
-
-// Whole numbers take up to a few seconds for this much work, which is the unknowns times the cube
-// of the equations.
-const max_small_work = 2e9
-
-// The verdict is the only answer whose counts or points are printed. A small set's come from whole
-// numbers, so that they don't depend on how the floats are tuned.
-fn Counting.verdict_method(self) -> Method {
-  work = F64(@equations.columns.size) * F64(@equations.row_count).powi(3)
-  if work <= max_small_work { :whole_numbers } else { :floats_first }
 }
 
 fn Counting.useless_faces(self, edit of_tiles: Shares) -> List<Face> {

@@ -10,7 +10,7 @@ import ./solver { Method, Solver }
 // `whole` has a weight for each unknown that the shares are of, such as 1 for each tile, or else
 // its area. It's 0 for the rest.
 pub type Shares {
-  pub readonly equations: Equations,
+  pub readonly equations: read Equations,
   pub readonly whole: List<Integer>,
   solver: Solver,
 }
@@ -27,6 +27,7 @@ pub spec fn has_none(equations: Equations, whole: [Int]) -> Bool {
 
 // `whole` is 1 or 0 for each unknown.
 pub fn of(equations: Equations, whole: [Int], method: Method = :floats_first) -> Outcome {
+  from equations
   require whole.size == equations.columns.size
   claim if result is :unsolvable(_) { has_none(equations, whole) }
   claim if result is :unsolvable(points) {
@@ -40,26 +41,23 @@ pub fn of(equations: Equations, whole: [Int], method: Method = :floats_first) ->
 
   weights = whole.map(weight => Integer.from_int(weight))
   var proposer = Solver(equations, weights, method)
-  proposal = match take proposer.guess(whole) {
-    some(guess) if settles_whether_solvable(equations, whole, guess) => guess
-    else => proposer.work_out(equations, weights, whole)
+  match take proposer.maximize(whole, proposal => checked_solvability(equations, whole, proposal)) {
+    :solvable => :solvable(Shares { equations, whole: weights, solver: proposer })
+    :unsolvable(points) => :unsolvable(points)
   }
+}
 
+type Solvability = solvable | unsolvable(List<Integer>)
+
+// Returns none unless the counts are a solution with some of `whole`, or the points show that no
+// solution has any.
+fn checked_solvability(equations: Equations, whole: [Int], proposal: Proposal) -> Solvability? {
   if weighted_sum(whole, proposal.counts).sign() > 0 {
-    return :solvable(Shares { equations, whole: weights, solver: proposer })
+    return if equations.are_solved_by(proposal.counts) { :solvable } else { none }
   }
 
   points = lowest_terms(proposal.points)
-  check_has_none(equations, whole, points)
-  :unsolvable(points)
-}
-
-fn settles_whether_solvable(equations: Equations, whole: [Int], proposal: Proposal) -> Bool {
-  if weighted_sum(whole, proposal.counts).sign() > 0 {
-    equations.are_solved_by(proposal.counts)
-  } else {
-    shows_none(equations, whole, proposal.points)
-  }
+  if shows_none(equations, whole, points) { :unsolvable(points) } else { none }
 }
 
 fn check_has_none(equations: Equations, part: [Int], points: [Integer]) {
@@ -124,6 +122,7 @@ pub fn find_unusable(equations: Equations, first: Size) -> Size? {
 
 // No weight may be negative, and some solution has to have some of `whole`.
 pub fn by_weight(equations: Equations, whole: [Integer]) -> Shares {
+  from equations
   require whole.size == equations.columns.size
   claim result.equations == equations and result.whole == whole
 
@@ -211,37 +210,40 @@ fn Shares.maximize(edit self, part: [Int]) -> Extreme {
     if @equations.balance(counts) { above(part, values_of(@whole), counts, result.share) <= 0 }
   }
 
-  if @solver.guess(part) is some(guess) and @checked(part, guess) is some(best) { return best }
-  proposal = @solver.work_out(@equations, @whole, part)
-  @checked(part, proposal) else panic("the solver's counts balance, and its points hold")
+  @solver.maximize(part, proposal => checked_maximum(@equations, part, @whole, proposal))
 }
 
 // Returns none unless the counts are a solution, and the points show that none is better.
-fn Shares.checked(self, part: [Int], take proposal: Proposal) -> Extreme? {
-  require part.size == @whole.size
-  claim if result is some(best) { is_reached(@equations, part, values_of(@whole), best) }
+fn checked_maximum(
+  equations: Equations,
+  part: [Int],
+  whole: [Integer],
+  take proposal: Proposal,
+) -> Extreme? {
+  require part.size == whole.size
+  claim if result is some(best) { is_reached(equations, part, values_of(whole), best) }
   claim if result is some(best) {
     every counts: List<Integer> {
-      if @equations.balance(counts) { above(part, values_of(@whole), counts, best.share) <= 0 }
+      if equations.balance(counts) { above(part, values_of(whole), counts, best.share) <= 0 }
     }
   }
 
-  if not @equations.are_solved_by(proposal.counts) { return none }
+  if not equations.are_solved_by(proposal.counts) { return none }
   best = Quotient {
     numerator: weighted_sum(part, proposal.counts),
-    denominator: big_weighted_sum(@whole, proposal.counts),
+    denominator: big_weighted_sum(whole, proposal.counts),
   }
 
   if best.denominator.sign() <= 0 { return none }
-  if not @equations.are_capped_by(proposal.points, part, @whole, best) { return none }
+  if not equations.are_capped_by(proposal.points, part, whole, best) { return none }
 
   share = Fraction(best.numerator, best.denominator)
   prove every counts: List<Integer> {
-    if excess(part, values_of(@whole), counts, best) <= 0 {
-      above(part, values_of(@whole), counts, share) <= 0
+    if excess(part, values_of(whole), counts, best) <= 0 {
+      above(part, values_of(whole), counts, share) <= 0
     }
   } by {
-    reducing_keeps_the_cap(best, share, dot(part, counts), dot(values_of(@whole), counts))
+    reducing_keeps_the_cap(best, share, dot(part, counts), dot(values_of(whole), counts))
   }
 
   Extreme { share, counts: proposal.counts }

@@ -1,30 +1,51 @@
-// Chooses between the two simplex methods. Both only propose answers, and src/shares.stet checks
-// them.
+// Chooses between the two simplex methods. Both only propose answers, so each has to pass a check
+// from src/shares.stet.
 import big { Integer }
 import ./equations { Equations }
+import ./exact_simplex { ExactSimplex, Proposal }
 import ./rough_simplex { RoughSimplex }
-import ./exact_simplex { Proposal, ExactSimplex }
 
 // Both give the same shares. Where several counts or points would show those, they may pick
 // different ones.
 pub type Method = floats_first | whole_numbers
 
-// The exact method is slow to set up, so that waits until it's needed.
-pub type Solver { rough: RoughSimplex?, exact: ExactSimplex? = none }
+// Whole numbers take up to a few seconds for this much work, which is the unknowns times the cube
+// of the equations.
+const max_small_work = 2e9
 
-pub fn Solver.new(equations: Equations, whole: [Integer], method: Method) -> Solver {
-  Solver { rough: if method is :floats_first { rough_simplex.of(equations, whole) } else { none } }
+// The method for an answer whose counts or points are printed. A small set's come from whole
+// numbers, so that they don't depend on how the floats are tuned.
+pub fn method_for_printing(equations: Equations) -> Method {
+  work = F64(equations.columns.size) * F64(equations.row_count).powi(3)
+  if work <= max_small_work { :whole_numbers } else { :floats_first }
 }
 
-// Maximizes the total of `part` quickly. The answer may be wrong.
-pub fn Solver.guess(edit self, part: [Int]) -> Proposal? {
+pub type Solver {
+  equations: read Equations,
+  whole: List<Integer>,
+  rough: RoughSimplex?,
+  exact: ExactSimplex? = none,  // It's slow to set up, so that waits until it's needed.
+}
+
+pub fn Solver.new(equations: Equations, take whole: List<Integer>, method: Method) -> Solver {
+  rough = if method is :floats_first { rough_simplex.of(equations, whole) } else { none }
+  Solver { equations, whole, rough }
+}
+
+// Maximizes the total of `part`, and returns what `check` makes of the proposal. The floats' guess
+// comes first, if there is one. If `check` returns none for it, whole numbers take over.
+pub inline fn Solver.maximize<T>(edit self, part: [Int], check: fn(take Proposal) -> T?) -> T {
+  if take @guess(part) is some(guess) and take check(guess) is some(answer) { return answer }
+  check(@work_out(part)) else panic("the exact method's answer passes its check")
+}
+
+fn Solver.guess(edit self, part: [Int]) -> Proposal? {
   edit rough = @rough else return none
   rough.maximize(part)
 }
 
-// The same, for when the guess is no good. It takes what the solver was made with.
-pub fn Solver.work_out(edit self, equations: Equations, whole: [Integer], part: [Int]) -> Proposal {
-  var exact = @exact.take() else ExactSimplex(equations, whole)
+fn Solver.work_out(edit self, part: [Int]) -> Proposal {
+  var exact = @exact.take() else ExactSimplex(@equations, @whole)
   proposal = exact.maximize(part)
   @exact = exact
   proposal
