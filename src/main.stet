@@ -16,6 +16,7 @@ import ./roundings { Rounding }
 import ./shape_file { Mistake }
 import ./shapes { Shape }
 import ./sorts { TooManySorts }
+import ./surveys
 
 // Finds which tile corners can meet in a full turn, and the proportions that a floor would need.
 data Options {
@@ -48,7 +49,7 @@ spec fn were_read(shapes: [Shape]) -> Bool {
 fn run(options: Options) -> u8 {
   // The report is about the shapes that were read, and only --brief leaves out a section.
   claim before findings.text(counting, _, _) { were_read(counting.catalog.shapes) }
-  claim before report.meeting_points(counting, _, _, _) { were_read(counting.catalog.shapes) }
+  claim before report.meeting_points(counting, _, _) { were_read(counting.catalog.shapes) }
   claim if succeeds {
     findings.text called and (options.brief or report.meeting_points called)
   }
@@ -58,8 +59,8 @@ fn run(options: Options) -> u8 {
     every floor_block.parse(_, _) returned parsed { plan == parsed }
   }
 
-  claim before report.meeting_points(limits: limits) {
-    limits.ways == 1_000_000 and limits.sorts == 5000
+  claim before report.meeting_points(survey: survey) {
+    survey.limits.listed_ways == 1_000_000 and survey.limits.sorts_with_shares == 5000
   }
 
   // Nobody waits for the shares of more than 5,000 sorts.
@@ -90,7 +91,7 @@ fn run(options: Options) -> u8 {
     add(report.corners(catalog) + report.close_lengths(catalog) + report.wide_misses(catalog))
     add(report.rounded_angles(roundings))
     if not options.brief {
-      report.meeting_points(counting, verdict, report.Limits {}, add)
+      report.meeting_points(counting, surveys.of(counting, verdict, surveys.Limits {}), add)
     }
 
     add(findings.text(counting, verdict, plan))

@@ -1,16 +1,16 @@
 // Words the report's lists of corners and meeting points.
 import unicode
 import ./catalog { Catalog, Corner }
-import ./counting { Counting, Verdict }
+import ./counting { Counting }
 import ./fraction { Fraction }
 import ./listings { Listing, are_complete, have_no_copies }
 import ./meetings { Meeting }
 import ./names
 import ./outline
 import ./roundings { Rounding }
-import ./sentences { bounds_points, is_never_laid, is_never_met }
+import ./sentences { is_never_laid }
 import ./shapes { Shape }
-import ./shares { Range }
+import ./surveys { Outlooks, Survey }
 import ./tiles { Laid, are_copies, is_way, meet_in_at_least }
 import ./ways { each_way, is_listed_at, is_way_of, laid }
 
@@ -80,20 +80,10 @@ pub fn rounded_angles(roundings: [Rounding]) -> Text {
   text
 }
 
-pub data Limits {
-  ways: Size = 1_000_000,  // With more, none of them is listed.
-  sorts: Size = 5000,      // With more, their shares aren't worked out.
-}
-
 // Passes on a line at a time, since the list can be very long.
-pub fn meeting_points<E>(
-  counting: Counting,
-  verdict: Verdict,
-  limits: Limits,
-  add: fn([u8]) fails E,
-) {
+pub fn meeting_points<E>(counting: Counting, survey: Survey, add: fn([u8]) fails E) {
   spec shapes = counting.catalog.shapes
-  proved require verdict.is_true_of(counting)
+  proved require survey.is_true_of(counting)
 
   // Each way totals one turn, with matching sides, and never has a one-sided tile flipped.
   claim before add_way(way: way) { is_way(shapes, laid(way)) }
@@ -114,41 +104,17 @@ pub fn meeting_points<E>(
   }
 
   catalog = counting.catalog
-  has_too_many_ways = ways.count(catalog, counting.scale) > limits.ways
-  listed = if has_too_many_ways {
-    counting.meetings.map(meeting => Listing { kinds: meeting.kinds, orders: [] })
-  } else {
-    listings.find(counting.scale, counting.meetings)
-  }
-
-  sort_count = counting.meetings.size
-  has_shares = sort_count <= limits.sorts
-  ranges = if has_shares { counting.meeting_shares() } else { none }
-  useless_faces = if verdict is :not_ruled_out(proportions) {
-    proportions.useless_faces
-  } else {
-    catalog.faces
-  }
-
   add("\nMEETING POINTS (each sort's share of them all, and then its ways, clockwise)\n")
   var way_count = 0
-  for index, listing in listed {
-    invariant has_printed_up_to(catalog, listed, index, 0)
-    invariant if has_too_many_ways { add_way never called }
-
-    share: Range? = if ranges is some(all) and not all[index].high.is_zero() {
-      all[index]
-    } else {
-      none
+  for index, meeting in counting.meetings {
+    invariant match survey.ways {
+      :too_many_ways => add_way never called
+      :listed(listed) => has_printed_up_to(catalog, listed, index, 0)
     }
 
-    proof if ranges is some(all) and share is none {
-      sentences.no_share_is_never_met(catalog, counting.meetings[index], all[index])
-    }
-
-    add(heading(catalog, counting.meetings[index]))
-    add(if has_shares { ": {outlook(counting, index, share)}\n" } else { "\n" })
-    for order, ring in listing.orders {
+    add("{heading(catalog, meeting)}{outlook(counting, survey.outlooks, index)}\n")
+    :listed(listed) = survey.ways else continue
+    for order, ring in listed[index].orders {
       invariant has_printed_up_to(catalog, listed, index, order)
 
       for way in each_way(catalog, ring) {
@@ -160,9 +126,9 @@ pub fn meeting_points<E>(
 
         proof ways.way_is_real(catalog, ring, way)
         proof way_is_new(catalog, listed, index, order, way)
-        is_exception = share is not none and way.any(corner => useless_faces.has(corner.face))
+        is_exception = survey.is_exception(index, way)
         proof if is_exception {
-          sentences.way_needs_its_faces(catalog, useless_faces, ring, way)
+          sentences.way_needs_its_faces(catalog, survey.useless_faces, ring, way)
         }
 
         add_way(catalog, way, is_exception, add)
@@ -171,12 +137,16 @@ pub fn meeting_points<E>(
     }
   }
 
-  if not has_shares { add(too_many_sorts(sort_count, limits.sorts)) }
-  if has_too_many_ways {
-    add(too_many_ways(proof_only(catalog.shapes), limits.ways))
-  } else {
-    proof list_is_complete(catalog, listed)
-    add("  Corners can meet in {way_count.with_noun("way", "ways")}.\n")
+  if survey.outlooks is :too_many_sorts {
+    add(too_many_sorts(counting.meetings.size, survey.limits.sorts_with_shares))
+  }
+
+  match survey.ways {
+    :too_many_ways => add(too_many_ways(proof_only(catalog.shapes), survey.limits.listed_ways))
+    :listed(listed) => {
+      proof list_is_complete(catalog, listed)
+      add("  Corners can meet in {way_count.with_noun("way", "ways")}.\n")
+    }
   }
 }
 
@@ -198,21 +168,16 @@ fn heading(catalog: Catalog, meeting: Meeting) -> Text {
   "  {names.of_meeting(meeting)} ({angles})"
 }
 
-fn outlook(counting: Counting, index: Size, share: Range?) -> Text {
-  require index < counting.meetings.size
-  proved require if share is some(range) {
-    unknown = counting.catalog.faces.size + index
-    bounds_points(counting.catalog, counting.meetings[index], range)
-      and range.is_exact(
-        counting.equations,
-        counting.unit_weights(unknown),
-        counting.meeting_weights(),
-      )
-  } else {
-    is_never_met(counting.catalog, counting.meetings[index])
+fn outlook(counting: Counting, outlooks: Outlooks, index: Size) -> Text {
+  proved require if outlooks is :worked_out(all) {
+    index < all.size and all[index].is_true_of(counting, index)
   }
 
-  if share is some(range) { "share {names.of_range(range)}" } else { never_repeats }
+  :worked_out(all) = outlooks else return ""
+  match all[index] {
+    :never_met => ": {never_repeats}"
+    :share(range) => ": share {names.of_range(range)}"
+  }
 }
 
 fn add_way<E>(catalog: Catalog, way: [Corner], is_exception: Bool, add: fn([u8]) fails E) {

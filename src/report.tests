@@ -2,6 +2,7 @@
 import ./model { every_tile, every_way, lay, least_rotation }
 import ./samples { Sample, catalog_of, counting_of, cross, regular, star }
 import ./shapes { Shape }
+import ./surveys { Limits }
 
 // Reads a name such as b.2' as the tile that it stands for.
 fn named_tile(shapes: [Shape], name: Str) -> model.Laid {
@@ -13,7 +14,11 @@ fn named_tile(shapes: [Shape], name: Str) -> model.Laid {
 
 fn printed_list(counting: Counting, limits: Limits = Limits {}) -> Text {
   var text = ""
-  meeting_points(counting, counting.verdict(), limits, bytes => text.add(bytes.utf8_lossy()))
+  meeting_points(
+    counting,
+    surveys.of(counting, counting.verdict(), limits),
+    bytes => text.add(bytes.utf8_lossy()),
+  )
   text
 }
 
@@ -46,22 +51,26 @@ fn expect_limits_apply(counting: Counting) {
 
   way_count = entries.count(line => line.starts_with("    "))
   sort_count = entries.size - way_count
-  limits = Limits { ways: way_count - each(0, 1), sorts: sort_count - each(0, 1) }
-  var expected = "\n{lines[1]}\n"
-  for line in entries {
-    if way_count > limits.ways and line.starts_with("    ") { continue }
-    bare = line.cut(':').0.trim_suffix(" (in no repeating floor)")
-    expected.add("{if sort_count > limits.sorts { bare } else { line }}\n")
+  limits = Limits {
+    listed_ways: way_count - each(0, 1),
+    sorts_with_shares: sort_count - each(0, 1),
   }
 
-  if sort_count > limits.sorts {
+  var expected = "\n{lines[1]}\n"
+  for line in entries {
+    if way_count > limits.listed_ways and line.starts_with("    ") { continue }
+    bare = line.cut(':').0.trim_suffix(" (in no repeating floor)")
+    expected.add("{if sort_count > limits.sorts_with_shares { bare } else { line }}\n")
+  }
+
+  if sort_count > limits.sorts_with_shares {
     expected.add("  There are {sort_count.with_commas()} sorts, which is more than ")
-    expected.add("{limits.sorts.with_commas()}, so their shares aren't worked out.\n")
+    expected.add("{limits.sorts_with_shares.with_commas()}, so their shares aren't worked out.\n")
   }
 
   expected.add(
-    if way_count > limits.ways {
-      "  Corners can meet in more than {limits.ways.with_commas()} ways, so the ways aren't listed.\n"
+    if way_count > limits.listed_ways {
+      "  Corners can meet in more than {limits.listed_ways.with_commas()} ways, so the ways aren't listed.\n"
     } else {
       "{lines[lines.size - 1]}\n"
     }
