@@ -12,11 +12,11 @@ import ./floors { cover_no_floor }
 import ./meetings { AnglesTooFine }
 import ./plans { Plan }
 import ./report
-import ./roundings { Rounding }
 import ./shape_file { Mistake }
 import ./shapes { Shape }
 import ./sorts { TooManySorts }
 import ./surveys
+import ./warnings { Warning }
 
 // Finds which tile corners can meet in a full turn, and the proportions that a floor would need.
 data Options {
@@ -32,14 +32,16 @@ const exit_trouble: u8 = 2
 // Each sort of meeting point is solved for in turn, which is slow once there are thousands.
 const slow_meeting_count = 1000
 
-fn read_input(file: cli.FileOrDash) -> (Catalog, List<Rounding>, Plan?) {
+data Input { catalog: Catalog, warnings: List<Warning>, plan: Plan? }
+
+fn read_input(file: cli.FileOrDash) -> Input {
   bytes = io.reader_or_stdin(file.path()).read_all()
   text = bytes.utf8() else fail Mistake { line: none, message: "it isn't UTF-8 text" }
   contents = shape_file.parse(text)
+  found = warnings.find(contents)
   catalog = Catalog(contents.shapes)
-  block = contents.floor else return (catalog, contents.roundings, none)
-  plan = floor_block.parse(block, catalog)
-  (catalog, contents.roundings, plan)
+  plan = contents.floor.map(block => floor_block.parse(block, catalog))
+  Input { catalog, warnings: found, plan }
 }
 
 spec fn were_read(shapes: [Shape]) -> Bool {
@@ -77,8 +79,8 @@ fn run(options: Options) -> u8 {
     any shape_file.parse(_) returned parsed { cover_no_floor(parsed.shapes) }
   }
 
-  (catalog, roundings, plan) = read_input(options.file)
-  counting = Counting(catalog)
+  input = read_input(options.file)
+  counting = Counting(input.catalog)
   if not options.brief and counting.meetings.size > slow_meeting_count {
     count = counting.meetings.size
     Log.line(
@@ -88,13 +90,13 @@ fn run(options: Options) -> u8 {
 
   verdict = counting.verdict()
   io.with_stdout(add => {
-    add(report.corners(catalog) + report.close_lengths(catalog) + report.wide_misses(catalog))
-    add(report.rounded_angles(roundings))
+    add(report.corners(counting.catalog))
+    for warning in input.warnings { add(report.warning_line(counting.catalog, warning)) }
     if not options.brief {
       report.meeting_points(counting, surveys.of(counting, verdict, surveys.Limits {}), add)
     }
 
-    add(findings.text(counting, verdict, plan))
+    add(findings.text(counting, verdict, input.plan))
   })
 
   if verdict is :ruled_out(_) { exit_ruled_out } else { 0 }

@@ -5,7 +5,12 @@ import ./fraction { Fraction }
 import ./shapes { Shape }
 
 // How far off a measured length may be.
-pub const tolerance_percent = 1
+const tolerance_percent = 1
+
+// Both may be measurements of the same length.
+pub fn could_be_one_length(shorter: Fraction, longer: Fraction) -> Bool {
+  longer.is_below(shorter.mul(Fraction.of(100 + tolerance_percent, 100 - tolerance_percent)))
+}
 
 // A point, or the step from one point to another. Lengths are in parts of the listed sides' total.
 data Point { x: F64, y: F64 }

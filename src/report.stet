@@ -1,17 +1,15 @@
-// Words the report's lists of corners and meeting points.
+// Words the report's corners, warnings and meeting points.
 import unicode
 import ./catalog { Catalog, Corner }
 import ./counting { Counting }
-import ./fraction { Fraction }
 import ./listings { Listing, are_complete, have_no_copies }
 import ./meetings { Meeting }
 import ./names
-import ./outline
-import ./roundings { Rounding }
 import ./sentences { is_never_laid }
 import ./shapes { Shape }
 import ./surveys { Outlooks, Survey }
 import ./tiles { Laid, are_copies, is_way, meet_in_at_least }
+import ./warnings { Warning }
 import ./ways { each_way, is_listed_at, is_way_of, laid }
 
 part proofs/report
@@ -41,43 +39,19 @@ pub fn corners(catalog: Catalog) -> Text {
   text
 }
 
-// Warns of two lengths that may be measurements of the same one, since keeping them apart can rule
-// out a floor that would work.
-pub fn close_lengths(catalog: Catalog) -> Text {
-  var lengths = catalog.shapes.flat_map(shape => shape.sides.map(side => side.value))
-  lengths.sort_with((a, b) => a.is_below(b))
-  lengths.dedup()
-
-  spread = Fraction.of(100 + outline.tolerance_percent, 100 - outline.tolerance_percent)
-  var text = ""
-  for i in 1..lengths.size {
-    if lengths[i].is_below(lengths[i - 1].mul(spread)) {
-      pair = "{names.of_length(catalog, lengths[i - 1])} and {names.of_length(catalog, lengths[i])}"
-      text.add("  Warning: sides {pair} don't match. If they should, write them alike.\n")
+pub fn warning_line(catalog: Catalog, warning: Warning) -> Text {
+  message: Text = match warning {
+    :close_lengths(shorter, longer) => {
+      pair = "{names.of_length(catalog, shorter)} and {names.of_length(catalog, longer)}"
+      "sides {pair} don't match. If they should, write them alike."
     }
+    :wide_miss(name) =>
+      "{name} misses closing by more than a tenth of its shortest side. Check its lengths."
+    :rounded_angle(name, written, meant) =>
+      "{name} has an angle of {written}. If you meant {meant}, write it that way."
   }
 
-  text
-}
-
-pub fn wide_misses(catalog: Catalog) -> Text {
-  warning = "misses closing by more than a tenth of its shortest side. Check its lengths."
-  var text = ""
-  for shape in catalog.shapes {
-    if outline.has_wide_miss(shape) { text.add("  Warning: {shape.name} {warning}\n") }
-  }
-
-  text
-}
-
-pub fn rounded_angles(roundings: [Rounding]) -> Text {
-  var text = ""
-  for rounding in roundings {
-    text.add("  Warning: {rounding.shape_name} has an angle of {rounding.written}. ")
-    text.add("If you meant {rounding.meant}, write it that way.\n")
-  }
-
-  text
+  "  Warning: {message}\n"
 }
 
 // Passes on a line at a time, since the list can be very long.

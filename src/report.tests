@@ -1,4 +1,5 @@
 // The claims stop at the values that are worded, so these tests read the printed text back.
+import ./fraction { Fraction }
 import ./model { every_tile, every_way, lay, least_rotation }
 import ./samples { Sample, catalog_of, counting_of, cross, regular, star }
 import ./shapes { Shape }

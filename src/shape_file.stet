@@ -1,6 +1,5 @@
 // Reads the file that describes a set of shapes. README.md has the format.
 import ./fraction { Fraction }
-import ./roundings { Rounding }
 import ./shapes { Angle, Length, Shape }
 
 // What's wrong with a file. `line` is none if it's about the file as a whole.
@@ -16,10 +15,14 @@ pub data Line { number: Int, content: Text, keyword: Text, values: List<Text> }
 pub fn Line.mistake(self, take message: Text) -> Mistake { Mistake { line: @number, message } }
 
 // The floor's lines are left for src/floor_block.stet, since they may name later shapes.
-pub data Contents { shapes: List<Shape>, roundings: List<Rounding>, floor: List<Line>? }
+pub data Contents {
+  shapes: List<Shape>,
+  written_angles: List<List<Text>>,  // for each shape, since a warning goes by their spelling
+  floor: List<Line>?,
+}
 
 pub fn parse(text: Str) -> Contents {
-  var shapes = List<Shape>(), rounded = List<Rounding>(), floor: List<Line>? = none
+  var shapes = List<Shape>(), written_angles = List<List<Text>>(), floor: List<Line>? = none
   for block in take blocks(text) {
     if block[0].keyword == "floor" {
       if floor is not none { fail block[0].mistake("there's already a `floor` block") }
@@ -34,17 +37,13 @@ pub fn parse(text: Str) -> Contents {
 
     if shape.flaw() is some(flaw) { fail block[0].mistake("{shape.name}: {flaw}") }
     shapes.push(shape)
-    rounded.append(rounded_angles(shape.name, block))
+    written_angles.push(
+      block.filter(line => line.keyword == "angles").flat_map(line => line.values)
+    )
   }
 
   if shapes.is_empty() { fail Mistake { line: none, message: "there are no shapes" } }
-  Contents { shapes, roundings: rounded, floor }
-}
-
-// An angle that's written alike at several corners is returned once.
-fn rounded_angles(shape_name: Str, block: [Line]) -> List<Rounding> {
-  words = block.filter(line => line.keyword == "angles").flat_map(line => line.values)
-  Set.of(words).filter_map(word => roundings.find(shape_name, word))
+  Contents { shapes, written_angles, floor }
 }
 
 // Returns the lines of each block, starting with its `shape` or `floor` line.
