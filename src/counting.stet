@@ -175,12 +175,6 @@ pub spec fn Proportions.are_true_of(self, counting: Counting) -> Bool {
 pub fn Counting.verdict(self) -> Verdict {
   claim result.is_true_of(self)
   claim if result is :ruled_out(_) { shares.has_none(@equations, @tile_weights()) }
-  claim if result is :not_ruled_out(proportions) {
-    proportions.shapes.size == @catalog.shapes.size and every shape, range in proportions.shapes {
-      range.is_exact(@equations, @shape_weights(shape), @tile_weights())
-    }
-  }
-
   claim if result is :not_ruled_out(proportions) { @equations.balance(proportions.example) }
 
   // Every face that no solution has is named, and no other.

@@ -13,9 +13,9 @@ import ./seen_points { are_listed }
 import ./sentences { bounds_tiles, is_forced_ratio, is_useless, lies_one_way_up, scores_rule_out }
 import ./shares { Range }
 
-pub fn text(counting: Counting, verdict: Verdict, plan: Plan?) -> Text {
+pub fn text(counting: Counting, verdict: Verdict, any_plan: Plan?) -> Text {
   proved require verdict.is_true_of(counting)
-  proved require if plan is some(floor) { are_listed(counting.catalog, floor.seen) }
+  proved require if any_plan is some(plan) { are_listed(counting.catalog, plan.seen) }
 
   // Whatever else is said, the last word is one of these two.
   claim result.ends_with(if verdict is :ruled_out(_) { ruled_out } else { not_ruled_out })
@@ -24,7 +24,7 @@ pub fn text(counting: Counting, verdict: Verdict, plan: Plan?) -> Text {
   match verdict {
     :ruled_out(points) => why_ruled_out(counting, points) + ruled_out
     :not_ruled_out(proportions) => {
-      order = if plan is some(floor) { order_form.text(counting, floor) } else { "" }
+      order = if any_plan is some(plan) { order_form.text(counting, plan) } else { "" }
       what_is_needed(counting, proportions) + order + not_ruled_out
     }
   }

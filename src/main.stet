@@ -29,8 +29,8 @@ Options is cli.Cli { file as "FILE", brief as "-b --brief" }
 const exit_ruled_out: u8 = 1
 const exit_trouble: u8 = 2
 
-// Each sort of meeting point is solved for in turn, which is slow once there are thousands.
-const slow_meeting_count = 1000
+// With more sorts, a hint suggests --brief, since solving for each one's share gets slow.
+const max_sorts_without_hint = 1000
 
 data Input { catalog: Catalog, warnings: List<Warning>, plan: Plan? }
 
@@ -40,7 +40,7 @@ fn read_input(file: cli.FileOrDash) -> Input {
   contents = shape_file.parse(text)
   found = warnings.find(contents)
   catalog = Catalog(contents.shapes)
-  plan = contents.floor.map(block => floor_block.parse(block, catalog))
+  plan = contents.floor_lines.map(block => floor_block.parse(block, catalog))
   Input { catalog, warnings: found, plan }
 }
 
@@ -81,7 +81,7 @@ fn run(options: Options) -> u8 {
 
   input = read_input(options.file)
   counting = Counting(input.catalog)
-  if not options.brief and counting.meetings.size > slow_meeting_count {
+  if not options.brief and counting.meetings.size > max_sorts_without_hint {
     count = counting.meetings.size
     Log.line(
       "tiles: {count} sorts of meeting point may take long to list. --brief leaves them out."

@@ -122,7 +122,8 @@ pub spec fn are_more_than(kinds: [Kind], limit: Int) -> Bool {
   }
 }
 
-const max_sorts = 1_000_000
+// A set with more sorts is refused, and gets no report.
+const max_sorts_accepted = 1_000_000
 
 // Those with the fewest corners come first.
 pub fn find(scale: Scale) -> List<Meeting> {
@@ -133,8 +134,8 @@ pub fn find(scale: Scale) -> List<Meeting> {
     are_real(kinds, result) and are_complete(kinds, result) and are_different_sorts(result)
   }
 
-  proof scale_keeps_sort_count(scale, max_sorts)
-  found = sorts.find(scale.pieces, scale.turn, max_sorts)
+  proof scale_keeps_sort_count(scale, max_sorts_accepted)
+  found = sorts.find(scale.pieces, scale.turn, max_sorts_accepted)
   proof scale_keeps_rings(scale)
   found
     .map(sort => Meeting { kinds: sort })

@@ -1,5 +1,5 @@
-// Draws a shape's outline to catch mistyped sides. Lengths are measured or rounded, so this is the
-// one module that works with floats.
+// Draws a shape's outline to catch mistyped sides. Lengths are measured or rounded, so floats are
+// precise enough for that.
 import math { tau }
 import ./fraction { Fraction }
 import ./shapes { Shape }

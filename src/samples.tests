@@ -8,7 +8,10 @@ import ./shape_file
 pub fn catalog_of(text: Str) -> Catalog { Catalog(shape_file.parse(text).shapes) }
 
 pub fn plan_of(text: Str) -> Plan {
-  floor_block.parse(shape_file.parse(text).floor else panic("there's no floor"), catalog_of(text))
+  floor_block.parse(
+    shape_file.parse(text).floor_lines else panic("there's no floor"),
+    catalog_of(text),
+  )
 }
 
 pub fn counting_of(text: Str) -> Counting { Counting(catalog_of(text)) }

@@ -18,15 +18,15 @@ pub fn Line.mistake(self, take message: Text) -> Mistake { Mistake { line: @numb
 pub data Contents {
   shapes: List<Shape>,
   written_angles: List<List<Text>>,  // for each shape, since a warning goes by their spelling
-  floor: List<Line>?,
+  floor_lines: List<Line>?,
 }
 
 pub fn parse(text: Str) -> Contents {
-  var shapes = List<Shape>(), written_angles = List<List<Text>>(), floor: List<Line>? = none
+  var shapes = List<Shape>(), written_angles = List<List<Text>>(), floor_lines: List<Line>? = none
   for block in take blocks(text) {
     if block[0].keyword == "floor" {
-      if floor is not none { fail block[0].mistake("there's already a `floor` block") }
-      floor = block
+      if floor_lines is not none { fail block[0].mistake("there's already a `floor` block") }
+      floor_lines = block
       continue
     }
 
@@ -43,7 +43,7 @@ pub fn parse(text: Str) -> Contents {
   }
 
   if shapes.is_empty() { fail Mistake { line: none, message: "there are no shapes" } }
-  Contents { shapes, written_angles, floor }
+  Contents { shapes, written_angles, floor_lines }
 }
 
 // Returns the lines of each block, starting with its `shape` or `floor` line.
