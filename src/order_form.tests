@@ -1,3 +1,5 @@
+import server/scenarios { CommandResult, run_command }
+import ./command { expect_golden, golden_file, with_tool }
 import ./samples { counting_of, cross, half_triangle, plan_of, regular, star }
 
 fn section_for(input: Str) -> Text { text(counting_of(input), plan_of(input)) }
@@ -55,4 +57,44 @@ test "the second line is left out if every corner was seen" {
   input = "shape d\nangles 1/6 1/3\nsides 1 1\nrepeat 2\nfloor 1\nseen d.1 d.2 d.1 d.2\n"
   expect rows_for(input) == ["d, 0.866025, 2, 2, 0, 2"]
   expect section_for(input + "seen d.2 d.2 d.2") == refusal
+}
+
+test "with no points seen, the order covers every solution" with scenarios {
+  with_tool(() => expect_golden("order-ranges", "--brief -"))
+}
+
+test "a floor adds an order unless the set is ruled out, and changes nothing else" with scenarios {
+  shapes = each(regular([8]), star + cross, golden_file("two-colors.tiles"))
+  args = each("-", "--brief -")
+  with_tool(() => {
+    plain = run_command(args, input: shapes)
+    planned = run_command(args, input: "floor 100\n" + shapes)
+    (before, order) = planned.stdout.cut_text("ORDER\n")
+    expect (order is none) == (plain.exit_code == 1)
+    after = (order else "").cut_text("\n\n").1 else ""
+    expect CommandResult { ..planned, stdout: before + after } == plain
+  })
+}
+
+test "a set that's ruled out gets no order, and no sort has a share" with scenarios {
+  with_tool(() => expect_golden("ruled-out-floor", exit_code: 1))
+}
+
+test "the points seen settle the order" with scenarios {
+  with_tool(() => {
+    expect_golden("order-octagons")
+    expect_golden("order-stars", "--brief -")
+  })
+}
+
+test "an order keeps colors apart, and counts both ways up together" with scenarios {
+  with_tool(() => expect_golden(each("order-colors", "order-wedges"), "--brief -"))
+}
+
+test "there's no order if one seen way is in no solution, though another is" with scenarios {
+  with_tool(() => expect_golden("no-order", "--brief -"))
+}
+
+test "there can be no order although every corner was seen" with scenarios {
+  with_tool(() => expect_golden("no-order-all-seen", "-b -"))
 }

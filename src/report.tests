@@ -1,7 +1,9 @@
 // The claims stop at the values that are worded, so these tests read the printed text back.
+import server/scenarios { run_command }
+import ./command { expect_golden, with_tool }
 import ./fraction { Fraction }
 import ./model { every_tile, every_way, lay, least_rotation }
-import ./samples { Sample, catalog_of, counting_of, cross, regular, star }
+import ./samples { Sample, catalog_of, counting_of, cross, half_triangle, regular, star }
 import ./shapes { Shape }
 import ./surveys { Limits }
 
@@ -13,7 +15,7 @@ fn named_tile(shapes: [Shape], name: Str) -> model.Laid {
   lay(shapes, shape, position - 1, name.ends_with("'"))
 }
 
-fn printed_list(counting: Counting, limits: Limits = Limits {}) -> Text {
+pub fn printed_list(counting: Counting, limits: Limits = Limits {}) -> Text {
   var text = ""
   meeting_points(
     counting,
@@ -42,76 +44,6 @@ test "the printed ways are those of laying every tile in every position" (
   expect text.contains("Corners can meet in {printed.size.with_commas()} way")
 }
 
-// Tries each limit at the set's own count and at one less, and expects the whole list with just
-// that limit's part cut out.
-fn expect_limits_apply(counting: Counting) {
-  whole = printed_list(counting)
-  lines = whole.lines()
-  entries = lines[2..lines.size - 1]
-  if entries.is_empty() { return }
-
-  way_count = entries.count(line => line.starts_with("    "))
-  sort_count = entries.size - way_count
-  limits = Limits {
-    listed_ways: way_count - each(0, 1),
-    sorts_with_shares: sort_count - each(0, 1),
-  }
-
-  var expected = "\n{lines[1]}\n"
-  for line in entries {
-    if way_count > limits.listed_ways and line.starts_with("    ") { continue }
-    bare = line.cut(':').0.trim_suffix(" (in no repeating floor)")
-    expected.add("{if sort_count > limits.sorts_with_shares { bare } else { line }}\n")
-  }
-
-  if sort_count > limits.sorts_with_shares {
-    expected.add("  There are {sort_count.with_commas()} sorts, which is more than ")
-    expected.add("{limits.sorts_with_shares.with_commas()}, so their shares aren't worked out.\n")
-  }
-
-  expected.add(
-    if way_count > limits.listed_ways {
-      "  Corners can meet in more than {limits.listed_ways.with_commas()} ways, so the ways aren't listed.\n"
-    } else {
-      "{lines[lines.size - 1]}\n"
-    }
-  )
-
-  expect printed_list(counting, limits) == expected
-}
-
-test "each limit leaves out just its own part, and only once it's passed" (a: Sample, b: Sample) {
-  expect_limits_apply(counting_of(a.described("a", true) + b.described("b", false)))
-}
-
-test "without shares nothing is marked, for a useless shape or a set that's ruled out" {
-  expect_limits_apply(counting_of(each(regular([4]) + star, Text(cross))))
-}
-
-// A rhombus whose tip is this part of a turn, which has to be even.
-fn rhombus(name: Str, tips: Int) -> Text {
-  "shape {name}\nangles 1/{tips} {tips / 2 - 1}/{tips}\nsides 1 1\nrepeat 2\n"
-}
-
-// The things that can multiply the ways for thin tips to meet.
-type Variety = angles | colors | flips
-
-// These sets have from a few million ways to some 10^70, so any code that goes through them fails.
-test "a list that's too long is left out whole, whatever makes it long" {
-  tips = each(40, 60, 120)
-  text = printed_list(counting_of(match each(Variety.all) {
-    :angles => rhombus("a", tips) + rhombus("b", tips / 2)
-    :colors => rhombus("a", 2 * tips) + rhombus("b", 2 * tips)
-    :flips => "shape a\nangles 1/{tips} {tips / 2 - 1}/{tips} 1/2 1/{tips} {tips / 2 - 1}/{tips}\n"
-      + "sides 3 1 2 3 3"
-  }))
-
-  expect not text.contains("\n    ")
-  expect text.ends_with(
-    "\n  Corners can meet in more than 1,000,000 ways, so the ways aren't listed.\n"
-  )
-}
-
 test "each printed corner has the angle and sides on its row" (a: Sample, b: Sample) {
   catalog = catalog_of(a.described("a", true) + b.described("b", false))
   var seen = List<model.Laid>()
@@ -129,4 +61,55 @@ test "each printed corner has the angle and sides on its row" (a: Sample, b: Sam
 
   tiles = every_tile(catalog.shapes)
   expect seen.size == tiles.size and tiles.all(tile => seen.has(tile))
+}
+
+test "lists the kinds of corner" with scenarios {
+  with_tool(() => {
+    expect run_command("-", input: half_triangle("")).stdout.starts_with("""
+      CORNERS
+        kind  turn  sides     corners
+        A     1/4   1, 1.732  half.1
+        B     1/6   2, 1      half.2
+        C     1/12  1.732, 2  half.3
+        D     1/4   1.732, 1  half.1'
+        E     1/6   1, 2      half.2'
+        F     1/12  2, 1.732  half.3'
+        A corner that ends in ' is on a flipped tile.
+      """)
+  })
+}
+
+test "lists the meeting points" with scenarios {
+  with_tool(() => {
+    expect run_command("-", input: regular([3, 6])).stdout.contains("""
+      MEETING POINTS (each sort's share of them all, and then its ways, clockwise)
+        3B (3 x 1/3): share 0 to 1
+          p6.1 p6.1 p6.1
+        2A + 2B (2 x 1/6 + 2 x 1/3): share 0 to 1
+          p3.1 p3.1 p6.1 p6.1
+          p3.1 p6.1 p3.1 p6.1
+        4A + B (4 x 1/6 + 1/3): share 0 to 1
+          p3.1 p3.1 p3.1 p3.1 p6.1
+        6A (6 x 1/6): share 0 to 1
+          p3.1 p3.1 p3.1 p3.1 p3.1 p3.1
+        Corners can meet in 5 ways.
+      """)
+  })
+}
+
+test "marks the ways that no repeating floor has" with scenarios {
+  with_tool(() => {
+    report = run_command("-", input: regular([4]) + star).stdout
+    expect report.contains("""
+          p4.1 p4.1 p4.1 p4.1
+          p4.1 p4.1 p4.1 star.1 (in no repeating floor)
+
+      """)
+    expect run_command("-", input: cross).stdout
+      .contains("A + C (1/4 + 3/4): in no repeating floor\n")
+  })
+}
+
+test "every way with a useless shape is marked" with scenarios {
+  with_tool(() => expect_golden("useless-star"))
 }
