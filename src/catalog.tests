@@ -1,6 +1,7 @@
-import ./model
 import ./names
-import ./samples { Sample, catalog_of, cross, half_triangle, regular, star }
+import ./samples {
+  Sample, catalog_of, corner_laid_as, cross, half_triangle, model_tile, regular, star,
+}
 
 test "corners that a rotation swaps count as one, however the shape is written" {
   square = each(regular([4]), "shape a\nangles 1/4 1/4\nsides 1 1.0\nrepeat 2")
@@ -69,10 +70,7 @@ test "a corner's mirror image is the one that the model lays like its flipped ti
   catalog = Catalog(catalog_of(text).shapes.map(shape => written_from(shape, start)))
   images = catalog.mirror_images()
   for corner in catalog.corners() {
-    flipped =
-      model.lay(catalog.shapes, corner.face.shape, corner.position, not corner.face.is_flipped)
-    expect images.get(corner) == catalog.corners().first_where(other => {
-      model.lay(catalog.shapes, other.face.shape, other.position, other.face.is_flipped) == flipped
-    })
+    flipped = model_tile(catalog, corner, is_mirrored: true)
+    expect images.get(corner) == corner_laid_as(catalog, flipped)
   }
 }

@@ -1,6 +1,6 @@
 import ./fraction { Fraction }
 import ./samples {
-  Sample, catalog_of, counting_of, cross, half_triangle, proportions_of, regular, star,
+  Sample, catalog_of, counting_of, cross, half_triangle, proportions_of, regular, rhombus, star,
 }
 
 fn shape_shares(text: Str) -> List<Text> {
@@ -142,11 +142,7 @@ fn partition_count(total: Size, parts: [Int]) -> Int {
 test "thin shapes are counted by their sorts of meeting point, however many orders those have" {
   folds = each(16, 24, 32, 48, 64)
   tips = [1, 2, 3, 4][each(0..2)..each(3..=4)]
-  text = tips.map(tip => {
-    "shape r{tip}\nangles {tip}/{folds} {folds / 2 - tip}/{folds}\nsides 1 1\nrepeat 2\n"
-  })
-
-  counting = counting_of(text.join(""))
+  counting = counting_of(tips.map(tip => rhombus("r{tip}", folds, tip)).join(""))
   angles = Set.of(tips + tips.map(tip => folds / 2 - tip)).keys()
   expect counting.meetings.size == partition_count(folds, angles)
   expect counting.verdict() is :not_ruled_out(_)

@@ -1,14 +1,11 @@
 import ./model
-import ./samples { Sample, catalog_of, cross, half_triangle, plan_of, regular, star }
+import ./samples {
+  Sample, catalog_of, corner_laid_as, cross, half_triangle, mistake_in, model_tile, plan_of,
+  regular, star,
+}
 
 // The shapes take the first 8 lines.
-fn mistake_in(block: Str) -> Text {
-  _ = plan_of(regular([4, 8]) + block) catch mistake {
-    return "{mistake.line else 0}: {mistake.message}"
-  }
-
-  "none"
-}
+fn mistake_in_block(block: Str) -> Text { mistake_in(regular([4, 8]) + block) }
 
 test "the block may come before, between or after the shapes, with its lines in any order" {
   details = each("spare 7.5\nstock p8 30 # glazed\n", "\n  stock p8 030\n  spare 15/2\n")
@@ -24,40 +21,42 @@ test "spares and stock are 0 if they're left out" {
 }
 
 test "a number that's outside its form is refused" {
-  expect mistake_in("floor {each("", "0", "0/3", "-1", "1 2", "1e3", "1,000")}")
+  expect mistake_in_block("floor {each("", "0", "0/3", "-1", "1 2", "1e3", "1,000")}")
     == "9: floor takes one area above 0, such as 120000 or 12.5"
-  expect mistake_in("floor 1\nspare {each("", "-5", "5%", "5 5")}")
+  expect mistake_in_block("floor 1\nspare {each("", "-5", "5%", "5 5")}")
     == "10: spare takes one percentage, such as 5 or 7.5"
 }
 
 test "a stock takes a known shape and a whole number" {
-  expect mistake_in("floor 1\nstock {each("", "p4", "p4 1 2")}")
+  expect mistake_in_block("floor 1\nstock {each("", "p4", "p4 1 2")}")
     == "10: expected `stock SHAPE COUNT`"
-  expect mistake_in("floor 1\nstock p5 1") == "10: there's no shape named p5"
+  expect mistake_in_block("floor 1\nstock p5 1") == "10: there's no shape named p5"
   count = each("-1", "+1", "1.5", "3.0", "4/2", "many")
-  expect mistake_in("floor 1\nstock p4 {count}").starts_with("10: `{count}` isn't a count of tiles")
+  expect mistake_in_block("floor 1\nstock p4 {count}")
+    .starts_with("10: `{count}` isn't a count of tiles")
 }
 
 test "nothing may be given twice, even as 0" {
-  expect mistake_in("floor 1\nfloor 1") == "10: there's already a `floor` block"
-  expect mistake_in("floor 1\nspare 0\nspare 0") == "11: the floor already has its `spare` line"
-  expect mistake_in("floor 1\nstock p4 0\nstock p8 1\nstock p4 0")
+  expect mistake_in_block("floor 1\nfloor 1") == "10: there's already a `floor` block"
+  expect mistake_in_block("floor 1\nspare 0\nspare 0")
+    == "11: the floor already has its `spare` line"
+  expect mistake_in_block("floor 1\nstock p4 0\nstock p8 1\nstock p4 0")
     == "12: p4 already has its `stock` line"
 }
 
 test "a line in the wrong block is refused" {
-  expect mistake_in("floor 1\nrepeat 4")
+  expect mistake_in_block("floor 1\nrepeat 4")
     == "10: expected shape, spare, stock, seen or mirrored, not `repeat`"
-  expect mistake_in("spare 5") == "9: expected shape, angles, sides or repeat, not `spare`"
-  expect mistake_in("mirrored\nfloor 1")
+  expect mistake_in_block("spare 5") == "9: expected shape, angles, sides or repeat, not `spare`"
+  expect mistake_in_block("mirrored\nfloor 1")
     == "9: expected shape, angles, sides or repeat, not `mirrored`"
-  expect mistake_in("floor 1\n{regular([3])}mirrored")
+  expect mistake_in_block("floor 1\n{regular([3])}mirrored")
     == "14: expected shape, angles, sides or repeat, not `mirrored`"
 }
 
 test "a seen takes only the names that CORNERS prints" {
   name = each("p5.1", "p4", "p4.0", "p4.2", "p4.01", "p4.1'", "A")
-  expect mistake_in("floor 1\nseen p8.1 p8.1 {name}")
+  expect mistake_in_block("floor 1\nseen p8.1 p8.1 {name}")
     == "10: there's no corner named {name} in CORNERS"
 }
 
@@ -71,17 +70,18 @@ test "a shape's name may be a keyword, or look like a corner's" {
 
 test "a seen can't flip a one-sided tile" {
   block = "floor 1\nseen half.1 half.1' half.1 half.1'"
-  expect mistake_in(half_triangle("") + block) == "none"
-  expect mistake_in(half_triangle("one-sided") + block)
+  expect mistake_in_block(half_triangle("") + block) == "none"
+  expect mistake_in_block(half_triangle("one-sided") + block)
     == "13: there's no corner named half.1' in CORNERS"
 }
 
 test "a seen's angles are judged before its sides" {
   start = half_triangle("") + "floor 1\nseen"
-  expect mistake_in(start) == "13: these angles total 0 of a turn, but they must total one turn"
-  expect mistake_in(start + " half.1".repeat(8))
+  expect mistake_in_block(start)
+    == "13: these angles total 0 of a turn, but they must total one turn"
+  expect mistake_in_block(start + " half.1".repeat(8))
     == "13: these angles total 2 of a turn, but they must total one turn"
-  expect mistake_in("{start} p4.1 p4.1 p4.1 half.1")
+  expect mistake_in_block("{start} p4.1 p4.1 p4.1 half.1")
     == "13: between half.1 and p4.1, sides 1.732 and 1 don't match"
 }
 
@@ -94,8 +94,7 @@ test "four corners are taken as a seen just if the model can lay them" {
 
   tiles = model.every_tile(catalog.shapes)
   indexes = way.map(entry => {
-    corner = entry.value.corner
-    tile = model.lay(catalog.shapes, corner.face.shape, corner.position, corner.face.is_flipped)
+    tile = model_tile(catalog, entry.value.corner)
     Int(tiles.find(tile) else panic("the model has every tile"))
   })
 
@@ -120,9 +119,9 @@ test "mirrored applies to every seen, before it or after" {
 test "mirrored can't flip a one-sided tile, but one that isn't seen is no obstacle" {
   block = "floor 1\nmirrored\nseen p8.1 p8.1 p4.1\n"
   halves = "seen half.1 half.3 half.2 half.1 half.3 half.2"
-  expect mistake_in(half_triangle("") + block + halves) == "none"
-  expect mistake_in(half_triangle("one-sided") + block) == "none"
-  expect mistake_in(half_triangle("one-sided") + block + halves)
+  expect mistake_in_block(half_triangle("") + block + halves) == "none"
+  expect mistake_in_block(half_triangle("one-sided") + block) == "none"
+  expect mistake_in_block(half_triangle("one-sided") + block + halves)
     == "15: this point can't be `mirrored`, since that would flip half, which is one-sided"
 }
 
@@ -133,15 +132,8 @@ test "a one-sided tile that's its own mirror image needs no flipping to be mirro
 
 // Returns the name of the corner that the model lays like this one in a mirror, if there is one.
 fn mirrored_name(catalog: Catalog, corner: Corner) -> Text? {
-  flipped =
-    model.lay(catalog.shapes, corner.face.shape, corner.position, not corner.face.is_flipped)
+  flipped = model_tile(catalog, corner, is_mirrored: true)
   corner_laid_as(catalog, flipped).map(image => names.of_corner(catalog, image))
-}
-
-fn corner_laid_as(catalog: Catalog, tile: model.Laid) -> Corner? {
-  catalog.corners().first_where(corner => {
-    model.lay(catalog.shapes, corner.face.shape, corner.position, corner.face.is_flipped) == tile
-  })
 }
 
 test "mirrored is like writing out the model's mirror image" (a: Sample, b: Sample, pick: u16) {

@@ -1,8 +1,8 @@
 import ./catalog { Catalog, Corner }
 import ./listings
-import ./model { every_tile, every_way, lay, least_rotation }
+import ./model { every_tile, every_way, least_rotation }
 import ./names
-import ./samples { Sample, catalog_of, half_triangle, regular }
+import ./samples { Sample, catalog_of, half_triangle, model_tile, regular, rhombus }
 import ./ways { each_way }
 
 fn all_ways(catalog: Catalog) -> List<List<Corner>> {
@@ -49,14 +49,10 @@ test "angles with no common unit in range are refused" {
   expect Scale(catalog.kinds) fails AnglesTooFine {}
 }
 
-fn thin_rhombus(denominator: i128) -> Text {
-  "shape a\nangles 1/{denominator} {denominator / 2 - 1}/{denominator}\nsides 1 1\nrepeat 2"
-}
-
 test "a common unit is refused from 2^62 on, and not before" {
   too_fine = each(i128(1) << 62, i128(1) << 64)
-  expect Scale(catalog_of(thin_rhombus(too_fine)).kinds) fails AnglesTooFine {}
-  expect Scale(catalog_of(thin_rhombus((1 << 62) - 2)).kinds).turn == (1 << 62) - 2
+  expect Scale(catalog_of(rhombus("a", too_fine)).kinds) fails AnglesTooFine {}
+  expect Scale(catalog_of(rhombus("a", (1 << 62) - 2)).kinds).turn == (1 << 62) - 2
 }
 
 test "agrees with laying every tile in every position" (
@@ -67,8 +63,7 @@ test "agrees with laying every tile in every position" (
   catalog = catalog_of(a.described("a", one_sided.0) + b.described("b", one_sided.1))
   tiles = every_tile(catalog.shapes)
   listed = all_ways(catalog).map(way => least_rotation(way.map(corner => {
-    tile = lay(catalog.shapes, corner.face.shape, corner.position, corner.face.is_flipped)
-    tiles.find(tile) else panic("a one-sided tile was flipped")
+    tiles.find(model_tile(catalog, corner)) else panic("a one-sided tile was flipped")
   })))
 
   expect listed.sorted() == every_way(tiles)

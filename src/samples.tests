@@ -1,7 +1,8 @@
-// Shapes that several modules' tests share.
-import ./catalog { Catalog }
+// The shapes and helpers that several modules' tests share.
+import ./catalog { Catalog, Corner }
 import ./counting { Counting, Proportions }
 import ./floor_block
+import ./model
 import ./plans { Plan }
 import ./shape_file
 
@@ -14,6 +15,17 @@ pub fn plan_of(text: Str) -> Plan {
   )
 }
 
+// Returns the file's first mistake with its line number, or "none".
+pub fn mistake_in(text: Str) -> Text {
+  {
+    if shape_file.parse(text).floor_lines is not none { _ = plan_of(text) }
+  } catch mistake {
+    return "{mistake.line else 0}: {mistake.message}"
+  }
+
+  "none"
+}
+
 pub fn counting_of(text: Str) -> Counting { Counting(catalog_of(text)) }
 
 pub fn proportions_of(text: Str) -> Proportions {
@@ -21,9 +33,28 @@ pub fn proportions_of(text: Str) -> Proportions {
   proportions
 }
 
+// Returns the model's tile that lies with this corner at the point, or that tile's mirror image.
+pub fn model_tile(catalog: Catalog, corner: Corner, is_mirrored: Bool = false) -> model.Laid {
+  model.lay(
+    catalog.shapes,
+    corner.face.shape,
+    corner.position,
+    corner.face.is_flipped != is_mirrored,
+  )
+}
+
+pub fn corner_laid_as(catalog: Catalog, tile: model.Laid) -> Corner? {
+  catalog.corners().first_where(corner => model_tile(catalog, corner) == tile)
+}
+
 // Returns regular polygons with sides of 1, each named for its number of corners.
 pub fn regular(corner_counts: [Int]) -> Text {
   corner_counts.map(n => "shape p{n}\nangles {n - 2}/{2 * n}\nsides 1\nrepeat {n}\n").join("")
+}
+
+// A rhombus with sides of 1, whose tip is `tip` / `folds` of a turn. `folds` has to be even.
+pub fn rhombus(name: Str, folds: i128, tip: Int = 1) -> Text {
+  "shape {name}\nangles {tip}/{folds} {folds / 2 - tip}/{folds}\nsides 1 1\nrepeat 2\n"
 }
 
 pub const star = "shape star\nangles 1/4 5/8\nsides 1 1\nrepeat 8\n"

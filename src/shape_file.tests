@@ -1,7 +1,4 @@
-fn mistake_in(text: Str) -> Text {
-  _ = parse(text) catch mistake { return "{mistake.line else 0}: {mistake.message}" }
-  "none"
-}
+import ./samples { mistake_in }
 
 test "reads shapes, and skips comments and blank lines" {
   shapes = parse(

@@ -2,7 +2,7 @@
 import server/scenarios
 import ./command { expect_golden, with_tool }
 import ./report { printed_list }
-import ./samples { Sample, counting_of, cross, regular, star }
+import ./samples { Sample, counting_of, cross, regular, rhombus, star }
 
 // Tries each limit at the set's own count and at one less, and expects the whole list with just
 // that limit's part cut out.
@@ -48,11 +48,6 @@ test "each limit leaves out just its own part, and only once it's passed" (a: Sa
 
 test "without shares nothing is marked, for a useless shape or a set that's ruled out" {
   expect_limits_apply(counting_of(each(regular([4]) + star, Text(cross))))
-}
-
-// A rhombus whose tip is this part of a turn, which has to be even.
-fn rhombus(name: Str, tips: Int) -> Text {
-  "shape {name}\nangles 1/{tips} {tips / 2 - 1}/{tips}\nsides 1 1\nrepeat 2\n"
 }
 
 // The things that can multiply the ways for thin tips to meet.
