@@ -4,13 +4,6 @@ set -eu
 here=$(dirname "$0")
 . "$here/helpers.sh"
 
-expect_lines() {
-  found=$(grep -cE -- "$2" out) || true
-  [ "$found" = "$1" ] || { echo "expected $1 lines with '$2', not $found"; exit 1; }
-}
-
-has_share='\): (share|in no repeating floor)'
-
 # These are the triangles of real floors, measured to a degree and a millimeter.
 expect_exit 0 --brief "$here/measured-50.tiles"
 expect_exit 0 "$here/measured-32.tiles"

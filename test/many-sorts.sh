@@ -4,17 +4,6 @@ set -eu
 here=$(dirname "$0")
 . "$here/helpers.sh"
 
-# Prints the triangles whose angles are multiples of half a turn over $1, with their corners on one
-# circle.
-triangles() {
-  awk -v n="$1" 'function side(k) { return sin(atan2(0, -1) * k / n) } BEGIN {
-    for (a = 1; a < n; a++) for (b = a; (c = n - a - b) >= b; b++) {
-      printf "shape t%d-%d\nangles %d/%d %d/%d %d/%d\n", a, b, a, 2 * n, b, 2 * n, c, 2 * n
-      printf "sides %.3f %.3f %.3f\n", side(c), side(a), side(b)
-    }
-  }'
-}
-
 expect_too_many_sorts() {
   expect_exit 2 "$@"
   [ ! -s out ]
