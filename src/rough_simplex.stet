@@ -5,9 +5,9 @@ import big { Integer }
 import math
 import random
 import ./equations { Equations, nonzero_entries }
+import ./exact_simplex { Proposal }
 import ./fraction { divide_exactly, gcd }
 import ./refinement { Factor, Term }
-import ./exact_simplex { Proposal }
 
 // Anything smaller than these is taken for rounding.
 const least_profit = 1e-9

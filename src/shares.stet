@@ -3,8 +3,8 @@ import big { Integer }
 import ./equations {
   Equations, Quotient, big_weighted_sum, dot, excess, value_at, values_of, weighted_sum,
 }
-import ./fraction { Fraction, divide_exactly, gcd }
 import ./exact_simplex { Proposal }
+import ./fraction { Fraction, divide_exactly, gcd }
 import ./solver { Method, Solver }
 
 // `whole` has a weight for each unknown that the shares are of, such as 1 for each tile, or else
