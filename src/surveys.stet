@@ -33,6 +33,7 @@ pub spec fn WayList.is_true_of(self, counting: Counting, limit: Int) -> Bool {
   match self {
     :too_many_ways => meet_in_at_least(counting.catalog.shapes, limit + 1)
     :listed(listed) => listed.size == counting.meetings.size
+      and every index, listing in listed { listing.kinds == counting.meetings[index].kinds }
       and listings.are_real(counting.catalog.kinds, listed)
       and listings.are_complete(counting.catalog.kinds, listed)
       and listings.have_no_copies(listed)
