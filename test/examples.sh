@@ -16,6 +16,15 @@ expect_text out "That isn't proof that a tiling exists."
 expect_exit 0 "$examples/old-floor.tiles"
 expect_text out 'square   25       824     866          300       566'
 
+# Prints README.md's block that has this label.
+readme_block() {
+  awk -v opening='```'"$1" '/^```/ { is_inside = $0 == opening; next } is_inside' "$here/../README.md"
+}
+
+# README.md shows just that file and that report.
+readme_block tiles | cmp - "$examples/old-floor.tiles"
+readme_block report | cmp - out
+
 printf 'shape octagon\nangles 3/8\nsides 1\nrepeat 8\n' > octagon
 expect_exit 1 octagon
 expect_text out "can't cover a floor edge to edge"
