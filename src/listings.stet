@@ -58,7 +58,9 @@ pub fn find(scale: Scale, sorts: [Meeting]) -> List<Listing> {
 
   found = every_ring(scale).keys()
   proof searches_agree(kinds, found, sorts)
-  group(found, sorts)
+  listings = group(found, sorts)
+  proof grouping_makes_no_copies(found, listings)
+  listings
 }
 
 fn group(found: [List<Size>], sorts: [Meeting]) -> List<Listing> {

@@ -76,7 +76,7 @@ fn scale_of_singles(catalog: Catalog, scale: Scale) -> Scale {
   var singles = List<Kind>(), sources = List<Size>()
   for i, kind in catalog.kinds {
     invariant are_singles(catalog.shapes, singles)
-    invariant have_wedges_of(singles, catalog.kinds, sources)
+    invariant have_wedges_of(singles, catalog.kinds, sources)  // So the scale fits them.
     invariant every single in singles {
       any earlier in 0..i { catalog.kinds[earlier].corners.has(single.corners[0]) }
     }

@@ -219,13 +219,6 @@ proof fn solution_counts_face(counting: Counting, floor: Floor, j: Int) {
     weight_at(weights, counting.face_for(tile))
       == Int(shows_face(counting.catalog.shapes, tile, counting.catalog.faces[j]))
   }
-
-  sum_bounds(
-    floor.points,
-    point => weight_at(weights, counting.catalog.faces.size + counting.meeting_for(point)),
-    0,
-    0,
-  )
 }
 
 proof fn solution_counts_points(counting: Counting, floor: Floor) {

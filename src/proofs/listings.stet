@@ -1,4 +1,4 @@
-// Why the search for rings and the search for sorts find the same sorts.
+// Why the search for rings and the search for sorts agree, and no ring is listed twice.
 part of listings
 
 spec fn are_sorts_of(found: [List<Size>], sorts: [Meeting]) -> Bool {
@@ -13,8 +13,6 @@ spec fn are_sorts_of(found: [List<Size>], sorts: [Meeting]) -> Bool {
 proof fn sorting_gives_the_sort(ring: [Size], sort: [Size]) {
   require ring.size <= 1 << 48, sort.is_sorted()
   claim if is_permutation(ring, sort) { ring.sorted() == sort }
-
-  if is_permutation(ring, sort) { permutation_sorted(ring.sorted(), sort, (a, b) => a < b) }
 }
 
 proof fn rotation_keeps_the_sort(ring: [Size], shift: Int, sort: [Size]) {
@@ -49,4 +47,20 @@ proof fn searches_agree(kinds: [Kind], found: [List<Size>], sorts: [Meeting]) {
   } by {
     sorting_gives_the_sort(ring, sort.kinds)
   }
+}
+
+proof fn grouping_makes_no_copies(found: [List<Size>], listings: [Listing]) {
+  require every ring in found {
+    every shift in 0..ring.size {
+      if found.has(rotated(ring, shift)) { rotated(ring, shift) == ring }
+    }
+  }
+
+  require listings.all_distinct(listing => listing.kinds)
+  require every listing in listings {
+    listing.orders.all_distinct(ring => ring)
+      and every ring in listing.orders { found.has(ring) and listing.kinds == ring.sorted() }
+  }
+
+  claim have_no_copies(listings)
 }

@@ -68,6 +68,8 @@ proof fn swap_leaves_a_ring(
   two = ring[0..a] + ring[c..d]
   chains_join(pieces, base, two, end, ring[b..c], start)
   chains_join(pieces, base, two + ring[b..c], start, ring[a..b], end)
+
+  // The last one ends where the first began.
   chains_join(pieces, base, two + ring[b..c] + ring[a..b], end, ring[d..ring.size], base)
   closed_order_is_a_ring(pieces, turn, ring, swapped(ring, a, b, c, d), base)
 }
